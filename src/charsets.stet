@@ -1,0 +1,129 @@
+// A carrier's character sets, and how a text is cut into billable segments in one of them.
+import error
+import json { Json }
+import unicode
+
+pub type Money = Decimal(6)
+pub type Price = Money where 0 <= it <= 10_000
+pub type Name = Text where 1 <= it.size <= 64
+
+// A unit is whatever the set counts in: a septet in GSM-7, or 16 bits in UCS-2.
+pub type CharacterUnits = u8 where it >= 1
+pub type SegmentUnits = Int where 1 <= it <= 10_000
+
+pub type CodePoint = Int where 0 <= it <= 0x10_ffff
+pub data CodeRange { from: CodePoint, through: CodePoint } where from <= through
+
+// Characters that each take the same number of units.
+pub data CharacterTable {
+  units: CharacterUnits,
+  characters: Text = "",
+  ranges: List<CodeRange> = [],
+}
+
+// A message that doesn't fit in a single segment is cut into smaller ones, which leave room for the
+// header that joins them.
+pub data CharacterSet {
+  name: Name,
+  tables: List<CharacterTable>,
+  single_segment_units: SegmentUnits,
+  multipart_segment_units: SegmentUnits,
+  price_per_segment: Price,
+} where multipart_segment_units <= single_segment_units
+
+pub CharacterSet is Json
+
+// A CharacterSet whose tables are laid out for looking up.
+pub type Encoding {
+  pub readonly set: CharacterSet,
+  units_by_code: List<u8>,  // 0 for a character that the set doesn't have
+}
+
+// Fails if a character is listed twice, since a guess at its size could misstate the cost.
+pub fn Encoding.new(set: CharacterSet) -> Encoding {
+  var units_by_code = List<u8>()
+  for listed in set.tables {
+    for character in listed.characters.chars {
+      enter(edit units_by_code, Int(character), listed.units)
+    }
+
+    for range in listed.ranges {
+      for code in range.from..=range.through { enter(edit units_by_code, code, listed.units) }
+    }
+  }
+
+  Encoding { set, units_by_code }
+}
+
+fn enter(edit units_by_code: List<u8>, code: CodePoint, units: CharacterUnits) {
+  units_by_code.grow_to(code + 1, 0)
+  error.check(units_by_code[code] == 0, "a character set lists code point {code} twice")
+  units_by_code[code] = units
+}
+
+fn Encoding.units_of_code(self, code: Int) -> u8 { @units_by_code.get(code) else 0 }
+
+pub fn Encoding.has(self, character: Char) -> Bool { @units_of_code(Int(character)) > 0 }
+
+spec fn Encoding.listed_units(self, code: Int) -> Int {
+  if 0 <= code < @units_by_code.size { Int(@units_by_code[code]) } else { 0 }
+}
+
+pub spec fn Encoding.width(self, text: [u8]) -> Int {
+  utf8_chars(text).sum(code => @listed_units(code))
+}
+
+// Returns how many units the text takes, or none if the set lacks one of its characters.
+pub fn Encoding.measure(self, text: Str) -> Int? {
+  claim if result is some(units) { units == @width(text) }
+  claim (result is none) == utf8_chars(text).any(code => @listed_units(code) == 0)
+
+  var total = 0
+  for character in text.chars {
+    units = @units_of_code(Int(character))
+    if units == 0 { return none }
+    total += units
+  }
+
+  total
+}
+
+// Returns the text's segments, or none if it can't be sent in this set.
+pub fn Encoding.split(self, text: Str) -> List<Text>? {
+  claim if result is some(segments) { segments.flat_map(segment => segment.bytes) == text.bytes }
+  claim if result is some(segments) {
+    limit = if segments.size == 1 {
+      @set.single_segment_units
+    } else {
+      @set.multipart_segment_units
+    }
+
+    every segment in segments { @width(segment) <= limit }
+  }
+
+  if try @measure(text) <= @set.single_segment_units { return [text] }
+
+  var segments = List<Text>(), start = 0, end = 0, used = 0
+  for character in unicode.graphemes(text) {
+    invariant 0 <= start <= end <= text.size and text.is_boundary(start) and text.is_boundary(end)
+    invariant segments.flat_map(segment => segment.bytes) == text.bytes[..start]
+    invariant used == @width(text.bytes[start..end]) and used <= @set.multipart_segment_units
+    invariant every segment in segments { @width(segment) <= @set.multipart_segment_units }
+
+    units = try @measure(text[end..end + character.size])
+    if units > @set.multipart_segment_units { return none }
+    if used + units > @set.multipart_segment_units {
+      segments.push(text[start..end])
+      start = end
+      used = 0
+    }
+
+    proof utf8_chars_join(text[start..end], text[end..end + character.size])
+    end += character.size
+    used += units
+  }
+
+  if end != text.size { panic("a text's characters add up to all of it") }
+  segments.push(text[start..end])
+  segments
+}

@@ -1,0 +1,34 @@
+// What several modules' tests share.
+import ./charsets { CharacterSet, CharacterTable, CodeRange }
+
+pub const gsm_basic = "@£$¥èéùìòÇ\nØø\rÅåΔ_ΦΓΛΩΠΨΣΘΞÆæßÉ !\"#¤%&'()*+,-./0123456789:;<=>?"
+  + "¡ABCDEFGHIJKLMNOPQRSTUVWXYZÄÖÑÜ§¿abcdefghijklmnopqrstuvwxyzäöñüà"
+
+pub const gsm_escaped = "\u{c}^\{}\\[~]|€"
+
+pub fn gsm() -> CharacterSet {
+  CharacterSet {
+    name: "GSM-7",
+    tables: [
+      CharacterTable { units: 1, characters: gsm_basic },
+      CharacterTable { units: 2, characters: gsm_escaped },
+    ],
+    single_segment_units: 160,
+    multipart_segment_units: 153,
+    price_per_segment: 0.0075,
+  }
+}
+
+// Beyond 16 bits, this has just the emoji, which keeps its table small.
+pub fn ucs() -> CharacterSet {
+  CharacterSet {
+    name: "UCS-2",
+    tables: [
+      CharacterTable { units: 1, ranges: [CodeRange { from: 0, through: 0x20ff }] },
+      CharacterTable { units: 2, ranges: [CodeRange { from: 0x1_f300, through: 0x1_f6ff }] },
+    ],
+    single_segment_units: 70,
+    multipart_segment_units: 67,
+    price_per_segment: 0.008,
+  }
+}
