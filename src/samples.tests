@@ -1,4 +1,5 @@
 // What several modules' tests share.
+import ./carriers { Carrier }
 import ./charsets { CharacterSet, CharacterTable, CodeRange }
 
 pub const gsm_basic = "@£$¥èéùìòÇ\nØø\rÅåΔ_ΦΓΛΩΠΨΣΘΞÆæßÉ !\"#¤%&'()*+,-./0123456789:;<=>?"
@@ -31,4 +32,8 @@ pub fn ucs() -> CharacterSet {
     multipart_segment_units: 67,
     price_per_segment: 0.008,
   }
+}
+
+pub fn carrier() -> Carrier {
+  Carrier { currency: "USD", character_sets: [gsm(), ucs()], max_segments: 3, segments_per_hour: 4 }
 }

@@ -1,5 +1,6 @@
 // These tests break each rule in `State.rules` on purpose. The routes never do, so nothing else
 // would notice if a rule were weakened or removed.
+import ./samples
 
 fn with_staff() -> State {
   var state = State {}
@@ -21,4 +22,12 @@ test "an admin gives a duty, and it never changes" {
   expect not is_allowed(with_staff(), "ann", state => state.duties.put("bo", :author))
   expect not is_allowed(with_staff(), "admin", state => state.duties.put("ann", :reviewer))
   expect not is_allowed(with_staff(), "admin", state => state.duties.remove("ann"))
+}
+
+test "only an author sets a carrier, and none is removed" {
+  var before = with_staff()
+  expect is_allowed(before, "ann", state => state.carriers.put("acme", samples.carrier()))
+  expect not is_allowed(before, "rita", state => state.carriers.put("acme", samples.carrier()))
+  before.carriers.put("acme", samples.carrier())
+  expect not is_allowed(before, "ann", state => state.carriers.remove("acme"))
 }
