@@ -1,0 +1,181 @@
+// A notice's template, and the versions of it that its author allows.
+import error
+import json { Json }
+
+const max_template_bytes = 10_000
+const max_versions = 256
+
+pub type Wording = Text where not it.is_empty(), "can't be empty"
+
+// A stretch of the notice, in which {name} stands for a recipient's field. It's required word for
+// word unless it has `shorter` wordings or is `optional`.
+pub data Part { text: Wording, shorter: List<Wording> = [], optional: Bool = false }
+pub Part is Json
+
+// A `field` is a position in `Template.fields`. Only `loose` words differ between versions.
+pub type Piece = required(Text) | field(Size) | loose(Text)
+
+// What's done with a part. Shorter wordings are counted from 0.
+pub type Choice = full | shorter(Size) | dropped
+
+// One way to word the whole notice, with a choice for each part.
+pub data Version { choices: List<Choice>, pieces: List<Piece> }
+
+// The versions are in order of preference, beginning with the full wording.
+pub type Template { pub readonly fields: List<Text>, pub readonly versions: List<Version> }
+  // Every version has the same required text and the same fields, in the same order.
+  claim versions_agree(@versions)
+
+fn protected(pieces: [Piece]) -> List<Piece> { pieces.filter(piece => piece is not :loose(_)) }
+
+spec fn versions_agree(versions: [Version]) -> Bool {
+  every a in versions {
+    every b in versions { protected(a.pieces) == protected(b.pieces) }
+  }
+}
+
+spec fn options_agree(options: [Option]) -> Bool {
+  every a in options {
+    every b in options { protected(a.pieces) == protected(b.pieces) }
+  }
+}
+
+// Fails with 400 if a part can't be read, or if shortening could lose one of its fields.
+pub fn Template.new(parts: [Part]) -> Template {
+  size = parts.sum(part => part.text.size + part.shorter.sum(wording => wording.size))
+  error.check(size <= max_template_bytes, "a template has at most {max_template_bytes} bytes")
+  error.check(parts.any(part => not part.optional), "a template needs a part that isn't optional")
+
+  var fields = List<Text>(), versions: List<Version> = [Version { choices: [], pieces: [] }]
+  for at, part in parts {
+    invariant versions_agree(versions)
+
+    options = options_for(part, edit fields) catch e { fail error.with_field(e, "template[{at}]") }
+    error.check(
+      versions.size * options.size <= max_versions,
+      "a template's wordings may combine in at most {max_versions} ways",
+    )
+
+    versions = combined(versions, options)
+  }
+
+  versions.sort_by(version => version.loss())
+  Template { fields, versions }
+}
+
+data Option { choice: Choice, pieces: List<Piece> }
+
+fn options_for(part: Part, edit fields: List<Text>) -> List<Option> {
+  claim if succeeds { options_agree(result) }
+
+  is_required = part.shorter.is_empty() and not part.optional
+  full = parse(part.text, is_required, edit fields)
+  var options: List<Option> = [Option { choice: :full, pieces: full }]
+  for at, wording in part.shorter {
+    invariant every option in options { protected(option.pieces) == protected(full) }
+
+    pieces = parse(wording, is_required, edit fields)
+    error.check(
+      protected(pieces) == protected(full),
+      "a shorter wording has to keep the same fields, in the same order",
+    )
+
+    options.push(Option { choice: :shorter(at), pieces })
+  }
+
+  if part.optional {
+    error.check(protected(full).is_empty(), "an optional part can't have a field")
+    options.push(Option { choice: :dropped, pieces: [] })
+  }
+
+  options
+}
+
+fn combined(versions: [Version], options: [Option]) -> List<Version> {
+  proved require versions_agree(versions), options_agree(options)
+  claim versions_agree(result)
+
+  var longer = List<Version>()
+  for version in versions {
+    invariant every made in longer {
+      protected(made.pieces) == protected(versions[0].pieces) + protected(options[0].pieces)
+    }
+
+    for option in options {
+      invariant every made in longer {
+        protected(made.pieces) == protected(versions[0].pieces) + protected(options[0].pieces)
+      }
+
+      proof filter_join(version.pieces, option.pieces, piece => piece is not :loose(_))
+      longer.push(Version {
+        choices: version.choices + [option.choice],
+        pieces: version.pieces + option.pieces,
+      })
+    }
+  }
+
+  longer
+}
+
+// Rewording is preferred to dropping, and an earlier wording to a later one. The sort is stable, so
+// in a tie the earlier parts are left fuller.
+fn Version.loss(self) -> (Int, Int) {
+  rewording = @choices.sum(choice => if choice is :shorter(at) { at + 1 } else { 0 })
+  (@choices.count(choice => choice is :dropped), rewording)
+}
+
+// Adds any new names to `fields`. A brace is written twice to stand for itself.
+fn parse(text: Str, is_required: Bool, edit fields: List<Text>) -> List<Piece> {
+  var pieces = List<Piece>(), rest: Str = text
+  while not rest.is_empty() {
+    words_size = rest.find_in(braces) else rest.size
+    if words_size > 0 {
+      pieces.push(words(rest[..words_size], is_required))
+      rest = rest[words_size..]
+    } else if rest.starts_with(`{{`) or rest.starts_with(`}}`) {
+      pieces.push(words(rest[..1], is_required))
+      rest = rest[2..]
+    } else {
+      (name, after) = rest[1..].cut('}')
+      error.check(
+        rest[0] == '{' and after is not none and not name.is_blank() and not name.has('{'),
+        "a brace has to be doubled, or be one of a pair around a column's name",
+      )
+
+      fields.push_unique(name)
+      pieces.push(:field(fields.find(name) else panic("the name was just added")))
+      rest = rest[name.size + 2..]
+    }
+  }
+
+  pieces
+}
+
+const braces = ascii_set(`{}`)
+
+fn words(text: Str, is_required: Bool) -> Piece {
+  if is_required { :required(text) } else { :loose(text) }
+}
+
+pub spec fn Piece.shown(self, values: [Text]) -> [u8] {
+  match self {
+    :required(text) | :loose(text) => text.bytes
+    :field(at) => if at < values.size { values[at].bytes } else { [] }
+  }
+}
+
+// `values` has the recipient's value for each of the template's fields.
+pub fn Version.render(self, values: [Text]) -> Text {
+  // The words and the values are copied byte for byte, and nothing is added.
+  claim result.bytes == @pieces.flat_map(piece => piece.shown(values))
+
+  var text = ""
+  for piece in @pieces {
+    match piece {
+      :required(fixed) | :loose(fixed) => text.add(fixed)
+      :field(at) => text.add(values[at])
+    }
+  }
+
+  text
+}

@@ -1,0 +1,62 @@
+fn texts(parts: [Part], values: [Text]) -> List<Text> {
+  Template(parts).versions.map(version => version.render(values))
+}
+
+test "versions go from the full wording, through shorter ones, to dropped parts" {
+  parts: List<Part> = [
+    Part { text: `Dear {name}, `, shorter: [`{name}: `] },
+    Part { text: `pay {amount}.` },
+    Part { text: " Thank you.", shorter: [" Thanks."], optional: true },
+  ]
+
+  expect Template(parts).fields == ["name", "amount"]
+  expect texts(parts, ["Zoë", "€5"]) == [
+    "Dear Zoë, pay €5. Thank you.",
+    "Dear Zoë, pay €5. Thanks.",
+    "Zoë: pay €5. Thank you.",
+    "Zoë: pay €5. Thanks.",
+    "Dear Zoë, pay €5.",
+    "Zoë: pay €5.",
+  ]
+}
+
+test "a doubled brace stands for itself, and a value is never read as a template" {
+  expect texts([Part { text: `{{{a}}} {b}{a}` }], [`{b}`, "é"]) == [`{{b}} é{b}`]
+}
+
+test "a stray brace is refused" {
+  text = each(`{`, `}`, `a {b`, `a} b`, `{}`, `{ }`, `{a{b}`, `}a}`, `{é`)
+  expect Template([Part { text }]) fails error.Error { status: 400, .. }
+}
+
+test "a shorter wording can't lose, add, repeat or swap a field" {
+  wording = each(`{a}`, `{a} {b} {c}`, `{a} {b} {b}`, `{b} {a}`, `{a} {c}`, "none")
+  part = Part { text: `from {a} to {b}`, shorter: [wording] }
+  expect Template([part]) fails error.Error { status: 400, .. }
+}
+
+test "a part that has a field can't be dropped" {
+  parts = [Part { text: `Hi {name}. `, optional: true }, Part { text: "Call us." }]
+  expect Template(parts) fails error.Error { status: 400, .. }
+}
+
+test "no version is empty" {
+  expect Template([]) fails error.Error { status: 400, .. }
+  expect Template([Part { text: "Hi", optional: true }]) fails error.Error { status: 400, .. }
+}
+
+test "a template's size and its versions are limited" {
+  var parts = List.filled(8, Part { text: "a", optional: true })
+  parts.push(Part { text: "b".repeat(9_992) })
+  expect Template(parts).versions.size == 256
+  expect Template(parts + [Part { text: "c" }]) fails error.Error { status: 400, .. }
+  parts[8] = Part { text: "bb", shorter: ["b"] }
+  expect Template(parts) fails error.Error { status: 400, .. }
+}
+
+test "any text is either refused or rendered" (part: Part) {
+  template = Template([part]) catch error.Error { status: 400, .. } { return }
+  if not part.text.has('{') and not part.text.has('}') {
+    expect template.versions[0].render(template.fields) == part.text
+  }
+}
