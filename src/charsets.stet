@@ -127,3 +127,10 @@ pub fn Encoding.split(self, text: Str) -> List<Text>? {
   segments.push(text[start..end])
   segments
 }
+
+// A text of this many units may take more, where a wide character doesn't fit at a segment's end.
+pub fn Encoding.fewest_segments(self, units: Int) -> Int {
+  if units <= @set.single_segment_units { 1 } else { units.ceil_div(@set.multipart_segment_units) }
+}
+
+pub fn Encoding.cost(self, segment_count: Int) -> Money { @set.price_per_segment * segment_count }
