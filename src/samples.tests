@@ -1,6 +1,8 @@
 // What several modules' tests share.
+import time
 import ./carriers { Carrier }
 import ./charsets { CharacterSet, CharacterTable, CodeRange }
+import ./quiet { QuietHours, Span }
 
 pub const gsm_basic = "@£$¥èéùìòÇ\nØø\rÅåΔ_ΦΓΛΩΠΨΣΘΞÆæßÉ !\"#¤%&'()*+,-./0123456789:;<=>?"
   + "¡ABCDEFGHIJKLMNOPQRSTUVWXYZÄÖÑÜ§¿abcdefghijklmnopqrstuvwxyzäöñüà"
@@ -36,4 +38,17 @@ pub fn ucs() -> CharacterSet {
 
 pub fn carrier() -> Carrier {
   Carrier { currency: "USD", character_sets: [gsm(), ucs()], max_segments: 3, segments_per_hour: 4 }
+}
+
+pub fn hours(from: Str, until: Str) -> QuietHours {
+  QuietHours {
+    from: time.TimeOfDay.parse(from) else panic("that's a time of day"),
+    until: time.TimeOfDay.parse(until) else panic("that's a time of day"),
+  }
+}
+
+pub fn at(timestamp: Str) -> Moment { time.parse(timestamp) else panic("that's a timestamp") }
+
+pub fn span(from: Str, until: Str) -> Span {
+  Span { from: at(from).seconds() / 60, until: at(until).seconds() / 60 }
 }

@@ -1,0 +1,90 @@
+// Quiet hours, and the windows between them in which a notice may be sent.
+import json { Json }
+import time { TimeOfDay }
+import zone { Zone }
+
+// Minutes since 1970 in UTC, up to the end of the year 9999. Clocks only change on a whole minute.
+pub type Minute = Int where 0 <= it <= 4_223_371_679
+
+pub fn moment(minute: Minute) -> Moment { Moment.from_seconds(minute * 60) }
+
+// `until` isn't included.
+pub data Span { from: Minute, until: Minute }
+
+// The UTC hour that the span begins in, counted from 1970.
+pub fn Span.hour(self) -> Int { @from / 60 }
+
+const minutes_per_day = 1440
+
+pub type ClockTime = TimeOfDay where it.second == 0 and it.ms == 0, "has to be a whole minute"
+
+fn minute_of_day(time: TimeOfDay) -> Int { time.hour * 60 + time.minute }
+
+// Local times, which may run past midnight. It's quiet at `from`, and no longer at `until`. Equal
+// times could mean always or never, so they're refused.
+pub data QuietHours { from: ClockTime, until: ClockTime } where from != until
+pub QuietHours is Json
+
+fn QuietHours.covers(self, local_minute: Int) -> Bool {
+  require 0 <= local_minute < minutes_per_day
+
+  // It's quiet if less time has passed since the quiet hours last began than they last for.
+  claim result
+    == ((local_minute - minute_of_day(@from)).floor_mod(minutes_per_day)
+      < (minute_of_day(@until) - minute_of_day(@from)).floor_mod(minutes_per_day))
+
+  (from, until) = (minute_of_day(@from), minute_of_day(@until))
+  if from < until {
+    from <= local_minute < until
+  } else {
+    local_minute >= from or local_minute < until
+  }
+}
+
+// Where a recipient is, and all the quiet hours that apply to them.
+pub data Locality { zone: Zone, quiet_hours: List<QuietHours> }
+
+pub fn Locality.is_quiet(self, minute: Minute) -> Bool {
+  local_seconds = minute * 60 + @zone.offset_at(moment(minute)).seconds
+  local_minute = local_seconds.floor_div(60).floor_mod(minutes_per_day)
+  @quiet_hours.any(hours => hours.covers(local_minute))
+}
+
+// A window lies inside the period and inside one UTC hour, and none of its minutes is quiet.
+pub spec fn Locality.is_window(self, window: Span, period: Span) -> Bool {
+  period.from <= window.from < window.until <= period.until
+    and window.from / 60 == (window.until - 1) / 60
+    and every minute in window.from..window.until { not @is_quiet(minute) }
+}
+
+// Returns a window for each UTC hour of the period that isn't quiet throughout, earliest first.
+pub fn Locality.windows(self, period: Span) -> List<Span> {
+  claim every window in result { @is_window(window, period) }
+
+  var windows = List<Span>()
+  for hour in period.hour()..period.until.ceil_div(60) {
+    invariant every window in windows { @is_window(window, period) }
+
+    in_period = Span { from: max(hour * 60, period.from), until: min(hour * 60 + 60, period.until) }
+    if @first_opening(in_period) is some(window) { windows.push(window) }
+  }
+
+  windows
+}
+
+fn Locality.first_opening(self, span: Span) -> Span? {
+  claim if result is some(window) {
+    span.from <= window.from < window.until <= span.until
+      and every minute in window.from..window.until { not @is_quiet(minute) }
+  }
+
+  claim if result is none {
+    every minute in span.from..span.until { @is_quiet(minute) }
+  }
+
+  var from = span.from
+  while from < span.until and @is_quiet(from) { from += 1 }
+  var until = from
+  while until < span.until and not @is_quiet(until) { until += 1 }
+  if from < until { Span { from, until } } else { none }
+}
