@@ -1,0 +1,66 @@
+import zone { Zone }
+import ./samples { hours, span }
+
+fn quiet_in_utc(from: Str, until: Str) -> Locality {
+  Locality { zone: Zone.new_utc(), quiet_hours: [hours(from, until)] }
+}
+
+fn morning() -> Span { span("2027-03-01T06:00:00Z", "2027-03-01T10:00:00Z") }
+
+// Returns each notice's hour of the day, or why it has none.
+fn outcomes(demands: [(Size, Size)], localities: [Locality], room: [Size]) -> List<Text> {
+  wanted = demands.map(((locality, segments)) => Demand { locality, segments })
+  arrange(wanted, localities, morning(), room).map(slot => match slot.placement {
+    :sent_in(window) => "{window.hour() % 24}"
+    :always_quiet => "quiet"
+    :no_room => "full"
+  })
+}
+
+test "notices fill the earliest open hours, and the rest are late" {
+  expect outcomes(
+    [(0, 2), (0, 2), (0, 1), (0, 2), (0, 1)],
+    [quiet_in_utc("21:00", "08:00")],
+    [3, 3, 3, 3],
+  ) == ["8", "9", "8", "full", "9"]
+}
+
+test "an hour that another run has filled is skipped" {
+  expect outcomes([(0, 1)], [quiet_in_utc("21:00", "06:00")], [0, 0, 1, 1]) == ["8"]
+}
+
+test "a recipient who's asleep until the deadline is late however much room there is" {
+  expect outcomes([(0, 1)], [quiet_in_utc("21:00", "10:00")], [9, 9, 9, 9]) == ["quiet"]
+}
+
+type Few = Int where 0 <= it <= 3
+
+test "a notice is only late if none of its open hours has room left" (
+  demands: List<(Few, Few)>,
+  room: [Few; 4],
+) {
+  localities = [
+    quiet_in_utc("21:00", "08:00"),
+    quiet_in_utc("07:30", "21:00"),
+    quiet_in_utc("07:00", "09:00"),
+    quiet_in_utc("00:00", "12:00"),
+  ]
+
+  open_hours: List<List<Int>> = [[8, 9], [6, 7], [6, 9], []]
+  wanted = demands.map(((locality, extra)) => (Size(locality), Size(1 + extra)))
+  placed = outcomes(wanted, localities, room.map(free => Size(free * 3)))
+  var left = room.map(free => free * 3)
+  for at, (locality, segments) in wanted {
+    hour = placed[at].to_int() else continue
+    expect open_hours[locality].has(hour)
+    left[hour - 6] -= segments
+  }
+
+  expect left.all(free => free >= 0)
+  for at, (locality, segments) in wanted {
+    expect (placed[at] == "quiet") == open_hours[locality].is_empty()
+    if placed[at] == "full" {
+      expect open_hours[locality].all(hour => left[hour - 6] < segments)
+    }
+  }
+}
