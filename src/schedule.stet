@@ -40,7 +40,35 @@ pub fn arrange(
   claim every at, free in room { load(result, period.hour() + at) <= free }
 
   windows = localities.map(locality => locality.windows(period))
-  first_fit(demands, windows, period.hour(), room)
+  soonest = first_fit(demands, windows, period.hour(), room)
+  if crowded_out(soonest) == 0 { return soonest }
+
+  // Some notices may have taken the only hours that others could use. So try again, with each one
+  // going to the hours that are least in demand.
+  pressure = pressure_by_hour(demands, windows, period.hour(), room.size)
+  reordered = windows.map(open => open.sorted_by(window => pressure[window.hour() - period.hour()]))
+  spread = first_fit(demands, reordered, period.hour(), room)
+  if crowded_out(spread) < crowded_out(soonest) { spread } else { soonest }
+}
+
+fn crowded_out(slots: [Slot]) -> Int { slots.count(slot => slot.placement is :no_room) }
+
+// Returns the segments that each hour would get if every locality used its windows evenly.
+fn pressure_by_hour(
+  demands: [Demand],
+  windows: [List<Span>],
+  first_hour: Int,
+  hour_count: Size,
+) -> List<F64> {
+  var segments = List.filled(windows.size, 0), pressure = List.filled(hour_count, 0.0)
+  for demand in demands { segments[demand.locality] += demand.segments }
+  for locality, open in windows {
+    for window in open {
+      pressure[window.hour() - first_hour] += F64(segments[locality]) / F64(open.size)
+    }
+  }
+
+  pressure
 }
 
 // Puts each notice in the first of its locality's windows that has room.

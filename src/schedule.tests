@@ -33,6 +33,11 @@ test "a recipient who's asleep until the deadline is late however much room ther
   expect outcomes([(0, 1)], [quiet_in_utc("21:00", "10:00")], [9, 9, 9, 9]) == ["quiet"]
 }
 
+test "a notice that can wait makes way for one that can't" {
+  localities = [quiet_in_utc("21:00", "06:00"), quiet_in_utc("07:00", "21:00")]
+  expect outcomes([(0, 1), (0, 1), (1, 1)], localities, [1, 1, 1, 1]) == ["7", "8", "6"]
+}
+
 type Few = Int where 0 <= it <= 3
 
 test "a notice is only late if none of its open hours has room left" (
