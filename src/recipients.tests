@@ -1,0 +1,83 @@
+import ./samples { hours }
+
+fn roster_of(rows: [Str]) -> Roster {
+  file = "phone,time_zone,quiet_from,quiet_until,name\n" + rows.join("\n")
+  read(file, ["name"], hours("21:00", "08:00"))
+}
+
+test "values are read exactly, and a recipient's own quiet hours are added to the run's" {
+  roster = roster_of([
+    `+12025550101,America/New_York,,," O""Neil, Zoë"`,
+    "+12025550102,America/New_York,12:00,14:00,Bo",
+    "+12025550103,America/New_York,,,Cy",
+  ])
+
+  expect roster.recipients[0]
+    == Recipient { row: 2, phone: "+12025550101", locality: 0, values: [` O"Neil, Zoë`] }
+  expect roster.recipients.map(recipient => recipient.locality) == [0, 1, 0]
+  expect roster.localities[0].quiet_hours == [hours("21:00", "08:00")]
+  expect roster.localities[1].quiet_hours == [hours("21:00", "08:00"), hours("12:00", "14:00")]
+}
+
+test "a bad row is an exception, and the rest are still read" {
+  (row, reason): (Str, Reason) = each(
+    ("2025550102,UTC,,,Bo", Reason.invalid_phone),
+    ("+1 202 555 0102,UTC,,,Bo", Reason.invalid_phone),
+    ("+1234567890123456,UTC,,,Bo", Reason.invalid_phone),
+    (",,,,", Reason.invalid_phone),
+    ("+12025550102,America/Gotham,,,Bo", Reason.unknown_time_zone),
+    ("+12025550102,EST,,,Bo", Reason.unknown_time_zone),
+    ("+12025550102,,,,Bo", Reason.unknown_time_zone),
+    ("+12025550102,UTC,22:00,,Bo", Reason.invalid_quiet_hours),
+    ("+12025550102,UTC,22:00,22:00,Bo", Reason.invalid_quiet_hours),
+    ("+12025550102,UTC,10pm,07:00,Bo", Reason.invalid_quiet_hours),
+    ("+12025550102,UTC,,,\u{a0}", Reason.blank_field),
+    ("+12025550101,UTC,,,Ann", Reason.duplicate_row),
+  )
+
+  roster = roster_of(["+12025550101,UTC,,,Ann", row, "+12025550101,UTC,,,Ann's son"])
+  expect roster.recipients.map(recipient => recipient.row) == [2, 4]
+  expect roster.exceptions == [Exception { row: 3, phone: row.cut(',').0, reason }]
+}
+
+test "a heading's case and spaces don't matter, nor a byte-order mark" {
+  file =
+    "\u{feff}Phone, Time_Zone,Quiet_From,QUIET_UNTIL,name\r\n+12025550101,UTC,12:00,13:00,Ann\r\n"
+  roster = read(file, ["Name"], hours("21:00", "08:00"))
+  expect roster.recipients[0].values == ["Ann"] and roster.localities[0].quiet_hours.size == 2
+}
+
+test "a file that can't be used as a whole is refused" {
+  file = each(
+    "",
+    "phone,time_zone\n",
+    "phone\n+12025550101",
+    "phone,time_zone,quiet_from\n+12025550101,UTC,21:00",
+    "phone,time_zone,Phone\n+12025550101,UTC,+12025550102",
+    "phone,time_zone\n+12025550101,UTC,Ann",
+    "phone,time_zone\n\"+12025550101,UTC",
+  )
+
+  expect count(file) fails error.Error { status: 400, .. }
+}
+
+test "a field that has no column is refused" {
+  expect read(
+    "phone,time_zone\n+12025550101,UTC",
+    ["name"],
+    hours("21:00", "08:00"),
+  ) fails error.Error { status: 400, .. }
+}
+
+test "the rows and the localities are limited" {
+  full = "phone,time_zone\n" + "a,b\n".repeat(100_000)
+  expect count(full) == 100_000
+  expect count(full + "a,b") fails error.Error { status: 400, .. }
+
+  rows = List.filled_by(
+    1_001,
+    at => "+12025550101,UTC,{(at / 60).zero_pad(2)}:{(at % 60).zero_pad(2)},23:00,Ann",
+  )
+  expect roster_of(rows[..1_000].map(row => row[..])).localities.size == 1_000
+  expect roster_of(rows.map(row => row[..])) fails error.Error { status: 400, .. }
+}
