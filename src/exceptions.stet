@@ -1,15 +1,15 @@
 // The recipients who won't get a notice, and why.
 import json { Json }
 
-pub table Reason | misses_deadline: Bool {
-  invalid_phone | false
-  unknown_time_zone | false
-  invalid_quiet_hours | false
-  blank_field | false
-  duplicate_row | false
-  unsupported_character | false
-  too_long | false
-  quiet_until_deadline | true
+pub table Reason              | misses_deadline: Bool {
+  invalid_phone               | false
+  unknown_time_zone           | false
+  invalid_quiet_hours         | false
+  blank_field                 | false
+  duplicate_row               | false
+  unsupported_character       | false
+  too_long                    | false
+  quiet_until_deadline        | true
   no_capacity_before_deadline | true
 }
 

@@ -1,0 +1,178 @@
+// Puts the parts together: every recipient gets a scheduled notice, or else an exception.
+import error
+import ./charsets { Money }
+import ./exceptions { Exception, Reason }
+import ./fitting { Fitted, Fitter, Unfit }
+import ./quiet { Span }
+import ./recipients { Recipient, Roster }
+import ./schedule { Demand }
+
+// These keep a plan small enough to be saved in one change.
+const max_text_bytes = 32 << 20
+const max_segments = 1_000_000
+
+pub data Notice {
+  row: Size,
+  phone: Text,
+  window: Span,
+  segments: List<Text>,
+  character_set: Text,
+  price_per_segment: Money,
+  forced_by: Char?,   // the first character that the carrier's first set lacks
+  version: Size,      // of the template, where 0 is the full wording
+  full_cost: Money?,  // without shortening, if it could be sent that way
+}
+
+pub fn Notice.cost(self) -> Money { @price_per_segment * @segments.size }
+
+// The notices are in order of sending, and the exceptions in the order of the file.
+pub data Plan { notices: List<Notice>, exceptions: List<Exception> }
+
+// The notice goes to the recipient's phone, and spells out one of the template's versions with the
+// recipient's own values.
+spec fn Notice.is_for(self, recipient: Recipient, fitter: Fitter) -> Bool {
+  @row == recipient.row
+    and @phone == recipient.phone
+    and @version < fitter.template.versions.size
+    and @segments.flat_map(segment => segment.bytes)
+      == fitter.template.versions[@version].pieces.flat_map(piece => piece.shown(recipient.values))
+}
+
+spec fn Notice.is_well_timed(self, recipient: Recipient, roster: Roster, period: Span) -> Bool {
+  recipient.locality < roster.localities.size
+    and roster.localities[recipient.locality].is_window(@window, period)
+}
+
+// The segments that are sent in a UTC hour.
+spec fn load(notices: [Notice], hour: Int) -> Int {
+  notices.sum(notice => if notice.window.from / 60 == hour { notice.segments.size } else { 0 })
+}
+
+// `room` has the segments that the carrier can still take in each hour of the period.
+pub fn make(roster: Roster, fitter: Fitter, period: Span, room: [Size]) -> Plan {
+  // There's one outcome for each row.
+  claim if succeeds {
+    result.notices.size + result.exceptions.size == roster.recipients.size + roster.exceptions.size
+  }
+
+  claim if succeeds {
+    every notice in result.notices {
+      any recipient in roster.recipients {
+        notice.is_for(recipient, fitter) and notice.is_well_timed(recipient, roster, period)
+      }
+    }
+  }
+
+  claim if succeeds {
+    every at, free in room { load(result.notices, period.hour() + at) <= free }
+  }
+
+  var exceptions = copy roster.exceptions
+  worded = fit_all(roster.recipients, fitter, edit exceptions)
+  demands = worded.map(it => it.demand)
+  slots = schedule.arrange(demands, roster.localities, period, room)
+
+  var notices = List<Notice>()
+  for at, each in worded {
+    invariant notices.size + exceptions.size + worded.size - at
+      == roster.recipients.size + roster.exceptions.size
+    invariant every notice in notices {
+      any recipient in roster.recipients {
+        notice.is_for(recipient, fitter) and notice.is_well_timed(recipient, roster, period)
+      }
+    }
+
+    invariant every hour: Int { load(notices, hour) == schedule.load(slots[..at], hour) }
+
+    recipient = roster.recipients[each.position]
+    match slots[at].placement {
+      :sent_in(window) => {
+        notice = notice_for(recipient, each.fitted, fitter, window)
+        prove notice.is_for(recipient, fitter)
+        prove notice.is_well_timed(recipient, roster, period)
+        notices.push(notice)
+      }
+      :always_quiet => exceptions.push(exception(recipient, :quiet_until_deadline))
+      :no_room => exceptions.push(exception(recipient, :no_capacity_before_deadline))
+    }
+  }
+
+  notices.sort_by(notice => notice.window.from)
+  exceptions.sort_by(it => it.row)
+  Plan { notices, exceptions }
+}
+
+// A notice that has its words, for the recipient at `position`, and still needs a time.
+data Worded { position: Size, fitted: Fitted, demand: Demand }
+
+spec fn Worded.is_right(self, recipients: [Recipient], fitter: Fitter) -> Bool {
+  @position < recipients.size
+    and fitter.is_true_fit(@fitted.best, recipients[@position].values)
+    and @demand.locality == recipients[@position].locality
+    and @demand.segments == @fitted.best.segments.size
+}
+
+fn fit_all(
+  recipients: [Recipient],
+  fitter: Fitter,
+  edit exceptions: List<Exception>,
+) -> List<Worded> {
+  claim if succeeds {
+    result.size + exceptions.size == recipients.size + old exceptions.size
+  }
+
+  claim if succeeds {
+    every each in result { each.is_right(recipients, fitter) }
+  }
+
+  var worded = List<Worded>(), text_bytes = 0, segment_count = 0
+  for position, recipient in recipients {
+    invariant worded.size + exceptions.size == position + old exceptions.size
+    invariant every each in worded { each.is_right(recipients, fitter) }
+
+    fitted = fitter.fit(recipient.values) catch unfit {
+      exceptions.push(exception(recipient, reason_for(unfit)))
+      continue
+    }
+
+    text_bytes += fitted.best.segments.sum(segment => segment.size)
+    segment_count += fitted.best.segments.size
+    if text_bytes > max_text_bytes or segment_count > max_segments {
+      fail error.conflict(
+        "a run has at most {max_segments} segments and {max_text_bytes} bytes of text, so split this one",
+        code: "run_too_large",
+      )
+    }
+
+    demand = Demand { locality: recipient.locality, segments: fitted.best.segments.size }
+    worded.push(Worded { position, fitted, demand })
+  }
+
+  worded
+}
+
+table reason_for(unfit: Unfit) -> Reason {
+  :unsupported_character => :unsupported_character
+  :too_long              => :too_long
+}
+
+fn exception(recipient: Recipient, reason: Reason) -> Exception {
+  Exception { row: recipient.row, phone: recipient.phone, reason }
+}
+
+fn notice_for(recipient: Recipient, fitted: Fitted, fitter: Fitter, window: Span) -> Notice {
+  best = fitted.best
+  set = fitter.encodings[best.encoding].set
+  Notice {
+    row: recipient.row,
+    phone: recipient.phone,
+    window,
+    segments: best.segments,
+    character_set: set.name,
+    price_per_segment: set.price_per_segment,
+    forced_by: best.segments.join("").chars
+      .first_where(character => not fitter.encodings[0].has(character)),
+    version: best.version,
+    full_cost: fitted.full_cost,
+  }
+}
