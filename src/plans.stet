@@ -24,6 +24,8 @@ pub data Notice {
 }
 
 pub fn Notice.cost(self) -> Money { @price_per_segment * @segments.size }
+pub fn Notice.send_at(self) -> Moment { quiet.moment(@window.from) }
+pub fn Notice.send_before(self) -> Moment { quiet.moment(@window.until) }
 
 // The notices are in order of sending, and the exceptions in the order of the file.
 pub data Plan { notices: List<Notice>, exceptions: List<Exception> }
