@@ -1,18 +1,69 @@
 // Who may do what. Handlers ask here, and don't test the caller themselves.
 import error
+import server/private_rows { Private, Reader }
+import server/store
+import ./runs { Run }
 import ./state { Duty, State }
 
-pub type Action = see_carriers | set_carrier
+pub type Action = see_carriers | set_carrier | list_runs | write_run | inspect_run | discard_run
 
 table may(duty: Duty, action: Action) -> Bool {
-  :author   | _             => true
-  :reviewer | :see_carriers => true
-  _         | _             => false
+  _                    | :list_runs                 => true
+  :author or :reviewer | :see_carriers or :inspect_run or :discard_run => true
+  :author              | :set_carrier or :write_run => true
+  _                    | _                          => false
 }
 
-// Fails with 403 unless the member's duty allows the action.
-pub fn permit(state: State, member: Str, action: Action) {
-  if not (state.duties.get(member) is some(duty) and may(duty, action)) {
-    fail error.forbidden("your duty doesn't allow that", code: "not_allowed")
+// Returns the member's duty, or fails with 403 if that doesn't allow the action.
+fn duty_for(state: State, member: Str, action: Action) -> Duty {
+  if state.duties.get(member) is some(duty) and may(duty, action) { return duty }
+  fail error.forbidden("your duty doesn't allow that", code: "not_allowed")
+}
+
+pub fn permit(state: State, member: Str, action: Action) { _ = duty_for(state, member, action) }
+
+fn may_see(duty: Duty, member: Str, run: Run) -> Bool {
+  match duty {
+    :author => run.author == member
+    :reviewer => true
+    :sender => false
   }
+}
+
+// Returns a page of the runs that the member may see, newest first.
+pub fn list_runs<T: Owned>(
+  state: State,
+  member: Str,
+  cursor: Str,
+  limit: Int,
+  to_item: fn(Text, Run) -> T,
+) -> store.Page<T> {
+  duty = duty_for(state, member, :list_runs)
+  state.runs.all().reversed().page(cursor, limit, (id, run) => {
+    if may_see(duty, member, run) { some(to_item(id, run)) } else { none }
+  })
+}
+
+// A run that the caller may work with. It's the only way to read its recipients' details.
+pub check OpenRun { pub readonly id: Text, pub readonly run: Run, reader: Reader }
+
+// A run that the member may not see gets 404, as if it didn't exist.
+pub fn open_run(state: State, member: Str, id: Str, action: Action) -> OpenRun {
+  claim if succeeds {
+    result.reader.owner == id and state.runs.get(id) == result.run
+  }
+
+  claim if succeeds {
+    duty = state.duties.get(member)
+    duty == :reviewer or (duty == :author and result.run.author == member)
+  }
+
+  duty = duty_for(state, member, action)
+  run = error.found(state.runs.get(id))
+  if not may_see(duty, member, run) { fail error.not_found() }
+  OpenRun { id, run, reader: private_rows.read_as(id) }
+}
+
+pub fn OpenRun.read<T: Copy + Owned>(self, stored: Private<T>) -> T {
+  stored.read(@reader) else panic("a run's rows are stored under its id")
 }

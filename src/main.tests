@@ -3,7 +3,8 @@
 import json
 import server/scenarios { Reply, TestClient, anonymous, as_user, kill, start }
 import ./carriers { Carrier }
-import ./samples
+import ./runs { Brief }
+import ./samples { at }
 
 fn with_server(scenario: fn()) {
   scenarios.run(main, settings: ["ADMIN_NAME=admin", "ADMIN_PASSWORD=admin password"], scenario)
@@ -87,5 +88,78 @@ test "a carrier that makes no sense is refused" with scenarios {
     expect ann.put("/carriers/acme", sent.replace("153", "161")).status() == 400
     expect ann.put("/carriers/acme", sent.replace("0.007500", "0.0000001")).status() == 400
     expect ann.get("/carriers").int_at("carriers.size") == 0
+  })
+}
+
+const header = "phone,time_zone,name,amount,date\n"
+
+const two_recipients = header
+  + "+447700900101,Europe/London,Ann,£12.50,5 March\n"
+  + "+12025550101,America/New_York,Zoë,\"$1,200.00\",5 March\n"
+
+// Returns the new run's path.
+fn draft(author: TestClient, file: Str = two_recipients, brief: Brief = samples.brief()) -> Text {
+  run = "/runs/" + author.post("/runs", json.encode(brief)).text_at("id")
+  expect author.put("{run}/recipients", file, :text).status() == 200
+  run
+}
+
+fn with_author(scenario: fn(TestClient)) {
+  with_server(() => {
+    ann = hire("ann", "author")
+    expect set_carrier(ann) == 204
+    scenario(ann)
+  })
+}
+
+test "an author drafts a run, rewrites it and discards it" with scenarios {
+  with_author(ann => {
+    run = draft(ann)
+    expect ann.put(run, json.encode(Brief { ..samples.brief(), title: "March" })).status() == 200
+
+    kill()
+    start([])
+    shown = ann.get(run)
+    expect shown.text_at("status") == "draft" and shown.text_at("brief.title") == "March"
+    expect shown.int_at("recipients") == 2 and shown.int_at("revision") == 3
+    expect ann.delete(run).status() == 204
+    expect ann.get(run).status() == 404
+  })
+}
+
+test "an author sees their own runs, and a reviewer sees all" with scenarios {
+  with_author(ann => {
+    (bo, rita) = (hire("bo", "author"), hire("rita", "reviewer"))
+    (anns, bos) = (draft(ann), draft(bo))
+    expect ann.get("/runs").int_at("runs.size") == 1
+    expect ann.get(bos).status() == 404 and ann.delete(bos).status() == 404
+    expect rita.put("{anns}/recipients", two_recipients, :text).status() == 403
+
+    first = rita.get("/runs?limit=1")
+    expect bos.ends_with(first.text_at("runs.0.id"))
+    expect anns.ends_with(rita.get("/runs?from={first.text_at("next")}").text_at("runs.0.id"))
+  })
+}
+
+test "a bad brief or file is refused, and the run stays as it was" with scenarios {
+  with_author(ann => {
+    (run, good) = (draft(ann), samples.brief())
+    bad_briefs = [
+      Brief { ..good, carrier: "nobody" },
+      Brief { ..good, template: [] },
+      Brief { ..good, deadline: good.starts_at + 59s },
+      Brief { ..good, deadline: good.starts_at + 31 * 24h + 1m },
+      Brief { ..good, starts_at: at("1969-12-31T23:00:00Z"), deadline: at("1970-01-01T01:00:00Z") },
+    ]
+
+    for brief in bad_briefs {
+      expect ann.post("/runs", json.encode(brief)).status() == 400
+      expect ann.put(run, json.encode(brief)).status() == 400
+    }
+
+    expect ann.put("{run}/recipients", header + "+447700900101,UTC", :text).status() == 400
+    latin_1 = concat([header, "+447700900101,UTC,Zo", [0xeb], ",1,2"])
+    expect ann.call_with_bytes("PUT", "{run}/recipients", latin_1).status() == 400
+    expect ann.get(run).int_at("revision") == 2
   })
 }

@@ -3,6 +3,8 @@ import time
 import ./carriers { Carrier }
 import ./charsets { CharacterSet, CharacterTable, CodeRange }
 import ./quiet { QuietHours, Span }
+import ./runs { Brief }
+import ./templates { Part }
 
 pub const gsm_basic = "@£$¥èéùìòÇ\nØø\rÅåΔ_ΦΓΛΩΠΨΣΘΞÆæßÉ !\"#¤%&'()*+,-./0123456789:;<=>?"
   + "¡ABCDEFGHIJKLMNOPQRSTUVWXYZÄÖÑÜ§¿abcdefghijklmnopqrstuvwxyzäöñüà"
@@ -51,4 +53,19 @@ pub fn at(timestamp: Str) -> Moment { time.parse(timestamp) else panic("that's a
 
 pub fn span(from: Str, until: Str) -> Span {
   Span { from: at(from).seconds() / 60, until: at(until).seconds() / 60 }
+}
+
+pub fn brief() -> Brief {
+  Brief {
+    title: "Payments due",
+    carrier: "acme",
+    template: [
+      Part { text: `Dear {name}, your payment of `, shorter: [`{name}: `] },
+      Part { text: `{amount} is due on {date}.` },
+      Part { text: " Thank you for banking with us.", optional: true },
+    ],
+    quiet_hours: hours("21:00", "08:00"),
+    starts_at: at("2027-03-01T12:00:00Z"),
+    deadline: at("2027-03-01T14:00:00Z"),
+  }
 }

@@ -31,3 +31,42 @@ test "only an author sets a carrier, and none is removed" {
   before.carriers.put("acme", samples.carrier())
   expect not is_allowed(before, "ann", state => state.carriers.remove("acme"))
 }
+
+fn with_run(take run: Run) -> State {
+  var state = with_staff()
+  state.carriers.put("acme", samples.carrier())
+  state.runs.put("r", run)
+  state
+}
+
+fn draft() -> Run { Run { author: "ann", brief: samples.brief() } }
+fn revised() -> Run { Run { ..draft(), revision: 2, recipients: 1 } }
+
+test "a run is written by its author, one revision at a time" {
+  before = with_run(draft())
+  expect is_allowed(before, "ann", state => state.runs.put("new", draft()))
+  expect not is_allowed(before, "rita", state => state.runs.put("new", Run {
+    ..draft(),
+    author: "rita",
+  }))
+
+  expect is_allowed(before, "ann", state => state.runs.put("r", revised()))
+  expect not is_allowed(before, "rita", state => state.runs.put("r", revised()))
+  expect not is_allowed(before, "ann", state => state.runs.put("r", Run {
+    ..revised(),
+    revision: 1,
+  }))
+
+  expect is_allowed(before, "rita", state => state.runs.remove("r"))
+  expect not is_allowed(before, "bo", state => state.runs.remove("r"))
+}
+
+test "a run's details only change with its revision" {
+  (owner, run) = (each("r", "other"), each(draft(), revised()))
+  allowed = is_allowed(with_run(draft()), "ann", state => {
+    state.runs.put("r", run)
+    state.uploads.put("r", Private(owner, Upload { file: "phone" }))
+  })
+
+  expect allowed == (owner == "r" and run.revision == 2)
+}

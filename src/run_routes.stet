@@ -1,0 +1,118 @@
+// The routes by which an author drafts a run.
+import error
+import json { Json }
+import server/http { Created, Reply, Request, Response, SignedIn }
+import server/private_rows { Private }
+import server/saved_state { Tx }
+import server/verbs { Verbs }
+import ./access
+import ./recipients
+import ./runs { Brief, Run }
+import ./state { database, State, Upload }
+
+const large = http.Options { cpu: 60s, time_limit: 10m, memory: 1 << 30 }
+
+pub fn add_routes(edit router: http.Router<Text>) {
+  router.read("GET /runs", list)
+  router.read("GET /runs/:id", show)
+
+  // allow(mass-assignment): the author supplies all of a brief
+  router.write("POST /runs", create)
+
+  // allow(mass-assignment): the author supplies all of a brief
+  router.write("PUT /runs/:id", rewrite)
+  router.write("DELETE /runs/:id", discard)
+  router.with(http.Options { ..large, max_body: recipients.max_file_bytes }, group => {
+    group.write("PUT /runs/:id/recipients", upload)
+  })
+}
+
+data RunResponse is Json {
+  id: Text,
+  status: Text,
+  revision: Int,
+  author: Text,
+  brief: Brief,
+  recipients: Size,
+}
+
+fn response(id: Str, run: Run) -> RunResponse {
+  Run { author, brief, recipients: count, revision, stage } = run
+  RunResponse { id, status: stage.name, revision, author, brief, recipients: count }
+}
+
+type PageSize = Int where 1 <= it <= 200
+data Wanted is http.Query { from: Text = "", limit: PageSize = 50 }
+data ListedRun { id: Text, title: Text, carrier: Text, status: Text }
+data RunsResponse { runs: List<ListedRun>, next: Text? }
+RunsResponse is Json { writes_null = true }
+
+fn list(caller: SignedIn<Text>, request: Request, wanted: Wanted) -> RunsResponse {
+  database.read(request, state => {
+    page = access.list_runs(state, caller.id, wanted.from, wanted.limit, (id, run) => {
+      ListedRun { id, title: run.brief.title, carrier: run.brief.carrier, status: run.stage.name }
+    })
+
+    RunsResponse { runs: page.items, next: page.next }
+  })
+}
+
+fn show(caller: SignedIn<Text>, request: Request, id: Str) -> RunResponse {
+  database.read(
+    request,
+    state => response(id, access.open_run(state, caller.id, id, :inspect_run).run),
+  )
+}
+
+fn create(caller: SignedIn<Text>, request: Request, brief: Brief) -> Response {
+  database.write(request, caller, (state, tx) => {
+    access.permit(state, tx.user_id, :write_run)
+    check_brief(state, brief)
+    (id, run) = (tx.new_id(), Run { author: tx.user_id, brief })
+    state.runs.insert(id, run)
+    Created(response(id, run)).respond()
+  })
+}
+
+fn check_brief(state: State, brief: Brief) {
+  brief.validate()
+  error.check(state.carriers.has(brief.carrier), "there's no such carrier", code: "unknown_carrier")
+}
+
+// Makes the run's next revision, which is a draft unless `change` says otherwise.
+fn revise(edit state: State, tx: Tx, id: Str, change: fn(edit Run)) -> Response {
+  var run = access.open_run(state, tx.user_id, id, :write_run).run
+  run.revision += 1
+  run.stage = :draft
+  change(edit run)
+  state.runs.put(id, run)
+  http.json_of(200, response(id, run))
+}
+
+fn rewrite(caller: SignedIn<Text>, request: Request, id: Str, brief: Brief) -> Response {
+  database.write(request, caller, (state, tx) => {
+    reply = revise(edit state, tx, id, run => run.brief = brief)
+    check_brief(state, brief)
+    reply
+  })
+}
+
+fn upload(caller: SignedIn<Text>, request: Request, id: Str, body: http.Body) -> Response {
+  access.permit(database.state(), caller.id, :write_run)
+  file = body.bytes.utf8() else fail error.bad_request("the file has to be in UTF-8")
+  count = request.compute(() => recipients.count(file))
+  database.write(request, caller, (state, tx) => {
+    reply = revise(edit state, tx, id, run => run.recipients = count)
+    state.uploads.put(id, Private(id, Upload { file }))
+    reply
+  })
+}
+
+fn discard(caller: SignedIn<Text>, request: Request, id: Str) -> Response {
+  database.write(request, caller, (state, tx) => {
+    _ = access.open_run(state, tx.user_id, id, :discard_run)
+    state.uploads.remove(id)
+    state.runs.remove(id)
+    http.empty(204)
+  })
+}
