@@ -1,7 +1,9 @@
 // These tests run the real server on a simulated network, disk and clock, which starts on Monday
 // 2027-03-01 just after 09:00 UTC.
 import json
-import server/scenarios { Reply, TestClient, anonymous, as_user, kill, start }
+import tasks
+import server/scenarios { Reply, TestClient, anonymous, as_user, kill, start, wait }
+import ./exceptions { Exception }
 import ./carriers { Carrier }
 import ./runs { Brief }
 import ./samples { at }
@@ -161,5 +163,89 @@ test "a bad brief or file is refused, and the run stays as it was" with scenario
     latin_1 = concat([header, "+447700900101,UTC,Zo", [0xeb], ",1,2"])
     expect ann.call_with_bytes("PUT", "{run}/recipients", latin_1).status() == 400
     expect ann.get(run).int_at("revision") == 2
+  })
+}
+
+fn prepare(author: TestClient, run: Str) -> Reply { author.post("{run}/prepare", "") }
+
+// Returns a file of recipients in London, whose notices each take one segment.
+fn londoners(count: Size) -> Text {
+  header
+    + List
+      .filled_by(count, i => "+4477009{i.zero_pad(5)},Europe/London,Ann,£{i},5 March\n")
+      .join("")
+}
+
+test "a reviewer inspects a prepared run's cost, notices and exceptions" with scenarios {
+  with_author(ann => {
+    rita = hire("rita", "reviewer")
+    run = draft(
+      ann,
+      two_recipients + "+12135550101,America/Los_Angeles,Bo,$1,5 March\n0,UTC,Cy,$1,5 March",
+    )
+    expect rita.get("{run}/notices").text_at("error") == "not_prepared"
+    expect prepare(rita, run).status() == 403
+    expect prepare(ann, run).text_at("status") == "prepared"
+
+    shown = rita.get(run)
+    expect shown.json_at("summary.quote") == `{"notices":2,"segments":2,"cost":0.015500}`
+    expect shown.int_at("summary.exceptions") == 2 and shown.int_at("summary.missing_deadline") == 1
+    expect rita.get("{run}/notices").json_at("items.1")
+      == `{"row":3,"phone":"+12025550101","send_at":"2027-03-01T13:00:00.000Z",`
+        + `"send_before":"2027-03-01T14:00:00.000Z","character_set":"UCS-2","forced_by":"ë",`
+        + `"shortened":true,`
+        + `"segments":["Zoë: $1,200.00 is due on 5 March. Thank you for banking with us."],`
+        + `"cost":0.008000}`
+
+    expect rita.get("{run}/exceptions").text_at("items.1.reason") == "invalid_phone"
+    expect rita.get("{run}/exceptions?missing_deadline=true").json_at("items")
+      == `[{"row":4,"phone":"+12135550101","reason":"quiet_until_deadline"}]`
+  })
+}
+
+test "pages cover a long list once, and a new plan replaces all of the old one" with scenarios {
+  with_author(ann => {
+    run = draft(ann, londoners(1_108))
+    expect prepare(ann, run).int_at("summary.missing_deadline") == 1_100
+    var rows = List<Int>(), from = "0"
+    while from != "null" {
+      page = ann.get("{run}/exceptions?limit=275&from={from}")
+      rows += json.decode<List<Exception>>(page.json_at("items")).map(it => Int(it.row))
+      from = page.json_at("next")
+    }
+
+    expect rows == List.filled_by(1_100, i => Int(i + 10))
+
+    edited = ann.put("{run}/recipients", two_recipients, :text)
+    expect edited.text_at("status") == "draft" and not edited.contains("summary")
+    expect prepare(ann, run).status() == 200
+    expect ann.get("{run}/exceptions").int_at("items.size") == 0
+    expect ann.get("{run}/notices").int_at("items.size") == 2
+  })
+}
+
+test "preparing needs recipients, their columns and a start that's still to come" with scenarios {
+  with_author(ann => {
+    empty = "/runs/" + ann.post("/runs", json.encode(samples.brief())).text_at("id")
+    expect prepare(ann, empty).text_at("error") == "no_recipients"
+
+    lacking = prepare(ann, draft(ann, "phone,time_zone,name,date\n+447700900101,UTC,Ann,5 March"))
+    expect lacking.text_at("error") == "missing_column" and lacking.text_at("field") == "amount"
+
+    run = draft(ann)
+    wait(3h)
+    expect prepare(ann, run).text_at("error") == "start_passed"
+  })
+}
+
+test "a plan is never saved for recipients who were replaced meanwhile" with scenarios {
+  with_author(ann => {
+    run = draft(ann)
+    _ = simulate(only: [], () => tasks.map_index(2, i => {
+      if i == 0 { prepare(ann, run) } else { ann.put("{run}/recipients", londoners(3), :text) }
+    }))
+
+    shown = ann.get(run)
+    expect shown.text_at("status") == "draft" or shown.int_at("summary.quote.notices") == 3
   })
 }

@@ -1,4 +1,4 @@
-// The routes by which an author drafts a run.
+// The routes by which an author drafts a run and prepares it.
 import error
 import json { Json }
 import server/http { Created, Reply, Request, Response, SignedIn }
@@ -6,8 +6,13 @@ import server/private_rows { Private }
 import server/saved_state { Tx }
 import server/verbs { Verbs }
 import ./access
+import ./carriers { Carrier }
+import ./fitting { Fitter }
+import ./plans
 import ./recipients
-import ./runs { Brief, Run }
+import ./runs { Brief, Prepared, Run }
+import ./summaries { Summary }
+import ./templates { Template }
 import ./state { database, State, Upload }
 
 const large = http.Options { cpu: 60s, time_limit: 10m, memory: 1 << 30 }
@@ -19,9 +24,13 @@ pub fn add_routes(edit router: http.Router<Text>) {
   // allow(mass-assignment): the author supplies all of a brief
   router.write("POST /runs", create)
 
-  // allow(mass-assignment): the author supplies all of a brief
-  router.write("PUT /runs/:id", rewrite)
-  router.write("DELETE /runs/:id", discard)
+  router.with(large, group => {
+    // allow(mass-assignment): the author supplies all of a brief
+    group.write("PUT /runs/:id", rewrite)
+    group.write("DELETE /runs/:id", discard)
+    group.write("POST /runs/:id/prepare", prepare)
+  })
+
   router.with(http.Options { ..large, max_body: recipients.max_file_bytes }, group => {
     group.write("PUT /runs/:id/recipients", upload)
   })
@@ -34,11 +43,22 @@ data RunResponse is Json {
   author: Text,
   brief: Brief,
   recipients: Size,
+  carrier: Carrier?,
+  summary: Summary?,
 }
 
 fn response(id: Str, run: Run) -> RunResponse {
-  Run { author, brief, recipients: count, revision, stage } = run
-  RunResponse { id, status: stage.name, revision, author, brief, recipients: count }
+  prepared = run.prepared()
+  RunResponse {
+    id,
+    status: run.stage.name,
+    revision: run.revision,
+    author: run.author,
+    brief: run.brief,
+    recipients: run.recipients,
+    carrier: prepared?.carrier,
+    summary: prepared?.summary,
+  }
 }
 
 type PageSize = Int where 1 <= it <= 200
@@ -79,12 +99,13 @@ fn check_brief(state: State, brief: Brief) {
   error.check(state.carriers.has(brief.carrier), "there's no such carrier", code: "unknown_carrier")
 }
 
-// Makes the run's next revision, which is a draft unless `change` says otherwise.
+// Makes the run's next revision, which is a draft with no plan unless `change` says otherwise.
 fn revise(edit state: State, tx: Tx, id: Str, change: fn(edit Run)) -> Response {
   var run = access.open_run(state, tx.user_id, id, :write_run).run
   run.revision += 1
   run.stage = :draft
   change(edit run)
+  state.remove_plan(id)
   state.runs.put(id, run)
   http.json_of(200, response(id, run))
 }
@@ -108,9 +129,46 @@ fn upload(caller: SignedIn<Text>, request: Request, id: Str, body: http.Body) ->
   })
 }
 
+// The plan is worked out before the change begins, so that other writers don't wait for it.
+fn prepare(caller: SignedIn<Text>, request: Request, id: Str) -> Response {
+  (run, file, carrier, room) = database.read(request, state => {
+    open = access.open_run(state, caller.id, id, :write_run)
+    stored = state.uploads.get(id)
+      else fail error.conflict("the run has no recipients", code: "no_recipients")
+    carrier = state.carrier_of(open.run)
+    period = open.run.brief.period()
+    room = List<Size>.filled(period.until.ceil_div(60) - period.hour(), carrier.segments_per_hour)
+    (open.run, open.read(stored).file, carrier, room)
+  })
+
+  brief = run.brief
+  if brief.starts_at < Clock.now() {
+    fail error.conflict("the run's start has passed, so give it a later one", code: "start_passed")
+  }
+
+  made = request.compute(() => {
+    template = Template(brief.template)
+    roster = recipients.read(file, template.fields, brief.quiet_hours)
+    plan = plans.make(roster, Fitter(template, carrier), brief.period(), room)
+    summary = summaries.summarize(plan, brief.template, template)
+    Frozen.of((plan, Prepared { carrier, summary }))
+  })
+
+  database.write(request, caller, (state, tx) => {
+    if state.runs.get(id)?.revision != run.revision {
+      fail error.conflict("the run changed while it was being prepared", code: "run_changed")
+    }
+
+    reply = revise(edit state, tx, id, revised => revised.stage = :prepared(made.1))
+    state.save_plan(id, made.0)
+    reply
+  })
+}
+
 fn discard(caller: SignedIn<Text>, request: Request, id: Str) -> Response {
   database.write(request, caller, (state, tx) => {
     _ = access.open_run(state, tx.user_id, id, :discard_run)
+    state.remove_plan(id)
     state.uploads.remove(id)
     state.runs.remove(id)
     http.empty(204)

@@ -1,7 +1,8 @@
 // A run of notices, from its draft to its release.
 import error
 import json { Json }
-import ./carriers { CarrierName }
+import ./carriers { Carrier, CarrierName }
+import ./summaries { Summary }
 import ./quiet { Minute, QuietHours, Span }
 import ./templates { Part, Template }
 
@@ -43,7 +44,10 @@ pub fn Brief.validate(self) {
   _ = Template(@template)
 }
 
-pub type Stage = draft
+// A plan's summary, and the carrier's tables as they were when it was made.
+pub data Prepared { carrier: Carrier, summary: Summary }
+
+pub type Stage = draft | prepared(Prepared)
 
 // The revision goes up whenever the brief, the recipients or the plan changes.
 pub data Run {
@@ -52,4 +56,11 @@ pub data Run {
   recipients: Size = 0,
   revision: Int = 1,
   stage: Stage = :draft,
+}
+
+pub fn Run.prepared(self) -> Prepared? {
+  match @stage {
+    :draft => none
+    :prepared(prepared) => prepared
+  }
 }

@@ -63,9 +63,14 @@ test "a run is written by its author, one revision at a time" {
 
 test "a run's details only change with its revision" {
   (owner, run) = (each("r", "other"), each(draft(), revised()))
+  kind = each(0..3)
   allowed = is_allowed(with_run(draft()), "ann", state => {
     state.runs.put("r", run)
-    state.uploads.put("r", Private(owner, Upload { file: "phone" }))
+    match kind {
+      0 => state.uploads.put("r", Private(owner, Upload { file: "phone" }))
+      1 => state.notices.put(("r", 0), Private(owner, Batch<Notice> { items: [] }))
+      else => state.exceptions.put(("r", 0), Private(owner, Batch<Exception> { items: [] }))
+    }
   })
 
   expect allowed == (owner == "r" and run.revision == 2)
