@@ -5,11 +5,19 @@ import server/store
 import ./runs { Run }
 import ./state { Duty, State }
 
-pub type Action = see_carriers | set_carrier | list_runs | write_run | inspect_run | discard_run
+pub type Action =
+  | see_carriers
+  | set_carrier
+  | list_runs
+  | write_run
+  | inspect_run
+  | discard_run
+  | release_run
 
 table may(duty: Duty, action: Action) -> Bool {
   _                    | :list_runs                 => true
   :author or :reviewer | :see_carriers or :inspect_run or :discard_run => true
+  :reviewer            | :release_run               => true
   :author              | :set_carrier or :write_run => true
   _                    | _                          => false
 }

@@ -249,3 +249,82 @@ test "a plan is never saved for recipients who were replaced meanwhile" with sce
     expect shown.text_at("status") == "draft" or shown.int_at("summary.quote.notices") == 3
   })
 }
+
+fn release(reviewer: TestClient, run: Str, revision: Int = 3) -> Reply {
+  reviewer.post("{run}/release", json.object().put("revision", revision).finish())
+}
+
+// Returns the path of a new run, which is prepared and at revision 3.
+fn prepared(author: TestClient, file: Str = two_recipients) -> Text {
+  run = draft(author, file)
+  expect prepare(author, run).status() == 200
+  run
+}
+
+test "a reviewer releases the revision that they saw, and then nothing changes it" with scenarios {
+  with_author(ann => {
+    (rita, run) = (hire("rita", "reviewer"), prepared(ann))
+    expect release(ann, run).status() == 403
+    expect ann.put("{run}/recipients", londoners(1), :text).status() == 200
+    expect release(rita, run).text_at("error") == "not_prepared"
+    expect prepare(ann, run).int_at("revision") == 5
+    expect release(rita, run).text_at("error") == "run_changed"
+    expect release(rita, run, 5).text_at("status") == "released"
+
+    refusals = [
+      release(rita, run, 5),
+      prepare(ann, run),
+      ann.put(run, json.encode(samples.brief())),
+      ann.put("{run}/recipients", londoners(2), :text),
+      rita.delete(run),
+    ]
+
+    expect refusals.all(reply => reply.text_at("error") == "released")
+  })
+}
+
+test "a plan that's empty or out of date isn't released" with scenarios {
+  with_author(ann => {
+    (rita, run) = (hire("rita", "reviewer"), prepared(ann))
+    expect release(rita, prepared(ann, header + "0,UTC,,,")).text_at("error") == "nothing_to_send"
+    expect set_carrier(ann, Carrier { ..samples.carrier(), currency: "EUR" }) == 204
+    expect release(rita, run).text_at("error") == "carrier_changed"
+    expect set_carrier(ann) == 204
+    wait(3h)
+    expect release(rita, run).text_at("error") == "start_passed"
+  })
+}
+
+test "two runs that are released at once can't both have the same hours" with scenarios {
+  with_author(ann => {
+    rita = hire("rita", "reviewer")
+    both = [prepared(ann, londoners(5)), prepared(ann, londoners(5))]
+    replies = simulate(only: [], () => tasks.map_index(2, i => release(rita, both[i])))
+    expect replies.count(reply => reply.status() == 200) == 1
+    loser = if replies[0].status() == 200 { 1 } else { 0 }
+    expect replies[loser].text_at("error") == "capacity_taken"
+
+    // Prepared again, it gets the three segments that are left, and lists the others as late.
+    again = prepare(ann, both[loser])
+    expect again.int_at("summary.quote.segments") == 3
+      and again.int_at("summary.missing_deadline") == 2
+    expect again.text_at("summary.first_send_at") == "2027-03-01T13:00:00.000Z"
+    expect release(rita, both[loser], 4).status() == 200
+
+    // A capacity that's now below what's booked leaves no room.
+    expect set_carrier(ann, Carrier { ..samples.carrier(), segments_per_hour: 3 }) == 204
+    expect ann.get(prepared(ann)).int_at("summary.missing_deadline") == 2
+  })
+}
+
+test "a release and an edit at once never release what wasn't seen" with scenarios {
+  with_author(ann => {
+    (rita, run) = (hire("rita", "reviewer"), prepared(ann))
+    replies = simulate(only: [], () => tasks.map_index(2, i => {
+      if i == 0 { release(rita, run) } else { prepare(ann, run) }
+    }))
+
+    expect replies.map(reply => reply.status()).sorted() == [200, 409]
+    expect (rita.get(run).text_at("status") == "released") == (replies[0].status() == 200)
+  })
+}

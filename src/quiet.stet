@@ -14,6 +14,11 @@ pub data Span { from: Minute, until: Minute }
 // The UTC hour that the span begins in, counted from 1970.
 pub fn Span.hour(self) -> Int { @from / 60 }
 
+// Returns when each UTC hour that the span touches begins.
+pub fn Span.hours(self) -> List<Moment> {
+  List.filled_by(@until.ceil_div(60) - @hour(), at => moment((@hour() + at) * 60))
+}
+
 const minutes_per_day = 1440
 
 pub type ClockTime = TimeOfDay where it.second == 0 and it.ms == 0, "has to be a whole minute"

@@ -1,5 +1,4 @@
 // The routes by which a reviewer inspects a run's notices and exceptions.
-import error
 import json { Json }
 import server/http { Request, SignedIn }
 import server/store
@@ -9,6 +8,7 @@ import ./charsets { Money }
 import ./exceptions { Exception }
 import ./plans { Notice }
 import ./state { batch_size, Batches, database }
+import ./runs
 
 pub fn add_routes(edit router: http.Router<Text>) {
   router.read("GET /runs/:id/notices", list_notices)
@@ -28,9 +28,7 @@ fn page<T: Copy + Owned + store.Row, Item: Owned>(
   limit: PageSize,
   to_item: fn(T) -> Item?,
 ) -> Page<Item> {
-  if open.run.stage is :draft {
-    fail error.conflict("the run isn't prepared", code: "not_prepared")
-  }
+  if open.run.stage is :draft { fail runs.not_prepared() }
 
   var items = List<Item>()
   for row in batches.all().under(open.id).from((open.id, from / batch_size)) {

@@ -1,4 +1,4 @@
-// The routes by which an author drafts a run and prepares it.
+// The routes by which a run is drafted, prepared and released.
 import error
 import json { Json }
 import server/http { Created, Reply, Request, Response, SignedIn }
@@ -10,7 +10,7 @@ import ./carriers { Carrier }
 import ./fitting { Fitter }
 import ./plans
 import ./recipients
-import ./runs { Brief, Prepared, Run }
+import ./runs { Brief, Prepared, Release, Run }
 import ./summaries { Summary }
 import ./templates { Template }
 import ./state { database, State, Upload }
@@ -24,6 +24,7 @@ pub fn add_routes(edit router: http.Router<Text>) {
   // allow(mass-assignment): the author supplies all of a brief
   router.write("POST /runs", create)
 
+  router.write("POST /runs/:id/release", release)
   router.with(large, group => {
     // allow(mass-assignment): the author supplies all of a brief
     group.write("PUT /runs/:id", rewrite)
@@ -45,6 +46,7 @@ data RunResponse is Json {
   recipients: Size,
   carrier: Carrier?,
   summary: Summary?,
+  release: Release?,
 }
 
 fn response(id: Str, run: Run) -> RunResponse {
@@ -58,6 +60,7 @@ fn response(id: Str, run: Run) -> RunResponse {
     recipients: run.recipients,
     carrier: prepared?.carrier,
     summary: prepared?.summary,
+    release: run.release(),
   }
 }
 
@@ -102,6 +105,7 @@ fn check_brief(state: State, brief: Brief) {
 // Makes the run's next revision, which is a draft with no plan unless `change` says otherwise.
 fn revise(edit state: State, tx: Tx, id: Str, change: fn(edit Run)) -> Response {
   var run = access.open_run(state, tx.user_id, id, :write_run).run
+  run.check_unreleased()
   run.revision += 1
   run.stage = :draft
   change(edit run)
@@ -133,12 +137,11 @@ fn upload(caller: SignedIn<Text>, request: Request, id: Str, body: http.Body) ->
 fn prepare(caller: SignedIn<Text>, request: Request, id: Str) -> Response {
   (run, file, carrier, room) = database.read(request, state => {
     open = access.open_run(state, caller.id, id, :write_run)
+    open.run.check_unreleased()
     stored = state.uploads.get(id)
       else fail error.conflict("the run has no recipients", code: "no_recipients")
-    carrier = state.carrier_of(open.run)
-    period = open.run.brief.period()
-    room = List<Size>.filled(period.until.ceil_div(60) - period.hour(), carrier.segments_per_hour)
-    (open.run, open.read(stored).file, carrier, room)
+    room = open.run.brief.period().hours().map(hour => state.room_for(open.run, hour))
+    (open.run, open.read(stored).file, state.carrier_of(open.run), room)
   })
 
   brief = run.brief
@@ -165,9 +168,22 @@ fn prepare(caller: SignedIn<Text>, request: Request, id: Str) -> Response {
   })
 }
 
+data Approval is Json { revision: Int }
+
+fn release(caller: SignedIn<Text>, request: Request, id: Str, approval: Approval) -> Response {
+  database.write(request, caller, (state, tx) => {
+    var run = access.open_run(state, tx.user_id, id, :release_run).run
+    prepared = run.check_release(approval.revision, state.carrier_of(run), tx.now)
+    state.book(run, prepared.summary.by_hour)
+    run.stage = :released(prepared, Release { reviewer: tx.user_id, at: tx.now })
+    state.runs.put(id, run)
+    http.json_of(200, response(id, run))
+  })
+}
+
 fn discard(caller: SignedIn<Text>, request: Request, id: Str) -> Response {
   database.write(request, caller, (state, tx) => {
-    _ = access.open_run(state, tx.user_id, id, :discard_run)
+    access.open_run(state, tx.user_id, id, :discard_run).run.check_unreleased()
     state.remove_plan(id)
     state.uploads.remove(id)
     state.runs.remove(id)

@@ -47,7 +47,10 @@ pub fn Brief.validate(self) {
 // A plan's summary, and the carrier's tables as they were when it was made.
 pub data Prepared { carrier: Carrier, summary: Summary }
 
-pub type Stage = draft | prepared(Prepared)
+pub data Release { reviewer: Text, at: Moment }
+pub Release is Json
+
+pub type Stage = draft | prepared(Prepared) | released(Prepared, Release)
 
 // The revision goes up whenever the brief, the recipients or the plan changes.
 pub data Run {
@@ -61,6 +64,62 @@ pub data Run {
 pub fn Run.prepared(self) -> Prepared? {
   match @stage {
     :draft => none
-    :prepared(prepared) => prepared
+    :prepared(prepared) | :released(prepared, _) => prepared
+  }
+}
+
+pub fn Run.release(self) -> Release? {
+  if @stage is :released(_, release) { release } else { none }
+}
+
+// Returns the run's plan if it may be released, and otherwise fails with 409. `revision` is the one
+// that the reviewer inspected, and `carrier` has the carrier's tables as they are now.
+pub fn Run.check_release(self, revision: Int, carrier: Carrier, now: Moment) -> Prepared {
+  // The reviewer saw this very plan, its prices still stand, and none of its times has passed.
+  claim succeeds
+    == (@stage is :prepared(plan)
+      and revision == @revision
+      and plan.carrier == carrier
+      and plan.summary.first_send_at is some(first)
+      and now <= first)
+
+  claim if succeeds { @stage == :prepared(result) }
+
+  @check_unreleased()
+  :prepared(prepared) = @stage else fail not_prepared()
+  if revision != @revision {
+    fail error.conflict(
+      "the run is now at revision {@revision}, so inspect that",
+      code: "run_changed",
+    )
+  }
+
+  if prepared.carrier != carrier {
+    fail error.conflict(
+      "the carrier's tables have changed, so prepare the run again",
+      code: "carrier_changed",
+    )
+  }
+
+  first_send_at = prepared.summary.first_send_at
+    else fail error.conflict("the run has no notice to send", code: "nothing_to_send")
+
+  if now > first_send_at {
+    fail error.conflict(
+      "the first notice was due at {first_send_at}, so the run needs a later start",
+      code: "start_passed",
+    )
+  }
+
+  prepared
+}
+
+pub fn not_prepared() -> error.Error {
+  error.conflict("the run isn't prepared", code: "not_prepared")
+}
+
+pub fn Run.check_unreleased(self) {
+  if @stage is :released(_, _) {
+    fail error.conflict("the run has been released", code: "released")
   }
 }

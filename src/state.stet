@@ -1,4 +1,5 @@
 // The stored data, and the rules that every change to it has to pass.
+import error
 import server/private_rows { Private }
 import server/saved_state { Tx }
 import server/store
@@ -6,6 +7,7 @@ import ./carriers { Carrier }
 import ./exceptions { Exception }
 import ./plans { Notice, Plan }
 import ./runs { Run }
+import ./summaries { HourTotal }
 
 // A member has one duty for good, so nobody both writes a run and releases it.
 pub type Duty = author | reviewer | sender
@@ -26,8 +28,9 @@ pub type Batches<T: Copy + Owned + store.Row> =
 
 // Recipients' details are large, so they're on disk. The owner of each such row is its run's id.
 pub type State {
-  pub duties: store.Table<Text, Duty> = store.Table(),       // by member
-  pub carriers: store.Table<Text, Carrier> = store.Table(),  // by name
+  pub duties: store.Table<Text, Duty> = store.Table(),           // by member
+  pub carriers: store.Table<Text, Carrier> = store.Table(),      // by name
+  pub booked: store.Table<(Text, Moment), Int> = store.Table(),  // segments, by carrier and hour
   pub runs: store.Table<Text, Run> = store.Table(),
   pub uploads: store.Table<Text, Private<Upload>, store.OnDisk> = store.Table(),  // by run
   pub notices: Batches<Notice> = store.Table(),
@@ -40,6 +43,29 @@ pub const database = saved_state.Database<State>.new()
 
 pub fn State.carrier_of(self, run: Run) -> Carrier {
   @carriers.get(run.brief.carrier) else panic("a carrier is never removed")
+}
+
+// The segments that released runs send through a carrier in the hour that begins at `hour`.
+fn State.booked_in(self, carrier: Str, hour: Moment) -> Int { @booked.get((carrier, hour)) else 0 }
+
+// Returns the segments that the run's carrier can still take in that hour. More than its capacity
+// may be booked, if that was lowered afterward.
+pub fn State.room_for(self, run: Run, hour: Moment) -> Size {
+  max(@carrier_of(run).segments_per_hour - @booked_in(run.brief.carrier, hour), 0)
+}
+
+// Takes a run's share of each hour, or fails with 409 if other runs have taken it first.
+pub fn State.book(edit self, run: Run, hours: [HourTotal]) {
+  for HourTotal { hour, total } in hours {
+    if total.segments > @room_for(run, hour) {
+      fail error.conflict(
+        "other runs have filled the hour from {hour}, so prepare this one again",
+        code: "capacity_taken",
+      )
+    }
+
+    @booked.put((run.brief.carrier, hour), @booked_in(run.brief.carrier, hour) + total.segments)
+  }
 }
 
 pub fn State.save_plan(edit self, id: Str, plan: Plan) {
@@ -63,7 +89,7 @@ pub State is saved_state.Stored {
 
   fn rules(before: State, after: State, edit tx: Tx) {
     // A new table won't compile until it's listed here.
-    State { duties, carriers, runs, uploads, notices, exceptions } = after
+    State { duties, carriers, booked, runs, uploads, notices, exceptions } = after
     duty = before.duties.get(tx.user_id)
 
     given_once =
@@ -74,9 +100,29 @@ pub State is saved_state.Stored {
       carriers.all_changes(before.carriers, (_, _, now) => duty == :author and now is not none)
     tx.guard_rule("only an author sets a carrier, and none is removed", by_author)
 
+    is_final = runs.all_old_rows(before.runs, run => run.release() is none)
+    tx.guard_rule("a released run never changes", is_final)
+
     by_the_right_member =
       runs.all_changes(before.runs, (_, was, now) => may_change(tx.user_id, duty, was, now))
-    tx.guard_rule("a run is written by its author, one revision at a time", by_the_right_member)
+    tx.guard_rule(
+      "a run is revised by its author, and released as it stands by a reviewer",
+      by_the_right_member,
+    )
+
+    is_booked = runs.all_changes(
+      before.runs,
+      (_, _, now) => now is not some(run) or books_its_hours(before, after, run),
+    )
+    tx.guard_rule("a release books the segments that it sends", is_booked)
+
+    within_capacity = booked.all_changes(before.booked, ((name, hour), _, now) => {
+      now is some(segments)
+        and carriers.get(name) is some(carrier)
+        and before.booked_in(name, hour) < segments <= carrier.segments_per_hour
+    })
+
+    tx.guard_rule("an hour's bookings only grow, and never past its capacity", within_capacity)
 
     in_a_revision = uploads.all_changes(
       before.uploads,
@@ -99,9 +145,23 @@ fn may_change(member: Str, duty: Duty?, was: Run?, now: Run?) -> Bool {
     (none, none) => true
     (none, some(run)) => duty == :author and run.author == member and run.stage is :draft
     (some(run), none) => run.author == member or duty == :reviewer
-    (some(earlier), some(run)) =>
-      earlier.author == member and run.author == member and run.revision == earlier.revision + 1
+    (some(earlier), some(run)) => match run.stage {
+      :released(prepared, release) => duty == :reviewer
+        and release.reviewer == member
+        and earlier.author != member
+        and earlier == Run { ..run, stage: :prepared(prepared) }
+      :draft | :prepared(_) =>
+        earlier.author == member and run.author == member and run.revision == earlier.revision + 1
+    }
   }
+}
+
+fn books_its_hours(before: State, after: State, run: Run) -> Bool {
+  :released(prepared, _) = run.stage else return true
+  name = run.brief.carrier
+  prepared.summary.by_hour.all(
+    it => after.booked_in(name, it.hour) == before.booked_in(name, it.hour) + it.total.segments
+  )
 }
 
 // Returns whether this change may save a row of the run's with that owner, or remove one if the

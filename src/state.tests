@@ -1,6 +1,9 @@
 // These tests break each rule in `State.rules` on purpose. The routes never do, so nothing else
 // would notice if a rule were weakened or removed.
+import ./runs { Prepared, Release }
 import ./samples
+import ./summaries { Summary, Total }
+import ./templates { Template }
 
 fn with_staff() -> State {
   var state = State {}
@@ -74,4 +77,61 @@ test "a run's details only change with its revision" {
   })
 
   expect allowed == (owner == "r" and run.revision == 2)
+}
+
+const noon = Moment.from_seconds(1_803_902_400)
+
+// A plan that sends three segments at noon.
+fn plan() -> Prepared {
+  nothing = summaries.summarize(
+    Plan { notices: [], exceptions: [] },
+    [],
+    Template(samples.brief().template),
+  )
+  by_hour: List<HourTotal> = [
+    HourTotal { hour: noon, total: Total { notices: 3, segments: 3, cost: 0.0225 } },
+  ]
+  Prepared { carrier: samples.carrier(), summary: Summary { ..nothing, by_hour } }
+}
+
+fn prepared() -> Run { Run { ..draft(), stage: :prepared(plan()) } }
+
+fn released(reviewer: Str) -> Run {
+  Run { ..draft(), stage: :released(plan(), Release { reviewer, at: noon }) }
+}
+
+fn may_release(before: State, member: Str, run: Run, booked: Int = 3) -> Bool {
+  is_allowed(before, member, state => {
+    state.runs.put("r", run)
+    state.booked.put(("acme", noon), booked)
+  })
+}
+
+test "only a reviewer releases a run, and only as it was prepared" {
+  expect may_release(with_run(prepared()), "rita", released("rita"))
+  expect not may_release(with_run(prepared()), "ann", released("ann"))
+  expect not may_release(with_run(prepared()), "bo", released("bo"))
+  expect not may_release(with_run(prepared()), "rita", released("bo"))
+  expect not may_release(with_run(prepared()), "rita", Run { ..released("rita"), revision: 2 })
+  expect not may_release(with_run(draft()), "rita", released("rita"))
+  expect not may_release(with_staff(), "ann", released("rita"))
+}
+
+test "a release books its segments, within the hour's capacity" {
+  var before = with_run(prepared())
+  expect not may_release(before, "rita", released("rita"), booked: 2)
+  before.booked.put(("acme", noon), 1)
+  expect may_release(before, "rita", released("rita"), booked: 4)
+  before.booked.put(("acme", noon), 2)
+  expect not may_release(before, "rita", released("rita"), booked: 5)
+  expect not is_allowed(before, "rita", state => state.booked.put(("acme", noon), 1))
+  expect not is_allowed(before, "rita", state => state.booked.remove(("acme", noon)))
+}
+
+test "a released run and its notices never change" {
+  var before = with_run(released("rita"))
+  before.notices.put(("r", 0), Private("r", Batch<Notice> { items: [] }))
+  expect not is_allowed(before, "ann", state => state.runs.put("r", revised()))
+  expect not is_allowed(before, "rita", state => state.runs.remove("r"))
+  expect not is_allowed(before, "ann", state => state.remove_plan("r"))
 }
