@@ -13,11 +13,13 @@ pub type Action =
   | inspect_run
   | discard_run
   | release_run
+  | fetch_outbox
 
 table may(duty: Duty, action: Action) -> Bool {
   _                    | :list_runs                 => true
   :author or :reviewer | :see_carriers or :inspect_run or :discard_run => true
   :reviewer            | :release_run               => true
+  :reviewer or :sender | :fetch_outbox              => true
   :author              | :set_carrier or :write_run => true
   _                    | _                          => false
 }
@@ -34,7 +36,7 @@ fn may_see(duty: Duty, member: Str, run: Run) -> Bool {
   match duty {
     :author => run.author == member
     :reviewer => true
-    :sender => false
+    :sender => run.stage is :released(_, _)
   }
 }
 
@@ -63,8 +65,12 @@ pub fn open_run(state: State, member: Str, id: Str, action: Action) -> OpenRun {
 
   claim if succeeds {
     duty = state.duties.get(member)
-    duty == :reviewer or (duty == :author and result.run.author == member)
+    duty == :reviewer
+      or (duty == :author and result.run.author == member)
+      or (duty == :sender and result.run.stage is :released(_, _))
   }
+
+  claim if succeeds and action is :release_run { state.duties.get(member) == :reviewer }
 
   duty = duty_for(state, member, action)
   run = error.found(state.runs.get(id))

@@ -14,7 +14,7 @@ import server/saved_state_disk
 import ./access
 import ./accounts
 import ./carrier_routes
-import ./review_routes
+import ./plan_routes
 import ./run_routes
 import ./state { admin_role, database }
 
@@ -25,7 +25,7 @@ fn add_routes(edit router: http.Router<Text>) {
   accounts.add_routes(edit router)
   carrier_routes.add_routes(edit router)
   run_routes.add_routes(edit router)
-  review_routes.add_routes(edit router)
+  plan_routes.add_routes(edit router)
   router.health("/healthz", () => true)
 }
 

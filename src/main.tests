@@ -2,7 +2,8 @@
 // 2027-03-01 just after 09:00 UTC.
 import json
 import tasks
-import server/scenarios { Reply, TestClient, anonymous, as_user, kill, start, wait }
+import server/scenarios { Reply, TestClient, anonymous, as_user, kill, power_loss, start, wait }
+import ./charsets { Money }
 import ./exceptions { Exception }
 import ./carriers { Carrier }
 import ./runs { Brief }
@@ -191,7 +192,9 @@ test "a reviewer inspects a prepared run's cost, notices and exceptions" with sc
     expect shown.json_at("summary.quote") == `{"notices":2,"segments":2,"cost":0.015500}`
     expect shown.int_at("summary.exceptions") == 2 and shown.int_at("summary.missing_deadline") == 1
     expect rita.get("{run}/notices").json_at("items.1")
-      == `{"row":3,"phone":"+12025550101","send_at":"2027-03-01T13:00:00.000Z",`
+      == `{"id":"`
+        + run.trim_prefix("/runs/")
+        + `-3","row":3,"phone":"+12025550101","send_at":"2027-03-01T13:00:00.000Z",`
         + `"send_before":"2027-03-01T14:00:00.000Z","character_set":"UCS-2","forced_by":"ë",`
         + `"shortened":true,`
         + `"segments":["Zoë: $1,200.00 is due on 5 March. Thank you for banking with us."],`
@@ -326,5 +329,50 @@ test "a release and an edit at once never release what wasn't seen" with scenari
 
     expect replies.map(reply => reply.status()).sorted() == [200, 409]
     expect (rita.get(run).text_at("status") == "released") == (replies[0].status() == 200)
+  })
+}
+
+data Line is json.Json { id: Text, phone: Text, send_at: Moment, segments: List<Text>, cost: Money }
+
+fn outbox(sender: TestClient, run: Str) -> List<Line> {
+  reply = sender.get("{run}/outbox")
+  expect reply.status() == 200
+  reply.body.lines().map(line => json.decode<Line>(line))
+}
+
+test "the sending system gets a file only once it's released, and nothing else" with scenarios {
+  with_author(ann => {
+    (rita, sam, run) = (hire("rita", "reviewer"), hire("sam", "sender"), prepared(ann))
+    expect sam.get("{run}/outbox").status() == 404 and sam.get("/runs").int_at("runs.size") == 0
+    expect rita.get("{run}/outbox").text_at("error") == "not_released"
+    expect release(sam, run).status() == 403
+    expect release(rita, run).status() == 200
+
+    expect run.ends_with(sam.get("/runs").text_at("runs.0.id"))
+    expect outbox(sam, run).map(line => line.phone) == ["+447700900101", "+12025550101"]
+    expect sam.get("{run}/exceptions").status() == 403 and ann.get("{run}/outbox").status() == 403
+  })
+}
+
+test "the file adds up to the quote, and outlasts new prices and a power failure" with scenarios {
+  with_author(ann => {
+    (rita, sam) = (hire("rita", "reviewer"), hire("sam", "sender"))
+    expect set_carrier(ann, Carrier { ..samples.carrier(), segments_per_hour: 600 }) == 204
+    run = prepared(
+      ann,
+      londoners(1_000) + "+12025550101,America/New_York,{"ë".repeat(80)},$1,5 March",
+    )
+    quote = release(rita, run).json_at("summary.quote")
+    expect quote == `{"notices":1001,"segments":1002,"cost":7.516000}`
+
+    lines = outbox(sam, run)
+    expect Set.of(lines.map(line => line.id)).size == 1_001 and lines.size == 1_001
+    expect lines.sum(line => line.segments.size) == 1_002 and lines.sum(line => line.cost) == 7.516
+    expect lines.map(line => line.send_at).is_sorted()
+
+    expect set_carrier(ann, Carrier { ..samples.carrier(), character_sets: [samples.ucs()] }) == 204
+    power_loss()
+    start([])
+    expect outbox(sam, run) == lines
   })
 }

@@ -1,4 +1,5 @@
-// The routes by which a reviewer inspects a run's notices and exceptions.
+// The routes that read a run's plan: its pages for a reviewer, and its file for the sending system.
+import error
 import json { Json }
 import server/http { Request, SignedIn }
 import server/store
@@ -13,6 +14,7 @@ import ./runs
 pub fn add_routes(edit router: http.Router<Text>) {
   router.read("GET /runs/:id/notices", list_notices)
   router.read("GET /runs/:id/exceptions", list_exceptions)
+  router.stream("GET /runs/:id/outbox", send_outbox)
 }
 
 type PageSize = Int where 1 <= it <= 1_000
@@ -48,6 +50,7 @@ fn page<T: Copy + Owned + store.Row, Item: Owned>(
 }
 
 data NoticeResponse is Json {
+  id: Text,  // the same in every download, so that the sending system can tell what it has sent
   row: Size,
   phone: Text,
   send_at: Moment,
@@ -59,8 +62,9 @@ data NoticeResponse is Json {
   cost: Money,
 }
 
-fn notice_response(notice: Notice) -> NoticeResponse {
+fn notice_response(run_id: Str, notice: Notice) -> NoticeResponse {
   NoticeResponse {
+    id: "{run_id}-{notice.row}",
     row: notice.row,
     phone: notice.phone,
     send_at: notice.send_at(),
@@ -83,7 +87,13 @@ fn list_notices(
 ) -> Page<NoticeResponse> {
   database.read(request, state => {
     open = access.open_run(state, caller.id, id, :inspect_run)
-    page(open, state.notices, wanted.from, wanted.limit, notice => some(notice_response(notice)))
+    page(
+      open,
+      state.notices,
+      wanted.from,
+      wanted.limit,
+      notice => some(notice_response(id, notice)),
+    )
   })
 }
 
@@ -106,5 +116,32 @@ fn list_exceptions(
         or wanted.missing_deadline == exception.reason.misses_deadline
       if is_wanted { some(exception) } else { none }
     })
+  })
+}
+
+// Sends a line of JSON for each notice. A released run never changes, so its batches can be read
+// one at a time, and a slow client holds nothing open.
+fn send_outbox(caller: SignedIn<Text>, edit out: http.Stream, request: Request, id: Str) {
+  var batch = outbox_batch(caller, request, id, 0)
+  out.send_with(http.download("outbox.jsonl", []), to => {
+    var number = 0
+    while batch is some(lines) {
+      to.add(lines)
+      number += 1
+      batch = outbox_batch(caller, request, id, number)
+    }
+  })
+}
+
+// Returns none after the last batch.
+fn outbox_batch(caller: SignedIn<Text>, request: Request, id: Str, number: Int) -> Text? {
+  database.read(request, state => {
+    open = access.open_run(state, caller.id, id, :fetch_outbox)
+    if open.run.release() is none {
+      fail error.conflict("the run isn't released", code: "not_released")
+    }
+
+    notices = open.read(try state.notices.get((id, number))).items
+    some(notices.map(notice => "{json.encode(notice_response(id, notice))}\n").join(""))
   })
 }
