@@ -2,6 +2,8 @@
 // 2027-03-01 just after 09:00 UTC.
 import json
 import tasks
+import server/access_test { Customer }
+import server/request_search
 import server/scenarios { Reply, TestClient, anonymous, as_user, kill, power_loss, start, wait }
 import ./charsets { Money }
 import ./exceptions { Exception }
@@ -375,4 +377,70 @@ test "the file adds up to the quote, and outlasts new prices and a power failure
     start([])
     expect outbox(sam, run) == lines
   })
+}
+
+// This runs many times, each with a different crash, power loss or disk fault.
+test "whatever fails, a run is released whole and books its hours once" with scenarios {
+  set_time_limit(3m)
+  with_author(ann => {
+    (rita, run) = (hire("rita", "reviewer"), draft(ann, londoners(5)))
+    (author, reviewer) =
+      (ann.with_header("idempotency-key", "k"), rita.with_header("idempotency-key", "k"))
+    reply = simulate(() => {
+      _ = prepare(author, run)
+      release(reviewer, run)
+    })
+
+    if reply.end is :status(200) { expect rita.get(run).text_at("status") == "released" }
+
+    // Clients that got no reply send the same requests again.
+    if rita.get(run).text_at("status") != "released" { expect prepare(author, run).status() == 200 }
+    expect release(reviewer, run).status() == 200
+    expect outbox(rita, run).size == 5
+    expect ann.get(prepared(ann, londoners(5))).int_at("summary.quote.segments") == 3
+  })
+}
+
+fn with_staff(scenario: fn()) {
+  with_server(() => {
+    _ = hire("rita", "reviewer")
+    _ = hire("sam", "sender")
+    scenario()
+  })
+}
+
+// Here a "customer" is an author, with one released run and one that's only prepared.
+fn set_up_author(name: Str) -> Customer {
+  (author, rita, sam) = (hire(name, "author"), log_in("rita"), log_in("sam"))
+  expect set_carrier(author, Carrier { ..samples.carrier(), segments_per_hour: 8 }) == 204
+  file = header + "+447700900101,Europe/London,{name},£1,5 March\n{name},UTC,{name},£2,5 March"
+  brief = Brief { ..samples.brief(), title: "{name}'s run" }
+  (waiting, sent) = (draft(author, file, brief), draft(author, file, brief))
+  expect author.put(waiting, json.encode(brief)).status() == 200
+  expect prepare(author, sent).status() == 200 and prepare(author, waiting).status() == 200
+  spare = log_in(name)
+  expect release(rita, sent).status() == 200
+
+  Customer {
+    people: [author],
+    staff: [rita, sam, log_in("admin")],
+    staff_only: ["/runs/:id/release", "/runs/:id/outbox", "/members/*"],
+    refused: [
+      (sam, "/* except /runs /runs/:id/outbox /login /logout /password /healthz"),
+      (rita, "PUT /*"),
+      (rita, "POST /runs/:id/prepare"),
+    ],
+    leavers: [(spare, spare.new_request("POST", "/logout", ""))],
+  }
+}
+
+test "each route keeps authors' runs apart" with scenarios {
+  set_time_limit(5m)
+  access_test.run(with_staff, set_up_author, [:shared("/carriers/*"), :shared_table("carriers")])
+}
+
+// This fails if a generated request breaks a rule in state.stet, causes a panic or gets a 500.
+test "no sequence of requests breaks a rule" (seed: request_search.Seed) with scenarios {
+  set_time_limit(5m)
+  request_search.run(with_staff, seed, set_up_author)
 }
