@@ -1,0 +1,145 @@
+#!/usr/bin/env python3
+"""Takes a run of the largest size through the built server, and checks its file independently."""
+import collections, datetime, decimal, json, os, pathlib, subprocess, time, urllib.request
+
+CARRIER = json.loads((pathlib.Path(__file__).parent.parent / "examples/carrier.json").read_text("utf-8"))
+BASIC, ESCAPED = (table["characters"] for table in CARRIER["character_sets"][0]["tables"])
+COUNT = 100_000
+
+# These zones have no summer time, so their offsets in minutes are known without a database.
+ZONES = [("Asia/Kathmandu", 345), ("Asia/Tokyo", 540), ("Pacific/Honolulu", -600), ("Africa/Lagos", 60)]
+NAMES = ["Ann Lee", "Zoë Marsh", "Jose\u0301 Silva", "李明", "Kim 😀😀😀", "Søren [Jr]", "O'Neil"]
+
+
+def start():
+    settings = {**os.environ, "ADMIN_NAME": "admin", "ADMIN_PASSWORD": "admin's long password"}
+    server = subprocess.Popen([os.environ["PROGRAM"]], env=settings, stdout=subprocess.PIPE)
+    assert server.stdout.readline(), "the server didn't start"
+    return server
+
+
+def send(token, method, path, body=None):
+    headers = {"Authorization": f"Bearer {token}"} if token else {}
+    if isinstance(body, dict):
+        body, headers["Content-Type"] = json.dumps(body), "application/json"
+    elif body is not None:
+        headers["Content-Type"] = "text/csv"
+    request = urllib.request.Request(os.environ["URL"] + path, body and body.encode(), headers, method=method)
+    began = time.monotonic()
+    with urllib.request.build_opener(urllib.request.ProxyHandler({})).open(request, timeout=600) as reply:
+        text = reply.read().decode()
+    print(f"{time.monotonic() - began:5.1f} s  {method} {path}", flush=True)
+    return text
+
+
+def parse(text):
+    return json.loads(text, parse_float=decimal.Decimal)
+
+
+def call(*args):
+    return parse(send(*args) or "null")
+
+
+def log_in(name):
+    return call(None, "POST", "/login", {"name": name, "password": f"{name}'s long password"})["token"]
+
+
+def hire(name, duty):
+    call(log_in("admin"), "POST", "/members", {"name": name, "password": f"{name}'s long password", "duty": duty})
+    return log_in(name)
+
+
+def person(i):
+    return f"+1555{i:07}", ZONES[i % len(ZONES)], NAMES[i % len(NAMES)], f"€{i}.00", f"{i % 28 + 1} March"
+
+
+def largest_file():
+    rows = ["phone,time_zone,name,amount,date,note"]
+    for i in range(COUNT):
+        phone, (zone, _), name, amount, date = person(i)
+        rows.append(f"{phone},{zone},{name},{amount},{date},{'x' * 108}")
+    file = "\n".join(rows)
+    assert 16_000_000 < len(file.encode()) <= 16 << 20
+    return file
+
+
+# Its wordings combine in 256 ways, and it lasts 31 days.
+def largest_brief(starts_at):
+    return {
+        "title": "Payments due",
+        "carrier": "acme",
+        "template": [
+            {"text": "Dear {name}, your payment of ", "shorter": ["{name}: "]},
+            {"text": "{amount} is due on {date}. We will never ask for your PIN, your password or a code."},
+            {"text": " Call the number on your card if you think that this notice is a mistake."},
+            *({"text": f" Offer {n}: ask us today{'!' * n}", "optional": True} for n in range(7)),
+        ],
+        "quiet_hours": {"from": "21:00", "until": "08:00"},
+        "starts_at": starts_at.isoformat(),
+        "deadline": (starts_at + datetime.timedelta(days=31)).isoformat(),
+    }
+
+
+def units(segment, character_set):
+    if character_set == "UCS-2":
+        return len(segment.encode("utf-16-le")) // 2
+    return sum(1 if character in BASIC else {character: 2 for character in ESCAPED}[character] for character in segment)
+
+
+def check_notice(notice, starts_at):
+    phone, (_, offset), name, amount, date = person(notice["row"] - 2)
+    segments, text = notice["segments"], "".join(notice["segments"])
+    required = f"{amount} is due on {date}. We will never ask for your PIN, your password or a code. Call the"
+    assert notice["phone"] == phone
+    assert text.startswith((f"Dear {name}, your payment of {required}", f"{name}: {required}")), text
+
+    single, multipart = {"GSM-7": (160, 153), "UCS-2": (70, 67)}[notice["character_set"]]
+    assert all(units(it, notice["character_set"]) <= (multipart if segments[1:] else single) for it in segments)
+    assert notice["cost"] == len(segments) * decimal.Decimal("0.0075")
+
+    first, end = (datetime.datetime.fromisoformat(notice[key].replace("Z", "+00:00")) for key in ("send_at", "send_before"))
+    assert starts_at <= first < end <= starts_at + datetime.timedelta(days=31)
+    for moment in first, end - datetime.timedelta(seconds=1):
+        assert 8 <= (moment + datetime.timedelta(minutes=offset)).hour < 21
+
+
+def main():
+    starts_at = datetime.datetime.now(datetime.timezone.utc).replace(second=0, microsecond=0) + datetime.timedelta(days=1)
+    server = start()
+    try:
+        ann, rita, sam = hire("ann", "author"), hire("rita", "reviewer"), hire("sam", "sender")
+
+        # This capacity is a little too low, so that some notices miss the deadline.
+        call(ann, "PUT", "/carriers/acme", {**CARRIER, "segments_per_hour": 320})
+        run = "/runs/" + call(ann, "POST", "/runs", largest_brief(starts_at))["id"]
+        call(ann, "PUT", f"{run}/recipients", largest_file())
+        call(ann, "POST", f"{run}/prepare")
+        revision = call(ann, "POST", f"{run}/prepare")["revision"]
+        quote = call(rita, "POST", f"{run}/release", {"revision": revision})["summary"]["quote"]
+
+        server.kill()
+        server.wait()
+        server = start()
+        notices = [parse(line) for line in send(sam, "GET", f"{run}/outbox").split("\n")[:-1]]
+        late, position = [], 0
+        while position is not None:
+            page = call(rita, "GET", f"{run}/exceptions?missing_deadline=true&limit=1000&from={position}")
+            late, position = late + page["items"], page["next"]
+
+        server.terminate()
+        assert server.wait(60) == 0
+    finally:
+        server.kill()
+
+    assert 0 < len(late) < COUNT // 10, len(late)
+    assert sorted(it["row"] for it in notices + late) == list(range(2, COUNT + 2))
+    assert quote["cost"] == sum(notice["cost"] for notice in notices)
+    by_hour = collections.Counter()
+    for notice in notices:
+        check_notice(notice, starts_at)
+        by_hour[notice["send_at"][:13]] += len(notice["segments"])
+    assert max(by_hour.values()) == 320 and sum(by_hour.values()) == quote["segments"]
+
+
+if __name__ == "__main__":
+    main()
