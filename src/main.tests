@@ -444,3 +444,14 @@ test "no sequence of requests breaks a rule" (seed: request_search.Seed) with sc
   set_time_limit(5m)
   request_search.run(with_staff, seed, set_up_author)
 }
+
+test "a long file is stored in pieces, and a short one replaces them all" with scenarios {
+  with_author(ann => {
+    run = prepared(ann, header + "+447700900101,UTC,{"€".repeat(200_000)},£1,5 March")
+    expect ann.get("{run}/exceptions").text_at("items.0.reason") == "too_long"
+    expect ann.put("{run}/recipients", londoners(1), :text).status() == 200
+    summary = prepare(ann, run)
+    expect summary.int_at("summary.quote.notices") == 1
+      and summary.int_at("summary.exceptions") == 0
+  })
+}

@@ -2,10 +2,9 @@
 import error
 import json { Json }
 import server/http { Created, Reply, Request, Response, SignedIn }
-import server/private_rows { Private }
 import server/saved_state { Tx }
 import server/verbs { Verbs }
-import ./access
+import ./access { OpenRun }
 import ./carriers { Carrier }
 import ./fitting { Fitter }
 import ./plans
@@ -13,7 +12,7 @@ import ./recipients
 import ./runs { Brief, Prepared, Release, Run }
 import ./summaries { Summary }
 import ./templates { Template }
-import ./state { database, State, Upload }
+import ./state { database, State }
 
 const large = http.Options { cpu: 60s, time_limit: 10m, memory: 1 << 30 }
 
@@ -128,9 +127,15 @@ fn upload(caller: SignedIn<Text>, request: Request, id: Str, body: http.Body) ->
   count = request.compute(() => recipients.count(file))
   database.write(request, caller, (state, tx) => {
     reply = revise(edit state, tx, id, run => run.recipients = count)
-    state.uploads.put(id, Private(id, Upload { file }))
+    state.save_upload(id, file)
     reply
   })
+}
+
+fn uploaded_file(state: State, open: OpenRun) -> Text {
+  var bytes = List<u8>()
+  for row in state.uploads.all().under(open.id) { bytes.append(open.read(row.value()).bytes) }
+  bytes.into_text() else panic("the file was checked when it was uploaded")
 }
 
 // The plan is worked out before the change begins, so that other writers don't wait for it.
@@ -138,10 +143,12 @@ fn prepare(caller: SignedIn<Text>, request: Request, id: Str) -> Response {
   (run, file, carrier, room) = database.read(request, state => {
     open = access.open_run(state, caller.id, id, :write_run)
     open.run.check_unreleased()
-    stored = state.uploads.get(id)
-      else fail error.conflict("the run has no recipients", code: "no_recipients")
+    if open.run.recipients == 0 {
+      fail error.conflict("the run has no recipients", code: "no_recipients")
+    }
+
     room = open.run.brief.period().hours().map(hour => state.room_for(open.run, hour))
-    (open.run, open.read(stored).file, state.carrier_of(open.run), room)
+    (open.run, uploaded_file(state, open), state.carrier_of(open.run), room)
   })
 
   brief = run.brief
@@ -185,7 +192,7 @@ fn discard(caller: SignedIn<Text>, request: Request, id: Str) -> Response {
   database.write(request, caller, (state, tx) => {
     access.open_run(state, tx.user_id, id, :discard_run).run.check_unreleased()
     state.remove_plan(id)
-    state.uploads.remove(id)
+    state.remove_upload(id)
     state.runs.remove(id)
     http.empty(204)
   })

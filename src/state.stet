@@ -15,8 +15,9 @@ pub type Duty = author | reviewer | sender
 // The library's role for those who manage accounts. They have no duty.
 pub const admin_role = 1
 
-// The recipients' file, as the author sent it.
-pub data Upload { file: Text }
+// A piece of the recipients' file, as the author sent it. It may end inside a character.
+pub data Upload { bytes: List<u8> }
+const upload_bytes = 256 << 10
 
 // A run's long list is stored in batches, by the run's id and the batch's number. All but the last
 // are full, so changing `batch_size` would misplace the pages of runs that are already saved.
@@ -32,7 +33,7 @@ pub type State {
   pub carriers: store.Table<Text, Carrier> = store.Table(),      // by name
   pub booked: store.Table<(Text, Moment), Int> = store.Table(),  // segments, by carrier and hour
   pub runs: store.Table<Text, Run> = store.Table(),
-  pub uploads: store.Table<Text, Private<Upload>, store.OnDisk> = store.Table(),  // by run
+  pub uploads: store.Table<(Text, Int), Private<Upload>, store.OnDisk> = store.Table(),
   pub notices: Batches<Notice> = store.Table(),
   pub exceptions: Batches<Exception> = store.Table(),
 }
@@ -67,6 +68,15 @@ pub fn State.book(edit self, run: Run, hours: [HourTotal]) {
     @booked.put((run.brief.carrier, hour), @booked_in(run.brief.carrier, hour) + total.segments)
   }
 }
+
+pub fn State.save_upload(edit self, id: Str, file: [u8]) {
+  @remove_upload(id)
+  for number, bytes in file.chunks(upload_bytes).list() {
+    @uploads.insert((id, number), Private(id, Upload { bytes }))
+  }
+}
+
+pub fn State.remove_upload(edit self, id: Str) { _ = @uploads.remove_range(:under(id)) }
 
 pub fn State.save_plan(edit self, id: Str, plan: Plan) {
   save_batches(edit @notices, id, plan.notices)
@@ -126,7 +136,7 @@ pub State is saved_state.Stored {
 
     in_a_revision = uploads.all_changes(
       before.uploads,
-      (id, _, now) => is_revised(before, after, id, now?.owner),
+      ((id, _), _, now) => is_revised(before, after, id, now?.owner),
     )
       and notices.all_changes(
         before.notices,

@@ -70,7 +70,7 @@ test "a run's details only change with its revision" {
   allowed = is_allowed(with_run(draft()), "ann", state => {
     state.runs.put("r", run)
     match kind {
-      0 => state.uploads.put("r", Private(owner, Upload { file: "phone" }))
+      0 => state.uploads.put(("r", 0), Private(owner, Upload { bytes: [] }))
       1 => state.notices.put(("r", 0), Private(owner, Batch<Notice> { items: [] }))
       else => state.exceptions.put(("r", 0), Private(owner, Batch<Exception> { items: [] }))
     }
