@@ -12,6 +12,7 @@ pub type Fitter {
   max_segments: Int,
   // By encoding and then version, the units that the template's own words take.
   word_units: List<List<Int?>>,
+  field_counts: List<Int>,  // how often each field appears, which is the same in every version
 }
 
 pub fn Fitter.new(template: Template, carrier: Carrier) -> Fitter {
@@ -19,7 +20,11 @@ pub fn Fitter.new(template: Template, carrier: Carrier) -> Fitter {
   blanks = List<Text>.filled(template.fields.size, "")
   words = template.versions.map(version => version.render(blanks))
   word_units = encodings.map(encoding => words.map(text => encoding.measure(text)))
-  Fitter { template, encodings, max_segments: carrier.max_segments, word_units }
+  field_counts = List<Int>.filled_by(
+    template.fields.size,
+    at => template.versions[0].pieces.count(piece => piece == :field(at)),
+  )
+  Fitter { template, encodings, max_segments: carrier.max_segments, word_units, field_counts }
 }
 
 // `full_cost` is the cost without shortening, if the full wording can be sent at all.
@@ -42,8 +47,7 @@ pub fn Fitter.fit(self, values: [Text]) -> Fitted {
   // The segments spell out one of the template's versions, and each of them is paid for.
   claim if succeeds { @is_true_fit(result.best, values) }
 
-  // Every version has the same fields, so they're measured once.
-  field_units = @encodings.map(encoding => measure_fields(encoding, @template.versions[0], values))
+  field_units = @encodings.map(encoding => @measure_fields(encoding, values))
   var best: Fit? = none, full_cost: Money? = none, problem = Unfit.unsupported_character
   for version, wording in @template.versions {
     invariant if best is some(fit) { @is_true_fit(fit, values) }
@@ -74,11 +78,8 @@ fn Fitter.would_win(self, encoding: Encoding, segment_count: Int, best: Fit?) ->
   encoding.cost(segment_count) < rival.cost
 }
 
-fn measure_fields(encoding: Encoding, version: Version, values: [Text]) -> Int? {
+fn Fitter.measure_fields(self, encoding: Encoding, values: [Text]) -> Int? {
   var total = 0
-  for piece in version.pieces {
-    if piece is :field(at) { total += try encoding.measure(values[at]) }
-  }
-
+  for at, count in @field_counts { total += count * (try encoding.measure(values[at])) }
   total
 }

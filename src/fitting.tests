@@ -39,6 +39,11 @@ test "a value is never cut or respelled to make it fit" {
   expect reminder().fit(["李", "$12.50"]) fails :unsupported_character
 }
 
+test "a huge value is measured once, however often it's used" {
+  fitter = Fitter(Template([Part { text: `{n}`.repeat(3_000) }]), samples.carrier())
+  expect fitter.fit(["a".repeat(4_000_000)]) fails :too_long
+}
+
 table Glyph | shown: Str {
   plain     | "a"
   long      | "bbbb"
