@@ -12,9 +12,12 @@ import ./state { batch_size, Batches, database }
 import ./runs
 
 pub fn add_routes(edit router: http.Router<Text>) {
-  router.read("GET /runs/:id/notices", list_notices)
-  router.read("GET /runs/:id/exceptions", list_exceptions)
-  router.stream("GET /runs/:id/outbox", send_outbox)
+  // One page or batch may hold all of a run's text, which JSON's escapes can make six times larger.
+  router.with(http.Options { cpu: 10s, memory: 1 << 30 }, group => {
+    group.read("GET /runs/:id/notices", list_notices)
+    group.read("GET /runs/:id/exceptions", list_exceptions)
+    group.stream("GET /runs/:id/outbox", send_outbox)
+  })
 }
 
 type PageSize = Int where 1 <= it <= 1_000
@@ -125,8 +128,8 @@ fn send_outbox(caller: SignedIn<Text>, edit out: http.Stream, request: Request, 
   var batch = outbox_batch(caller, request, id, 0)
   out.send_with(http.download("outbox.jsonl", []), to => {
     var number = 0
-    while batch is some(lines) {
-      to.add(lines)
+    while batch is some(notices) {
+      for notice in notices { to.add("{json.encode(notice_response(id, notice))}\n") }
       number += 1
       batch = outbox_batch(caller, request, id, number)
     }
@@ -134,14 +137,13 @@ fn send_outbox(caller: SignedIn<Text>, edit out: http.Stream, request: Request, 
 }
 
 // Returns none after the last batch.
-fn outbox_batch(caller: SignedIn<Text>, request: Request, id: Str, number: Int) -> Text? {
+fn outbox_batch(caller: SignedIn<Text>, request: Request, id: Str, number: Int) -> List<Notice>? {
   database.read(request, state => {
     open = access.open_run(state, caller.id, id, :fetch_outbox)
     if open.run.release() is none {
       fail error.conflict("the run isn't released", code: "not_released")
     }
 
-    notices = open.read(try state.notices.get((id, number))).items
-    some(notices.map(notice => "{json.encode(notice_response(id, notice))}\n").join(""))
+    some(open.read(try state.notices.get((id, number))).items)
   })
 }

@@ -103,6 +103,18 @@ def check_notice(notice, starts_at):
         assert 8 <= (moment + datetime.timedelta(minutes=offset)).hour < 21
 
 
+# JSON takes six bytes for each of these characters, so 31 MB of text makes a file of 187 MB.
+def check_longest_notices(ann, rita, starts_at):
+    roomy = {**CARRIER["character_sets"][1], "single_segment_units": 10_000, "multipart_segment_units": 10_000}
+    call(ann, "PUT", "/carriers/roomy", {**CARRIER, "max_segments": 255, "character_sets": [roomy]})
+    brief = {**largest_brief(starts_at), "carrier": "roomy", "template": [{"text": "{a}{a}{a}"}]}
+    run = "/runs/" + call(ann, "POST", "/runs", brief)["id"]
+    rows = "".join(f"+1555{i:07},UTC,{chr(1) * 800_000}\n" for i in range(13))
+    call(ann, "PUT", f"{run}/recipients", "phone,time_zone,a\n" + rows)
+    call(rita, "POST", f"{run}/release", {"revision": call(ann, "POST", f"{run}/prepare")["revision"]})
+    assert send(rita, "GET", f"{run}/outbox").count("\\u0001") == 13 * 2_400_000
+
+
 def main():
     starts_at = datetime.datetime.now(datetime.timezone.utc).replace(second=0, microsecond=0) + datetime.timedelta(days=1)
     server = start()
@@ -126,6 +138,7 @@ def main():
             page = call(rita, "GET", f"{run}/exceptions?missing_deadline=true&limit=1000&from={position}")
             late, position = late + page["items"], page["next"]
 
+        check_longest_notices(ann, rita, starts_at)
         server.terminate()
         assert server.wait(60) == 0
     finally:
