@@ -3,8 +3,12 @@
 ## Open questions about the spec
 - **May an optional phrase hold a name, an amount or a date?** Dropping it would take that value out
   of the notice, so such a template is refused.
+- **What about an amount or a date that's typed into the template itself?** Only fields and required
+  parts are protected. In a part that the author made optional or gave shorter wordings, typed text is
+  ordinary words, so put such a value in a required part.
 - **What does "hourly capacity" count?** Here it's segments in each UTC clock hour, for one carrier,
-  shared by all the runs that are released to it. It isn't a rolling 60 minutes.
+  shared by all the runs that are released to it. It isn't a rolling 60 minutes, and an hour that's
+  only partly open still has its whole capacity.
 - **What's a "character"?** Here it's what a reader sees as one, so a letter stays in the same
   segment as its combining accent, and a joined emoji stays whole.
 - **Who approves a shorter wording?** The author lists it in the template, and the reviewer accepts
@@ -20,3 +24,32 @@
 6. Only what a reviewer saw and released is sent, and a released file never changes.
 7. Recipients' details are seen only by the run's author, by reviewers and, once they're released,
    by the sending system.
+
+## Other rules that a user would notice
+- A notice is shortened only if that makes it cheaper, or it can't be sent otherwise. Among equally
+  cheap versions, the one that drops fewest parts wins, and then the one with the earliest wordings.
+- A shorter wording has to have the same fields as the full one, in the same order.
+- Values are sent exactly as they were uploaded. They're never trimmed, normalized or stripped of accents.
+- The cheapest character set that has all of a notice's characters is used, or the first in a tie.
+  `forced_by` is the first character that the carrier's first set lacks.
+- A carrier is refused if a set lists a character twice, or `max_segments` is over `segments_per_hour`.
+- Any author may replace a carrier's tables. Runs that are already released keep their price and hours.
+- Quiet hours include `from` and not `until`. They're whole minutes, and the two can't be equal.
+- The start is rounded up to a whole minute, and the deadline down.
+- A notice's segments all go in one hour. Earlier rows are served first, and get the earliest hour with
+  room. If that leaves some late, the least wanted hours are tried first, and that schedule is kept if
+  it leaves fewer late. It isn't always the best one possible.
+- A row becomes an exception for one of these reasons: `invalid_phone`, `blank_field`, `duplicate_row`,
+  `unknown_time_zone`, `invalid_quiet_hours`, `unsupported_character`, `too_long`,
+  `quiet_until_deadline` or `no_capacity_before_deadline`. It isn't charged for or sent, and doesn't
+  stop a release. Its `row` is the number that a spreadsheet shows.
+- A row is a duplicate only if every cell matches an earlier row's, so one phone may get several notices.
+- A time zone is UTC or has a slash. Names such as EST are refused, since they ignore summer time.
+- Column names ignore ASCII case and the spaces around them.
+- Each edit, upload or preparation makes a new revision. An edit or an upload makes the run a draft again.
+- A run can't be prepared once its start has passed.
+- Capacity is booked at release, and not before. A release is refused if another run has taken its
+  room, the carrier's tables have changed, its first notice is overdue, or it has no notices.
+- A release can't be undone, and a released run is kept for good.
+- A member's duty never changes. An admin has none, but chooses each first password and could add
+  accounts for themselves, so the split between author and reviewer trusts the admin.
