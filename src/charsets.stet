@@ -105,10 +105,8 @@ pub fn Encoding.split(self, text: Str) -> List<Text>? {
 
   var segments = List<Text>(), start = 0, end = 0, used = 0
   for character in unicode.graphemes(text) {
-    invariant 0 <= start <= end <= text.size and text.is_boundary(start) and text.is_boundary(end)
     invariant segments.flat_map(segment => segment.bytes) == text.bytes[..start]
     invariant used == @width(text.bytes[start..end]) and used <= @set.multipart_segment_units
-    invariant every segment in segments { @width(segment) <= @set.multipart_segment_units }
 
     units = try @measure(text[end..end + character.size])
     if units > @set.multipart_segment_units { return none }

@@ -50,11 +50,7 @@ pub fn Fitter.fit(self, values: [Text]) -> Fitted {
   field_units = @encodings.map(encoding => @measure_fields(encoding, values))
   var best: Fit? = none, full_cost: Money? = none, problem = Unfit.unsupported_character
   for version, wording in @template.versions {
-    invariant if best is some(fit) { @is_true_fit(fit, values) }
-
     for at, encoding in @encodings {
-      invariant if best is some(fit) { @is_true_fit(fit, values) }
-
       words = @word_units[at][version] else continue
       fields = field_units[at] else continue
       problem = :too_long

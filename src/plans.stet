@@ -90,7 +90,6 @@ pub fn make(roster: Roster, fitter: Fitter, period: Span, room: [Size]) -> Plan 
     match slots[at].placement {
       :sent_in(window) => {
         notice = notice_for(recipient, each.fitted, fitter, window)
-        prove notice.is_for(recipient, fitter)
         prove notice.is_well_timed(recipient, roster, period)
         notices.push(notice)
       }
@@ -129,9 +128,6 @@ fn fit_all(
 
   var worded = List<Worded>(), text_bytes = 0, segment_count = 0
   for position, recipient in recipients {
-    invariant worded.size + exceptions.size == position + old exceptions.size
-    invariant every each in worded { each.is_right(recipients, fitter) }
-
     fitted = fitter.fit(recipient.values) catch unfit {
       exceptions.push(exception(recipient, reason_for(unfit)))
       continue

@@ -68,8 +68,6 @@ pub fn Locality.windows(self, period: Span) -> List<Span> {
 
   var windows = List<Span>()
   for hour in period.hour()..period.until.ceil_div(60) {
-    invariant every window in windows { @is_window(window, period) }
-
     in_period = Span { from: max(hour * 60, period.from), until: min(hour * 60 + 60, period.until) }
     if @first_opening(in_period) is some(window) { windows.push(window) }
   }

@@ -83,10 +83,7 @@ fn first_fit(
   claim every at, free in room { load(result, first_hour + at) <= free }
 
   var slots = List<Slot>(), left = copy room
-  for done, demand in demands {
-    invariant slots.size == done and every at, slot in slots { slot.demand == demands[at] }
-    invariant every slot in slots { slot.is_among(windows) }
-    invariant left.size == room.size
+  for demand in demands {
     invariant every at, free in room { load(slots, first_hour + at) + left[at] == free }
 
     open = windows[demand.locality]

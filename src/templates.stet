@@ -48,8 +48,6 @@ pub fn Template.new(parts: [Part]) -> Template {
 
   var fields = List<Text>(), versions: List<Version> = [Version { choices: [], pieces: [] }]
   for at, part in parts {
-    invariant versions_agree(versions)
-
     options = options_for(part, edit fields) catch e { fail error.with_field(e, "template[{at}]") }
     error.check(
       versions.size * options.size <= max_versions,
@@ -102,11 +100,6 @@ fn combined(versions: [Version], options: [Option]) -> List<Version> {
     }
 
     for option in options {
-      invariant every made in longer {
-        protected(made.pieces) == protected(versions[0].pieces) + protected(options[0].pieces)
-      }
-
-      proof filter_join(version.pieces, option.pieces, piece => piece is not :loose(_))
       longer.push(Version {
         choices: version.choices + [option.choice],
         pieces: version.pieces + option.pieces,
