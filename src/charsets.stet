@@ -33,29 +33,126 @@ pub data CharacterSet {
 
 pub CharacterSet is Json
 
+spec fn CharacterTable.lists(self, code: Int) -> Bool {
+  utf8_chars(@characters).has(code) or @ranges.any(range => range.from <= code <= range.through)
+}
+
+spec fn listed_units(tables: [CharacterTable], code: Int) -> Int {
+  tables.sum(listed => if listed.lists(code) { Int(listed.units) } else { 0 })
+}
+
+pub spec fn CharacterSet.width(self, text: [u8]) -> Int {
+  utf8_chars(text).sum(code => listed_units(@tables, code))
+}
+
+pub spec fn CharacterSet.has_all(self, text: [u8]) -> Bool {
+  utf8_chars(text).all(code => listed_units(@tables, code) > 0)
+}
+
+// The set has every character of these segments, and each of them is within its limit.
+pub spec fn CharacterSet.can_send(self, segments: [Text]) -> Bool {
+  limit = if segments.size == 1 { @single_segment_units } else { @multipart_segment_units }
+  segments.size >= 1
+    and every segment in segments { @has_all(segment) and @width(segment) <= limit }
+}
+
 // A CharacterSet whose tables are laid out for looking up.
 pub type Encoding {
   pub readonly set: CharacterSet,
   units_by_code: List<u8>,  // 0 for a character that the set doesn't have
 }
+  // Each character takes the units that the carrier's tables give it.
+  claim every code: Int {
+    entry(@units_by_code, code) == listed_units(@set.tables, code)
+  }
+
+spec fn entry(units_by_code: [u8], code: Int) -> Int {
+  if 0 <= code < units_by_code.size { Int(units_by_code[code]) } else { 0 }
+}
 
 // Fails if a character is listed twice, since a guess at its size could misstate the cost.
 pub fn Encoding.new(set: CharacterSet) -> Encoding {
+  claim if succeeds { result.set == set }
+
   var units_by_code = List<u8>()
-  for listed in set.tables {
-    for character in listed.characters.chars {
-      enter(edit units_by_code, Int(character), listed.units)
+  for at, listed in set.tables {
+    invariant every code: Int {
+      entry(units_by_code, code) == listed_units(set.tables[..at], code)
     }
 
-    for range in listed.ranges {
-      for code in range.from..=range.through { enter(edit units_by_code, code, listed.units) }
-    }
+    enter_table(edit units_by_code, listed)
   }
 
   Encoding { set, units_by_code }
 }
 
+fn enter_table(edit units_by_code: List<u8>, listed: CharacterTable) {
+  claim if succeeds {
+    every code: Int {
+      entry(units_by_code, code)
+        == entry(old units_by_code, code) + if listed.lists(code) { Int(listed.units) } else { 0 }
+    }
+  }
+
+  spec before = units_by_code
+  spec var done: [Int] = []
+  for character in listed.characters.chars {
+    invariant done + utf8_chars(_rest) == utf8_chars(listed.characters)
+    invariant every code: Int {
+      entry(units_by_code, code)
+        == if done.has(code) { Int(listed.units) } else { entry(before, code) }
+    }
+
+    invariant every code in done { entry(before, code) == 0 }
+
+    enter(edit units_by_code, Int(character), listed.units)
+    spec done = done + [Int(character)]
+  }
+
+  for at, range in listed.ranges {
+    invariant every code: Int {
+      is_entered = done.has(code) or listed.ranges[..at].any(it => it.from <= code <= it.through)
+      entry(units_by_code, code)
+        == entry(before, code) + if is_entered { Int(listed.units) } else { 0 }
+    }
+
+    enter_range(edit units_by_code, range, listed.units)
+  }
+}
+
+fn enter_range(edit units_by_code: List<u8>, range: CodeRange, units: CharacterUnits) {
+  claim if succeeds {
+    every code: Int {
+      if range.from <= code <= range.through {
+        entry(old units_by_code, code) == 0 and entry(units_by_code, code) == units
+      } else {
+        entry(units_by_code, code) == entry(old units_by_code, code)
+      }
+    }
+  }
+
+  for next in range.from..range.through + 1 {
+    invariant every code: Int {
+      if range.from <= code < next {
+        entry(old units_by_code, code) == 0 and entry(units_by_code, code) == units
+      } else {
+        entry(units_by_code, code) == entry(old units_by_code, code)
+      }
+    }
+
+    enter(edit units_by_code, next, units)
+  }
+}
+
 fn enter(edit units_by_code: List<u8>, code: CodePoint, units: CharacterUnits) {
+  claim if succeeds { entry(old units_by_code, code) == 0 }
+  claim if succeeds {
+    every other: Int {
+      entry(units_by_code, other)
+        == if other == code { Int(units) } else { entry(old units_by_code, other) }
+    }
+  }
+
   units_by_code.grow_to(code + 1, 0)
   error.check(units_by_code[code] == 0, "a character set lists code point {code} twice")
   units_by_code[code] = units
@@ -65,18 +162,10 @@ fn Encoding.units_of_code(self, code: Int) -> u8 { @units_by_code.get(code) else
 
 pub fn Encoding.has(self, character: Char) -> Bool { @units_of_code(Int(character)) > 0 }
 
-spec fn Encoding.listed_units(self, code: Int) -> Int {
-  if 0 <= code < @units_by_code.size { Int(@units_by_code[code]) } else { 0 }
-}
-
-pub spec fn Encoding.width(self, text: [u8]) -> Int {
-  utf8_chars(text).sum(code => @listed_units(code))
-}
-
 // Returns how many units the text takes, or none if the set lacks one of its characters.
 pub fn Encoding.measure(self, text: Str) -> Int? {
-  claim if result is some(units) { units == @width(text) }
-  claim (result is none) == utf8_chars(text).any(code => @listed_units(code) == 0)
+  claim if result is some(units) { units == @set.width(text) }
+  claim (result is not none) == @set.has_all(text)
 
   var total = 0
   for character in text.chars {
@@ -91,22 +180,18 @@ pub fn Encoding.measure(self, text: Str) -> Int? {
 // Returns the text's segments, or none if it can't be sent in this set.
 pub fn Encoding.split(self, text: Str) -> List<Text>? {
   claim if result is some(segments) { segments.flat_map(segment => segment.bytes) == text.bytes }
-  claim if result is some(segments) {
-    limit = if segments.size == 1 {
-      @set.single_segment_units
-    } else {
-      @set.multipart_segment_units
-    }
-
-    every segment in segments { @width(segment) <= limit }
-  }
+  claim if result is some(segments) { @set.can_send(segments) }
 
   if try @measure(text) <= @set.single_segment_units { return [text] }
 
   var segments = List<Text>(), start = 0, end = 0, used = 0
   for character in unicode.graphemes(text) {
     invariant segments.flat_map(segment => segment.bytes) == text.bytes[..start]
-    invariant used == @width(text.bytes[start..end]) and used <= @set.multipart_segment_units
+    invariant used == @set.width(text.bytes[start..end]) and used <= @set.multipart_segment_units
+    invariant @set.has_all(text.bytes[start..end])
+    invariant every segment in segments {
+      @set.has_all(segment) and @set.width(segment) <= @set.multipart_segment_units
+    }
 
     units = try @measure(text[end..end + character.size])
     if units > @set.multipart_segment_units { return none }
