@@ -27,6 +27,13 @@ pub fn Carrier.encodings(self) -> List<Encoding> { @character_sets.map(set => En
 
 // Fails with 400 if the tables are ambiguous, or allow a notice that no hour has room for.
 pub fn Carrier.validate(self) {
+  // A notice's set is known by its name alone.
+  claim if succeeds {
+    every at, set in @character_sets {
+      every earlier in 0..at { @character_sets[earlier].name != set.name }
+    }
+  }
+
   _ = @encodings()
   names = Set.of(@character_sets.map(set => set.name))
   error.check(names.size == @character_sets.size, "two character sets have the same name")

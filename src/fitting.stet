@@ -8,14 +8,20 @@ pub data Fit { version: Size, encoding: Size, segments: List<Text>, cost: Money 
 
 pub type Fitter {
   pub readonly template: Template,
+  pub readonly carrier: Carrier,
   pub readonly encodings: List<Encoding>,
-  max_segments: Int,
   // By encoding and then version, the units that the template's own words take.
   word_units: List<List<Int?>>,
   field_counts: List<Int>,  // how often each field appears, which is the same in every version
 }
+  claim @encodings.size == @carrier.character_sets.size
+    and every at, encoding in @encodings { encoding.set == @carrier.character_sets[at] }
 
 pub fn Fitter.new(template: Template, carrier: Carrier) -> Fitter {
+  claim if succeeds {
+    identical(result.template, template) and result.carrier == carrier
+  }
+
   encodings = carrier.encodings()
   blanks = List<Text>.filled(template.fields.size, "")
   words = template.versions.map(version => version.render(blanks))
@@ -24,7 +30,7 @@ pub fn Fitter.new(template: Template, carrier: Carrier) -> Fitter {
     template.fields.size,
     at => template.versions[0].pieces.count(piece => piece == :field(at)),
   )
-  Fitter { template, encodings, max_segments: carrier.max_segments, word_units, field_counts }
+  Fitter { template, carrier, encodings, word_units, field_counts }
 }
 
 // `full_cost` is the cost without shortening, if the full wording can be sent at all.
@@ -36,7 +42,8 @@ pub spec fn Fitter.is_true_fit(self, fit: Fit, values: [Text]) -> Bool {
     and fit.encoding < @encodings.size
     and fit.segments.flat_map(segment => segment.bytes)
       == @template.versions[fit.version].pieces.flat_map(piece => piece.shown(values))
-    and fit.segments.size <= @max_segments
+    and @encodings[fit.encoding].set.can_send(fit.segments)
+    and fit.segments.size <= @carrier.max_segments
     and fit.cost.units == fit.segments.size * @encodings[fit.encoding].set.price_per_segment.units
 }
 
@@ -44,7 +51,8 @@ pub spec fn Fitter.is_true_fit(self, fit: Fit, values: [Text]) -> Bool {
 // character set that the carrier lists first, so a notice is only shortened if that gains
 // something.
 pub fn Fitter.fit(self, values: [Text]) -> Fitted {
-  // The segments spell out one of the template's versions, and each of them is paid for.
+  // The segments spell out one of the template's versions, and each is paid for in the set that it
+  // fits.
   claim if succeeds { @is_true_fit(result.best, values) }
 
   field_units = @encodings.map(encoding => @measure_fields(encoding, values))
@@ -69,7 +77,7 @@ pub fn Fitter.fit(self, values: [Text]) -> Fitted {
 }
 
 fn Fitter.would_win(self, encoding: Encoding, segment_count: Int, best: Fit?) -> Bool {
-  if segment_count > @max_segments { return false }
+  if segment_count > @carrier.max_segments { return false }
   rival = best else return true
   encoding.cost(segment_count) < rival.cost
 }

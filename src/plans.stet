@@ -1,5 +1,6 @@
 // Puts the parts together: every recipient gets a scheduled notice, or else an exception.
 import error
+import ./carriers { Carrier }
 import ./charsets { Money }
 import ./exceptions { Exception, Reason }
 import ./fitting { Fitted, Fitter, Unfit }
@@ -40,6 +41,15 @@ spec fn Notice.is_for(self, recipient: Recipient, fitter: Fitter) -> Bool {
       == fitter.template.versions[@version].pieces.flat_map(piece => piece.shown(recipient.values))
 }
 
+// The set that the notice names is one of the carrier's, can send its segments, and has its price.
+pub spec fn Notice.suits(self, carrier: Carrier) -> Bool {
+  @segments.size <= carrier.max_segments and any set in carrier.character_sets {
+    set.name == @character_set
+      and set.price_per_segment == @price_per_segment
+      and set.can_send(@segments)
+  }
+}
+
 spec fn Notice.is_well_timed(self, recipient: Recipient, roster: Roster, period: Span) -> Bool {
   recipient.locality < roster.localities.size
     and roster.localities[recipient.locality].is_window(@window, period)
@@ -66,6 +76,10 @@ pub fn make(roster: Roster, fitter: Fitter, period: Span, room: [Size]) -> Plan 
   }
 
   claim if succeeds {
+    every notice in result.notices { notice.suits(fitter.carrier) }
+  }
+
+  claim if succeeds {
     every at, free in room { load(result.notices, period.hour() + at) <= free }
   }
 
@@ -84,6 +98,7 @@ pub fn make(roster: Roster, fitter: Fitter, period: Span, room: [Size]) -> Plan 
       }
     }
 
+    invariant every notice in notices { notice.suits(fitter.carrier) }
     invariant every hour: Int { load(notices, hour) == schedule.load(slots[..at], hour) }
 
     recipient = roster.recipients[each.position]
@@ -91,6 +106,7 @@ pub fn make(roster: Roster, fitter: Fitter, period: Span, room: [Size]) -> Plan 
       :sent_in(window) => {
         notice = notice_for(recipient, each.fitted, fitter, window)
         prove notice.is_well_timed(recipient, roster, period)
+        prove notice.suits(fitter.carrier)
         notices.push(notice)
       }
       :always_quiet => exceptions.push(exception(recipient, :quiet_until_deadline))
