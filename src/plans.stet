@@ -31,6 +31,10 @@ pub fn Notice.send_before(self) -> Moment { quiet.moment(@window.until) }
 // The notices are in order of sending, and the exceptions in the order of the file.
 pub data Plan { notices: List<Notice>, exceptions: List<Exception> }
 
+pub spec fn Plan.count_row(self, row: Int) -> Int {
+  @notices.count(it => it.row == row) + @exceptions.count(it => it.row == row)
+}
+
 // The notice goes to the recipient's phone, and spells out one of the template's versions with the
 // recipient's own values.
 spec fn Notice.is_for(self, recipient: Recipient, fitter: Fitter) -> Bool {
@@ -67,6 +71,11 @@ pub fn make(roster: Roster, fitter: Fitter, period: Span, room: [Size]) -> Plan 
     result.notices.size + result.exceptions.size == roster.recipients.size + roster.exceptions.size
   }
 
+  // No row is lost, and none is repeated.
+  claim if succeeds {
+    every row: Int { result.count_row(row) == roster.count_row(row) }
+  }
+
   claim if succeeds {
     every notice in result.notices {
       any recipient in roster.recipients {
@@ -84,7 +93,7 @@ pub fn make(roster: Roster, fitter: Fitter, period: Span, room: [Size]) -> Plan 
   }
 
   var exceptions = copy roster.exceptions
-  worded = fit_all(roster.recipients, fitter, edit exceptions)
+  worded = fit_all(roster, fitter, edit exceptions)
   demands = worded.map(it => it.demand)
   slots = schedule.arrange(demands, roster.localities, period, room)
 
@@ -92,6 +101,13 @@ pub fn make(roster: Roster, fitter: Fitter, period: Span, room: [Size]) -> Plan 
   for at, each in worded {
     invariant notices.size + exceptions.size + worded.size - at
       == roster.recipients.size + roster.exceptions.size
+    invariant every row: Int {
+      notices.count(it => it.row == row)
+          + exceptions.count(it => it.row == row)
+          + worded[at..].count(it => it.row_in(roster) == row)
+        == roster.count_row(row)
+    }
+
     invariant every notice in notices {
       any recipient in roster.recipients {
         notice.is_for(recipient, fitter) and notice.is_well_timed(recipient, roster, period)
@@ -122,28 +138,40 @@ pub fn make(roster: Roster, fitter: Fitter, period: Span, room: [Size]) -> Plan 
 // A notice that has its words, for the recipient at `position`, and still needs a time.
 data Worded { position: Size, fitted: Fitted, demand: Demand }
 
-spec fn Worded.is_right(self, recipients: [Recipient], fitter: Fitter) -> Bool {
-  @position < recipients.size
-    and fitter.is_true_fit(@fitted.best, recipients[@position].values)
-    and @demand.locality == recipients[@position].locality
+spec fn Worded.row_in(self, roster: Roster) -> Int { roster.recipients.get(@position)?.row else -1 }
+
+spec fn Worded.is_right(self, roster: Roster, fitter: Fitter) -> Bool {
+  @position < roster.recipients.size
+    and fitter.is_true_fit(@fitted.best, roster.recipients[@position].values)
+    and @demand.locality == roster.recipients[@position].locality
     and @demand.segments == @fitted.best.segments.size
 }
 
-fn fit_all(
-  recipients: [Recipient],
-  fitter: Fitter,
-  edit exceptions: List<Exception>,
-) -> List<Worded> {
+fn fit_all(roster: Roster, fitter: Fitter, edit exceptions: List<Exception>) -> List<Worded> {
   claim if succeeds {
-    result.size + exceptions.size == recipients.size + old exceptions.size
+    result.size + exceptions.size == roster.recipients.size + old exceptions.size
   }
 
   claim if succeeds {
-    every each in result { each.is_right(recipients, fitter) }
+    every row: Int {
+      result.count(it => it.row_in(roster) == row) + exceptions.count(it => it.row == row)
+        == roster.recipients.count(it => it.row == row)
+          + (old exceptions).count(it => it.row == row)
+    }
+  }
+
+  claim if succeeds {
+    every each in result { each.is_right(roster, fitter) }
   }
 
   var worded = List<Worded>(), text_bytes = 0, segment_count = 0
-  for position, recipient in recipients {
+  for position, recipient in roster.recipients {
+    invariant every row: Int {
+      worded.count(it => it.row_in(roster) == row) + exceptions.count(it => it.row == row)
+        == roster.recipients[..position].count(it => it.row == row)
+          + (old exceptions).count(it => it.row == row)
+    }
+
     fitted = fitter.fit(recipient.values) catch unfit {
       exceptions.push(exception(recipient, reason_for(unfit)))
       continue

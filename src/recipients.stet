@@ -23,6 +23,10 @@ pub data Roster {
   localities: List<Locality> = [],
 }
 
+pub spec fn Roster.count_row(self, row: Int) -> Int {
+  @recipients.count(it => it.row == row) + @exceptions.count(it => it.row == row)
+}
+
 // Returns the number of rows. Fails with 400 if the file as a whole can't be used.
 pub fn count(file: Str) -> Size {
   var reader = open(file), rows = 0
