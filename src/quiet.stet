@@ -62,12 +62,27 @@ pub spec fn Locality.is_window(self, window: Span, period: Span) -> Bool {
     and every minute in window.from..window.until { not @is_quiet(minute) }
 }
 
+pub spec fn Locality.has_each_open_hour(self, windows: [Span], period: Span) -> Bool {
+  every minute in period.from..period.until {
+    @is_quiet(minute) or any window in windows { window.from / 60 == minute / 60 }
+  }
+}
+
+pub spec fn Locality.is_quiet_throughout(self, span: Span) -> Bool {
+  every minute in span.from..span.until { @is_quiet(minute) }
+}
+
 // Returns a window for each UTC hour of the period that isn't quiet throughout, earliest first.
 pub fn Locality.windows(self, period: Span) -> List<Span> {
   claim every window in result { @is_window(window, period) }
+  claim @has_each_open_hour(result, period)
 
   var windows = List<Span>()
   for hour in period.hour()..period.until.ceil_div(60) {
+    invariant every minute in period.from..min(hour * 60, period.until) {
+      @is_quiet(minute) or any window in windows { window.from / 60 == minute / 60 }
+    }
+
     in_period = Span { from: max(hour * 60, period.from), until: min(hour * 60 + 60, period.until) }
     if @first_opening(in_period) is some(window) { windows.push(window) }
   }

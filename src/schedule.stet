@@ -18,6 +18,22 @@ pub spec fn load(slots: [Slot], hour: Int) -> Int {
   })
 }
 
+// Some minutes aren't quiet, but each is in an hour that hasn't room for these segments beside the
+// `taken` ones.
+pub spec fn is_crowded_out(
+  locality: Locality,
+  segments: Int,
+  period: Span,
+  room: [Size],
+  taken: fn(Int) -> Int,
+) -> Bool {
+  not locality.is_quiet_throughout(period) and every minute in period.from..period.until {
+    locality.is_quiet(minute)
+      or room.get(minute / 60 - period.hour()) is some(free)
+        and taken(minute / 60) + segments > free
+  }
+}
+
 // `room` has the segments that the carrier can still take in each hour of the period. A notice's
 // segments all go in the same hour, and earlier notices are served first.
 pub fn arrange(
@@ -38,6 +54,16 @@ pub fn arrange(
 
   // No hour is given more than it has room for.
   claim every at, free in room { load(result, period.hour() + at) <= free }
+
+  // A notice is only left out for the reason that's given.
+  claim every slot in result {
+    localities.get(slot.demand.locality) is some(locality) and match slot.placement {
+      :sent_in(_) => true
+      :always_quiet => locality.is_quiet_throughout(period)
+      :no_room =>
+        is_crowded_out(locality, slot.demand.segments, period, room, hour => load(result, hour))
+    }
+  }
 
   windows = localities.map(locality => locality.windows(period))
   soonest = first_fit(demands, windows, period.hour(), room)
@@ -81,10 +107,26 @@ fn first_fit(
   claim result.size == demands.size and every at, slot in result { slot.demand == demands[at] }
   claim every slot in result { slot.is_among(windows) }
   claim every at, free in room { load(result, first_hour + at) <= free }
+  claim every slot in result {
+    if slot.placement is :no_room {
+      every window in windows[slot.demand.locality] {
+        room.get(window.from / 60 - first_hour) is some(free)
+          and load(result, window.from / 60) + slot.demand.segments > free
+      }
+    }
+  }
 
   var slots = List<Slot>(), left = copy room
   for demand in demands {
     invariant every at, free in room { load(slots, first_hour + at) + left[at] == free }
+    invariant every slot in slots { slot.is_among(windows) }
+    invariant every slot in slots {
+      if slot.placement is :no_room {
+        every window in windows[slot.demand.locality] {
+          left.get(window.from / 60 - first_hour) is some(free) and slot.demand.segments > free
+        }
+      }
+    }
 
     open = windows[demand.locality]
     var placement: Placement = if open.is_empty() { :always_quiet } else { :no_room }
@@ -100,6 +142,9 @@ fn first_fit(
 }
 
 spec fn Slot.is_among(self, windows: [List<Span>]) -> Bool {
-  @demand.locality < windows.size
-    and if @placement is :sent_in(window) { windows[@demand.locality].has(window) }
+  @demand.locality < windows.size and match @placement {
+    :sent_in(window) => windows[@demand.locality].has(window)
+    :always_quiet => windows[@demand.locality].is_empty()
+    :no_room => not windows[@demand.locality].is_empty()
+  }
 }
