@@ -181,6 +181,16 @@ pub fn Encoding.measure(self, text: Str) -> Int? {
 pub fn Encoding.split(self, text: Str) -> List<Text>? {
   claim if result is some(segments) { segments.flat_map(segment => segment.bytes) == text.bytes }
   claim if result is some(segments) { @set.can_send(segments) }
+  claim if result is some(segments) {
+    @set.has_all(text)
+      and (@set.width(text) <= @set.single_segment_units
+        or @set.width(text) <= segments.size * @set.multipart_segment_units)
+  }
+
+  // A text that fits in one segment is never refused or cut.
+  claim if @set.has_all(text) and @set.width(text) <= @set.single_segment_units {
+    result is some(segments) and segments.size == 1
+  }
 
   if try @measure(text) <= @set.single_segment_units { return [text] }
 
@@ -189,6 +199,7 @@ pub fn Encoding.split(self, text: Str) -> List<Text>? {
     invariant segments.flat_map(segment => segment.bytes) == text.bytes[..start]
     invariant used == @set.width(text.bytes[start..end]) and used <= @set.multipart_segment_units
     invariant @set.has_all(text.bytes[start..end])
+    invariant @set.width(text.bytes[..end]) <= segments.size * @set.multipart_segment_units + used
     invariant every segment in segments {
       @set.has_all(segment) and @set.width(segment) <= @set.multipart_segment_units
     }
@@ -202,6 +213,7 @@ pub fn Encoding.split(self, text: Str) -> List<Text>? {
     }
 
     proof utf8_chars_join(text[start..end], text[end..end + character.size])
+    proof utf8_chars_join(text[..end], text[end..end + character.size])
     end += character.size
     used += units
   }

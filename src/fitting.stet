@@ -1,7 +1,9 @@
 // Chooses the wording and the character set that send a notice most cheaply.
 import ./carriers { Carrier }
-import ./charsets { Encoding, Money }
-import ./templates { Template, Version }
+import ./charsets { CharacterSet, Encoding, Money }
+import ./templates { Piece, Template, Version }
+
+part proofs/fitting
 
 // `version` and `encoding` are positions in the Fitter's lists.
 pub data Fit { version: Size, encoding: Size, segments: List<Text>, cost: Money }
@@ -16,6 +18,22 @@ pub type Fitter {
 }
   claim @encodings.size == @carrier.character_sets.size
     and every at, encoding in @encodings { encoding.set == @carrier.character_sets[at] }
+  claim @word_units.size == @encodings.size and every at, units in @word_units {
+    units.size == @template.versions.size and every version, wording in @template.versions {
+      is_measure(units[version], @encodings[at].set, templates.spelled(wording.pieces, []))
+    }
+  }
+  claim @field_counts.size == @template.fields.size and every at, count in @field_counts {
+    count == templates.field_count(@template.versions[0].pieces, at)
+  }
+
+spec fn is_measure(units: Int?, set: CharacterSet, text: [u8]) -> Bool {
+  if units is some(total) {
+    set.has_all(text) and total == set.width(text)
+  } else {
+    not set.has_all(text)
+  }
+}
 
 pub fn Fitter.new(template: Template, carrier: Carrier) -> Fitter {
   claim if succeeds {
@@ -25,6 +43,10 @@ pub fn Fitter.new(template: Template, carrier: Carrier) -> Fitter {
   encodings = carrier.encodings()
   blanks = List<Text>.filled(template.fields.size, "")
   words = template.versions.map(version => version.render(blanks))
+  prove every version, wording in template.versions {
+    words[version].bytes == templates.spelled(wording.pieces, [])
+  }
+
   word_units = encodings.map(encoding => words.map(text => encoding.measure(text)))
   field_counts = List<Int>.filled_by(
     template.fields.size,
@@ -41,10 +63,44 @@ pub spec fn Fitter.is_true_fit(self, fit: Fit, values: [Text]) -> Bool {
   fit.version < @template.versions.size
     and fit.encoding < @encodings.size
     and fit.segments.flat_map(segment => segment.bytes)
-      == @template.versions[fit.version].pieces.flat_map(piece => piece.shown(values))
+      == templates.spelled(@template.versions[fit.version].pieces, values)
     and @encodings[fit.encoding].set.can_send(fit.segments)
     and fit.segments.size <= @carrier.max_segments
     and fit.cost.units == fit.segments.size * @encodings[fit.encoding].set.price_per_segment.units
+}
+
+// No set has all the characters of any version.
+pub spec fn Fitter.lacks_a_character(self, values: [Text]) -> Bool {
+  every wording in @template.versions {
+    every encoding in @encodings {
+      not encoding.set.has_all(templates.spelled(wording.pieces, values))
+    }
+  }
+}
+
+// If that version can be sent in that set, then `best` is cheaper, or else as cheap and as full.
+spec fn Fitter.cannot_beat(
+  self,
+  best: Fit?,
+  version: Int,
+  encoding: Encoding,
+  values: [Text],
+) -> Bool {
+  if @template.versions.get(version) is some(wording)
+      and wording.render(values) returns text
+      and encoding.split(text) returns some(segments)
+      and segments.size <= @carrier.max_segments {
+    cost = segments.size * encoding.set.price_per_segment.units
+    best is some(fit)
+      and (fit.cost.units < cost or (fit.cost.units == cost and fit.version <= version))
+  }
+}
+
+// If `best` is none, this says that no version can be sent in any set.
+pub spec fn Fitter.nothing_beats(self, best: Fit?, values: [Text]) -> Bool {
+  every version in 0..@template.versions.size {
+    every encoding in @encodings { @cannot_beat(best, version, encoding, values) }
+  }
 }
 
 // Returns the cheapest way to send the notice. In a tie the fuller wording wins, and then the
@@ -54,11 +110,47 @@ pub fn Fitter.fit(self, values: [Text]) -> Fitted {
   // The segments spell out one of the template's versions, and each is paid for in the set that it
   // fits.
   claim if succeeds { @is_true_fit(result.best, values) }
+  claim if succeeds { @nothing_beats(result.best, values) } else { @nothing_beats(none, values) }
+  claim (fails :unsupported_character) == @lacks_a_character(values)
 
   field_units = @encodings.map(encoding => @measure_fields(encoding, values))
   var best: Fit? = none, full_cost: Money? = none, problem = Unfit.unsupported_character
   for version, wording in @template.versions {
+    invariant if best is some(fit) {
+      @is_true_fit(fit, values) and fit.version < version and problem is :too_long
+    }
+
+    invariant every tried in 0..version {
+      every encoding in @encodings { @cannot_beat(best, tried, encoding, values) }
+    }
+
+    invariant (problem is :unsupported_character) == every tried in @template.versions[..version] {
+      every encoding in @encodings {
+        not encoding.set.has_all(templates.spelled(tried.pieces, values))
+      }
+    }
+
     for at, encoding in @encodings {
+      invariant if best is some(fit) {
+        @is_true_fit(fit, values) and fit.version <= version and problem is :too_long
+      }
+
+      invariant every tried in 0..version {
+        every other in @encodings { @cannot_beat(best, tried, other, values) }
+      }
+
+      invariant every other in @encodings[..at] { @cannot_beat(best, version, other, values) }
+      invariant (problem is :unsupported_character)
+        == (every tried in @template.versions[..version] {
+          every other in @encodings {
+            not other.set.has_all(templates.spelled(tried.pieces, values))
+          }
+        }
+          and every other in @encodings[..at] {
+            not other.set.has_all(templates.spelled(wording.pieces, values))
+          })
+
+      proof measures_add_up(self, version, at, values)
       words = @word_units[at][version] else continue
       fields = field_units[at] else continue
       problem = :too_long
@@ -83,7 +175,18 @@ fn Fitter.would_win(self, encoding: Encoding, segment_count: Int, best: Fit?) ->
 }
 
 fn Fitter.measure_fields(self, encoding: Encoding, values: [Text]) -> Int? {
+  require values.size == @field_counts.size
+  claim (result is not none) == every value in values { encoding.set.has_all(value) }
+  claim if result is some(units) {
+    units == fields_width(encoding.set, @template.versions[0].pieces, values)
+  }
+
   var total = 0
-  for at, count in @field_counts { total += count * (try encoding.measure(values[at])) }
+  for at, count in @field_counts {
+    invariant total == fields_width(encoding.set, @template.versions[0].pieces, values[..at])
+
+    total += count * (try encoding.measure(values[at]))
+  }
+
   total
 }

@@ -7,6 +7,7 @@ import ./fitting { Fitted, Fitter, Unfit }
 import ./quiet { Span }
 import ./recipients { Recipient, Roster }
 import ./schedule { Demand }
+import ./templates
 
 // These keep a plan small enough to be saved in one change.
 const max_text_bytes = 32 << 20
@@ -42,7 +43,7 @@ spec fn Notice.is_for(self, recipient: Recipient, fitter: Fitter) -> Bool {
     and @phone == recipient.phone
     and @version < fitter.template.versions.size
     and @segments.flat_map(segment => segment.bytes)
-      == fitter.template.versions[@version].pieces.flat_map(piece => piece.shown(recipient.values))
+      == templates.spelled(fitter.template.versions[@version].pieces, recipient.values)
 }
 
 // The set that the notice names is one of the carrier's, can send its segments, and has its price.

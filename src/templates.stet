@@ -25,6 +25,32 @@ pub data Version { choices: List<Choice>, pieces: List<Piece> }
 pub type Template { pub readonly fields: List<Text>, pub readonly versions: List<Version> }
   // Every version has the same required text and the same fields, in the same order.
   claim versions_agree(@versions)
+  claim @versions.size > 0
+  claim every version in @versions { uses_fields(version.pieces, 0, @fields.size) }
+
+spec fn uses_fields(pieces: [Piece], from: Int, until: Int) -> Bool {
+  every at in from..until { field_count(pieces, at) > 0 }
+}
+
+pub spec fn field_count(pieces: [Piece], at: Int) -> Int {
+  pieces.count(piece => piece is :field(used) and used == at)
+}
+
+proof fn fields_are_protected(a: [Piece], b: [Piece], at: Int) {
+  require a.filter(piece => piece is not :loose(_)) == b.filter(piece => piece is not :loose(_))
+  claim field_count(a, at) == field_count(b, at)
+
+  prove field_count(a, at) == field_count(a.filter(piece => piece is not :loose(_)), at)
+  prove field_count(b, at) == field_count(b.filter(piece => piece is not :loose(_)), at)
+}
+
+pub proof fn field_counts_agree(template: Template, version: Size, at: Int) {
+  require version < template.versions.size
+  claim field_count(template.versions[version].pieces, at)
+    == field_count(template.versions[0].pieces, at)
+
+  fields_are_protected(template.versions[version].pieces, template.versions[0].pieces, at)
+}
 
 fn protected(pieces: [Piece]) -> List<Piece> { pieces.filter(piece => piece is not :loose(_)) }
 
@@ -48,6 +74,8 @@ pub fn Template.new(parts: [Part]) -> Template {
 
   var fields = List<Text>(), versions: List<Version> = [Version { choices: [], pieces: [] }]
   for at, part in parts {
+    invariant every version in versions { uses_fields(version.pieces, 0, fields.size) }
+
     options = options_for(part, edit fields) catch e { fail error.with_field(e, "template[{at}]") }
     error.check(
       versions.size * options.size <= max_versions,
@@ -64,19 +92,29 @@ pub fn Template.new(parts: [Part]) -> Template {
 data Option { choice: Choice, pieces: List<Piece> }
 
 fn options_for(part: Part, edit fields: List<Text>) -> List<Option> {
-  claim if succeeds { options_agree(result) }
+  claim if succeeds { result.size > 0 and options_agree(result) }
+  claim if succeeds {
+    every option in result { uses_fields(option.pieces, old fields.size, fields.size) }
+  }
 
   is_required = part.shorter.is_empty() and not part.optional
   full = parse(part.text, is_required, edit fields)
   var options: List<Option> = [Option { choice: :full, pieces: full }]
   for at, wording in part.shorter {
     invariant every option in options { protected(option.pieces) == protected(full) }
+    invariant uses_fields(full, old fields.size, fields.size)
 
     pieces = parse(wording, is_required, edit fields)
     error.check(
       protected(pieces) == protected(full),
       "a shorter wording has to keep the same fields, in the same order",
     )
+
+    prove every field in 0..fields.size {
+      field_count(pieces, field) == field_count(full, field)
+    } by {
+      fields_are_protected(pieces, full, field)
+    }
 
     options.push(Option { choice: :shorter(at), pieces })
   }
@@ -86,12 +124,26 @@ fn options_for(part: Part, edit fields: List<Text>) -> List<Option> {
     options.push(Option { choice: :dropped, pieces: [] })
   }
 
+  prove every option in options {
+    every field in 0..fields.size {
+      field_count(option.pieces, field) == field_count(full, field)
+    }
+  } by {
+    fields_are_protected(option.pieces, full, field)
+  }
+
   options
 }
 
 fn combined(versions: [Version], options: [Option]) -> List<Version> {
   proved require versions_agree(versions), options_agree(options)
   claim versions_agree(result)
+  claim result.size == versions.size * options.size
+  claim every made in result {
+    any version in versions {
+      any option in options { made.pieces == version.pieces + option.pieces }
+    }
+  }
 
   var longer = List<Version>()
   for version in versions {
@@ -119,8 +171,12 @@ fn Version.loss(self) -> (Int, Int) {
 
 // Adds any new names to `fields`. A brace is written twice to stand for itself.
 fn parse(text: Str, is_required: Bool, edit fields: List<Text>) -> List<Piece> {
+  claim if succeeds { uses_fields(result, old fields.size, fields.size) }
+
   var pieces = List<Piece>(), rest: Str = text
   while not rest.is_empty() {
+    invariant uses_fields(pieces, old fields.size, fields.size)
+
     words_size = rest.find_in(braces) else rest.size
     if words_size > 0 {
       pieces.push(words(rest[..words_size], is_required))
@@ -157,10 +213,14 @@ pub spec fn Piece.shown(self, values: [Text]) -> [u8] {
   }
 }
 
+pub spec fn spelled(pieces: [Piece], values: [Text]) -> [u8] {
+  pieces.flat_map(piece => piece.shown(values))
+}
+
 // `values` has the recipient's value for each of the template's fields.
 pub fn Version.render(self, values: [Text]) -> Text {
   // The words and the values are copied byte for byte, and nothing is added.
-  claim result.bytes == @pieces.flat_map(piece => piece.shown(values))
+  claim result.bytes == spelled(@pieces, values)
 
   var text = ""
   for piece in @pieces {
