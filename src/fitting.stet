@@ -103,6 +103,10 @@ pub spec fn Fitter.nothing_beats(self, best: Fit?, values: [Text]) -> Bool {
   }
 }
 
+pub spec fn Fitter.is_cheapest(self, fit: Fit, values: [Text]) -> Bool {
+  @is_true_fit(fit, values) and @nothing_beats(fit, values)
+}
+
 // Returns the cheapest way to send the notice. In a tie the fuller wording wins, and then the
 // character set that the carrier lists first, so a notice is only shortened if that gains
 // something.

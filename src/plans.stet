@@ -3,7 +3,7 @@ import error
 import ./carriers { Carrier }
 import ./charsets { Money }
 import ./exceptions { Exception, Reason }
-import ./fitting { Fitted, Fitter, Unfit }
+import ./fitting { Fit, Fitted, Fitter, Unfit }
 import ./quiet { Span }
 import ./recipients { Recipient, Roster }
 import ./schedule { Demand }
@@ -55,6 +55,14 @@ pub spec fn Notice.suits(self, carrier: Carrier) -> Bool {
   }
 }
 
+spec fn Notice.is_cheapest(self, recipient: Recipient, fitter: Fitter) -> Bool {
+  any fit: Fit {
+    fitter.is_cheapest(fit, recipient.values)
+      and fit.version == @version
+      and fit.cost.units == @segments.size * @price_per_segment.units
+  }
+}
+
 spec fn Notice.is_well_timed(self, recipient: Recipient, roster: Roster, period: Span) -> Bool {
   recipient.locality < roster.localities.size
     and roster.localities[recipient.locality].is_window(@window, period)
@@ -63,6 +71,50 @@ spec fn Notice.is_well_timed(self, recipient: Recipient, roster: Roster, period:
 // The segments that are sent in a UTC hour.
 spec fn load(notices: [Notice], hour: Int) -> Int {
   notices.sum(notice => if notice.window.from / 60 == hour { notice.segments.size } else { 0 })
+}
+
+// Whether `reason` is true of a recipient who was left out. `taken` gives an hour's segments.
+spec fn is_true_reason(
+  reason: Reason,
+  recipient: Recipient,
+  roster: Roster,
+  fitter: Fitter,
+  period: Span,
+  room: [Size],
+  taken: fn(Int) -> Int,
+) -> Bool {
+  match reason {
+    :unsupported_character => fitter.lacks_a_character(recipient.values)
+    :too_long => not fitter.lacks_a_character(recipient.values)
+      and fitter.nothing_beats(none, recipient.values)
+    :quiet_until_deadline => roster.localities.get(recipient.locality) is some(locality)
+      and locality.is_quiet_throughout(period)
+    :no_capacity_before_deadline => roster.localities.get(recipient.locality) is some(locality)
+      and any fit: Fit {
+        fitter.is_cheapest(fit, recipient.values)
+          and schedule.is_crowded_out(locality, fit.segments.size, period, room, taken)
+      }
+
+    // These are for rows that aren't recipients.
+    :invalid_phone | :unknown_time_zone | :invalid_quiet_hours | :blank_field | :duplicate_row =>
+      false
+  }
+}
+
+// The exception was found as the file was read, or else it names a recipient and a true reason.
+spec fn is_justified(
+  listed: Exception,
+  roster: Roster,
+  fitter: Fitter,
+  period: Span,
+  room: [Size],
+  taken: fn(Int) -> Int,
+) -> Bool {
+  roster.exceptions.has(listed) or any recipient in roster.recipients {
+    listed.row == recipient.row
+      and listed.phone == recipient.phone
+      and is_true_reason(listed.reason, recipient, roster, fitter, period, room, taken)
+  }
 }
 
 // `room` has the segments that the carrier can still take in each hour of the period.
@@ -80,7 +132,9 @@ pub fn make(roster: Roster, fitter: Fitter, period: Span, room: [Size]) -> Plan 
   claim if succeeds {
     every notice in result.notices {
       any recipient in roster.recipients {
-        notice.is_for(recipient, fitter) and notice.is_well_timed(recipient, roster, period)
+        notice.is_for(recipient, fitter)
+          and notice.is_cheapest(recipient, fitter)
+          and notice.is_well_timed(recipient, roster, period)
       }
     }
   }
@@ -91,6 +145,12 @@ pub fn make(roster: Roster, fitter: Fitter, period: Span, room: [Size]) -> Plan 
 
   claim if succeeds {
     every at, free in room { load(result.notices, period.hour() + at) <= free }
+  }
+
+  claim if succeeds {
+    every listed in result.exceptions {
+      is_justified(listed, roster, fitter, period, room, hour => load(result.notices, hour))
+    }
   }
 
   var exceptions = copy roster.exceptions
@@ -111,11 +171,17 @@ pub fn make(roster: Roster, fitter: Fitter, period: Span, room: [Size]) -> Plan 
 
     invariant every notice in notices {
       any recipient in roster.recipients {
-        notice.is_for(recipient, fitter) and notice.is_well_timed(recipient, roster, period)
+        notice.is_for(recipient, fitter)
+          and notice.is_cheapest(recipient, fitter)
+          and notice.is_well_timed(recipient, roster, period)
       }
     }
 
     invariant every notice in notices { notice.suits(fitter.carrier) }
+    invariant every listed in exceptions {
+      is_justified(listed, roster, fitter, period, room, hour => schedule.load(slots, hour))
+    }
+
     invariant every hour: Int { load(notices, hour) == schedule.load(slots[..at], hour) }
 
     recipient = roster.recipients[each.position]
@@ -123,6 +189,7 @@ pub fn make(roster: Roster, fitter: Fitter, period: Span, room: [Size]) -> Plan 
       :sent_in(window) => {
         notice = notice_for(recipient, each.fitted, fitter, window)
         prove notice.is_well_timed(recipient, roster, period)
+        prove notice.is_cheapest(recipient, fitter)
         prove notice.suits(fitter.carrier)
         notices.push(notice)
       }
@@ -143,9 +210,23 @@ spec fn Worded.row_in(self, roster: Roster) -> Int { roster.recipients.get(@posi
 
 spec fn Worded.is_right(self, roster: Roster, fitter: Fitter) -> Bool {
   @position < roster.recipients.size
-    and fitter.is_true_fit(@fitted.best, roster.recipients[@position].values)
+    and fitter.is_cheapest(@fitted.best, roster.recipients[@position].values)
     and @demand.locality == roster.recipients[@position].locality
     and @demand.segments == @fitted.best.segments.size
+}
+
+spec fn is_unfit(listed: Exception, roster: Roster, fitter: Fitter) -> Bool {
+  any recipient in roster.recipients {
+    listed.row == recipient.row
+      and listed.phone == recipient.phone
+      and fitter.nothing_beats(none, recipient.values)
+      and listed.reason
+        == if fitter.lacks_a_character(recipient.values) {
+          Reason.unsupported_character
+        } else {
+          :too_long
+        }
+  }
 }
 
 fn fit_all(roster: Roster, fitter: Fitter, edit exceptions: List<Exception>) -> List<Worded> {
@@ -165,12 +246,22 @@ fn fit_all(roster: Roster, fitter: Fitter, edit exceptions: List<Exception>) -> 
     every each in result { each.is_right(roster, fitter) }
   }
 
+  claim if succeeds {
+    every listed in exceptions {
+      (old exceptions).has(listed) or is_unfit(listed, roster, fitter)
+    }
+  }
+
   var worded = List<Worded>(), text_bytes = 0, segment_count = 0
   for position, recipient in roster.recipients {
     invariant every row: Int {
       worded.count(it => it.row_in(roster) == row) + exceptions.count(it => it.row == row)
         == roster.recipients[..position].count(it => it.row == row)
           + (old exceptions).count(it => it.row == row)
+    }
+
+    invariant every listed in exceptions {
+      (old exceptions).has(listed) or is_unfit(listed, roster, fitter)
     }
 
     fitted = fitter.fit(recipient.values) catch unfit {
