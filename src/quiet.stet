@@ -49,7 +49,33 @@ fn QuietHours.covers(self, local_minute: Int) -> Bool {
 // Where a recipient is, and all the quiet hours that apply to them.
 pub data Locality { zone: Zone, quiet_hours: List<QuietHours> }
 
-pub fn Locality.is_quiet(self, minute: Minute) -> Bool {
+// The time on the zone's clocks as a minute begins, in milliseconds since midnight.
+spec fn clock_reading(place: Zone, minute: Minute) -> Int {
+  offset = place.offset_at(Moment.from_seconds(minute * 60))
+  (minute * 60_000 + offset.seconds * 1000).floor_mod(86_400_000)
+}
+
+// That's the library's local time too, up to the end of 9999, after which the library clamps it.
+pub proof fn clock_reading_is_local_time(place: Zone, minute: Minute) {
+  require minute * 60_000 + place.offset_at(Moment.from_seconds(minute * 60)).seconds * 1000
+    <= time.max_millis
+  claim clock_reading(place, minute)
+    == place.to_local(Moment.from_seconds(minute * 60)).time.ms_since_midnight()
+}
+
+// What the claims mean by quiet. It shares none of `is_quiet`'s helpers, so that it can check them.
+pub spec fn Locality.shows_quiet_time(self, minute: Minute) -> Bool {
+  opaque
+  clock = clock_reading(@zone, minute)
+  any hours in @quiet_hours {
+    (from, until) = (hours.from.ms_since_midnight(), hours.until.ms_since_midnight())
+    if from < until { from <= clock < until } else { not (until <= clock < from) }
+  }
+}
+
+fn Locality.is_quiet(self, minute: Minute) -> Bool {
+  claim result == @shows_quiet_time(minute)
+
   local_seconds = minute * 60 + @zone.offset_at(moment(minute)).seconds
   local_minute = local_seconds.floor_div(60).floor_mod(minutes_per_day)
   @quiet_hours.any(hours => hours.covers(local_minute))
@@ -59,17 +85,17 @@ pub fn Locality.is_quiet(self, minute: Minute) -> Bool {
 pub spec fn Locality.is_window(self, window: Span, period: Span) -> Bool {
   period.from <= window.from < window.until <= period.until
     and window.from / 60 == (window.until - 1) / 60
-    and every minute in window.from..window.until { not @is_quiet(minute) }
+    and every minute in window.from..window.until { not @shows_quiet_time(minute) }
 }
 
 pub spec fn Locality.has_each_open_hour(self, windows: [Span], period: Span) -> Bool {
   every minute in period.from..period.until {
-    @is_quiet(minute) or any window in windows { window.from / 60 == minute / 60 }
+    @shows_quiet_time(minute) or any window in windows { window.from / 60 == minute / 60 }
   }
 }
 
 pub spec fn Locality.is_quiet_throughout(self, span: Span) -> Bool {
-  every minute in span.from..span.until { @is_quiet(minute) }
+  every minute in span.from..span.until { @shows_quiet_time(minute) }
 }
 
 // Returns a window for each UTC hour of the period that isn't quiet throughout, earliest first.
@@ -80,7 +106,7 @@ pub fn Locality.windows(self, period: Span) -> List<Span> {
   var windows = List<Span>()
   for hour in period.hour()..period.until.ceil_div(60) {
     invariant every minute in period.from..min(hour * 60, period.until) {
-      @is_quiet(minute) or any window in windows { window.from / 60 == minute / 60 }
+      @shows_quiet_time(minute) or any window in windows { window.from / 60 == minute / 60 }
     }
 
     in_period = Span { from: max(hour * 60, period.from), until: min(hour * 60 + 60, period.until) }
@@ -93,11 +119,11 @@ pub fn Locality.windows(self, period: Span) -> List<Span> {
 fn Locality.first_opening(self, span: Span) -> Span? {
   claim if result is some(window) {
     span.from <= window.from < window.until <= span.until
-      and every minute in window.from..window.until { not @is_quiet(minute) }
+      and every minute in window.from..window.until { not @shows_quiet_time(minute) }
   }
 
   claim if result is none {
-    every minute in span.from..span.until { @is_quiet(minute) }
+    every minute in span.from..span.until { @shows_quiet_time(minute) }
   }
 
   var from = span.from

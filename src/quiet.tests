@@ -76,3 +76,21 @@ test "an hour has a window just if the local clock shows a time that isn't quiet
     }
   }
 }
+
+// The claims read the clock only as each minute begins, and this is why that's enough.
+test "every zone's clocks change on a whole minute, and by whole minutes" {
+  for name in tzdata.names() {
+    place = locality(name, []).zone
+    var change = samples.at("2027-01-01T00:00:00Z")
+    while change < samples.at("2127-01-01T00:00:00Z") {
+      expect change.ms() % 60_000 == 0 and place.offset_at(change).seconds % 60 == 0
+      change = place.next_change(change) else break
+    }
+  }
+}
+
+test "summer time still applies centuries from now" {
+  summer = span("2527-07-01T00:00:00Z", "2527-07-01T13:00:00Z")
+  expect shown(locality("America/New_York", [hours("21:00", "08:00")]).windows(summer))
+    == "00:00-01:00 12:00-13:00"
+}

@@ -28,7 +28,7 @@ pub spec fn is_crowded_out(
   taken: fn(Int) -> Int,
 ) -> Bool {
   not locality.is_quiet_throughout(period) and every minute in period.from..period.until {
-    locality.is_quiet(minute)
+    locality.shows_quiet_time(minute)
       or room.get(minute / 60 - period.hour()) is some(free)
         and taken(minute / 60) + segments > free
   }
