@@ -16,15 +16,110 @@ const max_localities = 1_000
 // `locality` is a position in the Roster's list, and `values` go with the template's fields.
 pub data Recipient { row: Size, phone: Text, locality: Size, values: List<Text> }
 
+// `number` is the one that a spreadsheet shows beside the row.
+pub data Row { number: Size, headings: List<Text>, cells: List<Text> }
+
 // Each row of the file is either a recipient or an exception.
 pub data Roster {
   recipients: List<Recipient> = [],
   exceptions: List<Exception> = [],
   localities: List<Locality> = [],
+  rows: ProofOnly<List<Row>> = proof_only([]),
 }
 
 pub spec fn Roster.count_row(self, row: Int) -> Int {
   @recipients.count(it => it.row == row) + @exceptions.count(it => it.row == row)
+}
+
+// These are all the rows that the csv library finds below the headings, with rising numbers.
+spec fn are_rows_of(rows: [Row], file: Str) -> Bool {
+  open(file) returns reader
+    and rows.map(row => row.cells.map(cell => cell.bytes)) == csv.table_of(reader.remaining(), ',')
+    and every at, row in rows {
+      row.headings == reader.names and every earlier in 0..at { rows[earlier].number < row.number }
+    }
+}
+
+spec fn Row.cell(self, heading: Str) -> Text {
+  if @headings.find(column_key(heading)) is some(at) and at < @cells.size { @cells[at] } else { "" }
+}
+
+spec fn Row.place(self) -> (Text, Text, Text) {
+  (@cell("time_zone"), @cell("quiet_from"), @cell("quiet_until"))
+}
+
+// The locality has the zone that the cells name, the run's quiet hours, and any of their own.
+spec fn is_locality_of(
+  locality: Locality,
+  cells: (Text, Text, Text),
+  run_hours: QuietHours,
+) -> Bool {
+  (zone_name, from, until) = cells
+  tzdata.load(zone_name) is some(named)
+    and identical(locality.zone, named)
+    and if from == "" and until == "" {
+      locality.quiet_hours == [run_hours]
+    } else {
+      locality.quiet_hours is [first, own]
+        and first == run_hours
+        and TimeOfDay.parse(from) == own.from
+        and TimeOfDay.parse(until) == own.until
+    }
+}
+
+spec fn Recipient.is_from(
+  self,
+  row: Row,
+  fields: [Text],
+  localities: [Locality],
+  run_hours: QuietHours,
+) -> Bool {
+  @row == row.number
+    and @phone == row.cell("phone")
+    and @values.size == fields.size
+    and every at, field in fields { @values[at] == row.cell(field) }
+    and @locality < localities.size
+    and is_locality_of(localities[@locality], row.place(), run_hours)
+}
+
+spec fn Row.has_fault(self, reason: Reason, fields: [Text], rows: [Row]) -> Bool {
+  (zone_name, from, until) = @place()
+  match reason {
+    :invalid_phone => not is_phone_number(@cell("phone"))
+    :blank_field => any field in fields { unicode.trim(@cell(field)).is_empty() }
+    :duplicate_row => any earlier in rows { earlier.number < @number and earlier.cells == @cells }
+    :unknown_time_zone => find_zone(zone_name) is none
+    :invalid_quiet_hours => (from != "" or until != "") and read_quiet_hours(from, until) is none
+
+    // These depend on the carrier and the schedule.
+    :unsupported_character | :too_long | :quiet_until_deadline | :no_capacity_before_deadline =>
+      false
+  }
+}
+
+spec fn Row.line(self) -> [u8] { csv.format_row(@cells, @cells.size, ',') + "\r\n" }
+
+proof fn lines_differ(a: Row, b: Row) {
+  require a.cells.size > 0, b.cells.size > 0
+  claim if a.line() == b.line() { a.cells == b.cells }
+
+  csv.row_round_trip(a.cells, ',', "\r\n", [], true)
+  csv.row_round_trip(b.cells, ',', "\r\n", [], true)
+}
+
+// Each row appears once, as the recipient that it describes or as an exception with a true reason.
+spec fn Roster.accounts_for_its_rows(self, fields: [Text], run_hours: QuietHours) -> Bool {
+  every row in @rows { @count_row(row.number) == 1 }
+    and every recipient in @recipients {
+      any row in @rows { recipient.is_from(row, fields, @localities, run_hours) }
+    }
+    and every listed in @exceptions {
+      any row in @rows {
+        listed.row == row.number
+          and listed.phone == row.cell("phone")
+          and row.has_fault(listed.reason, fields, @rows)
+      }
+    }
 }
 
 // Returns the number of rows. Fails with 400 if the file as a whole can't be used.
@@ -42,22 +137,60 @@ pub fn count(file: Str) -> Size {
 
 // The run's quiet hours apply to everyone, and a recipient's own are added to them.
 pub fn read(file: Str, fields: [Text], quiet_hours: QuietHours) -> Roster {
+  claim if succeeds { are_rows_of(result.rows, file) }
+  claim if succeeds { result.accounts_for_its_rows(fields, quiet_hours) }
+
   var reader = open(file), roster = Roster {}, seen = Set<Text>()
   var locality_by_cells = Map<(Text, Text, Text), Size>()
   columns = find_columns(reader.names, fields)
+  spec opened = reader
   while next_row(edit reader) {
+    invariant reader.names == opened.names
+      and reader.separator_byte() == ','
+      and not reader.is_exact()
+    invariant roster.rows.map(it => it.cells.map(cell => cell.bytes))
+        + csv.table_of(reader.remaining(), ',')
+      == csv.table_of(opened.remaining(), ',')
+    invariant every at, it in roster.rows {
+      it.headings == opened.names
+        and it.number <= reader.row_number
+        and every earlier in 0..at { roster.rows[earlier].number < it.number }
+    }
+
+    invariant every it in roster.rows { it.cells.size > 0 }
+    invariant every number: Int { number <= reader.row_number or roster.count_row(number) == 0 }
+    invariant roster.accounts_for_its_rows(fields, quiet_hours)
+    invariant every text in seen {
+      any it in roster.rows { it.line() == text.bytes }
+    }
+
+    invariant every key, at in locality_by_cells {
+      at < roster.localities.size and is_locality_of(roster.localities[at], key, quiet_hours)
+    }
+
     (row, cells) = (reader.row_number, reader.row)
+    spec current = Row { number: row, headings: reader.names, cells }
+    roster.rows = proof_only(roster.rows + [current])
     phone = cells[columns.phone]
+    prove phone == current.cell("phone")
     {
       if not is_phone_number(phone) { fail Reason.invalid_phone }
       values = columns.fields.map(at => cells[at])
+      prove every at, field in fields { values[at] == current.cell(field) }
       if values.any(value => unicode.trim(value).is_empty()) { fail Reason.blank_field }
 
       var line = ""
       csv.add_exact_row(edit line, cells, ',')
+      prove every it in roster.rows {
+        if it.line() == current.line() { it.cells == cells }
+      } by {
+        lines_differ(it, current)
+      }
+
       if seen.has(line) { fail Reason.duplicate_row }
 
       place = columns.locality_cells(cells)
+      prove place == current.place()
       if not locality_by_cells.has(place) {
         roster.localities.push(read_locality(place, quiet_hours))
         locality_by_cells[place] = roster.localities.size - 1
@@ -68,8 +201,11 @@ pub fn read(file: Str, fields: [Text], quiet_hours: QuietHours) -> Roster {
       }
 
       seen.add(line)
-      roster.recipients.push(Recipient { row, phone, locality: locality_by_cells[place], values })
+      recipient = Recipient { row, phone, locality: locality_by_cells[place], values }
+      prove recipient.is_from(current, fields, roster.localities, quiet_hours)
+      roster.recipients.push(recipient)
     } catch Reason(reason) {
+      prove current.has_fault(reason, fields, roster.rows)
       roster.exceptions.push(Exception { row, phone, reason })
     }
   }
@@ -81,6 +217,8 @@ pub fn read(file: Str, fields: [Text], quiet_hours: QuietHours) -> Roster {
 fn column_key(name: Str) -> Text { name.trim().lower_ascii() }
 
 fn open(file: Str) -> csv.Reader {
+  claim if succeeds { result.separator_byte() == ',' and not result.is_exact() }
+
   {
     var reader = csv.named_reader(file, ',', max_cells: max_columns)
     reader.rename_columns(column_key)
@@ -91,13 +229,29 @@ fn open(file: Str) -> csv.Reader {
 }
 
 fn next_row(edit reader: csv.Reader) -> Bool {
-  reader.next() catch e { fail e.error() }
+  previous = reader.row_number
+  has_row = reader.next() catch e { fail e.error() }
+
+  // A notice's id depends on this, and the library doesn't claim it.
+  if has_row and reader.row_number <= previous { panic("each row has a higher number") }
+  has_row
 }
 
 data Columns { phone: Size, time_zone: Size, quiet_hours: (Size, Size)?, fields: List<Size> }
 
+spec fn Columns.are_in(self, names: [Text], fields: [Text]) -> Bool {
+  names.find(column_key("phone")) == @phone
+    and names.find(column_key("time_zone")) == @time_zone
+    and names.find(column_key("quiet_from")) == @quiet_hours?.0
+    and names.find(column_key("quiet_until")) == @quiet_hours?.1
+    and @fields.size == fields.size
+    and every at, field in fields { names.find(column_key(field)) == @fields[at] }
+}
+
 fn find_columns(names: [Text], fields: [Text]) -> Columns {
-  has_quiet_hours = names.has("quiet_from") or names.has("quiet_until")
+  claim if succeeds { result.are_in(names, fields) }
+
+  has_quiet_hours = names.has(column_key("quiet_from")) or names.has(column_key("quiet_until"))
   Columns {
     phone: column(names, "phone"),
     time_zone: column(names, "time_zone"),
@@ -123,6 +277,8 @@ fn Columns.locality_cells(self, cells: [Text]) -> (Text, Text, Text) {
 }
 
 fn read_locality(cells: (Text, Text, Text), quiet_hours: QuietHours) -> Locality {
+  claim if succeeds { is_locality_of(result, cells, quiet_hours) }
+
   (zone_name, from, until) = cells
   var locality = Locality {
     zone: find_zone(zone_name) else fail Reason.unknown_time_zone,

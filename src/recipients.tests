@@ -81,3 +81,26 @@ test "the rows and the localities are limited" {
   expect roster_of(rows[..1_000].map(row => row[..])).localities.size == 1_000
   expect roster_of(rows.map(row => row[..])) fails error.Error { status: 400, .. }
 }
+
+data Layout { has_blank_line: Bool, has_quoted_break: Bool, has_return: Bool }
+
+fn Layout.line(self, cells: Str) -> Text {
+  ending = if @has_return { "\r\n" } else { "\n" }
+  last_cell: Text = if @has_quoted_break { "\"a{ending}{ending}b\r\"" } else { "a" }
+  "{if @has_blank_line { ending } else { "" }}{cells},{last_cell}{ending}"
+}
+
+test "a row's number counts blank lines, and not the line breaks inside a cell" (
+  headings: Layout,
+  layouts: List<Layout>,
+) {
+  var file = headings.line("phone,time_zone"), number = 1 + Int(headings.has_blank_line)
+  var numbers = List<Int>()
+  for at, layout in layouts {
+    file.add(layout.line("+1202555{at.zero_pad(4)},UTC"))
+    number += 1 + Int(layout.has_blank_line)
+    numbers.push(number)
+  }
+
+  expect read(file, [], hours("21:00", "08:00")).recipients.map(it => Int(it.row)) == numbers
+}
