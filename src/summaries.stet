@@ -27,27 +27,59 @@ pub data Summary {
 
 pub Summary is Json
 
-pub fn summarize(plan: Plan, parts: [Part], template: Template) -> Summary {
-  // The quote is the price of each segment that's sent, added up.
-  claim result.quote.cost.units
-    == plan.notices.sum(notice => { notice.segments.sum(_ => notice.price_per_segment.units) })
+// The segments in the hour that begins at `hour`.
+pub spec fn load(hours: [HourTotal], hour: Moment) -> Int {
+  hours.sum(it => if it.hour == hour { it.total.segments } else { 0 })
+}
 
-  claim result.quote.segments == plan.notices.sum(notice => notice.segments.size)
-  claim result.quote.notices == plan.notices.size and result.exceptions == plan.exceptions.size
+// The quote is the price of each segment that's sent, added up, and the hours and the counts are
+// the plan's too.
+pub spec fn Summary.describes(self, plan: Plan) -> Bool {
+  @quote.cost.units
+      == plan.notices.sum(notice => { notice.segments.sum(_ => notice.price_per_segment.units) })
+    and @quote.segments == plan.notices.sum(notice => notice.segments.size)
+    and @quote.notices == plan.notices.size
+    and @exceptions == plan.exceptions.size
+    and @missing_deadline == plan.exceptions.count(
+      it => it.reason is :quiet_until_deadline | :no_capacity_before_deadline
+    )
+    and every notice in plan.notices {
+      @first_send_at is some(first) and first.ms() <= notice.window.from * 60_000
+    }
+    and every hour: Moment { load(@by_hour, hour) == sent_in(plan.notices, hour) }
+}
 
-  var by_set = Map<Text, Total>(), by_hour = Map<Int, Total>()
-  for notice in plan.notices {
-    by_set.get_or_insert(notice.character_set, nothing).add(notice)
-    by_hour.get_or_insert(notice.window.hour(), nothing).add(notice)
+pub spec fn sent_in(notices: [Notice], hour: Moment) -> Int {
+  notices.sum(notice => if Moment.from_seconds(notice.window.from / 60 * 3600) == hour {
+    notice.segments.size
+  } else {
+    0
+  })
+}
+
+spec fn cost_in(notices: [Notice], set: Text) -> Int {
+  notices.sum(notice => if notice.character_set == set {
+    notice.segments.size * notice.price_per_segment.units
+  } else {
+    0
+  })
+}
+
+spec fn has_each_sets_cost(totals: [SetTotal], notices: [Notice]) -> Bool {
+  every set: Text {
+    totals.sum(it => if it.character_set == set { it.total.cost.units } else { 0 })
+      == cost_in(notices, set)
   }
+}
+
+pub fn summarize(plan: Plan, parts: [Part], template: Template) -> Summary {
+  claim result.describes(plan)
+  claim has_each_sets_cost(result.by_character_set, plan.notices)
 
   Summary {
     quote: total_of(plan.notices),
-    by_character_set: by_set.map((character_set, total) => SetTotal { character_set, total }),
-    by_hour: by_hour.map((hour, total) => HourTotal {
-      hour: Moment.from_seconds(hour * 3600),
-      total,
-    }),
+    by_character_set: totals_by_set(plan.notices),
+    by_hour: totals_by_hour(plan.notices),
     first_send_at: plan.notices.map(notice => notice.send_at()).min(),
     shortenings: shortenings(plan.notices, parts, template),
     saved_by_shortening: plan.notices.sum(saving),
@@ -74,6 +106,38 @@ fn total_of(notices: [Notice]) -> Total {
   var total = nothing
   for notice in notices { total.add(notice) }
   total
+}
+
+fn totals_by_set(notices: [Notice]) -> List<SetTotal> {
+  claim has_each_sets_cost(result, notices)
+
+  var totals = Map<Text, Total>()
+  for at, notice in notices {
+    invariant every set: Text {
+      totals.entry_list().sum(it => if it.key == set { it.value.cost.units } else { 0 })
+        == cost_in(notices[..at], set)
+    }
+
+    totals.get_or_insert(notice.character_set, nothing).add(notice)
+  }
+
+  totals.map((character_set, total) => SetTotal { character_set, total })
+}
+
+fn totals_by_hour(notices: [Notice]) -> List<HourTotal> {
+  claim every hour: Moment { load(result, hour) == sent_in(notices, hour) }
+
+  var totals = Map<Moment, Total>()
+  for at, notice in notices {
+    invariant every hour: Moment {
+      totals.entry_list().sum(it => if it.key == hour { it.value.segments } else { 0 })
+        == sent_in(notices[..at], hour)
+    }
+
+    totals.get_or_insert(Moment.from_seconds(notice.window.hour() * 3600), nothing).add(notice)
+  }
+
+  totals.map((hour, total) => HourTotal { hour, total })
 }
 
 // A notice that can't be sent in full has no cost to compare with.
