@@ -69,7 +69,7 @@ spec fn Notice.is_well_timed(self, recipient: Recipient, roster: Roster, period:
 }
 
 // The segments that are sent in a UTC hour.
-spec fn load(notices: [Notice], hour: Int) -> Int {
+pub spec fn load(notices: [Notice], hour: Int) -> Int {
   notices.sum(notice => if notice.window.from / 60 == hour { notice.segments.size } else { 0 })
 }
 
@@ -102,7 +102,7 @@ spec fn is_true_reason(
 }
 
 // The exception was found as the file was read, or else it names a recipient and a true reason.
-spec fn is_justified(
+pub spec fn is_justified(
   listed: Exception,
   roster: Roster,
   fitter: Fitter,

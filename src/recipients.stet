@@ -32,7 +32,7 @@ pub spec fn Roster.count_row(self, row: Int) -> Int {
 }
 
 // These are all the rows that the csv library finds below the headings, with rising numbers.
-spec fn are_rows_of(rows: [Row], file: Str) -> Bool {
+pub spec fn are_rows_of(rows: [Row], file: Str) -> Bool {
   open(file) returns reader
     and rows.map(row => row.cells.map(cell => cell.bytes)) == csv.table_of(reader.remaining(), ',')
     and every at, row in rows {
@@ -40,16 +40,16 @@ spec fn are_rows_of(rows: [Row], file: Str) -> Bool {
     }
 }
 
-spec fn Row.cell(self, heading: Str) -> Text {
+pub spec fn Row.cell(self, heading: Str) -> Text {
   if @headings.find(column_key(heading)) is some(at) and at < @cells.size { @cells[at] } else { "" }
 }
 
-spec fn Row.place(self) -> (Text, Text, Text) {
+pub spec fn Row.place(self) -> (Text, Text, Text) {
   (@cell("time_zone"), @cell("quiet_from"), @cell("quiet_until"))
 }
 
 // The locality has the zone that the cells name, the run's quiet hours, and any of their own.
-spec fn is_locality_of(
+pub spec fn is_locality_of(
   locality: Locality,
   cells: (Text, Text, Text),
   run_hours: QuietHours,
@@ -76,8 +76,7 @@ spec fn Recipient.is_from(
 ) -> Bool {
   @row == row.number
     and @phone == row.cell("phone")
-    and @values.size == fields.size
-    and every at, field in fields { @values[at] == row.cell(field) }
+    and @values == fields.map(field => row.cell(field))
     and @locality < localities.size
     and is_locality_of(localities[@locality], row.place(), run_hours)
 }
@@ -108,7 +107,7 @@ proof fn lines_differ(a: Row, b: Row) {
 }
 
 // Each row appears once, as the recipient that it describes or as an exception with a true reason.
-spec fn Roster.accounts_for_its_rows(self, fields: [Text], run_hours: QuietHours) -> Bool {
+pub spec fn Roster.accounts_for_its_rows(self, fields: [Text], run_hours: QuietHours) -> Bool {
   every row in @rows { @count_row(row.number) == 1 }
     and every recipient in @recipients {
       any row in @rows { recipient.is_from(row, fields, @localities, run_hours) }

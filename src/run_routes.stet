@@ -6,12 +6,10 @@ import server/saved_state { Tx }
 import server/verbs { Verbs }
 import ./access { OpenRun }
 import ./carriers { Carrier }
-import ./fitting { Fitter }
-import ./plans
+import ./proposals { Proposal }
 import ./recipients
-import ./runs { Brief, Prepared, Release, Run }
+import ./runs { Brief, Release, Run }
 import ./summaries { Summary }
-import ./templates { Template }
 import ./state { database, State }
 
 const large = http.Options { cpu: 60s, time_limit: 10m, memory: 1 << 30 }
@@ -156,21 +154,14 @@ fn prepare(caller: SignedIn<Text>, request: Request, id: Str) -> Response {
     fail error.conflict("the run's start has passed, so give it a later one", code: "start_passed")
   }
 
-  made = request.compute(() => {
-    template = Template(brief.template)
-    roster = recipients.read(file, template.fields, brief.quiet_hours)
-    plan = plans.make(roster, Fitter(template, carrier), brief.period(), room)
-    summary = summaries.summarize(plan, brief.template, template)
-    Frozen.of((plan, Prepared { carrier, summary }))
-  })
-
+  proposal = request.compute(() => Frozen.of(Proposal(brief, file, carrier, room)))
   database.write(request, caller, (state, tx) => {
     if state.runs.get(id)?.revision != run.revision {
       fail error.conflict("the run changed while it was being prepared", code: "run_changed")
     }
 
-    reply = revise(edit state, tx, id, revised => revised.stage = :prepared(made.1))
-    state.save_plan(id, made.0)
+    reply = revise(edit state, tx, id, revised => revised.stage = :prepared(proposal.prepared))
+    state.save_plan(id, proposal.plan)
     reply
   })
 }

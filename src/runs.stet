@@ -2,6 +2,7 @@
 import error
 import json { Json }
 import ./carriers { Carrier, CarrierName }
+import ./plans { Plan }
 import ./summaries { Summary }
 import ./quiet { Minute, QuietHours, Span }
 import ./templates { Part, Template }
@@ -46,6 +47,11 @@ pub fn Brief.validate(self) {
 
 // A plan's summary, and the carrier's tables as they were when it was made.
 pub data Prepared { carrier: Carrier, summary: Summary }
+
+pub spec fn Prepared.is_for(self, plan: Plan) -> Bool {
+  opaque
+  @summary.describes(plan) and every notice in plan.notices { notice.suits(@carrier) }
+}
 
 pub data Release { reviewer: Text, at: Moment }
 pub Release is Json

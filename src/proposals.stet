@@ -1,0 +1,100 @@
+// Works out a run's plan and summary. The claims here are about what the author supplied, so they
+// also cover how the parts are joined.
+import ./carriers { Carrier }
+import ./fitting { Fitter }
+import ./plans { Notice, Plan }
+import ./quiet { Locality }
+import ./recipients { Roster, Row }
+import ./runs { Brief, Prepared }
+import ./summaries
+import ./templates { Template }
+
+pub type Proposal {
+  pub readonly plan: Plan,
+  pub readonly prepared: Prepared,
+  roster: ProofOnly<Roster>,
+  fitter: ProofOnly<Fitter>,
+}
+  claim @prepared.is_for(@plan)
+
+// The notice goes to the row's phone, and is a version of the template with that row's cells.
+spec fn is_worded_for(notice: Notice, row: Row, template: Template) -> Bool {
+  notice.phone == row.cell("phone")
+    and template.versions.get(notice.version) is some(version)
+    and notice.segments.flat_map(segment => segment.bytes)
+      == templates.spelled(version.pieces, template.fields.map(field => row.cell(field)))
+}
+
+// Its window is within the run's times, and in the row's zone it misses both sets of quiet hours.
+spec fn is_timed_for(notice: Notice, row: Row, brief: Brief) -> Bool {
+  brief.starts_at.ms()
+      <= notice.window.from * 60_000
+      < notice.window.until * 60_000
+      <= brief.deadline.ms()
+    and notice.window.from / 60 == (notice.window.until - 1) / 60
+    and any locality: Locality {
+      recipients.is_locality_of(locality, row.place(), brief.quiet_hours)
+        and every minute in notice.window.from..notice.window.until {
+          not locality.shows_quiet_time(minute)
+        }
+    }
+}
+
+// `room` has the segments that the carrier can still take in each hour of the brief's period.
+pub fn Proposal.new(brief: Brief, file: Str, carrier: Carrier, room: [Size]) -> Proposal {
+  claim if succeeds {
+    recipients.are_rows_of(result.roster.rows, file)
+      and result.roster.accounts_for_its_rows(result.fitter.template.fields, brief.quiet_hours)
+      and identical(result.fitter.template, Template(brief.template))
+      and result.fitter.carrier == carrier
+      and result.prepared.carrier == carrier
+  }
+
+  // Each row of the file has one notice or one exception, and never both.
+  claim if succeeds {
+    every row in result.roster.rows { result.plan.count_row(row.number) == 1 }
+  }
+
+  // Nobody is sent another's details, or is woken.
+  claim if succeeds {
+    every notice in result.plan.notices {
+      any row in result.roster.rows {
+        notice.row == row.number
+          and is_worded_for(notice, row, result.fitter.template)
+          and is_timed_for(notice, row, brief)
+      }
+    }
+  }
+
+  // Nobody is left out without cause.
+  claim if succeeds {
+    every listed in result.plan.exceptions {
+      plans.is_justified(
+        listed,
+        result.roster,
+        result.fitter,
+        brief.period(),
+        room,
+        hour => plans.load(result.plan.notices, hour),
+      )
+    }
+  }
+
+  claim if succeeds {
+    every at, free in room {
+      plans.load(result.plan.notices, brief.period().hour() + at) <= free
+    }
+  }
+
+  template = Template(brief.template)
+  roster = recipients.read(file, template.fields, brief.quiet_hours)
+  fitter = Fitter(template, carrier)
+  plan = plans.make(roster, fitter, brief.period(), room)
+  summary = summaries.summarize(plan, brief.template, template)
+  Proposal {
+    plan,
+    prepared: Prepared { carrier, summary },
+    roster: proof_only(roster),
+    fitter: proof_only(fitter),
+  }
+}
