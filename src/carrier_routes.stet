@@ -39,7 +39,8 @@ fn set(caller: SignedIn<Text>, request: Request, name: Str, carrier: Carrier) ->
   )
 
   request.compute(() => carrier.validate())
-  database.write(request, caller, (state, _) => {
+  database.write(request, caller, (state, tx) => {
+    access.permit(state, tx.user_id, :set_carrier)
     state.carriers.put(name, carrier)
     http.empty(204)
   })

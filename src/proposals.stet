@@ -15,7 +15,7 @@ pub type Proposal {
   roster: ProofOnly<Roster>,
   fitter: ProofOnly<Fitter>,
 }
-  claim @prepared.is_for(@plan)
+  claim @prepared.is_for(@plan) and summaries.are_bookable(@prepared.summary.by_hour)
 
 // The notice goes to the row's phone, and is a version of the template with that row's cells.
 spec fn is_worded_for(notice: Notice, row: Row, template: Template) -> Bool {

@@ -160,10 +160,15 @@ fn prepare(caller: SignedIn<Text>, request: Request, id: Str) -> Response {
       fail error.conflict("the run changed while it was being prepared", code: "run_changed")
     }
 
-    reply = revise(edit state, tx, id, revised => revised.stage = :prepared(proposal.prepared))
-    state.save_plan(id, proposal.plan)
-    reply
+    save_proposal(edit state, tx, id, proposal)
   })
+}
+
+// This takes the whole Proposal, so that the store's proofs know that its parts belong together.
+fn save_proposal(edit state: State, tx: Tx, id: Str, proposal: Proposal) -> Response {
+  reply = revise(edit state, tx, id, run => run.stage = :prepared(proposal.prepared))
+  state.save_plan(id, proposal.plan)
+  reply
 }
 
 data Approval is Json { revision: Int }

@@ -55,9 +55,40 @@ pub fn State.room_for(self, run: Run, hour: Moment) -> Size {
   max(@carrier_of(run).segments_per_hour - @booked_in(run.brief.carrier, hour), 0)
 }
 
+// Just these hours have been added to the `earlier` bookings, and each is within the capacity.
+spec fn State.has_booked(
+  self,
+  earlier: store.Table<(Text, Moment), Int>,
+  carrier: Text,
+  hours: [HourTotal],
+) -> Bool {
+  every name: Text {
+    every hour: Moment {
+      added = if name == carrier { summaries.load(hours, hour) } else { 0 }
+      if added == 0 {
+        @booked.row((name, hour)) == earlier.row((name, hour))
+      } else {
+        added > 0
+          and @booked.row((name, hour)) is some(segments)
+          and segments == booking(earlier, name, hour) + added
+          and @carriers.row(name) is some(tables)
+          and segments <= tables.segments_per_hour
+      }
+    }
+  }
+}
+
 // Takes a run's share of each hour, or fails with 409 if other runs have taken it first.
 pub fn State.book(edit self, run: Run, hours: [HourTotal]) {
-  for HourTotal { hour, total } in hours {
+  claim if succeeds and summaries.are_bookable(hours) {
+    @has_booked(old @booked, run.brief.carrier, hours)
+  }
+
+  for at, HourTotal { hour, total } in hours {
+    invariant if summaries.are_bookable(hours) {
+      @has_booked(old @booked, run.brief.carrier, hours[..at])
+    }
+
     if total.segments > @room_for(run, hour) {
       fail error.conflict(
         "other runs have filled the hour from {hour}, so prepare this one again",
@@ -94,6 +125,40 @@ pub fn State.remove_plan(edit self, id: Str) {
   _ = @exceptions.remove_range(:under(id))
 }
 
+spec fn State.is_valid(self) -> Bool { @has_sound_runs() and @books_just_what_is_released() }
+
+pub proof fn new_state_is_valid() { claim State {}.is_valid() }
+
+spec fn State.has_sound_runs(self) -> Bool {
+  every id: Text {
+    if @runs.row(id) is some(run) {
+      @duties.row(run.author) == :author
+        and if run.stage is :prepared(prepared) { summaries.are_bookable(prepared.summary.by_hour) }
+    }
+  }
+}
+
+// An hour's booking is the segments that all the runs released to that carrier have in it.
+spec fn State.books_just_what_is_released(self) -> Bool {
+  every carrier: Text {
+    every hour: Moment {
+      booking(@booked, carrier, hour) == @runs.sum(run => released_in(run, carrier, hour))
+    }
+  }
+}
+
+spec fn booking(booked: store.Table<(Text, Moment), Int>, carrier: Text, hour: Moment) -> Int {
+  booked.row((carrier, hour)) else 0
+}
+
+spec fn released_in(run: Run, carrier: Text, hour: Moment) -> Int {
+  if run.stage is :released(prepared, _) and run.brief.carrier == carrier {
+    summaries.load(prepared.summary.by_hour, hour)
+  } else {
+    0
+  }
+}
+
 pub State is saved_state.Stored {
   keeps_members = true
 
@@ -104,14 +169,17 @@ pub State is saved_state.Stored {
 
     given_once =
       duties.all_changes(before.duties, (_, was, _) => was is none and tx.role >= admin_role)
-    tx.guard_rule("an admin gives a duty, and it never changes", given_once)
+    kept_given_once = tx.keeps_rule("an admin gives a duty, and it never changes", given_once)
+    proved require kept_given_once
 
     by_author =
       carriers.all_changes(before.carriers, (_, _, now) => duty == :author and now is not none)
-    tx.guard_rule("only an author sets a carrier, and none is removed", by_author)
+    kept_by_author = tx.keeps_rule("only an author sets a carrier, and none is removed", by_author)
+    proved require kept_by_author
 
     is_final = runs.all_old_rows(before.runs, run => run.release() is none)
-    tx.guard_rule("a released run never changes", is_final)
+    kept_is_final = tx.keeps_rule("a released run never changes", is_final)
+    proved require kept_is_final
 
     by_the_right_member =
       runs.all_changes(before.runs, (_, was, now) => may_change(tx.user_id, duty, was, now))
@@ -146,7 +214,17 @@ pub State is saved_state.Stored {
         before.exceptions,
         ((id, _), _, now) => is_revised(before, after, id, now?.owner),
       )
-    tx.guard_rule("a run's details only change with its revision", in_a_revision)
+    kept_in_a_revision =
+      tx.keeps_rule("a run's details only change with its revision", in_a_revision)
+    proved require kept_in_a_revision
+
+    // These proofs also need what earlier changes have kept true of the rows.
+    if not tx.skips_proof {
+      proved require if before.is_valid() { after.is_valid() }
+      proved require if before.is_valid() { by_the_right_member }
+      proved require if before.is_valid() { is_booked }
+      proved require if before.is_valid() { within_capacity }
+    }
   }
 }
 

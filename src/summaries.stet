@@ -32,6 +32,13 @@ pub spec fn load(hours: [HourTotal], hour: Moment) -> Int {
   hours.sum(it => if it.hour == hour { it.total.segments } else { 0 })
 }
 
+// Each hour has some segments, and its entry has all of them.
+pub spec fn are_bookable(hours: [HourTotal]) -> Bool {
+  every it in hours {
+    it.total.segments > 0 and load(hours, it.hour) == it.total.segments
+  }
+}
+
 // The quote is the price of each segment that's sent, added up, and the hours and the counts are
 // the plan's too.
 pub spec fn Summary.describes(self, plan: Plan) -> Bool {
@@ -74,6 +81,7 @@ spec fn has_each_sets_cost(totals: [SetTotal], notices: [Notice]) -> Bool {
 
 pub fn summarize(plan: Plan, parts: [Part], template: Template) -> Summary {
   claim result.describes(plan)
+  claim if plan.notices.all(notice => notice.segments.size > 0) { are_bookable(result.by_hour) }
   claim has_each_sets_cost(result.by_character_set, plan.notices)
 
   Summary {
@@ -126,9 +134,18 @@ fn totals_by_set(notices: [Notice]) -> List<SetTotal> {
 
 fn totals_by_hour(notices: [Notice]) -> List<HourTotal> {
   claim every hour: Moment { load(result, hour) == sent_in(notices, hour) }
+  claim if notices.all(notice => notice.segments.size > 0) { are_bookable(result) }
 
   var totals = Map<Moment, Total>()
   for at, notice in notices {
+    invariant every hour: Moment {
+      (totals.get(hour)?.segments else 0) == sent_in(notices[..at], hour)
+    }
+
+    invariant if notices.all(it => it.segments.size > 0) {
+      every _, total in totals { total.segments > 0 }
+    }
+
     invariant every hour: Moment {
       totals.entry_list().sum(it => if it.key == hour { it.value.segments } else { 0 })
         == sent_in(notices[..at], hour)
