@@ -166,6 +166,18 @@ fn prepare(caller: SignedIn<Text>, request: Request, id: Str) -> Response {
 
 // This takes the whole Proposal, so that the store's proofs know that its parts belong together.
 fn save_proposal(edit state: State, tx: Tx, id: Str, proposal: Proposal) -> Response {
+  claim if succeeds {
+    state.holds_plan(id, proposal.plan)
+      and state.runs.row(id)?.stage == :prepared(proposal.prepared)
+  }
+
+  claim if succeeds { state.stores_quoted_plan(id) }
+  claim if succeeds {
+    every other: Text {
+      if other != id and (old state).stores_quoted_plan(other) { state.stores_quoted_plan(other) }
+    }
+  }
+
   reply = revise(edit state, tx, id, run => run.stage = :prepared(proposal.prepared))
   state.save_plan(id, proposal.plan)
   reply

@@ -1,6 +1,6 @@
 // The stored data, and the rules that every change to it has to pass.
 import error
-import server/private_rows { Private }
+import server/private_rows { Private, Reader }
 import server/saved_state { Tx }
 import server/store
 import ./carriers { Carrier }
@@ -26,6 +26,42 @@ pub data Batch<T> { items: List<T> }
 
 pub type Batches<T: Copy + Owned + store.Row> =
   store.Table<(Text, Int), Private<Batch<T>>, store.OnDisk>
+
+// The items of the batch with this number, of which there are none past the last.
+pub spec fn batch_of<T: Exact>(items: [T], number: Int) -> [T] {
+  from = number * batch_size
+  if 0 <= from < items.size { items[from..min(from + batch_size, items.size)] } else { [] }
+}
+
+spec fn is_batch<T: Copy + Owned + store.Row>(
+  stored: Private<Batch<T>>?,
+  id: Text,
+  items: [T],
+) -> Bool {
+  row = stored else return items.is_empty()
+  not items.is_empty() and row.owner == id and every reader: Reader {
+    if row.read(reader) is some(batch) { identical(batch.items, items) }
+  }
+}
+
+// The run's batches are just these items, in order.
+pub spec fn holds<T: Copy + Owned + store.Row>(batches: Batches<T>, id: Text, items: [T]) -> Bool {
+  every number: Int {
+    is_batch(batches.row((id, number)), id, batch_of(items, number))
+  }
+}
+
+spec fn keeps_other_runs<T: Copy + Owned + store.Row>(
+  now: Batches<T>,
+  earlier: Batches<T>,
+  id: Text,
+) -> Bool {
+  every other: Text {
+    every number: Int {
+      other == id or identical(now.row((other, number)), earlier.row((other, number)))
+    }
+  }
+}
 
 // Recipients' details are large, so they're on disk. The owner of each such row is its run's id.
 pub type State {
@@ -109,23 +145,61 @@ pub fn State.save_upload(edit self, id: Str, file: [u8]) {
 
 pub fn State.remove_upload(edit self, id: Str) { _ = @uploads.remove_range(:under(id)) }
 
+pub spec fn State.holds_plan(self, id: Text, plan: Plan) -> Bool {
+  holds(@notices, id, plan.notices) and holds(@exceptions, id, plan.exceptions)
+}
+
 pub fn State.save_plan(edit self, id: Str, plan: Plan) {
+  proved require every number: Int {
+    @notices.row((id, number)) is none and @exceptions.row((id, number)) is none
+  }
+
+  claim @holds_plan(id, plan)
+  claim every other: Text {
+    every kept: Plan {
+      if other != id and (old self).holds_plan(other, kept) { @holds_plan(other, kept) }
+    }
+  }
+
   save_batches(edit @notices, id, plan.notices)
   save_batches(edit @exceptions, id, plan.exceptions)
 }
 
 fn save_batches<T: Copy + Owned + store.Row>(edit batches: Batches<T>, id: Str, items: [T]) {
+  claim if holds(old batches, id, items[..0]) { holds(batches, id, items) }
+  claim keeps_other_runs(batches, old batches, id)
+
   for number, chunk in items.chunks(batch_size).list() {
+    invariant keeps_other_runs(batches, old batches, id)
+    invariant every at: Int {
+      if 0 <= at < number {
+        is_batch(batches.row((id, at)), id, batch_of(items, at))
+      } else {
+        identical(batches.row((id, at)), (old batches).row((id, at)))
+      }
+    }
+
+    prove identical(chunk, batch_of(items, number))
     batches.insert((id, number), Private(id, Batch { items: copy chunk }))
   }
 }
 
 pub fn State.remove_plan(edit self, id: Str) {
+  claim every other: Text {
+    every kept: Plan {
+      if other != id and (old self).holds_plan(other, kept) { @holds_plan(other, kept) }
+    }
+  }
+
   _ = @notices.remove_range(:under(id))
   _ = @exceptions.remove_range(:under(id))
 }
 
-spec fn State.is_valid(self) -> Bool { @has_sound_runs() and @books_just_what_is_released() }
+spec fn State.is_valid(self) -> Bool {
+  @has_sound_runs()
+    and @books_just_what_is_released()
+    and every id: Text { @stores_quoted_plan(id) }
+}
 
 pub proof fn new_state_is_valid() { claim State {}.is_valid() }
 
@@ -135,6 +209,13 @@ spec fn State.has_sound_runs(self) -> Bool {
       @duties.row(run.author) == :author
         and if run.stage is :prepared(prepared) { summaries.are_bookable(prepared.summary.by_hour) }
     }
+  }
+}
+
+// A run's stored notices and exceptions are the plan that its summary adds up.
+pub spec fn State.stores_quoted_plan(self, id: Text) -> Bool {
+  if @runs.row(id) is some(run) and run.prepared() is some(prepared) {
+    any plan: Plan { prepared.is_for(plan) and @holds_plan(id, plan) }
   }
 }
 
