@@ -7,8 +7,8 @@ import server/verbs { Verbs }
 import ./access { OpenRun }
 import ./charsets { Money }
 import ./exceptions { Exception }
-import ./plans { Notice }
-import ./state { batch_size, Batches, database }
+import ./plans { Notice, Plan }
+import ./state { batch_of, batch_size, Batches, database, State }
 import ./runs
 
 pub fn add_routes(edit router: http.Router<Text>) {
@@ -65,7 +65,20 @@ data NoticeResponse is Json {
   cost: Money,
 }
 
+spec fn NoticeResponse.tells(self, run_id: Str, notice: Notice) -> Bool {
+  @id == "{run_id}-{notice.row}"
+    and @row == notice.row
+    and @phone == notice.phone
+    and @send_at.micros() == notice.window.from * 60_000_000
+    and @send_before.micros() == notice.window.until * 60_000_000
+    and @character_set == notice.character_set
+    and @segments == notice.segments
+    and @cost.units == notice.segments.size * notice.price_per_segment.units
+}
+
 fn notice_response(run_id: Str, notice: Notice) -> NoticeResponse {
+  claim result.tells(run_id, notice)
+
   NoticeResponse {
     id: "{run_id}-{notice.row}",
     row: notice.row,
@@ -125,25 +138,80 @@ fn list_exceptions(
 // Sends a line of JSON for each notice. A released run never changes, so its batches can be read
 // one at a time, and a slow client holds nothing open.
 fn send_outbox(caller: SignedIn<Text>, edit out: http.Stream, request: Request, id: Str) {
+  // It reads the batches in order from the first, and sends each once before it reads the next.
+  claim before outbox_batch(_, _, run_id, number) {
+    run_id == id and number == outbox_batch.calls.size and number == add_lines.calls.size
+  }
+
+  claim before add_lines(_, run_id, notices) {
+    run_id == id
+      and add_lines.calls.size + 1 == outbox_batch.calls.size
+      and last outbox_batch returned some(fetched)
+      and fetched == notices
+  }
+
+  claim if succeeds { http.Stream.send_with returned _ }
+  claim never uses http.BodyWriter.add except [add_lines]
+
   var batch = outbox_batch(caller, request, id, 0)
   out.send_with(http.download("outbox.jsonl", []), to => {
+    // The file is only completed after the last batch.
+    claim if succeeds { old batch is none or last outbox_batch returned none }
+
     var number = 0
     while batch is some(notices) {
-      for notice in notices { to.add("{json.encode(notice_response(id, notice))}\n") }
+      invariant number > 0 or batch == old batch
+      invariant number == 0 or (last outbox_batch returned fetched and fetched == batch)
+
+      add_lines(edit to, id, notices)
       number += 1
       batch = outbox_batch(caller, request, id, number)
     }
   })
 }
 
-// Returns none after the last batch.
-fn outbox_batch(caller: SignedIn<Text>, request: Request, id: Str, number: Int) -> List<Notice>? {
-  database.read(request, state => {
-    open = access.open_run(state, caller.id, id, :fetch_outbox)
-    if open.run.release() is none {
-      fail error.conflict("the run isn't released", code: "not_released")
-    }
+fn add_lines(edit to: http.BodyWriter, id: Str, notices: [Notice]) {
+  claim before http.BodyWriter.add(_, bytes) {
+    notices.get(http.BodyWriter.add.calls.size) is some(notice)
+      and last outbox_line(run_id, given) returned line
+      and run_id == id
+      and given == notice
+      and bytes == line.bytes
+  }
 
-    some(open.read(try state.notices.get((id, number))).items)
-  })
+  claim if succeeds { http.BodyWriter.add.calls.size == notices.size }
+
+  for at, notice in notices {
+    invariant http.BodyWriter.add.calls.size == at
+
+    to.add(outbox_line(id, notice))
+  }
+}
+
+fn outbox_line(id: Str, notice: Notice) -> Text {
+  claim any sent: NoticeResponse { json.means(result, sent) and sent.tells(id, notice) }
+
+  "{json.encode(notice_response(id, notice))}\n"
+}
+
+fn outbox_batch(caller: SignedIn<Text>, request: Request, id: Str, number: Int) -> List<Notice>? {
+  database.read(request, state => released_batch(state, caller.id, id, number))
+}
+
+// Returns none after the last batch.
+fn released_batch(state: State, member: Str, id: Str, number: Int) -> List<Notice>? {
+  claim if succeeds { state.runs.row(id)?.stage is some(:released(_, _)) }
+  claim every plan: Plan {
+    if succeeds and state.holds_plan(id, plan) {
+      wanted = batch_of(plan.notices, number)
+      if wanted.is_empty() { result is none } else { result is some(notices) and notices == wanted }
+    }
+  }
+
+  open = access.open_run(state, member, id, :fetch_outbox)
+  if open.run.release() is none {
+    fail error.conflict("the run isn't released", code: "not_released")
+  }
+
+  some(open.read(try state.notices.get((id, number))).items)
 }

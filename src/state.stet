@@ -33,6 +33,21 @@ pub spec fn batch_of<T: Exact>(items: [T], number: Int) -> [T] {
   if 0 <= from < items.size { items[from..min(from + batch_size, items.size)] } else { [] }
 }
 
+// So reading batches until there are no more gives every item once, in order.
+pub proof fn batches_join_up(notices: [Notice], count: Size) {
+  require batch_of(notices, count).is_empty()
+  claim range_list(0, count).flat_map(number => batch_of(notices, number)) == notices
+
+  first_batches(notices, count)
+}
+
+proof fn first_batches(notices: [Notice], count: Size) {
+  claim range_list(0, count).flat_map(number => batch_of(notices, number))
+    == notices[..min(count * batch_size, notices.size)]
+
+  if count > 0 { first_batches(notices, count - 1) }
+}
+
 spec fn is_batch<T: Copy + Owned + store.Row>(
   stored: Private<Batch<T>>?,
   id: Text,
