@@ -364,10 +364,12 @@ test "the file adds up to the quote, and outlasts new prices and a power failure
       ann,
       londoners(1_000) + "+12025550101,America/New_York,{"ë".repeat(80)},$1,5 March",
     )
+    seen = inspect(rita, run)
     quote = release(rita, run).json_at("summary.quote")
     expect quote == `{"notices":1001,"segments":1002,"cost":7.516000}`
 
     lines = outbox(sam, run)
+    expect lines == seen.lines
     expect Set.of(lines.map(line => line.id)).size == 1_001 and lines.size == 1_001
     expect lines.sum(line => line.segments.size) == 1_002 and lines.sum(line => line.cost) == 7.516
     expect lines.map(line => line.send_at).is_sorted()
@@ -376,6 +378,90 @@ test "the file adds up to the quote, and outlasts new prices and a power failure
     power_loss()
     start([])
     expect outbox(sam, run) == lines
+  })
+}
+
+type Tray = Int where 0 <= it <= 1
+type Few = Int where 1 <= it <= 6
+
+type Step = propose(Tray, Few) | approve(Tray) | change_capacity(Few) | crash
+
+type Steps = List<Step> where it.size <= 8
+
+// A prepared run, as its reviewer saw it.
+data Inspected { run: Text, capacity: Int, quote: Money, lines: List<Line> }
+
+fn inspect(reviewer: TestClient, run: Str) -> Inspected {
+  var lines = List<Line>(), from = "0"
+  while from != "null" {
+    page = reviewer.get("{run}/notices?limit=300&from={from}")
+    lines += json.decode<List<Line>>(page.json_at("items"))
+    from = page.json_at("next")
+  }
+
+  shown = reviewer.get(run)
+  Inspected {
+    run,
+    capacity: shown.int_at("carrier.segments_per_hour"),
+    quote: json.decode<Money>(shown.json_at("summary.quote.cost")),
+    lines,
+  }
+}
+
+fn segments_in(lines: [Line], hour: Moment) -> Int {
+  lines.filter(line => hour <= line.send_at < hour + 1h).sum(line => line.segments.size)
+}
+
+// The proofs are about one request at a time, so this follows runs from one request to the next.
+test "the room that's left is what the released files don't use" (steps: Steps) with scenarios {
+  set_time_limit(3m)
+  with_author(ann => {
+    (rita, sam) = (hire("rita", "reviewer"), hire("sam", "sender"))
+    hours = [at("2027-03-01T12:00:00Z"), at("2027-03-01T13:00:00Z")]
+    var capacity = 4, waiting = Map<Int, Inspected>(), released = List<Inspected>()
+    opening: List<Step> = [:propose(0, 2), :propose(1, 3)]
+    closing: List<Step> = [:approve(0), :approve(1), :propose(0, 6), :approve(0)]
+    for step in opening + steps + closing {
+      sent = released.flat_map(it => it.lines)
+      room = hours.map(hour => max(capacity - segments_in(sent, hour), 0))
+      match step {
+        :propose(tray, count) => {
+          waiting[tray] = inspect(rita, prepared(ann, londoners(count)))
+          expect waiting[tray].lines.size == min(count, room.sum())
+        }
+        :approve(tray) => {
+          seen = waiting.swap_remove(tray) else continue
+          fits = [0, 1].all(i => segments_in(seen.lines, hours[i]) <= room[i])
+          is_allowed = fits and seen.capacity == capacity and not seen.lines.is_empty()
+          expect release(rita, seen.run).status() == if is_allowed { 200 } else { 409 }
+          if is_allowed { released.push(seen) }
+        }
+        :change_capacity(extra) => {
+          capacity = 2 + extra
+          expect set_carrier(ann, Carrier { ..samples.carrier(), segments_per_hour: capacity })
+            == 204
+        }
+        :crash => {
+          kill()
+          start([])
+        }
+      }
+    }
+
+    for seen in released {
+      expect outbox(sam, seen.run) == seen.lines and seen.lines.sum(line => line.cost) == seen.quote
+    }
+  })
+}
+
+test "one carrier's bookings take none of another's room" with scenarios {
+  with_author(ann => {
+    rita = hire("rita", "reviewer")
+    expect release(rita, prepared(ann, londoners(8))).status() == 200
+    expect ann.put("/carriers/zenith", json.encode(samples.carrier())).status() == 204
+    run = draft(ann, londoners(8), Brief { ..samples.brief(), carrier: "zenith" })
+    expect prepare(ann, run).int_at("summary.quote.segments") == 8
+    expect release(rita, run).status() == 200
   })
 }
 

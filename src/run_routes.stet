@@ -145,7 +145,7 @@ fn prepare(caller: SignedIn<Text>, request: Request, id: Str) -> Response {
       fail error.conflict("the run has no recipients", code: "no_recipients")
     }
 
-    room = open.run.brief.period().hours().map(hour => state.room_for(open.run, hour))
+    room = state.room_by_hour(open.run, open.run.brief.period())
     (open.run, uploaded_file(state, open), state.carrier_of(open.run), room)
   })
 

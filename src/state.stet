@@ -6,6 +6,7 @@ import server/store
 import ./carriers { Carrier }
 import ./exceptions { Exception }
 import ./plans { Notice, Plan }
+import ./quiet { Span }
 import ./runs { Run }
 import ./summaries { HourTotal }
 
@@ -102,8 +103,20 @@ fn State.booked_in(self, carrier: Str, hour: Moment) -> Int { @booked.get((carri
 
 // Returns the segments that the run's carrier can still take in that hour. More than its capacity
 // may be booked, if that was lowered afterward.
-pub fn State.room_for(self, run: Run, hour: Moment) -> Size {
+fn State.room_for(self, run: Run, hour: Moment) -> Size {
   max(@carrier_of(run).segments_per_hour - @booked_in(run.brief.carrier, hour), 0)
+}
+
+// Returns the room in each UTC hour that the period touches.
+pub fn State.room_by_hour(self, run: Run, period: Span) -> List<Size> {
+  claim result.size == (period.until + 59) / 60 - period.from / 60
+  claim every at, free in result {
+    hour = Moment.from_seconds((period.from / 60 + at) * 3600)
+    @carriers.row(run.brief.carrier) is some(carrier)
+      and free == max(carrier.segments_per_hour - booking(@booked, run.brief.carrier, hour), 0)
+  }
+
+  period.hours().map(hour => @room_for(run, hour))
 }
 
 // Just these hours have been added to the `earlier` bookings, and each is within the capacity.
