@@ -5,6 +5,7 @@ import tasks
 import server/access_test { Customer }
 import server/request_search
 import server/scenarios { Reply, TestClient, anonymous, as_user, kill, power_loss, start, wait }
+import server/two_worlds
 import ./charsets { Money }
 import ./exceptions { Exception }
 import ./carriers { Carrier }
@@ -523,6 +524,57 @@ fn set_up_author(name: Str) -> Customer {
 test "each route keeps authors' runs apart" with scenarios {
   set_time_limit(5m)
   access_test.run(with_staff, set_up_author, [:shared("/carriers/*"), :shared_table("carriers")])
+}
+
+test "until a release, no reply to an outsider depends on the recipients" with scenarios {
+  set_time_limit(5m)
+  two_worlds.run(with_staff, worlds => {
+    (ann, bo) = (hire("ann", "author"), hire("bo", "author"))
+    expect set_carrier(ann) == 204
+    (run, bos_run) = (draft(ann), draft(bo))
+    outsiders = [bo, log_in("sam"), log_in("admin"), anonymous()]
+    _ = worlds.secretly_either(
+      owner: ann,
+      outsiders: outsiders,
+      () => prepare_for(ann, run, two_recipients),
+      () => prepare_for(ann, run, londoners(9)),
+    )
+
+    expect prepare(bo, bos_run).status() == 200
+    for outsider in outsiders { _ = outsider.put(run, json.encode(samples.brief())) }
+    worlds.also_get(["{run}/exceptions?missing_deadline=true"])
+  })
+}
+
+test "a release tells the sending system nothing about those who were left out" with scenarios {
+  set_time_limit(5m)
+  two_worlds.run(with_staff, worlds => {
+    (ann, bo, sam) = (hire("ann", "author"), hire("bo", "author"), log_in("sam"))
+    expect set_carrier(ann) == 204
+    run = draft(ann)
+    _ = worlds.secretly_either(
+      owner: ann,
+      outsiders: [bo, sam],
+      () => prepare_for(ann, run, two_recipients),
+      () => prepare_for(
+        ann,
+        run,
+        two_recipients + "+12135550101,America/Los_Angeles,Cy,$1,5 March",
+      ),
+    )
+
+    expect release(log_in("rita"), run, 4).status() == 200
+    expect outbox(sam, run).size == 2
+    for outsider in [bo, sam] {
+      _ = outsider.put(run, json.encode(samples.brief()))
+      _ = outsider.post("/members/{ann.get(run).text_at("author")}/disable", "")
+    }
+  })
+}
+
+fn prepare_for(author: TestClient, run: Str, file: Str) -> Reply {
+  expect author.put("{run}/recipients", file, :text).status() == 200
+  prepare(author, run)
 }
 
 // This fails if a generated request breaks a rule in state.stet, causes a panic or gets a 500.
