@@ -2,6 +2,8 @@
 import error
 import json { Json }
 
+part proofs/templates
+
 const max_template_bytes = 10_000
 const max_versions = 256
 
@@ -36,22 +38,6 @@ pub spec fn field_count(pieces: [Piece], at: Int) -> Int {
   pieces.count(piece => piece is :field(used) and used == at)
 }
 
-proof fn fields_are_protected(a: [Piece], b: [Piece], at: Int) {
-  require a.filter(piece => piece is not :loose(_)) == b.filter(piece => piece is not :loose(_))
-  claim field_count(a, at) == field_count(b, at)
-
-  prove field_count(a, at) == field_count(a.filter(piece => piece is not :loose(_)), at)
-  prove field_count(b, at) == field_count(b.filter(piece => piece is not :loose(_)), at)
-}
-
-pub proof fn field_counts_agree(template: Template, version: Size, at: Int) {
-  require version < template.versions.size
-  claim field_count(template.versions[version].pieces, at)
-    == field_count(template.versions[0].pieces, at)
-
-  fields_are_protected(template.versions[version].pieces, template.versions[0].pieces, at)
-}
-
 fn protected(pieces: [Piece]) -> List<Piece> { pieces.filter(piece => piece is not :loose(_)) }
 
 spec fn versions_agree(versions: [Version]) -> Bool {
@@ -66,8 +52,63 @@ spec fn options_agree(options: [Option]) -> Bool {
   }
 }
 
+// The pieces as an author writes them, with each field's name in braces and other braces doubled.
+spec fn written(pieces: [Piece], fields: [Text]) -> [u8] {
+  pieces.flat_map(piece => piece.written(fields))
+}
+
+spec fn Piece.written(self, fields: [Text]) -> [u8] {
+  match self {
+    :required(text) | :loose(text) => escaped(text)
+    :field(at) => if at < fields.size { `{`.bytes + fields[at].bytes + `}`.bytes } else { [] }
+  }
+}
+
+spec fn escaped(text: [u8]) -> [u8] {
+  text.flat_map(byte => if byte is '{' | '}' { [byte, byte] } else { [byte] })
+}
+
+spec fn Part.allows(self, choice: Choice) -> Bool {
+  match choice {
+    :full => true
+    :shorter(at) => at < @shorter.size
+    :dropped => @optional
+  }
+}
+
+spec fn Part.wording(self, choice: Choice) -> [u8] {
+  match choice {
+    :full => @text.bytes
+    :shorter(at) => if at < @shorter.size { @shorter[at].bytes } else { [] }
+    :dropped => []
+  }
+}
+
+spec fn chosen_wordings(parts: [Part], choices: [Choice]) -> [u8] {
+  if parts.is_empty() or choices.is_empty() { return [] }
+  chosen_wordings(parts[..parts.size - 1], choices[..choices.size - 1])
+    + parts[parts.size - 1].wording(choices[choices.size - 1])
+}
+
+spec fn Version.is_approved(self, parts: [Part], fields: [Text]) -> Bool {
+  @choices.size == parts.size
+    and every at, part in parts { part.allows(@choices[at]) }
+    and reads_as(@pieces, fields, chosen_wordings(parts, @choices))
+}
+
+spec fn reads_as(pieces: [Piece], fields: [Text], text: [u8]) -> Bool {
+  written(pieces, fields) == text and every piece in pieces {
+    if piece is :field(at) { at < fields.size }
+  }
+}
+
 // Fails with 400 if a part can't be read, or if shortening could lose one of its fields.
 pub fn Template.new(parts: [Part]) -> Template {
+  // Each version has one of the author's own wordings for each part, and only drops optional ones.
+  claim if succeeds {
+    every version in result.versions { version.is_approved(parts, result.fields) }
+  }
+
   size = parts.sum(part => part.text.size + part.shorter.sum(wording => wording.size))
   error.check(size <= max_template_bytes, "a template has at most {max_template_bytes} bytes")
   error.check(parts.any(part => not part.optional), "a template needs a part that isn't optional")
@@ -75,12 +116,24 @@ pub fn Template.new(parts: [Part]) -> Template {
   var fields = List<Text>(), versions: List<Version> = [Version { choices: [], pieces: [] }]
   for at, part in parts {
     invariant every version in versions { uses_fields(version.pieces, 0, fields.size) }
+    invariant every version in versions { version.is_approved(parts[..at], fields) }
 
+    spec earlier = fields
     options = options_for(part, edit fields) catch e { fail error.with_field(e, "template[{at}]") }
     error.check(
       versions.size * options.size <= max_versions,
       "a template's wordings may combine in at most {max_versions} ways",
     )
+
+    prove every version in versions { version.is_approved(parts[..at], fields) } by {
+      more_fields(version.pieces, earlier, fields)
+    }
+
+    prove every made in combined(versions, options) {
+      made.is_approved(parts[..at + 1], fields)
+    } by {
+      one_more_part(made, versions, options, parts[..at], part, fields)
+    }
 
     versions = combined(versions, options)
   }
@@ -91,10 +144,19 @@ pub fn Template.new(parts: [Part]) -> Template {
 
 data Option { choice: Choice, pieces: List<Piece> }
 
+spec fn Option.is_approved(self, part: Part, fields: [Text]) -> Bool {
+  part.allows(@choice) and reads_as(@pieces, fields, part.wording(@choice))
+}
+
 fn options_for(part: Part, edit fields: List<Text>) -> List<Option> {
   claim if succeeds { result.size > 0 and options_agree(result) }
   claim if succeeds {
     every option in result { uses_fields(option.pieces, old fields.size, fields.size) }
+  }
+
+  claim if succeeds { (old fields).is_prefix_of(fields) }
+  claim if succeeds {
+    every option in result { option.is_approved(part, fields) }
   }
 
   is_required = part.shorter.is_empty() and not part.optional
@@ -103,8 +165,15 @@ fn options_for(part: Part, edit fields: List<Text>) -> List<Option> {
   for at, wording in part.shorter {
     invariant every option in options { protected(option.pieces) == protected(full) }
     invariant uses_fields(full, old fields.size, fields.size)
+    invariant (old fields).is_prefix_of(fields)
+    invariant every option in options { option.is_approved(part, fields) }
 
+    spec earlier = fields
     pieces = parse(wording, is_required, edit fields)
+    prove every option in options { option.is_approved(part, fields) } by {
+      more_fields(option.pieces, earlier, fields)
+    }
+
     error.check(
       protected(pieces) == protected(full),
       "a shorter wording has to keep the same fields, in the same order",
@@ -135,15 +204,20 @@ fn options_for(part: Part, edit fields: List<Text>) -> List<Option> {
   options
 }
 
+spec fn is_combined(made: Version, versions: [Version], options: [Option]) -> Bool {
+  any version in versions {
+    any option in options {
+      made.pieces == version.pieces + option.pieces
+        and made.choices == version.choices + [option.choice]
+    }
+  }
+}
+
 fn combined(versions: [Version], options: [Option]) -> List<Version> {
   proved require versions_agree(versions), options_agree(options)
   claim versions_agree(result)
   claim result.size == versions.size * options.size
-  claim every made in result {
-    any version in versions {
-      any option in options { made.pieces == version.pieces + option.pieces }
-    }
-  }
+  claim every made in result { is_combined(made, versions, options) }
 
   var longer = List<Version>()
   for version in versions {
@@ -172,13 +246,22 @@ fn Version.loss(self) -> (Int, Int) {
 // Adds any new names to `fields`. A brace is written twice to stand for itself.
 fn parse(text: Str, is_required: Bool, edit fields: List<Text>) -> List<Piece> {
   claim if succeeds { uses_fields(result, old fields.size, fields.size) }
+  claim if succeeds {
+    (old fields).is_prefix_of(fields) and reads_as(result, fields, text)
+  }
 
   var pieces = List<Piece>(), rest: Str = text
   while not rest.is_empty() {
     invariant uses_fields(pieces, old fields.size, fields.size)
+    invariant (old fields).is_prefix_of(fields)
+    invariant written(pieces, fields) + rest.bytes == text.bytes
+    invariant every piece in pieces {
+      if piece is :field(at) { at < fields.size }
+    }
 
     words_size = rest.find_in(braces) else rest.size
     if words_size > 0 {
+      proof nothing_to_escape(rest.bytes[..words_size])
       pieces.push(words(rest[..words_size], is_required))
       rest = rest[words_size..]
     } else if rest.starts_with(`{{`) or rest.starts_with(`}}`) {
@@ -191,7 +274,10 @@ fn parse(text: Str, is_required: Bool, edit fields: List<Text>) -> List<Piece> {
         "a brace has to be doubled, or be one of a pair around a column's name",
       )
 
+      prove rest.bytes == `{`.bytes + name.bytes + `}`.bytes + rest.bytes[name.size + 2..]
+      spec earlier = fields
       fields.push_unique(name)
+      proof more_fields(pieces, earlier, fields)
       pieces.push(:field(fields.find(name) else panic("the name was just added")))
       rest = rest[name.size + 2..]
     }
