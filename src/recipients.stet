@@ -218,6 +218,13 @@ fn column_key(name: Str) -> Text { name.trim().lower_ascii() }
 fn open(file: Str) -> csv.Reader {
   claim if succeeds { result.separator_byte() == ',' and not result.is_exact() }
 
+  // It reads the headings, and no further.
+  claim if succeeds and csv.named_reader(file, ',', max_cells: max_columns) returns plain {
+    result.remaining() == plain.remaining()
+      and result.names.size == plain.names.size
+      and every at, name in plain.names { result.names[at] == column_key(name) }
+  }
+
   {
     var reader = csv.named_reader(file, ',', max_cells: max_columns)
     reader.rename_columns(column_key)

@@ -29,6 +29,12 @@ pub fn Brief.period(self) -> Span {
     @starts_at <= quiet.moment(result.from) and quiet.moment(result.until) <= @deadline
   }
 
+  // No whole minute is left out, or a notice could be called late when it isn't.
+  claim if succeeds {
+    (result.from - 1) * 60_000_000 < @starts_at.micros()
+      and @deadline.micros() < (result.until + 1) * 60_000_000
+  }
+
   from = minute(@starts_at.round_up(1m))
   until = minute(@deadline.round_down(1m))
   error.check(from < until, "the deadline has to be at least a whole minute after the start")
