@@ -186,14 +186,26 @@ fn save_proposal(edit state: State, tx: Tx, id: Str, proposal: Proposal) -> Resp
 data Approval is Json { revision: Int }
 
 fn release(caller: SignedIn<Text>, request: Request, id: Str, approval: Approval) -> Response {
-  database.write(request, caller, (state, tx) => {
-    var run = access.open_run(state, tx.user_id, id, :release_run).run
-    prepared = run.check_release(approval.revision, state.carrier_of(run), tx.now)
-    state.book(run, prepared.summary.by_hour)
-    run.stage = :released(prepared, Release { reviewer: tx.user_id, at: tx.now })
-    state.runs.put(id, run)
-    http.json_of(200, response(id, run))
-  })
+  database.write(
+    request,
+    caller,
+    (state, tx) => release_revision(edit state, tx, id, approval.revision),
+  )
+}
+
+fn release_revision(edit state: State, tx: Tx, id: Str, revision: Int) -> Response {
+  claim if succeeds {
+    state.runs.row(id) is some(saved)
+      and saved.stage is :released(_, _)
+      and saved.revision == revision
+  }
+
+  var run = access.open_run(state, tx.user_id, id, :release_run).run
+  prepared = run.check_release(revision, state.carrier_of(run), tx.now)
+  state.book(run, prepared.summary.by_hour)
+  run.stage = :released(prepared, Release { reviewer: tx.user_id, at: tx.now })
+  state.runs.put(id, run)
+  http.json_of(200, response(id, run))
 }
 
 fn discard(caller: SignedIn<Text>, request: Request, id: Str) -> Response {

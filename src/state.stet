@@ -297,6 +297,14 @@ pub State is saved_state.Stored {
       by_the_right_member,
     )
 
+    is_current = runs.all_changes(
+      before.runs,
+      (_, _, now) => now is not some(run) or not is_stale_release(after, run, tx.now),
+    )
+    kept_is_current =
+      tx.keeps_rule("a release has the carrier's current tables, and no overdue notice", is_current)
+    proved require kept_is_current
+
     is_booked = runs.all_changes(
       before.runs,
       (_, _, now) => now is not some(run) or books_its_hours(before, after, run),
@@ -351,6 +359,12 @@ fn may_change(member: Str, duty: Duty?, was: Run?, now: Run?) -> Bool {
         earlier.author == member and run.author == member and run.revision == earlier.revision + 1
     }
   }
+}
+
+fn is_stale_release(state: State, run: Run, now: Moment) -> Bool {
+  :released(prepared, _) = run.stage else return false
+  state.carriers.get(run.brief.carrier) != prepared.carrier
+    or (prepared.summary.first_send_at is some(first) and first < now)
 }
 
 fn books_its_hours(before: State, after: State, run: Run) -> Bool {

@@ -14,7 +14,7 @@ fn with_staff() -> State {
 
 fn is_allowed(before: State, user_id: Str, make_edit: fn(edit State)) -> Bool {
   role = if user_id == "admin" { admin_role } else { 0 }
-  var after = copy before, tx = saved_state.fake_tx(user_id, Moment.epoch(), role)
+  var after = copy before, tx = saved_state.fake_tx(user_id, noon, role)
   make_edit(edit after)
   saved_state.run_rules(before, after, edit tx)
   tx.broken_rule is none
@@ -126,6 +126,16 @@ test "a release books its segments, within the hour's capacity" {
   expect not may_release(before, "rita", released("rita"), booked: 5)
   expect not is_allowed(before, "rita", state => state.booked.put(("acme", noon), 1))
   expect not is_allowed(before, "rita", state => state.booked.remove(("acme", noon)))
+}
+
+test "a release has the carrier's current tables, and no overdue notice" {
+  (currency, first) = (each("USD", "EUR"), each(noon, noon - 1ms))
+  var quoted = plan()
+  quoted.carrier.currency = currency
+  quoted.summary.first_send_at = first
+  before = with_run(Run { ..draft(), stage: :prepared(quoted) })
+  run = Run { ..draft(), stage: :released(quoted, Release { reviewer: "rita", at: noon }) }
+  expect may_release(before, "rita", run) == (currency == "USD" and first == noon)
 }
 
 test "a released run and its notices never change" {
