@@ -75,14 +75,7 @@ pub fn Encoding.new(set: CharacterSet) -> Encoding {
   claim if succeeds { result.set == set }
 
   var units_by_code = List<u8>()
-  for at, listed in set.tables {
-    invariant every code: Int {
-      entry(units_by_code, code) == listed_units(set.tables[..at], code)
-    }
-
-    enter_table(edit units_by_code, listed)
-  }
-
+  for listed in set.tables { enter_table(edit units_by_code, listed) }
   Encoding { set, units_by_code }
 }
 
@@ -98,12 +91,6 @@ fn enter_table(edit units_by_code: List<u8>, listed: CharacterTable) {
   spec var done: [Int] = []
   for character in listed.characters.chars {
     invariant done + utf8_chars(_rest) == utf8_chars(listed.characters)
-    invariant every code: Int {
-      entry(units_by_code, code)
-        == if done.has(code) { Int(listed.units) } else { entry(before, code) }
-    }
-
-    invariant every code in done { entry(before, code) == 0 }
 
     enter(edit units_by_code, Int(character), listed.units)
     spec done = done + [Int(character)]
@@ -131,17 +118,7 @@ fn enter_range(edit units_by_code: List<u8>, range: CodeRange, units: CharacterU
     }
   }
 
-  for next in range.from..range.through + 1 {
-    invariant every code: Int {
-      if range.from <= code < next {
-        entry(old units_by_code, code) == 0 and entry(units_by_code, code) == units
-      } else {
-        entry(units_by_code, code) == entry(old units_by_code, code)
-      }
-    }
-
-    enter(edit units_by_code, next, units)
-  }
+  for next in range.from..range.through + 1 { enter(edit units_by_code, next, units) }
 }
 
 fn enter(edit units_by_code: List<u8>, code: CodePoint, units: CharacterUnits) {

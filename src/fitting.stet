@@ -120,27 +120,13 @@ pub fn Fitter.fit(self, values: [Text]) -> Fitted {
   field_units = @encodings.map(encoding => @measure_fields(encoding, values))
   var best: Fit? = none, full_cost: Money? = none, problem = Unfit.unsupported_character
   for version, wording in @template.versions {
-    invariant if best is some(fit) {
-      @is_true_fit(fit, values) and fit.version < version and problem is :too_long
-    }
-
     invariant every tried in 0..version {
       every encoding in @encodings { @cannot_beat(best, tried, encoding, values) }
-    }
-
-    invariant (problem is :unsupported_character) == every tried in @template.versions[..version] {
-      every encoding in @encodings {
-        not encoding.set.has_all(templates.spelled(tried.pieces, values))
-      }
     }
 
     for at, encoding in @encodings {
       invariant if best is some(fit) {
         @is_true_fit(fit, values) and fit.version <= version and problem is :too_long
-      }
-
-      invariant every tried in 0..version {
-        every other in @encodings { @cannot_beat(best, tried, other, values) }
       }
 
       invariant every other in @encodings[..at] { @cannot_beat(best, version, other, values) }
@@ -186,11 +172,6 @@ fn Fitter.measure_fields(self, encoding: Encoding, values: [Text]) -> Int? {
   }
 
   var total = 0
-  for at, count in @field_counts {
-    invariant total == fields_width(encoding.set, @template.versions[0].pieces, values[..at])
-
-    total += count * (try encoding.measure(values[at]))
-  }
-
+  for at, count in @field_counts { total += count * (try encoding.measure(values[at])) }
   total
 }

@@ -160,9 +160,6 @@ fn send_outbox(caller: SignedIn<Text>, edit out: http.Stream, request: Request, 
 
     var number = 0
     while batch is some(notices) {
-      invariant number > 0 or batch == old batch
-      invariant number == 0 or (last outbox_batch returned fetched and fetched == batch)
-
       add_lines(edit to, id, notices)
       number += 1
       batch = outbox_batch(caller, request, id, number)
@@ -181,11 +178,7 @@ fn add_lines(edit to: http.BodyWriter, id: Str, notices: [Notice]) {
 
   claim if succeeds { http.BodyWriter.add.calls.size == notices.size }
 
-  for at, notice in notices {
-    invariant http.BodyWriter.add.calls.size == at
-
-    to.add(outbox_line(id, notice))
-  }
+  for notice in notices { to.add(outbox_line(id, notice)) }
 }
 
 fn outbox_line(id: Str, notice: Notice) -> Text {

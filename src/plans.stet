@@ -260,10 +260,6 @@ fn fit_all(roster: Roster, fitter: Fitter, edit exceptions: List<Exception>) -> 
           + (old exceptions).count(it => it.row == row)
     }
 
-    invariant every listed in exceptions {
-      (old exceptions).has(listed) or is_unfit(listed, roster, fitter)
-    }
-
     fitted = fitter.fit(recipient.values) catch unfit {
       exceptions.push(exception(recipient, reason_for(unfit)))
       continue

@@ -119,7 +119,8 @@ fn first_fit(
   var slots = List<Slot>(), left = copy room
   for demand in demands {
     invariant every at, free in room { load(slots, first_hour + at) + left[at] == free }
-    invariant every slot in slots { slot.is_among(windows) }
+
+    // Room only shrinks, so a notice that didn't fit in its turn won't fit at the end.
     invariant every slot in slots {
       if slot.placement is :no_room {
         every window in windows[slot.demand.locality] {

@@ -111,6 +111,11 @@ fn Total.add(edit self, notice: Notice) {
 }
 
 fn total_of(notices: [Notice]) -> Total {
+  claim result.cost.units
+    == notices.sum(notice => { notice.segments.sum(_ => notice.price_per_segment.units) })
+  claim result.segments == notices.sum(notice => notice.segments.size)
+    and result.notices == notices.size
+
   var total = nothing
   for notice in notices { total.add(notice) }
   total

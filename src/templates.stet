@@ -129,12 +129,6 @@ pub fn Template.new(parts: [Part]) -> Template {
       more_fields(version.pieces, earlier, fields)
     }
 
-    prove every made in combined(versions, options) {
-      made.is_approved(parts[..at + 1], fields)
-    } by {
-      one_more_part(made, versions, options, parts[..at], part, fields)
-    }
-
     versions = combined(versions, options)
   }
 
@@ -163,11 +157,6 @@ fn options_for(part: Part, edit fields: List<Text>) -> List<Option> {
   full = parse(part.text, is_required, edit fields)
   var options: List<Option> = [Option { choice: :full, pieces: full }]
   for at, wording in part.shorter {
-    invariant every option in options { protected(option.pieces) == protected(full) }
-    invariant uses_fields(full, old fields.size, fields.size)
-    invariant (old fields).is_prefix_of(fields)
-    invariant every option in options { option.is_approved(part, fields) }
-
     spec earlier = fields
     pieces = parse(wording, is_required, edit fields)
     prove every option in options { option.is_approved(part, fields) } by {
@@ -197,8 +186,6 @@ fn options_for(part: Part, edit fields: List<Text>) -> List<Option> {
     every field in 0..fields.size {
       field_count(option.pieces, field) == field_count(full, field)
     }
-  } by {
-    fields_are_protected(option.pieces, full, field)
   }
 
   options

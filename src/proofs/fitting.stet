@@ -18,8 +18,6 @@ proof fn one_more_piece(set: CharacterSet, pieces: [Piece], piece: Piece, values
   }
 }
 
-proof fn no_pieces(set: CharacterSet, values: [Text]) { claim fields_width(set, [], values) == 0 }
-
 proof fn same_fields(set: CharacterSet, template: Template, version: Size, values: [Text]) {
   require version < template.versions.size
   claim fields_width(set, template.versions[version].pieces, values)
@@ -36,9 +34,6 @@ proof fn joined(set: CharacterSet, a: [u8], b: [u8]) {
   claim is_utf8(a + b)
   claim set.width(a + b) == set.width(a) + set.width(b)
   claim set.has_all(a + b) == (set.has_all(a) and set.has_all(b))
-
-  utf8_join(a, b)
-  utf8_chars_join(a, b)
 }
 
 proof fn words_and_fields(set: CharacterSet, pieces: [Piece], values: [Text]) {
@@ -56,12 +51,8 @@ proof fn words_and_fields(set: CharacterSet, pieces: [Piece], values: [Text]) {
     prove pieces == earlier + [last]
     words_and_fields(set, earlier, values)
     one_more_piece(set, earlier, last, values)
-    prove text == templates.spelled(earlier, values) + last.shown(values)
     prove words == templates.spelled(earlier, []) + last.shown([])
     joined(set, templates.spelled(earlier, values), last.shown(values))
-    joined(set, templates.spelled(earlier, []), last.shown([]))
-  } else {
-    no_pieces(set, values)
   }
 }
 

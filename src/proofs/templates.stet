@@ -4,9 +4,6 @@ part of templates
 proof fn fields_are_protected(a: [Piece], b: [Piece], at: Int) {
   require a.filter(piece => piece is not :loose(_)) == b.filter(piece => piece is not :loose(_))
   claim field_count(a, at) == field_count(b, at)
-
-  prove field_count(a, at) == field_count(a.filter(piece => piece is not :loose(_)), at)
-  prove field_count(b, at) == field_count(b.filter(piece => piece is not :loose(_)), at)
 }
 
 pub proof fn field_counts_agree(template: Template, version: Size, at: Int) {
@@ -29,18 +26,4 @@ proof fn more_fields(pieces: [Piece], fields: [Text], more: [Text]) {
     }
 
   claim written(pieces, more) == written(pieces, fields)
-}
-
-proof fn one_more_part(
-  made: Version,
-  versions: [Version],
-  options: [Option],
-  parts: [Part],
-  part: Part,
-  fields: [Text],
-) {
-  require is_combined(made, versions, options)
-  require every version in versions { version.is_approved(parts, fields) }
-  require every option in options { option.is_approved(part, fields) }
-  claim made.is_approved(parts + [part], fields)
 }
