@@ -43,6 +43,10 @@
   `unknown_time_zone`, `invalid_quiet_hours`, `unsupported_character`, `too_long`,
   `quiet_until_deadline` or `no_capacity_before_deadline`. It isn't charged for or sent, and doesn't
   stop a release. Its `row` is the number that a spreadsheet shows.
+- `unsupported_character` means that no set has all the characters of any wording. Any other notice
+  that can't be sent is `too_long`, as is one with a single character that's wider than a segment.
+- A wording is chosen for its cost, before it's scheduled. So a notice can be late even though a
+  wording with fewer segments, which costs as much or more, would have had room.
 - A row is a duplicate only if every cell matches an earlier row's, so one phone may get several notices.
 - A time zone is UTC or has a slash. Names such as EST are refused, since they ignore summer time.
 - Column names ignore ASCII case and the spaces around them.

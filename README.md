@@ -82,32 +82,67 @@ error is `{"error": code, "message": …}`. A write that repeats an `idempotency
 
 ## What's proved, and what's only tested
 
-These are proved for every input, of the plan and summary that preparing a run works out:
-- Every version of a template has the same required text and fields in the same order, and a notice's
-  segments spell out one version with its recipient's values, byte for byte. Reading the CSV file
-  and the template, including which of its parts are required, is only tested.
-- A text's segments join up to that text, and each fits its character set's limit. No code point is
-  split, since a segment is valid text. Keeping a letter with its combining accent, keeping a joined
-  emoji whole, and laying out the carrier's tables are only tested.
-- The quote is the sum of each scheduled segment's price. Giving a notice its character set's price,
-  and the totals by hour and by set, are only tested.
-- No minute of a notice's window is in its recipient's quiet hours, before the start or after the
-  deadline. Offsets come from the time zone database that's built in, so rebuild when a country
-  changes its clocks. Turning an offset into the local time of day is only tested.
-- No hour gets more segments than the room that it was given. Working out that room from other runs'
-  bookings is only tested.
-- There are as many notices and exceptions as rows that were read. That each row appears exactly once
-  is only tested.
+The proofs are about requests that succeed. That a valid request does succeed is only tested, and so
+is what survives races, crashes and disk faults. They take the store's library at its word.
 
-It's also proved that recipients' stored details can be opened only for the run's author, a reviewer,
-or a sender once it's released, and that the check before a release passes only the named revision,
-with unchanged tables, before its first notice is due. That each route asks these about the right
-member and action is only tested.
+### The plan
+These are proved for any brief, file of recipients and carrier. Begin with src/proposals.stet.
+- **Wording.** A notice goes to its row's phone, and spells out a version of the template with that
+  row's values, byte for byte. Each version has one of the author's wordings for each part, drops
+  only optional parts, and has the same fields in the same order. No other version or set would cost
+  less, as the service cuts them. That every combination of wordings is among the versions, and their
+  order of preference, are only tested.
+- **Segments.** By the carrier's tables as uploaded, the set that a notice names has all of its
+  characters, and each segment is within that set's limit. There are at most `max_segments`, and no
+  code point is split. Where the cuts fall is only tested: that each segment is as full as it can be,
+  that a text which can be cut isn't refused, and that a letter with its combining accent, or a joined
+  emoji, stays whole.
+- **The quote** is the sum of each scheduled segment's price in its own set. Each set's cost, each
+  hour's segments, and the numbers of notices, exceptions and late recipients are the plan's too. The
+  rest of the summary, and `forced_by`, are only tested.
+- **Quiet hours.** No minute of a notice's window is before the start or after the deadline, or
+  begins in the run's quiet hours or the row's own, by the clock in the row's zone. That clocks change
+  only on and by whole minutes is tested, for every zone until 2127. The time zone database is built
+  in and trusted, so rebuild when a country changes its clocks.
+- **Capacity.** No hour gets more segments than the room that the plan was given, and room is worked
+  out as the carrier's capacity less what's booked.
+- **Nobody is lost.** Each row that the CSV library finds has exactly one notice or one exception.
+  That the library gives each row its own number is checked at run time, on every row.
+- **An exception's reason is true.** A late recipient has no minute that isn't quiet, or no open hour
+  with room left for their cheapest wording. A better packing of the others may still exist. With
+  `unsupported_character`, no set has all the characters of any version. With `too_long`, one has, but
+  the service can't cut any version into `max_segments`. A duplicate matches an earlier row, and a
+  blank field is blank. A bad phone, zone or quiet hours fails the service's check of that row's
+  cells. Those three checks are only tested, as is that every faulty row is set aside.
 
-These are checked on every change to the store: only a reviewer releases a run, just as it was
-prepared; a released run and its notices never change; and a release books its segments within each
-hour's capacity.
+### The store
+These are proved for every route, in src/state.stet, and are also checked on every change:
+- Only a reviewer who isn't its author releases a run, just as it was prepared, with the carrier's
+  current tables and no notice overdue.
+- A run's recipients, notices and exceptions change only with its revision, and never after its release.
+- A release books its segments, and no booking takes an hour past the capacity that it then has.
 
-These are only tested: that the cheapest wording is chosen, that a notice is late only if none of its
-open hours has room, that the saved pages and the file match the plan, and what survives races,
-crashes and disk faults.
+These are proved too, but nothing checks them at run time:
+- A run's stored notices add up to its quote and its hours, and fit the sets and prices that it was
+  quoted with.
+- An hour's booking is the sum of what all the runs released to that carrier send in it.
+
+The proofs begin with an empty store, and show that each change keeps these true. Rows that an
+earlier build saved aren't examined.
+
+Preparing reads a run, works out its plan, and then saves that. It's checked at run time that the run
+wasn't revised in between. That the plan is made from the run's own brief, file, carrier and room is
+only tested, so the plan's proofs stop there.
+
+### The file
+It's proved that the outbox reads a released run's stored notices in order, to the last, and sends one
+line for each. A line means, as JSON, that notice's id, row, phone, window, set, segments and cost. So
+a complete download adds up to the quote and to the run's booked hours. That the reviewer's pages show
+the same notices, and all of the exceptions, is only tested.
+
+### Who sees what
+It's proved that recipients' stored details can be opened only for the run's author, a reviewer, or a
+sender once it's released, and that a release is of the revision that's named. That each route asks
+these about the right member, action and revision is only tested. So is that no reply to another
+author, a sender or an admin depends on an unreleased run's recipients, or tells a sender about those
+who were left out. Other authors can tell how much of each hour a released run has booked.
