@@ -123,8 +123,8 @@ These are proved for every route, in src/state.stet, and are also checked on eve
 - A release books its segments, and no booking takes an hour past the capacity that it then has.
 
 These are proved too, but nothing checks them at run time:
-- A run's stored notices add up to its quote and its hours, and fit the sets and prices that it was
-  quoted with.
+- A prepared or released run's stored notices add up to its quote and its hours, and fit the sets and
+  prices that it was quoted with.
 - An hour's booking is the sum of what all the runs released to that carrier send in it.
 
 The proofs begin with an empty store, and show that each change keeps these true. Rows that an

@@ -182,6 +182,7 @@ fn add_lines(edit to: http.BodyWriter, id: Str, notices: [Notice]) {
 }
 
 fn outbox_line(id: Str, notice: Notice) -> Text {
+  claim result.ends_with("\n") and not result.bytes[..result.size - 1].has('\n')
   claim any sent: NoticeResponse { json.means(result, sent) and sent.tells(id, notice) }
 
   "{json.encode(notice_response(id, notice))}\n"
