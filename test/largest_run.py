@@ -115,6 +115,16 @@ def check_longest_notices(ann, rita, starts_at):
     assert send(rita, "GET", f"{run}/outbox").count("\\u0001") == 13 * 2_400_000
 
 
+def check_most_parts(ann, starts_at):
+    template = [{"text": "a", "optional": True}] * 8 + [{"text": "b"}] * 9_992
+    brief = {**largest_brief(starts_at), "carrier": "roomy", "template": template}
+    run = "/runs/" + call(ann, "POST", "/runs", brief)["id"]
+    call(ann, "PUT", run, brief)
+    call(ann, "PUT", f"{run}/recipients", "phone,time_zone\n+15550000000,UTC")
+    call(ann, "POST", f"{run}/prepare")
+    assert call(ann, "GET", f"{run}/notices")["items"][0]["segments"] == ["a" * 8 + "b" * 9_992]
+
+
 def main():
     starts_at = datetime.datetime.now(datetime.timezone.utc).replace(second=0, microsecond=0) + datetime.timedelta(days=1)
     server = start()
@@ -139,6 +149,7 @@ def main():
             late, position = late + page["items"], page["next"]
 
         check_longest_notices(ann, rita, starts_at)
+        check_most_parts(ann, starts_at)
         server.terminate()
         assert server.wait(60) == 0
     finally:
