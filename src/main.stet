@@ -17,9 +17,13 @@ import ./carrier_routes
 import ./plan_routes
 import ./run_routes
 import ./state { admin_role, database }
+import ./templates
 
 // Recipients' details can only be read through `access.open_run`, whose claims say who for.
 claim never uses private_rows.read_as except [access.open_run]
+
+// Working out a template's versions can be long, so it never holds up other requests or writers.
+claim before templates.Template.new(_) inside http.Request.compute { true }
 
 fn add_routes(edit router: http.Router<Text>) {
   accounts.add_routes(edit router)

@@ -1,3 +1,5 @@
+import tasks
+
 fn texts(parts: [Part], values: [Text]) -> List<Text> {
   Template(parts).versions.map(version => version.render(values))
 }
@@ -59,4 +61,15 @@ test "any text is either refused or rendered" (part: Part) {
   if not part.text.has('{') and not part.text.has('}') {
     expect template.versions[0].render(template.fields) == part.text
   }
+}
+
+test "a template at the limits is quick to read, however it's divided into parts" {
+  set_time_limit(3m)
+  (piece, per_part) = (each("a", `{a}`, `{{`), each(1, 20))
+  text = piece.repeat(per_part)
+  fixed = List.filled((max_template_bytes - 8) / text.size, Part { text })
+  optional = List.filled(8, Part { text: "b", optional: true })
+  parts = if each(true, false) { optional + fixed } else { fixed + optional }
+  limits = tasks.Limits { cpu: :total(10s) }
+  expect tasks.isolated(limits: limits, () => Template(parts).versions.size) == max_versions
 }
