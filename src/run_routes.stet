@@ -17,12 +17,11 @@ const large = http.Options { cpu: 60s, time_limit: 10m, memory: 1 << 30 }
 pub fn add_routes(edit router: http.Router<Text>) {
   router.read("GET /runs", list)
   router.read("GET /runs/:id", show)
-
-  // allow(mass-assignment): the author supplies all of a brief
-  router.write("POST /runs", create)
-
   router.write("POST /runs/:id/release", release)
   router.with(large, group => {
+    // allow(mass-assignment): the author supplies all of a brief
+    group.write("POST /runs", create)
+
     // allow(mass-assignment): the author supplies all of a brief
     group.write("PUT /runs/:id", rewrite)
     group.write("DELETE /runs/:id", discard)
@@ -85,18 +84,21 @@ fn show(caller: SignedIn<Text>, request: Request, id: Str) -> RunResponse {
 }
 
 fn create(caller: SignedIn<Text>, request: Request, brief: Brief) -> Response {
+  check_brief(caller, request, brief)
   database.write(request, caller, (state, tx) => {
     access.permit(state, tx.user_id, :write_run)
-    check_brief(state, brief)
     (id, run) = (tx.new_id(), Run { author: tx.user_id, brief })
     state.runs.insert(id, run)
     Created(response(id, run)).respond()
   })
 }
 
-fn check_brief(state: State, brief: Brief) {
-  brief.validate()
-  error.check(state.carriers.has(brief.carrier), "there's no such carrier", code: "unknown_carrier")
+// This can come before the change, since a carrier is never removed.
+fn check_brief(caller: SignedIn<Text>, request: Request, brief: Brief) {
+  access.permit(database.state(), caller.id, :write_run)
+  request.compute(() => brief.validate())
+  has_carrier = database.state().carriers.has(brief.carrier)
+  error.check(has_carrier, "there's no such carrier", code: "unknown_carrier")
 }
 
 // Makes the run's next revision, which is a draft with no plan unless `change` says otherwise.
@@ -112,10 +114,9 @@ fn revise(edit state: State, tx: Tx, id: Str, change: fn(edit Run)) -> Response 
 }
 
 fn rewrite(caller: SignedIn<Text>, request: Request, id: Str, brief: Brief) -> Response {
+  check_brief(caller, request, brief)
   database.write(request, caller, (state, tx) => {
-    reply = revise(edit state, tx, id, run => run.brief = brief)
-    check_brief(state, brief)
-    reply
+    revise(edit state, tx, id, run => run.brief = brief)
   })
 }
 

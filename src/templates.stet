@@ -200,27 +200,30 @@ spec fn is_combined(made: Version, versions: [Version], options: [Option]) -> Bo
   }
 }
 
-fn combined(versions: [Version], options: [Option]) -> List<Version> {
-  proved require versions_agree(versions), options_agree(options)
+fn combined(take versions: List<Version>, options: [Option]) -> List<Version> {
+  proved require versions_agree(versions), options_agree(options), options.size > 0
   claim versions_agree(result)
-  claim result.size == versions.size * options.size
-  claim every made in result { is_combined(made, versions, options) }
+  claim result.size == old versions.size * options.size
+  claim every made in result { is_combined(made, old versions, options) }
 
   var longer = List<Version>()
-  for version in versions {
+  for version in take versions {
     invariant every made in longer {
-      protected(made.pieces) == protected(versions[0].pieces) + protected(options[0].pieces)
+      protected(made.pieces) == protected((old versions)[0].pieces) + protected(options[0].pieces)
     }
 
-    for option in options {
-      longer.push(Version {
-        choices: version.choices + [option.choice],
-        pieces: version.pieces + option.pieces,
-      })
-    }
+    // The last option gets the version itself, so a part that has only one copies nothing.
+    for option in options[..options.size - 1] { longer.push(extended(version, option)) }
+    longer.push(extended(take version, options[options.size - 1]))
   }
 
   longer
+}
+
+fn extended(take version: Version, option: Option) -> Version {
+  version.choices.push(option.choice)
+  version.pieces.extend(option.pieces)
+  version
 }
 
 // Rewording is preferred to dropping, and an earlier wording to a later one. The sort is stable, so
