@@ -47,6 +47,11 @@ test "a heading's case and spaces don't matter, nor a byte-order mark" {
   expect roster.recipients[0].values == ["Ann"] and roster.localities[0].quiet_hours.size == 2
 }
 
+test "quiet hours under headings with a space in them aren't ignored" {
+  file = "phone,time_zone,Quiet From,Quiet Until\n+12025550101,UTC,07:00,15:00"
+  expect count(file) fails error.Error { status: 400, .. }
+}
+
 test "a file that can't be used as a whole is refused" {
   file = each(
     "",
