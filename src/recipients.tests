@@ -52,6 +52,23 @@ test "quiet hours under headings with a space in them aren't ignored" {
   expect count(file) fails error.Error { status: 400, .. }
 }
 
+test "however the quiet hours' columns are headed, they're obeyed or the file is refused" {
+  (before, word) = (each("", " ", "\u{a0}", "sms_"), each("quiet", "Quiet"))
+  (joint, after) = (each("_", " ", "-", "", "_hours_"), each("", " ", "\u{200b}", "_2"))
+  (from, until) = each(("from", "until"), ("FROM", "UNTIL"), ("start", "end"))
+  headings = [from, until].map(end => "{before}{word}{joint}{end}{after}").join(",")
+
+  // These may be a row's only quiet hours, or come beside another pair of columns.
+  (others, blanks) = each(("", ""), ("quiet_from,quiet_until,", ",,"))
+  file = "phone,time_zone,{others}{headings}\n+12025550101,UTC,{blanks}07:00,15:00"
+  roster = read(file, [], hours("21:00", "08:00")) catch error.Error { status: 400, .. } {
+    expect count(file) fails error.Error { status: 400, .. }
+    return
+  }
+
+  expect roster.localities[0].quiet_hours.has(hours("07:00", "15:00"))
+}
+
 test "a file that can't be used as a whole is refused" {
   file = each(
     "",
