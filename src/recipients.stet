@@ -257,6 +257,15 @@ spec fn Columns.are_in(self, names: [Text], fields: [Text]) -> Bool {
 fn find_columns(names: [Text], fields: [Text]) -> Columns {
   claim if succeeds { result.are_in(names, fields) }
 
+  // Other columns are ignored, but ignoring one such as "Quiet From" would wake people.
+  for at, name in names {
+    error.check(
+      not name.contains("quiet") or name is "quiet_from" | "quiet_until",
+      "column {at + 1} seems to have quiet hours, which go in quiet_from and quiet_until",
+      code: "unknown_column",
+    )
+  }
+
   has_quiet_hours = names.has(column_key("quiet_from")) or names.has(column_key("quiet_until"))
   Columns {
     phone: column(names, "phone"),
