@@ -27,6 +27,7 @@ test "a bad row is an exception, and the rest are still read" {
     (",,,,", Reason.invalid_phone),
     ("+12025550102,America/Gotham,,,Bo", Reason.unknown_time_zone),
     ("+12025550102,EST,,,Bo", Reason.unknown_time_zone),
+    ("+12025550102,Etc/GMT-5,,,Bo", Reason.unknown_time_zone),
     ("+12025550102,,,,Bo", Reason.unknown_time_zone),
     ("+12025550102,UTC,22:00,,Bo", Reason.invalid_quiet_hours),
     ("+12025550102,UTC,22:00,22:00,Bo", Reason.invalid_quiet_hours),
