@@ -48,7 +48,8 @@
 - A wording is chosen for its cost, before it's scheduled. So a notice can be late even though a
   wording with fewer segments, which costs as much or more, would have had room.
 - A row is a duplicate only if every cell matches an earlier row's, so one phone may get several notices.
-- A time zone is UTC or has a slash. Names such as EST are refused, since they ignore summer time.
+- A time zone is UTC, Etc/UTC or a place, such as America/New_York. Names such as EST and Etc/GMT+5 are
+  refused, since they ignore summer time.
 - Column names ignore ASCII case and the spaces around them. Unused columns are ignored, but a file is
   refused if "quiet" is in any heading other than `quiet_from` and `quiet_until`.
 - Each edit, upload or preparation makes a new revision. An edit or an upload makes the run a draft again.

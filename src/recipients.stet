@@ -308,9 +308,10 @@ fn read_locality(cells: (Text, Text, Text), quiet_hours: QuietHours) -> Locality
 }
 
 // The database also has names such as EST, which ignores summer time. Taking that for New York
-// would send an hour into the night.
+// would send an hour into the night. Etc/GMT-5 is worse, since it's five hours east.
 fn find_zone(name: Str) -> Zone? {
-  if name == "UTC" or name.has('/') { tzdata.load(name) } else { none }
+  is_a_place = name.has('/') and not name.starts_with("Etc/")
+  if is_a_place or name is "UTC" | "Etc/UTC" { tzdata.load(name) } else { none }
 }
 
 fn read_quiet_hours(from_cell: Str, until_cell: Str) -> QuietHours? {
