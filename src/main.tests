@@ -11,6 +11,7 @@ import ./exceptions { Exception }
 import ./carriers { Carrier }
 import ./runs { Brief }
 import ./samples { at }
+import ./templates { Part }
 
 fn with_server(scenario: fn()) {
   scenarios.run(main, settings: ["ADMIN_NAME=admin", "ADMIN_PASSWORD=admin password"], scenario)
@@ -591,5 +592,19 @@ test "a long file is stored in pieces, and a short one replaces them all" with s
     summary = prepare(ann, run)
     expect summary.int_at("summary.quote.notices") == 1
       and summary.int_at("summary.exceptions") == 0
+  })
+}
+
+test "a column that's spelled in hundreds of ways doesn't use up the memory" with scenarios {
+  with_author(ann => {
+    var spellings: List<Text> = [""]
+    for letter in "reference".chars {
+      spellings =
+        spellings.map(it => "{it}{letter}") + spellings.map(it => "{it}{letter.upper_ascii()}")
+    }
+
+    template = spellings.map(spelling => Part { text: `{` + spelling + `}` })
+    file = "phone,time_zone,reference\n+447700900101,UTC," + "x".repeat(3_000_000)
+    expect prepare(ann, draft(ann, file, Brief { ..samples.brief(), template })).status() == 400
   })
 }
