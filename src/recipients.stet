@@ -257,6 +257,13 @@ spec fn Columns.are_in(self, names: [Text], fields: [Text]) -> Bool {
 fn find_columns(names: [Text], fields: [Text]) -> Columns {
   claim if succeeds { result.are_in(names, fields) }
 
+  // No cell is kept twice, so the recipients' values are never larger than their file.
+  claim if succeeds {
+    every at, position in result.fields {
+      every earlier in 0..at { result.fields[earlier] != position }
+    }
+  }
+
   // Other columns are ignored, but ignoring one such as "Quiet From" would wake people.
   for at, name in names {
     error.check(
