@@ -274,7 +274,7 @@ fn find_columns(names: [Text], fields: [Text]) -> Columns {
   }
 
   has_quiet_hours = names.has(column_key("quiet_from")) or names.has(column_key("quiet_until"))
-  Columns {
+  columns = Columns {
     phone: column(names, "phone"),
     time_zone: column(names, "time_zone"),
     quiet_hours: if has_quiet_hours {
@@ -284,6 +284,13 @@ fn find_columns(names: [Text], fields: [Text]) -> Columns {
     },
     fields: fields.map(field => column(names, field)),
   }
+
+  error.check(
+    Set.of(columns.fields).size == fields.size,
+    "the template has to spell each column's name the same way throughout",
+  )
+
+  columns
 }
 
 fn column(names: [Text], name: Str) -> Size {
