@@ -33,6 +33,7 @@ test "a bad row is an exception, and the rest are still read" {
     ("+12025550102,UTC,22:00,22:00,Bo", Reason.invalid_quiet_hours),
     ("+12025550102,UTC,10pm,07:00,Bo", Reason.invalid_quiet_hours),
     ("+12025550102,UTC,,,\u{a0}", Reason.blank_field),
+    ("+12025550102,UTC,,,\u{200b}", Reason.blank_field),
     ("+12025550101,UTC,,,Ann", Reason.duplicate_row),
   )
 

@@ -47,6 +47,16 @@ test "no version is empty" {
   expect Template([Part { text: "Hi", optional: true }]) fails error.Error { status: 400, .. }
 }
 
+test "a notice can't be shortened to the space between two optional parts" {
+  parts = [
+    Part { text: "We're closed on Monday.", optional: true },
+    Part { text: " " },
+    Part { text: "Thank you.", optional: true },
+  ]
+
+  expect Template(parts) fails error.Error { status: 400, .. }
+}
+
 test "a template's size and its versions are limited" {
   var parts = List.filled(8, Part { text: "a", optional: true })
   parts.push(Part { text: "b".repeat(9_992) })
