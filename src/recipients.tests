@@ -1,4 +1,4 @@
-import ./samples { hours }
+import ./samples { hours, Sparse }
 
 fn roster_of(rows: [Str]) -> Roster {
   file = "phone,time_zone,quiet_from,quiet_until,name\n" + rows.join("\n")
@@ -40,6 +40,15 @@ test "a bad row is an exception, and the rest are still read" {
   roster = roster_of(["+12025550101,UTC,,,Ann", row, "+12025550101,UTC,,,Ann's son"])
   expect roster.recipients.map(recipient => recipient.row) == [2, 4]
   expect roster.exceptions == [Exception { row: 3, phone: row.cut(',').0, reason }]
+}
+
+test "a value is blank just if it shows nothing" (name: Sparse) {
+  roster = roster_of(["+12025550101,UTC,,,\"{name.spelled()}\""])
+  if name.has_letter {
+    expect roster.recipients[0].values == [name.spelled()]
+  } else {
+    expect roster.exceptions.map(it => it.reason) == [:blank_field]
+  }
 }
 
 // Every real place has changed its clocks, if only to leave solar time.

@@ -69,3 +69,25 @@ pub fn brief() -> Brief {
     deadline: at("2027-03-01T14:00:00Z"),
   }
 }
+
+// Characters that show nothing by themselves.
+pub table Unseen   | character: Str {
+  space            | " "
+  line_break       | "\n"
+  null             | "\u{0}"
+  delete           | "\u{7f}"
+  no_break_space   | "\u{a0}"
+  soft_hyphen      | "\u{ad}"
+  zero_width_space | "\u{200b}"
+  direction_mark   | "\u{200f}"
+  hangul_filler    | "\u{3164}"
+  byte_order_mark  | "\u{feff}"
+}
+
+// A text that's blank unless it has its one letter.
+pub data Sparse { before: Unseen, has_letter: Bool, after: List<Unseen> }
+
+pub fn Sparse.spelled(self) -> Text {
+  letter = if @has_letter { "李" } else { "" }
+  "{@before.character}{letter}{@after.map(it => it.character).join("")}"
+}

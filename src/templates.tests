@@ -1,4 +1,5 @@
 import tasks
+import ./samples { Sparse }
 
 fn texts(parts: [Part], values: [Text]) -> List<Text> {
   Template(parts).versions.map(version => version.render(values))
@@ -55,6 +56,24 @@ test "a notice can't be shortened to the space between two optional parts" {
   ]
 
   expect Template(parts) fails error.Error { status: 400, .. }
+}
+
+data SparsePart { full: Sparse, shorter: Sparse?, optional: Bool }
+
+test "a template is accepted just if every version shows something" (drawn: [SparsePart; 3]) {
+  var parts = List<Part>(), barest = ""
+  for SparsePart { full, shorter, optional } in drawn {
+    wordings: List<Wording> = if shorter is some(it) { [it.spelled()] } else { [] }
+    parts.push(Part { text: full.spelled(), shorter: wordings, optional })
+    emptier = if full.has_letter { shorter else full } else { full }
+    if not optional { barest.add(emptier.spelled()) }
+  }
+
+  if barest.contains("李") {
+    expect texts(parts, []).all(text => text.contains("李"))
+  } else {
+    expect Template(parts) fails error.Error { status: 400, .. }
+  }
 }
 
 test "a template's size and its versions are limited" {
