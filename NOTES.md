@@ -30,6 +30,8 @@
   cheap versions, the one that drops fewest parts wins, and then the one with the earliest wordings.
 - A shorter wording has to have the same fields as the full one, in the same order.
 - A template spells a column one way throughout, so one with both `{name}` and `{Name}` can't be prepared.
+- A value or a wording is blank if it has only spaces, control characters and invisible ones. A template
+  that could be shortened to a blank is refused.
 - Values are sent exactly as they were uploaded. They're never trimmed, normalized or stripped of accents.
 - The cheapest character set that has all of a notice's characters is used, or the first in a tie.
   `forced_by` is the first character that the carrier's first set lacks.

@@ -3,8 +3,8 @@ import csv
 import error
 import time { TimeOfDay }
 import tzdata
-import unicode
 import zone { Zone }
+import ./blanks { shows_nothing }
 import ./exceptions { Exception, Reason }
 import ./quiet { ClockTime, Locality, QuietHours }
 
@@ -85,7 +85,7 @@ spec fn Row.has_fault(self, reason: Reason, fields: [Text], rows: [Row]) -> Bool
   (zone_name, from, until) = @place()
   match reason {
     :invalid_phone => not is_phone_number(@cell("phone"))
-    :blank_field => any field in fields { unicode.trim(@cell(field)).is_empty() }
+    :blank_field => any field in fields { shows_nothing(@cell(field)) }
     :duplicate_row => any earlier in rows { earlier.number < @number and earlier.cells == @cells }
     :unknown_time_zone => find_zone(zone_name) is none
     :invalid_quiet_hours => (from != "" or until != "") and read_quiet_hours(from, until) is none
@@ -176,7 +176,7 @@ pub fn read(file: Str, fields: [Text], quiet_hours: QuietHours) -> Roster {
       if not is_phone_number(phone) { fail Reason.invalid_phone }
       values = columns.fields.map(at => cells[at])
       prove every at, field in fields { values[at] == current.cell(field) }
-      if values.any(value => unicode.trim(value).is_empty()) { fail Reason.blank_field }
+      if values.any(value => shows_nothing(value)) { fail Reason.blank_field }
 
       var line = ""
       csv.add_exact_row(edit line, cells, ',')

@@ -1,6 +1,7 @@
 // A notice's template, and the versions of it that its author allows.
 import error
 import json { Json }
+import ./blanks { shows_nothing }
 
 part proofs/templates
 
@@ -13,6 +14,10 @@ pub type Wording = Text where not it.is_empty(), "can't be empty"
 // word unless it has `shorter` wordings or is `optional`.
 pub data Part { text: Wording, shorter: List<Wording> = [], optional: Bool = false }
 pub Part is Json
+
+fn Part.always_shows(self) -> Bool {
+  not (@optional or shows_nothing(@text) or @shorter.any(wording => shows_nothing(wording)))
+}
 
 // A `field` is a position in `Template.fields`. Only `loose` words differ between versions.
 pub type Piece = required(Text) | field(Size) | loose(Text)
@@ -111,7 +116,10 @@ pub fn Template.new(parts: [Part]) -> Template {
 
   size = parts.sum(part => part.text.size + part.shorter.sum(wording => wording.size))
   error.check(size <= max_template_bytes, "a template has at most {max_template_bytes} bytes")
-  error.check(parts.any(part => not part.optional), "a template needs a part that isn't optional")
+  error.check(
+    parts.any(part => part.always_shows()),
+    "a template needs a part that isn't optional, and has no blank wording",
+  )
 
   var fields = List<Text>(), versions: List<Version> = [Version { choices: [], pieces: [] }]
   for at, part in parts {
