@@ -38,6 +38,11 @@ test "a shorter wording can't lose, add, repeat or swap a field" {
   expect Template([part]) fails error.Error { status: 400, .. }
 }
 
+test "a shorter wording can't change a fee that's typed in the template" {
+  part = Part { text: "A fee of £25 applies from 5 March.", shorter: ["£2.50 fee from 5 Mar."] }
+  expect Template([part]) fails error.Error { status: 400, .. }
+}
+
 test "a part that has a field can't be dropped" {
   parts = [Part { text: `Hi {name}. `, optional: true }, Part { text: "Call us." }]
   expect Template(parts) fails error.Error { status: 400, .. }
