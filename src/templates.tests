@@ -43,6 +43,21 @@ test "a shorter wording can't change a fee that's typed in the template" {
   expect Template([part]) fails error.Error { status: 400, .. }
 }
 
+const typed_numbers: List<Text> = [
+  "", "25", "250", "2.5", "2,5", "2 5", "-25", "−25", ".25", "52", "05/03", "03/05", "٢٥", "٥٢",
+]
+
+test "a shorter wording is accepted just if it has the full one's numbers" {
+  (said, shortened) = (each(typed_numbers), each(typed_numbers))
+  (before, after) = each((`{name}: `, "."), (`{name}, ref:`, ", ok"), (`{name}`, ""))
+  part = Part { text: `Dear {name}, it's ` + said + " now.", shorter: [before + shortened + after] }
+  if said == shortened {
+    expect texts([part], ["Zoë"]).all(text => text.contains(said))
+  } else {
+    expect Template([part]) fails error.Error { status: 400, .. }
+  }
+}
+
 test "a part that has a field can't be dropped" {
   parts = [Part { text: `Hi {name}. `, optional: true }, Part { text: "Call us." }]
   expect Template(parts) fails error.Error { status: 400, .. }
