@@ -3,9 +3,10 @@
 ## Open questions about the spec
 - **May an optional phrase hold a name, an amount or a date?** Dropping it would take that value out
   of the notice, so such a template is refused.
-- **What about an amount or a date that's typed into the template itself?** Only fields and required
-  parts are protected. In a part that the author made optional or gave shorter wordings, typed text is
-  ordinary words, so put such a value in a required part.
+- **What about an amount or a date that's typed into the template itself?** A shorter wording has to
+  keep the full one's numbers. But it can still change a typed name, month or currency sign, as from
+  `£{amount}` to `{amount}`, and an optional part is dropped with whatever is typed in it. So put such a
+  value in a required part. Refusing those too would also refuse "Rs" for "₹", or an optional helpline.
 - **What does "hourly capacity" count?** Here it's segments in each UTC clock hour, for one carrier,
   shared by all the runs that are released to it. It isn't a rolling 60 minutes, and an hour that's
   only partly open still has its whole capacity.
@@ -28,7 +29,8 @@
 ## Other rules that a user would notice
 - A notice is shortened only if that makes it cheaper, or it can't be sent otherwise. Among equally
   cheap versions, the one that drops fewest parts wins, and then the one with the earliest wordings.
-- A shorter wording has to have the same fields as the full one, in the same order.
+- A shorter wording has to have the same fields as the full one, in the same order. So too with numbers,
+  digit for digit, which means that "1,000.00" can't become "1000", nor "24 hours" "1 day".
 - A template spells a column one way throughout, so one with both `{name}` and `{Name}` can't be prepared.
 - A value or a wording is blank if it has only spaces, control characters and invisible ones. A template
   that could be shortened to a blank is refused.

@@ -1,6 +1,7 @@
 // A notice's template, and the versions of it that its author allows.
 import error
 import json { Json }
+import unicode
 import ./blanks { shows_nothing }
 
 part proofs/templates
@@ -107,7 +108,8 @@ spec fn reads_as(pieces: [Piece], fields: [Text], text: [u8]) -> Bool {
   }
 }
 
-// Fails with 400 if a part can't be read, or if shortening could lose one of its fields.
+// Fails with 400 if a part can't be read, or if shortening could alter one of its fields or
+// numbers.
 pub fn Template.new(parts: [Part]) -> Template {
   // Each version has one of the author's own wordings for each part, and only drops optional ones.
   claim if succeeds {
@@ -161,6 +163,7 @@ fn options_for(part: Part, edit fields: List<Text>) -> List<Option> {
     every option in result { option.is_approved(part, fields) }
   }
 
+  part.check_numbers()
   is_required = part.shorter.is_empty() and not part.optional
   full = parse(part.text, is_required, edit fields)
   var options: List<Option> = [Option { choice: :full, pieces: full }]
@@ -197,6 +200,29 @@ fn options_for(part: Part, edit fields: List<Text>) -> List<Option> {
   }
 
   options
+}
+
+// A number that's typed in the template may be an amount or a date.
+fn Part.check_numbers(self) {
+  numbers = numbers_in(@text)
+  error.check(
+    @shorter.all(wording => numbers_in(wording) == numbers),
+    "a shorter wording has to keep the same numbers, in the same order",
+  )
+}
+
+// A number includes its minus sign, point and commas.
+fn numbers_in(wording: Str) -> List<Text> {
+  characters = wording.char_list()
+  var kept = ""
+  for at, character in characters {
+    is_before_digit = characters.get(at + 1) is some(next) and unicode.is_digit(next)
+    is_kept =
+      unicode.is_digit(character) or (is_before_digit and character is '.' | ',' | '-' | '−')
+    kept.push_char(if is_kept { character } else { ' ' })
+  }
+
+  kept.words().map(number => copy number)
 }
 
 spec fn is_combined(made: Version, versions: [Version], options: [Option]) -> Bool {
