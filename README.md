@@ -78,7 +78,8 @@ error is `{"error": code, "message": …}`. A write that repeats an `idempotency
 - **Limits.** A run has up to 100,000 recipients in 16 MiB and 100 columns, 1,000 combinations of zone
   and quiet hours, 31 days, a million segments and 32 MiB of text. A template has up to 10,000 bytes
   and 256 combinations of wordings. 100,000 ordinary notices take about a second to prepare, and a
-  run at the limits takes up to about 500 MB of memory.
+  run at the limits takes up to about 500 MB of memory. Preparing gives up after a minute, with
+  `too_slow`. slow/endless_prepare.py tests that, and has to be run by hand.
 
 ## What's proved, and what's only tested
 

@@ -1,6 +1,7 @@
 // The routes by which a run is drafted, prepared and released.
 import error
 import json { Json }
+import tasks
 import server/http { Created, Reply, Request, Response, SignedIn }
 import server/saved_state { Tx }
 import server/verbs { Verbs }
@@ -13,6 +14,7 @@ import ./summaries { Summary }
 import ./state { database, State }
 
 const large = http.Options { cpu: 60s, time_limit: 10m, memory: 1 << 30 }
+const max_planning_time = 1m
 
 pub fn add_routes(edit router: http.Router<Text>) {
   router.read("GET /runs", list)
@@ -155,13 +157,33 @@ fn prepare(caller: SignedIn<Text>, request: Request, id: Str) -> Response {
     fail error.conflict("the run's start has passed, so give it a later one", code: "start_passed")
   }
 
-  proposal = request.compute(() => Frozen.of(Proposal(brief, file, carrier, room)))
+  proposal = propose(request, brief, file, carrier, room)
   database.write(request, caller, (state, tx) => {
     if state.runs.get(id)?.revision != run.revision {
       fail error.conflict("the run changed while it was being prepared", code: "run_changed")
     }
 
     save_proposal(edit state, tx, id, proposal)
+  })
+}
+
+// A run can be made to need every version of every notice cut, and a route's `cpu` limit doesn't
+// stop `compute`.
+fn propose(
+  request: Request,
+  brief: Brief,
+  file: Str,
+  carrier: Carrier,
+  room: [Size],
+) -> Frozen<Proposal> {
+  tasks.limit_waits(max_planning_time, () => {
+    request.compute(() => Frozen.of(Proposal(brief, file, carrier, room))) catch e {
+      if tasks.cancel_reason() is not some(:timed_out) { fail e }
+      fail error.conflict(
+        "preparing took over {max_planning_time}, so split the run, or try when the server is less busy",
+        code: "too_slow",
+      )
+    }
   })
 }
 
