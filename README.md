@@ -143,7 +143,8 @@ the same notices, and all of the exceptions, is only tested.
 
 ### Who sees what
 It's proved that recipients' stored details can be opened only for the run's author, a reviewer, or a
-sender once it's released, and that a release is of the revision that's named. That each route asks
-these about the right member, action and revision is only tested. So is that no reply to another
-author, a sender or an admin depends on an unreleased run's recipients, or tells a sender about those
-who were left out. Other authors can tell how much of each hour a released run has booked.
+sender once it's released, and that a release is of the revision that's named. A sender can't open a
+run to inspect it, nor an author to fetch its file. That each route asks these about the right member,
+action and revision is only tested. So is that no reply to another author, a sender or an admin depends
+on an unreleased run's recipients, or tells a sender about those who were left out. Other authors can
+tell how much of each hour a released run has booked.

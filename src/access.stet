@@ -71,6 +71,8 @@ pub fn open_run(state: State, member: Str, id: Str, action: Action) -> OpenRun {
   }
 
   claim if succeeds and action is :release_run { state.duties.get(member) == :reviewer }
+  claim if succeeds and action is :inspect_run { state.duties.get(member) != :sender }
+  claim if succeeds and action is :fetch_outbox { state.duties.get(member) != :author }
 
   duty = duty_for(state, member, action)
   run = error.found(state.runs.get(id))
