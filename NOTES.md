@@ -7,13 +7,26 @@
   keep the full one's numbers. But it can still change a typed name, month or currency sign, as from
   `£{amount}` to `{amount}`, and an optional part is dropped with whatever is typed in it. So put such a
   value in a required part. Refusing those too would also refuse "Rs" for "₹", or an optional helpline.
+- **Is a recipient a row or a phone?** Here it's a row. If two rows have one phone, and differ in their
+  zone or own quiet hours, each is scheduled by its own, so that phone can be sent a notice in the other
+  row's quiet hours. The alternatives are to obey both rows' hours, or to list both as exceptions.
+- **How hard should the service try to meet the deadline?** The schedule is a quick one, and a nearly full
+  run across distant zones can list several percent as late although all would fit. A wording is chosen
+  for its cost, before it's scheduled, so a notice can also be late although one with fewer segments,
+  costing as much or more, had room. The alternatives are a fuller search, and shortening to be on time.
 - **What does "hourly capacity" count?** Here it's segments in each UTC clock hour, for one carrier,
   shared by all the runs that are released to it. It isn't a rolling 60 minutes, and an hour that's
-  only partly open still has its whole capacity.
+  only partly open still has its whole capacity. So a run that starts at 12:59 can put an hour's worth
+  in one minute, and whatever the sender can't send by 13:00 is lost without being listed. The
+  alternative is to give a part of an hour only its share.
 - **What's a "character"?** Here it's what a reader sees as one, so a letter stays in the same
   segment as its combining accent, and a joined emoji stays whole.
 - **Who approves a shorter wording?** The author lists it in the template, and the reviewer accepts
   it by releasing the run.
+- **What if a carrier's capacity is lowered after a release?** Released files never change, so their
+  hours stay over the new capacity, and nobody is told. The alternative is to refuse the change.
+- **What happens when a member leaves?** Disabling them needs the id from when they were added, since no
+  route lists members. A disabled author's prepared runs can still be released.
 
 ## Rules that must always hold
 1. Shortening never alters a name, an amount, a date or a required sentence.
@@ -21,7 +34,7 @@
    between two segments.
 3. Nobody's notice is scheduled during their quiet hours.
 4. No recipient is silently lost. Each is either scheduled by the deadline or listed as an exception.
-5. A carrier is never given more segments in an hour than it can take.
+5. A carrier is never given more segments in an hour than it could take when they were released.
 6. Only what a reviewer saw and released is sent, and a released file never changes.
 7. Recipients' details are seen only by the run's author, by reviewers and, once they're released,
    by the sending system.
@@ -50,8 +63,6 @@
   stop a release. Its `row` is the number that a spreadsheet shows.
 - `unsupported_character` means that no set has all the characters of any wording. Any other notice
   that can't be sent is `too_long`, as is one with a single character that's wider than a segment.
-- A wording is chosen for its cost, before it's scheduled. So a notice can be late even though a
-  wording with fewer segments, which costs as much or more, would have had room.
 - A row is a duplicate only if every cell matches an earlier row's, so one phone may get several notices.
 - A time zone is UTC, Etc/UTC or a place, such as America/New_York. Names such as EST and Etc/GMT+5 are
   refused, since they ignore summer time.

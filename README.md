@@ -92,7 +92,8 @@ These are proved for any brief, file of recipients and carrier. Begin with src/p
   row's values, byte for byte. Each version has one of the author's wordings for each part, drops
   only optional parts, and has the same fields in the same order. No other version or set would cost
   less, as the service cuts them. That every combination of wordings is among the versions, and their
-  order of preference, are only tested.
+  order of preference, are only tested. So is that a shorter wording keeps the numbers that are typed
+  in the full one, and that no version is blank.
 - **Segments.** By the carrier's tables as uploaded, the set that a notice names has all of its
   characters, and each segment is within that set's limit. There are at most `max_segments`, and no
   code point is split. Where the cuts fall is only tested: that each segment is as full as it can be,
@@ -102,9 +103,10 @@ These are proved for any brief, file of recipients and carrier. Begin with src/p
   hour's segments, and the numbers of notices, exceptions and late recipients are the plan's too. The
   rest of the summary, and `forced_by`, are only tested.
 - **Quiet hours.** No minute of a notice's window is before the start or after the deadline, or
-  begins in the run's quiet hours or the row's own, by the clock in the row's zone. That clocks change
-  only on and by whole minutes is tested, for every zone until 2127. The time zone database is built
-  in and trusted, so rebuild when a country changes its clocks.
+  begins in the run's quiet hours or the row's own, by the clock in the row's zone. A row's own are
+  those under `quiet_from` and `quiet_until`. It's only tested that similar headings are refused, as are
+  zones that are bare offsets. That clocks change only on and by whole minutes is tested, for every zone
+  until 2127. The time zone database is built in and trusted, so rebuild when a country changes its clocks.
 - **Capacity.** No hour gets more segments than the room that the plan was given, and room is worked
   out as the carrier's capacity less what's booked.
 - **Nobody is lost.** Each row that the CSV library finds has exactly one notice or one exception.
