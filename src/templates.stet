@@ -126,6 +126,8 @@ pub fn Template.new(parts: [Part]) -> Template {
   var fields = List<Text>(), versions: List<Version> = [Version { choices: [], pieces: [] }]
   for at, part in parts {
     invariant every version in versions { uses_fields(version.pieces, 0, fields.size) }
+
+    // Each version so far words the parts so far as their author allows.
     invariant every version in versions { version.is_approved(parts[..at], fields) }
 
     spec earlier = fields
