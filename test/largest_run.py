@@ -109,7 +109,7 @@ def check_longest_notices(ann, rita, starts_at):
     call(ann, "PUT", "/carriers/roomy", {**CARRIER, "max_segments": 255, "character_sets": [roomy]})
     brief = {**largest_brief(starts_at), "carrier": "roomy", "template": [{"text": "{a}{a}{a}"}]}
     run = "/runs/" + call(ann, "POST", "/runs", brief)["id"]
-    rows = "".join(f"+1555{i:07},UTC,{chr(1) * 800_000}\n" for i in range(13))
+    rows = "".join(f"+1555{i:07},UTC,x{chr(1) * 800_000}\n" for i in range(13))
     call(ann, "PUT", f"{run}/recipients", "phone,time_zone,a\n" + rows)
     call(rita, "POST", f"{run}/release", {"revision": call(ann, "POST", f"{run}/prepare")["revision"]})
     assert send(rita, "GET", f"{run}/outbox").count("\\u0001") == 13 * 2_400_000
