@@ -1,37 +1,24 @@
 # Notes
 
 ## Open questions about the spec
-- **May an optional phrase hold a name, an amount or a date?** Dropping it would take that value out
-  of the notice, so such a template is refused.
-- **What about an amount or a date that's typed into the template itself?** A shorter wording has to
-  keep the full one's numbers. But it can still change a typed name, month or currency sign, as from
-  `£{amount}` to `{amount}`, and an optional part is dropped with whatever is typed in it. So put such a
-  value in a required part. Refusing those too would also refuse "Rs" for "₹", or an optional helpline.
 - **Is a recipient a row or a phone?** Here it's a row. If two rows have one phone, and differ in their
   zone or own quiet hours, each is scheduled by its own, so that phone can be sent a notice in the other
   row's quiet hours. The alternatives are to obey both rows' hours, or to list both as exceptions.
-- **How hard should the service try to meet the deadline?** The schedule is a quick one, and a nearly full
-  run across distant zones can list several percent as late although all would fit. A wording is chosen
-  for its cost, before it's scheduled, so a notice can also be late although one with fewer segments,
-  costing as much or more, had room. The alternatives are a fuller search, and shortening to be on time.
 - **What does "hourly capacity" count?** Here it's segments in each UTC clock hour, for one carrier,
   shared by all the runs that are released to it. It isn't a rolling 60 minutes, and an hour that's
   only partly open still has its whole capacity. So a run that starts at 12:59 can put an hour's worth
   in one minute, and whatever the sender can't send by 13:00 is lost without being listed. The
   alternative is to give a part of an hour only its share.
-- **What's a "character"?** Here it's what a reader sees as one, so a letter stays in the same
-  segment as its combining accent, and a joined emoji stays whole.
-- **Who approves a shorter wording?** The author lists it in the template, and the reviewer accepts
-  it by releasing the run.
-- **What if a carrier's capacity is lowered after a release?** Released files never change, so their
-  hours stay over the new capacity, and nobody is told. The alternative is to refuse the change.
 - **What happens when a member leaves?** Disabling them needs the id from when they were added, since no
-  route lists members. A disabled author's prepared runs can still be released.
+  route lists members.
 
 ## Rules that must always hold
-1. Shortening never alters a name, an amount, a date or a required sentence.
+1. Shortening never alters a name, an amount, a date or a required sentence. That means a field, a
+   required part, or a number in a part that has a shorter wording. Any other typed name, month or
+   currency sign belongs in a required part, as does an amount that mustn't be dropped.
 2. The quoted cost is the sum of the segments that are really in the file, and no character is split
-   between two segments.
+   between two segments. A character is what a reader sees as one, such as a letter with its combining
+   accent, or a joined emoji.
 3. Nobody's notice is scheduled during their quiet hours.
 4. No recipient is silently lost. Each is either scheduled by the deadline or listed as an exception.
 5. A carrier is never given more segments in an hour than it could take when they were released.
@@ -44,6 +31,8 @@
   cheap versions, the one that drops fewest parts wins, and then the one with the earliest wordings.
 - A shorter wording has to have the same fields as the full one, in the same order. So too with numbers,
   digit for digit, which means that "1,000.00" can't become "1000", nor "24 hours" "1 day".
+- An optional part has no field, since dropping it would lose that value. Such a template is refused.
+- The author lists the shorter wordings, and the reviewer approves them by releasing the run.
 - A template spells a column one way throughout, so one with both `{name}` and `{Name}` can't be prepared.
 - A value or a wording is blank if it has only spaces, control characters and invisible ones. A template
   that could be shortened to a blank is refused.
@@ -51,12 +40,15 @@
 - The cheapest character set that has all of a notice's characters is used, or the first in a tie.
   `forced_by` is the first character that the carrier's first set lacks.
 - A carrier is refused if a set lists a character twice, or `max_segments` is over `segments_per_hour`.
-- Any author may replace a carrier's tables. Runs that are already released keep their price and hours.
+- Any author may replace a carrier's tables. Runs that are already released keep their price and hours,
+  even if those are over a capacity that's been lowered.
 - Quiet hours include `from` and not `until`. They're whole minutes, and the two can't be equal.
 - The start is rounded up to a whole minute, and the deadline down.
 - A notice's segments all go in one hour. Earlier rows are served first, and get the earliest hour with
   room. If that leaves some late, the least wanted hours are tried first, and that schedule is kept if
-  it leaves fewer late. It isn't always the best one possible.
+  it leaves fewer late.
+- The schedule is a quick one, and isn't always the best possible. It never shortens a notice just to be
+  on time.
 - A row becomes an exception for one of these reasons: `invalid_phone`, `blank_field`, `duplicate_row`,
   `unknown_time_zone`, `invalid_quiet_hours`, `unsupported_character`, `too_long`,
   `quiet_until_deadline` or `no_capacity_before_deadline`. It isn't charged for or sent, and doesn't
@@ -72,6 +64,7 @@
 - A run can't be prepared once its start has passed.
 - Capacity is booked at release, and not before. A release is refused if another run has taken its
   room, the carrier's tables have changed, its first notice is overdue, or it has no notices.
+- A disabled author's prepared run can still be released.
 - A release can't be undone, and a released run is kept for good.
 - A member's duty never changes. An admin has none, but chooses each first password and could add
   accounts for themselves, so the split between author and reviewer trusts the admin.

@@ -71,8 +71,15 @@ error is `{"error": code, "message": …}`. A write that repeats an `idempotency
 - **A template** is a list of parts, which are joined as they are, so each brings its own spaces. A
   part is required word for word, unless it has `shorter` wordings or is `optional`. `{name}` is a
   column of the recipients' file, and `{{` and `}}` are braces.
+- **What shortening protects** is the fields, the required parts, and the numbers in a shorter wording.
+  A shorter wording can change any other typed name, month or currency sign, as from `£{amount}` to
+  `{amount}`, so put those in a required part. An optional part can't have a field, and is dropped with
+  all that's typed in it, so an amount that mustn't be dropped belongs in a required part too.
 - **Recipients** need the columns `phone` (as in +12025550101) and `time_zone` (as in
   America/New_York). `quiet_from` and `quiet_until` add someone's own quiet hours to the run's.
+- **The schedule is a quick one.** A nearly full run across distant zones can list several percent as
+  late although all would fit. A wording is chosen for its cost, before it's scheduled, so a notice is
+  never shortened just to be on time.
 - **The sending system** sends a notice's `segments` from `send_at` and before `send_before`. Outside
   that window it may be quiet hours, so a notice whose window has passed mustn't be sent.
 - **Limits.** A run has up to 100,000 recipients in 16 MiB and 100 columns, 1,000 combinations of zone
