@@ -2,6 +2,7 @@
 // 2027-03-01 just after 09:00 UTC.
 import json
 import tasks
+import zone
 import server/access_test { Customer }
 import server/request_search
 import server/scenarios { Reply, TestClient, anonymous, as_user, kill, power_loss, start, wait }
@@ -606,5 +607,86 @@ test "a column that's spelled in hundreds of ways doesn't use up the memory" wit
     template = spellings.map(spelling => Part { text: `{` + spelling + `}` })
     file = "phone,time_zone,reference\n+447700900101,UTC," + "x".repeat(3_000_000)
     expect prepare(ann, draft(ann, file, Brief { ..samples.brief(), template })).status() == 400
+  })
+}
+
+const example_carrier: [u8] = embed "../examples/carrier.json"
+
+// The carrier takes 5,000 segments an hour.
+fn with_example_carrier(scenario: fn(TestClient)) {
+  with_author(ann => {
+    expect set_carrier(ann, json.decode<Carrier>(example_carrier)) == 204
+    scenario(ann)
+  })
+}
+
+// Returns the path of a prepared run, which is between two times of one day in UTC.
+fn reminders(author: TestClient, from: Str, until: Str, rows: [Text]) -> Text {
+  brief = Brief {
+    ..samples.brief(),
+    template: [Part { text: `Pay {amount}.` }],
+    starts_at: at("2035-03-01T{from}:00Z"),
+    deadline: at("2035-03-01T{until}:00Z"),
+  }
+
+  run = draft(author, "phone,time_zone,quiet_from,quiet_until,amount\n" + rows.join("\n"), brief)
+  expect prepare(author, run).status() == 200
+  run
+}
+
+fn all_items<T: json.Json + Owned>(reader: TestClient, path: Str) -> List<T> {
+  var items = List<T>(), from = "0"
+  while from != "null" {
+    page = reader.get("{path}?limit=1000&from={from}")
+    items.append(json.decode<List<T>>(page.json_at("items")))
+    from = page.json_at("next")
+  }
+
+  items
+}
+
+data Timed is json.Json { row: Size, send_at: Moment, send_before: Moment }
+
+// Returns each row's window, or why it has none, in the order of the file.
+fn outcomes(reader: TestClient, run: Str) -> List<Text> {
+  var by_row: List<(Size, Text)> = all_items<Timed>(reader, "{run}/notices")
+    .map(it => (it.row, zone.format("%H:%M-", it.send_at) + zone.format("%H:%M", it.send_before)))
+
+  for it in all_items<Exception>(reader, "{run}/exceptions") {
+    by_row.push((it.row, it.reason.name))
+  }
+
+  by_row.sorted().map(it => it.1)
+}
+
+test "a phone's quiet hours hold for both of its rows" with scenarios {
+  with_example_carrier(ann => {
+    both: List<Text> = [
+      "+12025550101,America/New_York,08:00,12:00,$1",
+      "+12025550101,America/New_York,,,$2",
+    ]
+
+    for rows in [both, both.reversed()] {
+      expect outcomes(ann, reminders(ann, "14:00", "20:00", rows)) == ["17:00-18:00", "17:00-18:00"]
+      expect outcomes(ann, reminders(ann, "14:00", "17:00", rows))
+        == ["quiet_until_deadline", "quiet_until_deadline"]
+    }
+  })
+}
+
+test "a phone's other zone counts if it can be read, even in an exception" with scenarios {
+  with_example_carrier(ann => {
+    cases = [
+      ("America/Los_Angeles,,,$2", "16:00-17:00 16:00-17:00"),
+      ("America/Los_Angeles,,,", "16:00-17:00 blank_field"),
+      ("EST,,,$2", "14:00-15:00 unknown_time_zone"),
+      ("EST,,,", "14:00-15:00 blank_field"),
+      ("America/Los_Angeles,08:00,,$2", "14:00-15:00 invalid_quiet_hours"),
+    ]
+
+    for (second, expected) in cases {
+      rows: List<Text> = ["+12025550101,America/New_York,,,$1", "+12025550101,{second}"]
+      expect outcomes(ann, reminders(ann, "14:00", "20:00", rows)).join(" ") == expected
+    }
   })
 }
