@@ -66,6 +66,15 @@ pub fn Proposal.new(brief: Brief, file: Str, carrier: Carrier, room: [Size]) -> 
     }
   }
 
+  // Nor is a phone sent anything in a minute that another of its rows makes quiet.
+  claim if succeeds {
+    every notice in result.plan.notices {
+      every row in result.roster.rows {
+        if row.counts_for(notice.phone) { is_timed_for(notice, row, brief) }
+      }
+    }
+  }
+
   // Nobody is left out without cause.
   claim if succeeds {
     every listed in result.plan.exceptions {

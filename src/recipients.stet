@@ -96,6 +96,13 @@ spec fn Row.has_fault(self, reason: Reason, fields: [Text], rows: [Row]) -> Bool
   }
 }
 
+// A row counts toward its phone's quiet times, unless its zone or its quiet hours can't be read.
+pub spec fn Row.counts_for(self, phone: Text) -> Bool {
+  @cell("phone") == phone
+    and not @has_fault(:unknown_time_zone, [], [])
+    and not @has_fault(:invalid_quiet_hours, [], [])
+}
+
 spec fn Row.line(self) -> [u8] { csv.format_row(@cells, @cells.size, ',') + "\r\n" }
 
 proof fn lines_differ(a: Row, b: Row) {
