@@ -8,6 +8,7 @@ import ./recipients { Roster, Row }
 import ./runs { Brief, Prepared }
 import ./summaries
 import ./templates { Template }
+import ./places
 
 pub type Proposal {
   pub readonly plan: Plan,
@@ -33,7 +34,7 @@ spec fn is_timed_for(notice: Notice, row: Row, brief: Brief) -> Bool {
       <= brief.deadline.ms()
     and notice.window.from / 60 == (notice.window.until - 1) / 60
     and any locality: Locality {
-      recipients.is_locality_of(locality, row.place(), brief.quiet_hours)
+      places.is_locality_of(locality, row.place(), brief.quiet_hours)
         and every minute in notice.window.from..notice.window.until {
           not locality.shows_quiet_time(minute)
         }

@@ -1,12 +1,10 @@
 // Reads a run's recipients from CSV.
 import csv
 import error
-import time { TimeOfDay }
-import tzdata
-import zone { Zone }
 import ./blanks { shows_nothing }
 import ./exceptions { Exception, Reason }
 import ./quiet { ClockTime, Locality, QuietHours }
+import ./places { Place }
 
 pub const max_file_bytes = 16 << 20
 const max_recipients = 100_000
@@ -44,27 +42,8 @@ pub spec fn Row.cell(self, heading: Str) -> Text {
   if @headings.find(column_key(heading)) is some(at) and at < @cells.size { @cells[at] } else { "" }
 }
 
-pub spec fn Row.place(self) -> (Text, Text, Text) {
+pub spec fn Row.place(self) -> Place {
   (@cell("time_zone"), @cell("quiet_from"), @cell("quiet_until"))
-}
-
-// The locality has the zone that the cells name, the run's quiet hours, and any of their own.
-pub spec fn is_locality_of(
-  locality: Locality,
-  cells: (Text, Text, Text),
-  run_hours: QuietHours,
-) -> Bool {
-  (zone_name, from, until) = cells
-  tzdata.load(zone_name) is some(named)
-    and identical(locality.zone, named)
-    and if from == "" and until == "" {
-      locality.quiet_hours == [run_hours]
-    } else {
-      locality.quiet_hours is [first, own]
-        and first == run_hours
-        and TimeOfDay.parse(from) == own.from
-        and TimeOfDay.parse(until) == own.until
-    }
 }
 
 spec fn Recipient.is_from(
@@ -78,7 +57,7 @@ spec fn Recipient.is_from(
     and @phone == row.cell("phone")
     and @values == fields.map(field => row.cell(field))
     and @locality < localities.size
-    and is_locality_of(localities[@locality], row.place(), run_hours)
+    and places.is_locality_of(localities[@locality], row.place(), run_hours)
 }
 
 spec fn Row.has_fault(self, reason: Reason, fields: [Text], rows: [Row]) -> Bool {
@@ -87,8 +66,9 @@ spec fn Row.has_fault(self, reason: Reason, fields: [Text], rows: [Row]) -> Bool
     :invalid_phone => not is_phone_number(@cell("phone"))
     :blank_field => any field in fields { shows_nothing(@cell(field)) }
     :duplicate_row => any earlier in rows { earlier.number < @number and earlier.cells == @cells }
-    :unknown_time_zone => find_zone(zone_name) is none
-    :invalid_quiet_hours => (from != "" or until != "") and read_quiet_hours(from, until) is none
+    :unknown_time_zone => places.find_zone(zone_name) is none
+    :invalid_quiet_hours =>
+      (from != "" or until != "") and places.read_quiet_hours(from, until) is none
 
     // These depend on the carrier and the schedule.
     :unsupported_character | :too_long | :quiet_until_deadline | :no_capacity_before_deadline =>
@@ -147,7 +127,7 @@ pub fn read(file: Str, fields: [Text], quiet_hours: QuietHours) -> Roster {
   claim if succeeds { result.accounts_for_its_rows(fields, quiet_hours) }
 
   var reader = open(file), roster = Roster {}, seen = Set<Text>()
-  var locality_by_cells = Map<(Text, Text, Text), Size>()
+  var locality_by_cells = Map<Place, Size>()
   columns = find_columns(reader.names, fields)
   spec opened = reader
   while next_row(edit reader) {
@@ -171,7 +151,7 @@ pub fn read(file: Str, fields: [Text], quiet_hours: QuietHours) -> Roster {
     }
 
     invariant every key, at in locality_by_cells {
-      at < roster.localities.size and is_locality_of(roster.localities[at], key, quiet_hours)
+      at < roster.localities.size and places.is_locality_of(roster.localities[at], key, quiet_hours)
     }
 
     (row, cells) = (reader.row_number, reader.row)
@@ -198,7 +178,7 @@ pub fn read(file: Str, fields: [Text], quiet_hours: QuietHours) -> Roster {
       place = columns.locality_cells(cells)
       prove place == current.place()
       if not locality_by_cells.has(place) {
-        roster.localities.push(read_locality(place, quiet_hours))
+        roster.localities.push(places.read_locality(place, quiet_hours))
         locality_by_cells[place] = roster.localities.size - 1
         error.check(
           roster.localities.size <= max_localities,
@@ -307,38 +287,9 @@ fn column(names: [Text], name: Str) -> Size {
   )
 }
 
-fn Columns.locality_cells(self, cells: [Text]) -> (Text, Text, Text) {
+fn Columns.locality_cells(self, cells: [Text]) -> Place {
   (from, until) = @quiet_hours else return (cells[@time_zone], "", "")
   (cells[@time_zone], cells[from], cells[until])
-}
-
-fn read_locality(cells: (Text, Text, Text), quiet_hours: QuietHours) -> Locality {
-  claim if succeeds { is_locality_of(result, cells, quiet_hours) }
-
-  (zone_name, from, until) = cells
-  var locality = Locality {
-    zone: find_zone(zone_name) else fail Reason.unknown_time_zone,
-    quiet_hours: [quiet_hours],
-  }
-
-  if from != "" or until != "" {
-    locality.quiet_hours.push(read_quiet_hours(from, until) else fail Reason.invalid_quiet_hours)
-  }
-
-  locality
-}
-
-// The database also has names such as EST, which ignores summer time. Taking that for New York
-// would send an hour into the night. Etc/GMT-5 is worse, since it's five hours east.
-fn find_zone(name: Str) -> Zone? {
-  is_a_place = name.has('/') and not name.starts_with("Etc/")
-  if is_a_place or name is "UTC" | "Etc/UTC" { tzdata.load(name) } else { none }
-}
-
-fn read_quiet_hours(from_cell: Str, until_cell: Str) -> QuietHours? {
-  from = try ClockTime.of(try TimeOfDay.parse(from_cell))
-  until = try ClockTime.of(try TimeOfDay.parse(until_cell))
-  if from == until { none } else { QuietHours { from, until } }
 }
 
 // E.164: a plus sign, and up to 15 digits that begin with the country's code.
