@@ -1,9 +1,6 @@
 # Notes
 
 ## Open questions about the spec
-- **Is a recipient a row or a phone?** Here it's a row. If two rows have one phone, and differ in their
-  zone or own quiet hours, each is scheduled by its own, so that phone can be sent a notice in the other
-  row's quiet hours. The alternatives are to obey both rows' hours, or to list both as exceptions.
 - **What does "hourly capacity" count?** Here it's segments in each UTC clock hour, for one carrier,
   shared by all the runs that are released to it. It isn't a rolling 60 minutes, and an hour that's
   only partly open still has its whole capacity. So a run that starts at 12:59 can put an hour's worth
@@ -19,7 +16,7 @@
 2. The quoted cost is the sum of the segments that are really in the file, and no character is split
    between two segments. A character is what a reader sees as one, such as a letter with its combining
    accent, or a joined emoji.
-3. Nobody's notice is scheduled during their quiet hours.
+3. No phone is scheduled in a minute that any of its readable rows in that run makes quiet.
 4. No recipient is silently lost. Each is either scheduled by the deadline or listed as an exception.
 5. A carrier is never given more segments in an hour than it could take when they were released.
 6. Only what a reviewer saw and released is sent, and a released file never changes.
@@ -43,6 +40,10 @@
 - Any author may replace a carrier's tables. Runs that are already released keep their price and hours,
   even if those are over a capacity that's been lowered.
 - Quiet hours include `from` and not `until`. They're whole minutes, and the two can't be equal.
+- Rows share a phone only if they spell it alike, so an `invalid_phone` row counts for no other.
+- The limit of 1,000 combinations counts the different sets of zone and quiet hours, as they're spelled,
+  that phones have. A set can be of any size. A phone isn't counted if all of its rows are set aside as
+  the file is read.
 - The start is rounded up to a whole minute, and the deadline down.
 - A notice's segments all go in one hour. Earlier rows are served first, and get the earliest hour with
   room. If that leaves some late, the least wanted hours are tried first, and that schedule is kept if

@@ -77,13 +77,17 @@ error is `{"error": code, "message": …}`. A write that repeats an `idempotency
   all that's typed in it, so an amount that mustn't be dropped belongs in a required part too.
 - **Recipients** need the columns `phone` (as in +12025550101) and `time_zone` (as in
   America/New_York). `quiet_from` and `quiet_until` add someone's own quiet hours to the run's.
+- **Quiet hours belong to the phone.** A minute is quiet for all of a phone's rows in a run if it's quiet
+  for any of them, each by its own zone and hours, even a row that's an exception. Rows whose zone or
+  quiet hours can't be read aren't consulted, and nor are other runs.
 - **The schedule is a quick one.** A nearly full run across distant zones can list several percent as
   late although all would fit. A wording is chosen for its cost, before it's scheduled, so a notice is
   never shortened just to be on time.
 - **The sending system** sends a notice's `segments` from `send_at` and before `send_before`. Outside
   that window it may be quiet hours, so a notice whose window has passed mustn't be sent.
 - **Limits.** A run has up to 100,000 recipients in 16 MiB and 100 columns, 1,000 combinations of zone
-  and quiet hours, 31 days, a million segments and 32 MiB of text. A template has up to 10,000 bytes
+  and quiet hours, 31 days, a million segments and 32 MiB of text. A phone's rows together make one
+  combination. A template has up to 10,000 bytes
   and 256 combinations of wordings. 100,000 ordinary notices take about a second to prepare, and a
   run at the limits takes up to about 500 MB of memory. Preparing gives up after a minute, with
   `too_slow`. slow/endless_prepare.py tests that, and has to be run by hand.
@@ -110,9 +114,10 @@ These are proved for any brief, file of recipients and carrier. Begin with src/p
   hour's segments, and the numbers of notices, exceptions and late recipients are the plan's too. The
   rest of the summary, and `forced_by`, are only tested.
 - **Quiet hours.** No minute of a notice's window is before the start or after the deadline, or
-  begins in the run's quiet hours or the row's own, by the clock in the row's zone. A row's own are
-  those under `quiet_from` and `quiet_until`. It's only tested that similar headings are refused, as are
-  zones that are bare offsets. That clocks change only on and by whole minutes is tested, for every zone
+  begins in a quiet time of any readable row with that phone. Those are the run's quiet hours and the
+  row's own, under `quiet_from` and `quiet_until`, by the clock in the row's zone. Which zones and hours
+  can be read is only tested, as is that similar headings are refused.
+  That clocks change only on and by whole minutes is tested, for every zone
   until 2127. The time zone database is built in and trusted, so rebuild when a country changes its clocks.
 - **Capacity.** No hour gets more segments than the room that the plan was given, and room is worked
   out as the carrier's capacity less what's booked.

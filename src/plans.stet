@@ -64,8 +64,7 @@ spec fn Notice.is_cheapest(self, recipient: Recipient, fitter: Fitter) -> Bool {
 }
 
 spec fn Notice.is_well_timed(self, recipient: Recipient, roster: Roster, period: Span) -> Bool {
-  recipient.locality < roster.localities.size
-    and roster.localities[recipient.locality].is_window(@window, period)
+  roster.phones.times_of(recipient.phone) is some(times) and times.is_window(@window, period)
 }
 
 // The segments that are sent in a UTC hour.
@@ -87,12 +86,12 @@ spec fn is_true_reason(
     :unsupported_character => fitter.lacks_a_character(recipient.values)
     :too_long => not fitter.lacks_a_character(recipient.values)
       and fitter.nothing_beats(none, recipient.values)
-    :quiet_until_deadline => roster.localities.get(recipient.locality) is some(locality)
-      and locality.is_quiet_throughout(period)
-    :no_capacity_before_deadline => roster.localities.get(recipient.locality) is some(locality)
+    :quiet_until_deadline =>
+      roster.phones.times_of(recipient.phone) is some(times) and times.is_quiet_throughout(period)
+    :no_capacity_before_deadline => roster.phones.times_of(recipient.phone) is some(times)
       and any fit: Fit {
         fitter.is_cheapest(fit, recipient.values)
-          and schedule.is_crowded_out(locality, fit.segments.size, period, room, taken)
+          and schedule.is_crowded_out(times, fit.segments.size, period, room, taken)
       }
 
     // These are for rows that aren't recipients.
@@ -156,7 +155,7 @@ pub fn make(roster: Roster, fitter: Fitter, period: Span, room: [Size]) -> Plan 
   var exceptions = copy roster.exceptions
   worded = fit_all(roster, fitter, edit exceptions)
   demands = worded.map(it => it.demand)
-  slots = schedule.arrange(demands, roster.localities, period, room)
+  slots = schedule.arrange(demands, roster.phones.quiet_times, period, room)
 
   var notices = List<Notice>()
   for at, each in worded {
@@ -211,7 +210,7 @@ spec fn Worded.row_in(self, roster: Roster) -> Int { roster.recipients.get(@posi
 spec fn Worded.is_right(self, roster: Roster, fitter: Fitter) -> Bool {
   @position < roster.recipients.size
     and fitter.is_cheapest(@fitted.best, roster.recipients[@position].values)
-    and @demand.locality == roster.recipients[@position].locality
+    and roster.phones.positions.get(roster.recipients[@position].phone) == @demand.quiet_times
     and @demand.segments == @fitted.best.segments.size
 }
 
@@ -274,7 +273,11 @@ fn fit_all(roster: Roster, fitter: Fitter, edit exceptions: List<Exception>) -> 
       )
     }
 
-    demand = Demand { locality: recipient.locality, segments: fitted.best.segments.size }
+    demand = Demand {
+      quiet_times: roster.phones.positions[recipient.phone],
+      segments: fitted.best.segments.size,
+    }
+
     worded.push(Worded { position, fitted, demand })
   }
 

@@ -3,8 +3,8 @@
 import ./carriers { Carrier }
 import ./fitting { Fitter }
 import ./plans { Notice, Plan }
-import ./quiet { Locality }
-import ./recipients { Roster, Row }
+import ./quiet { Locality, Span }
+import ./recipients { Recipient, Roster, Row }
 import ./runs { Brief, Prepared }
 import ./summaries
 import ./templates { Template }
@@ -41,11 +41,29 @@ spec fn is_timed_for(notice: Notice, row: Row, brief: Brief) -> Bool {
     }
 }
 
+proof fn suits_each_row(
+  notice: Notice,
+  recipient: Recipient,
+  roster: Roster,
+  brief: Brief,
+  period: Span,
+) {
+  require roster.joins_each_phones_rows(brief.quiet_hours) and roster.recipients.has(recipient)
+  require brief.starts_at <= quiet.moment(period.from)
+    and quiet.moment(period.until) <= brief.deadline
+  require roster.phones.times_of(recipient.phone) is some(times)
+    and times.is_window(notice.window, period)
+  claim every row in roster.rows {
+    if row.counts_for(recipient.phone) { is_timed_for(notice, row, brief) }
+  }
+}
+
 // `room` has the segments that the carrier can still take in each hour of the brief's period.
 pub fn Proposal.new(brief: Brief, file: Str, carrier: Carrier, room: [Size]) -> Proposal {
   claim if succeeds {
     recipients.are_rows_of(result.roster.rows, file)
-      and result.roster.accounts_for_its_rows(result.fitter.template.fields, brief.quiet_hours)
+      and result.roster.accounts_for_its_rows(result.fitter.template.fields)
+      and result.roster.joins_each_phones_rows(brief.quiet_hours)
       and identical(result.fitter.template, Template(brief.template))
       and result.fitter.carrier == carrier
       and result.prepared.carrier == carrier
@@ -99,7 +117,21 @@ pub fn Proposal.new(brief: Brief, file: Str, carrier: Carrier, room: [Size]) -> 
   template = Template(brief.template)
   roster = recipients.read(file, template.fields, brief.quiet_hours)
   fitter = Fitter(template, carrier)
-  plan = plans.make(roster, fitter, brief.period(), room)
+  period = brief.period()
+  plan = plans.make(roster, fitter, period, room)
+  prove every notice in plan.notices {
+    every recipient in roster.recipients {
+      if roster.phones.times_of(recipient.phone) is some(times)
+          and times.is_window(notice.window, period) {
+        every row in roster.rows {
+          if row.counts_for(recipient.phone) { is_timed_for(notice, row, brief) }
+        }
+      }
+    }
+  } by {
+    suits_each_row(notice, recipient, roster, brief, period)
+  }
+
   summary = summaries.summarize(plan, brief.template, template)
   Proposal {
     plan,

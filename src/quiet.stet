@@ -46,7 +46,7 @@ fn QuietHours.covers(self, local_minute: Int) -> Bool {
   }
 }
 
-// Where a recipient is, and all the quiet hours that apply to them.
+// Where a row says that its recipient is, and the quiet hours that apply there.
 pub data Locality { zone: Zone, quiet_hours: List<QuietHours> }
 
 // The time on the zone's clocks as a minute begins, in milliseconds since midnight.
@@ -81,32 +81,46 @@ fn Locality.is_quiet(self, minute: Minute) -> Bool {
   @quiet_hours.any(hours => hours.covers(local_minute))
 }
 
-// A window lies inside the period and inside one UTC hour, and none of its minutes is quiet.
-pub spec fn Locality.is_window(self, window: Span, period: Span) -> Bool {
-  period.from <= window.from < window.until <= period.until
-    and window.from / 60 == (window.until - 1) / 60
-    and every minute in window.from..window.until { not @shows_quiet_time(minute) }
+// A phone is quiet whenever any of its rows' localities is.
+pub data QuietTimes { localities: List<Locality> }
+
+pub spec fn QuietTimes.include(self, minute: Minute) -> Bool {
+  opaque
+  any locality in @localities { locality.shows_quiet_time(minute) }
 }
 
-pub spec fn Locality.has_each_open_hour(self, windows: [Span], period: Span) -> Bool {
+fn QuietTimes.is_quiet(self, minute: Minute) -> Bool {
+  claim result == @include(minute)
+
+  @localities.any(locality => locality.is_quiet(minute))
+}
+
+// A window lies inside the period and inside one UTC hour, and none of its minutes is quiet.
+pub spec fn QuietTimes.is_window(self, window: Span, period: Span) -> Bool {
+  period.from <= window.from < window.until <= period.until
+    and window.from / 60 == (window.until - 1) / 60
+    and every minute in window.from..window.until { not @include(minute) }
+}
+
+pub spec fn QuietTimes.has_each_open_hour(self, windows: [Span], period: Span) -> Bool {
   every minute in period.from..period.until {
-    @shows_quiet_time(minute) or any window in windows { window.from / 60 == minute / 60 }
+    @include(minute) or any window in windows { window.from / 60 == minute / 60 }
   }
 }
 
-pub spec fn Locality.is_quiet_throughout(self, span: Span) -> Bool {
-  every minute in span.from..span.until { @shows_quiet_time(minute) }
+pub spec fn QuietTimes.is_quiet_throughout(self, span: Span) -> Bool {
+  every minute in span.from..span.until { @include(minute) }
 }
 
 // Returns a window for each UTC hour of the period that isn't quiet throughout, earliest first.
-pub fn Locality.windows(self, period: Span) -> List<Span> {
+pub fn QuietTimes.windows(self, period: Span) -> List<Span> {
   claim every window in result { @is_window(window, period) }
   claim @has_each_open_hour(result, period)
 
   var windows = List<Span>()
   for hour in period.hour()..period.until.ceil_div(60) {
     invariant every minute in period.from..min(hour * 60, period.until) {
-      @shows_quiet_time(minute) or any window in windows { window.from / 60 == minute / 60 }
+      @include(minute) or any window in windows { window.from / 60 == minute / 60 }
     }
 
     in_period = Span { from: max(hour * 60, period.from), until: min(hour * 60 + 60, period.until) }
@@ -116,14 +130,14 @@ pub fn Locality.windows(self, period: Span) -> List<Span> {
   windows
 }
 
-fn Locality.first_opening(self, span: Span) -> Span? {
+fn QuietTimes.first_opening(self, span: Span) -> Span? {
   claim if result is some(window) {
     span.from <= window.from < window.until <= span.until
-      and every minute in window.from..window.until { not @shows_quiet_time(minute) }
+      and every minute in window.from..window.until { not @include(minute) }
   }
 
   claim if result is none {
-    every minute in span.from..span.until { @shows_quiet_time(minute) }
+    every minute in span.from..span.until { @include(minute) }
   }
 
   var from = span.from

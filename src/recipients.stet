@@ -4,15 +4,14 @@ import error
 import ./blanks { shows_nothing }
 import ./exceptions { Exception, Reason }
 import ./quiet { ClockTime, Locality, QuietHours }
-import ./places { Place }
+import ./places { Phones, Place, Places }
 
 pub const max_file_bytes = 16 << 20
 const max_recipients = 100_000
 const max_columns = 100
-const max_localities = 1_000
 
-// `locality` is a position in the Roster's list, and `values` go with the template's fields.
-pub data Recipient { row: Size, phone: Text, locality: Size, values: List<Text> }
+// `values` go with the template's fields.
+pub data Recipient { row: Size, phone: Text, values: List<Text> }
 
 // `number` is the one that a spreadsheet shows beside the row.
 pub data Row { number: Size, headings: List<Text>, cells: List<Text> }
@@ -21,7 +20,7 @@ pub data Row { number: Size, headings: List<Text>, cells: List<Text> }
 pub data Roster {
   recipients: List<Recipient> = [],
   exceptions: List<Exception> = [],
-  localities: List<Locality> = [],
+  phones: Phones = Phones {},
   rows: ProofOnly<List<Row>> = proof_only([]),
 }
 
@@ -46,29 +45,16 @@ pub spec fn Row.place(self) -> Place {
   (@cell("time_zone"), @cell("quiet_from"), @cell("quiet_until"))
 }
 
-spec fn Recipient.is_from(
-  self,
-  row: Row,
-  fields: [Text],
-  localities: [Locality],
-  run_hours: QuietHours,
-) -> Bool {
-  @row == row.number
-    and @phone == row.cell("phone")
-    and @values == fields.map(field => row.cell(field))
-    and @locality < localities.size
-    and places.is_locality_of(localities[@locality], row.place(), run_hours)
+spec fn Recipient.is_from(self, row: Row, fields: [Text]) -> Bool {
+  @row == row.number and row.counts_for(@phone) and @values == fields.map(field => row.cell(field))
 }
 
 spec fn Row.has_fault(self, reason: Reason, fields: [Text], rows: [Row]) -> Bool {
-  (zone_name, from, until) = @place()
   match reason {
     :invalid_phone => not is_phone_number(@cell("phone"))
     :blank_field => any field in fields { shows_nothing(@cell(field)) }
     :duplicate_row => any earlier in rows { earlier.number < @number and earlier.cells == @cells }
-    :unknown_time_zone => places.find_zone(zone_name) is none
-    :invalid_quiet_hours =>
-      (from != "" or until != "") and places.read_quiet_hours(from, until) is none
+    :unknown_time_zone | :invalid_quiet_hours => places.has_fault(@place(), reason)
 
     // These depend on the carrier and the schedule.
     :unsupported_character | :too_long | :quiet_until_deadline | :no_capacity_before_deadline =>
@@ -78,9 +64,7 @@ spec fn Row.has_fault(self, reason: Reason, fields: [Text], rows: [Row]) -> Bool
 
 // A row counts toward its phone's quiet times, unless its zone or its quiet hours can't be read.
 pub spec fn Row.counts_for(self, phone: Text) -> Bool {
-  @cell("phone") == phone
-    and not @has_fault(:unknown_time_zone, [], [])
-    and not @has_fault(:invalid_quiet_hours, [], [])
+  @cell("phone") == phone and places.is_readable(@place())
 }
 
 spec fn Row.line(self) -> [u8] { csv.format_row(@cells, @cells.size, ',') + "\r\n" }
@@ -94,10 +78,10 @@ proof fn lines_differ(a: Row, b: Row) {
 }
 
 // Each row appears once, as the recipient that it describes or as an exception with a true reason.
-pub spec fn Roster.accounts_for_its_rows(self, fields: [Text], run_hours: QuietHours) -> Bool {
+pub spec fn Roster.accounts_for_its_rows(self, fields: [Text]) -> Bool {
   every row in @rows { @count_row(row.number) == 1 }
     and every recipient in @recipients {
-      any row in @rows { recipient.is_from(row, fields, @localities, run_hours) }
+      any row in @rows { recipient.is_from(row, fields) }
     }
     and every listed in @exceptions {
       any row in @rows {
@@ -106,6 +90,24 @@ pub spec fn Roster.accounts_for_its_rows(self, fields: [Text], run_hours: QuietH
           and row.has_fault(listed.reason, fields, @rows)
       }
     }
+}
+
+// A recipient's quiet times have a locality for each row that counts for their phone, and no
+// others.
+pub spec fn Roster.joins_each_phones_rows(self, run_hours: QuietHours) -> Bool {
+  every recipient in @recipients {
+    @phones.times_of(recipient.phone) is some(times)
+      and every row in @rows {
+        if row.counts_for(recipient.phone) {
+          any it in times.localities { places.is_locality_of(it, row.place(), run_hours) }
+        }
+      }
+      and every it in times.localities {
+        any row in @rows {
+          row.counts_for(recipient.phone) and places.is_locality_of(it, row.place(), run_hours)
+        }
+      }
+  }
 }
 
 // Returns the number of rows. Fails with 400 if the file as a whole can't be used.
@@ -121,13 +123,15 @@ pub fn count(file: Str) -> Size {
   rows
 }
 
-// The run's quiet hours apply to everyone, and a recipient's own are added to them.
+// The run's quiet hours apply to every row, and a row's own are added to them. A phone is quiet
+// when any of its rows is, even one that's an exception.
 pub fn read(file: Str, fields: [Text], quiet_hours: QuietHours) -> Roster {
   claim if succeeds { are_rows_of(result.rows, file) }
-  claim if succeeds { result.accounts_for_its_rows(fields, quiet_hours) }
+  claim if succeeds { result.accounts_for_its_rows(fields) }
+  claim if succeeds { result.joins_each_phones_rows(quiet_hours) }
 
   var reader = open(file), roster = Roster {}, seen = Set<Text>()
-  var locality_by_cells = Map<Place, Size>()
+  var given = Places(quiet_hours)
   columns = find_columns(reader.names, fields)
   spec opened = reader
   while next_row(edit reader) {
@@ -145,13 +149,21 @@ pub fn read(file: Str, fields: [Text], quiet_hours: QuietHours) -> Roster {
 
     invariant every it in roster.rows { it.cells.size > 0 }
     invariant every number: Int { number <= reader.row_number or roster.count_row(number) == 0 }
-    invariant roster.accounts_for_its_rows(fields, quiet_hours)
+    invariant roster.accounts_for_its_rows(fields)
     invariant every text in seen {
       any it in roster.rows { it.line() == text.bytes }
     }
 
-    invariant every key, at in locality_by_cells {
-      at < roster.localities.size and places.is_locality_of(roster.localities[at], key, quiet_hours)
+    invariant every it in roster.rows {
+      if places.is_readable(it.place()) { given.has(it.cell("phone"), it.place()) }
+    }
+
+    invariant every number: Text {
+      every key: Place {
+        if given.has(number, key) {
+          any it in roster.rows { it.counts_for(number) and it.place() == key }
+        }
+      }
     }
 
     (row, cells) = (reader.row_number, reader.row)
@@ -159,6 +171,9 @@ pub fn read(file: Str, fields: [Text], quiet_hours: QuietHours) -> Roster {
     roster.rows = proof_only(roster.rows + [current])
     phone = cells[columns.phone]
     prove phone == current.cell("phone")
+    place = columns.place(cells)
+    prove place == current.place()
+    fault_in_place = given.add(phone, place)
     {
       if not is_phone_number(phone) { fail Reason.invalid_phone }
       values = columns.fields.map(at => cells[at])
@@ -174,21 +189,11 @@ pub fn read(file: Str, fields: [Text], quiet_hours: QuietHours) -> Roster {
       }
 
       if seen.has(line) { fail Reason.duplicate_row }
-
-      place = columns.locality_cells(cells)
-      prove place == current.place()
-      if not locality_by_cells.has(place) {
-        roster.localities.push(places.read_locality(place, quiet_hours))
-        locality_by_cells[place] = roster.localities.size - 1
-        error.check(
-          roster.localities.size <= max_localities,
-          "a run has at most {max_localities} combinations of time zone and quiet hours",
-        )
-      }
+      if fault_in_place is some(reason) { fail reason }
 
       seen.add(line)
-      recipient = Recipient { row, phone, locality: locality_by_cells[place], values }
-      prove recipient.is_from(current, fields, roster.localities, quiet_hours)
+      recipient = Recipient { row, phone, values }
+      prove recipient.is_from(current, fields)
       roster.recipients.push(recipient)
     } catch Reason(reason) {
       prove current.has_fault(reason, fields, roster.rows)
@@ -196,6 +201,7 @@ pub fn read(file: Str, fields: [Text], quiet_hours: QuietHours) -> Roster {
     }
   }
 
+  roster.phones = given.join(roster.recipients.map(it => it.phone))
   roster
 }
 
@@ -287,7 +293,7 @@ fn column(names: [Text], name: Str) -> Size {
   )
 }
 
-fn Columns.locality_cells(self, cells: [Text]) -> Place {
+fn Columns.place(self, cells: [Text]) -> Place {
   (from, until) = @quiet_hours else return (cells[@time_zone], "", "")
   (cells[@time_zone], cells[from], cells[until])
 }

@@ -13,10 +13,11 @@ test "values are read exactly, and a recipient's own quiet hours are added to th
   ])
 
   expect roster.recipients[0]
-    == Recipient { row: 2, phone: "+12025550101", locality: 0, values: [` O"Neil, Zoë`] }
-  expect roster.recipients.map(recipient => recipient.locality) == [0, 1, 0]
-  expect roster.localities[0].quiet_hours == [hours("21:00", "08:00")]
-  expect roster.localities[1].quiet_hours == [hours("21:00", "08:00"), hours("12:00", "14:00")]
+    == Recipient { row: 2, phone: "+12025550101", values: [` O"Neil, Zoë`] }
+  expect roster.recipients.map(it => roster.phones.positions[it.phone]) == [0, 1, 0]
+  expect roster.phones.quiet_times[0].localities[0].quiet_hours == [hours("21:00", "08:00")]
+  expect roster.phones.quiet_times[1].localities[0].quiet_hours
+    == [hours("21:00", "08:00"), hours("12:00", "14:00")]
 }
 
 test "a bad row is an exception, and the rest are still read" {
@@ -55,7 +56,8 @@ test "a heading's case and spaces don't matter, nor a byte-order mark" {
   file =
     "\u{feff}Phone, Time_Zone,Quiet_From,QUIET_UNTIL,name\r\n+12025550101,UTC,12:00,13:00,Ann\r\n"
   roster = read(file, ["Name"], hours("21:00", "08:00"))
-  expect roster.recipients[0].values == ["Ann"] and roster.localities[0].quiet_hours.size == 2
+  expect roster.recipients[0].values == ["Ann"]
+    and roster.phones.quiet_times[0].localities[0].quiet_hours.size == 2
 }
 
 test "quiet hours under headings with a space in them aren't ignored" {
@@ -77,7 +79,7 @@ test "however the quiet hours' columns are headed, they're obeyed or the file is
     return
   }
 
-  expect roster.localities[0].quiet_hours.has(hours("07:00", "15:00"))
+  expect roster.phones.quiet_times[0].localities[0].quiet_hours.has(hours("07:00", "15:00"))
 }
 
 test "a file that can't be used as a whole is refused" {
@@ -107,12 +109,36 @@ test "the rows and the localities are limited" {
   expect count(full) == 100_000
   expect count(full + "a,b") fails error.Error { status: 400, .. }
 
-  rows = List.filled_by(
-    1_001,
-    at => "+12025550101,UTC,{(at / 60).zero_pad(2)}:{(at % 60).zero_pad(2)},23:00,Ann",
-  )
-  expect roster_of(rows[..1_000].map(row => row[..])).localities.size == 1_000
-  expect roster_of(rows.map(row => row[..])) fails error.Error { status: 400, .. }
+  rows = List.filled_by(1_001, at => row_with(phone: at, quiet_from: at))
+  expect combinations_in(rows[..1_000]) == 1_000
+  expect combinations_in(rows) fails error.Error { status: 400, .. }
+}
+
+fn row_with(phone: Int, quiet_from: Int, name: Str = "Ann") -> Text {
+  from = "{(quiet_from / 60).zero_pad(2)}:{(quiet_from % 60).zero_pad(2)}"
+  "+1202555{phone.zero_pad(4)},UTC,{from},23:00,{name}"
+}
+
+fn combinations_in(rows: [Text]) -> Size {
+  roster_of(rows.map(row => row[..])).phones.quiet_times.size
+}
+
+test "each different set of places counts once toward the limit" {
+  expect combinations_in(List.filled_by(1_001, at => row_with(phone: 0, quiet_from: at))) == 1
+
+  // These are 1,001 pairs of just 90 places.
+  pairs = List.filled_by(2_002, at => {
+    phone = at / 2
+    row_with(phone, if at % 2 == 0 { phone % 13 } else { 13 + phone / 13 })
+  })
+
+  expect combinations_in(pairs[..2_000]) == 1_000
+  expect combinations_in(pairs) fails error.Error { status: 400, .. }
+
+  // Neither order nor repeats make another set, and nor does a phone whose rows are all set aside.
+  same = [row_with(0, 1), row_with(0, 2), row_with(1, 2), row_with(1, 1), row_with(1, 2, "Bo")]
+  expect combinations_in(same) == 1
+  expect combinations_in([row_with(0, 1), row_with(1, 2, "")]) == 1
 }
 
 data Layout { has_blank_line: Bool, has_quoted_break: Bool, has_return: Bool }

@@ -1,8 +1,8 @@
 // Gives each notice a window, within the carrier's capacity for each hour.
-import ./quiet { Locality, Span }
+import ./quiet { QuietTimes, Span }
 
-// A notice to be sent. `locality` is a position in the list that's passed with it.
-pub data Demand { locality: Size, segments: Size }
+// A notice to be sent. `quiet_times` is a position in the list that's passed with it.
+pub data Demand { quiet_times: Size, segments: Size }
 
 pub type Placement = sent_in(Span) | always_quiet | no_room
 pub data Slot { demand: Demand, placement: Placement }
@@ -21,14 +21,14 @@ pub spec fn load(slots: [Slot], hour: Int) -> Int {
 // Some minutes aren't quiet, but each is in an hour that hasn't room for these segments beside the
 // `taken` ones.
 pub spec fn is_crowded_out(
-  locality: Locality,
+  times: QuietTimes,
   segments: Int,
   period: Span,
   room: [Size],
   taken: fn(Int) -> Int,
 ) -> Bool {
-  not locality.is_quiet_throughout(period) and every minute in period.from..period.until {
-    locality.shows_quiet_time(minute)
+  not times.is_quiet_throughout(period) and every minute in period.from..period.until {
+    times.include(minute)
       or room.get(minute / 60 - period.hour()) is some(free)
         and taken(minute / 60) + segments > free
   }
@@ -38,7 +38,7 @@ pub spec fn is_crowded_out(
 // segments all go in the same hour, and earlier notices are served first.
 pub fn arrange(
   demands: [Demand],
-  localities: [Locality],
+  quiet_times: [QuietTimes],
   period: Span,
   room: [Size],
 ) -> List<Slot> {
@@ -47,8 +47,8 @@ pub fn arrange(
   // Nothing is sent in its recipient's quiet hours, before the start or after the deadline.
   claim every slot in result {
     if slot.placement is :sent_in(window) {
-      slot.demand.locality < localities.size
-        and localities[slot.demand.locality].is_window(window, period)
+      slot.demand.quiet_times < quiet_times.size
+        and quiet_times[slot.demand.quiet_times].is_window(window, period)
     }
   }
 
@@ -57,15 +57,15 @@ pub fn arrange(
 
   // A notice is only left out for the reason that's given.
   claim every slot in result {
-    localities.get(slot.demand.locality) is some(locality) and match slot.placement {
+    quiet_times.get(slot.demand.quiet_times) is some(times) and match slot.placement {
       :sent_in(_) => true
-      :always_quiet => locality.is_quiet_throughout(period)
+      :always_quiet => times.is_quiet_throughout(period)
       :no_room =>
-        is_crowded_out(locality, slot.demand.segments, period, room, hour => load(result, hour))
+        is_crowded_out(times, slot.demand.segments, period, room, hour => load(result, hour))
     }
   }
 
-  windows = localities.map(locality => locality.windows(period))
+  windows = quiet_times.map(times => times.windows(period))
   soonest = first_fit(demands, windows, period.hour(), room)
   if crowded_out(soonest) == 0 { return soonest }
 
@@ -79,7 +79,7 @@ pub fn arrange(
 
 fn crowded_out(slots: [Slot]) -> Int { slots.count(slot => slot.placement is :no_room) }
 
-// Returns the segments that each hour would get if every locality used its windows evenly.
+// Returns the segments that each hour would get if every notice used its windows evenly.
 fn pressure_by_hour(
   demands: [Demand],
   windows: [List<Span>],
@@ -87,17 +87,17 @@ fn pressure_by_hour(
   hour_count: Size,
 ) -> List<F64> {
   var segments = List.filled(windows.size, 0), pressure = List.filled(hour_count, 0.0)
-  for demand in demands { segments[demand.locality] += demand.segments }
-  for locality, open in windows {
+  for demand in demands { segments[demand.quiet_times] += demand.segments }
+  for at, open in windows {
     for window in open {
-      pressure[window.hour() - first_hour] += F64(segments[locality]) / F64(open.size)
+      pressure[window.hour() - first_hour] += F64(segments[at]) / F64(open.size)
     }
   }
 
   pressure
 }
 
-// Puts each notice in the first of its locality's windows that has room.
+// Puts each notice in the first of its windows that has room.
 fn first_fit(
   demands: [Demand],
   windows: [List<Span>],
@@ -109,7 +109,7 @@ fn first_fit(
   claim every at, free in room { load(result, first_hour + at) <= free }
   claim every slot in result {
     if slot.placement is :no_room {
-      every window in windows[slot.demand.locality] {
+      every window in windows[slot.demand.quiet_times] {
         room.get(window.from / 60 - first_hour) is some(free)
           and load(result, window.from / 60) + slot.demand.segments > free
       }
@@ -123,13 +123,13 @@ fn first_fit(
     // Room only shrinks, so a notice that didn't fit in its turn won't fit at the end.
     invariant every slot in slots {
       if slot.placement is :no_room {
-        every window in windows[slot.demand.locality] {
+        every window in windows[slot.demand.quiet_times] {
           left.get(window.from / 60 - first_hour) is some(free) and slot.demand.segments > free
         }
       }
     }
 
-    open = windows[demand.locality]
+    open = windows[demand.quiet_times]
     var placement: Placement = if open.is_empty() { :always_quiet } else { :no_room }
     if open.first_where(it => left[it.hour() - first_hour] >= demand.segments) is some(window) {
       left[window.hour() - first_hour] -= demand.segments
@@ -143,9 +143,9 @@ fn first_fit(
 }
 
 spec fn Slot.is_among(self, windows: [List<Span>]) -> Bool {
-  @demand.locality < windows.size and match @placement {
-    :sent_in(window) => windows[@demand.locality].has(window)
-    :always_quiet => windows[@demand.locality].is_empty()
-    :no_room => not windows[@demand.locality].is_empty()
+  @demand.quiet_times < windows.size and match @placement {
+    :sent_in(window) => windows[@demand.quiet_times].has(window)
+    :always_quiet => windows[@demand.quiet_times].is_empty()
+    :no_room => not windows[@demand.quiet_times].is_empty()
   }
 }

@@ -1,15 +1,17 @@
 import zone { Zone }
 import ./samples { hours, span }
 
-fn quiet_in_utc(from: Str, until: Str) -> Locality {
-  Locality { zone: Zone.new_utc(), quiet_hours: [hours(from, until)] }
+fn quiet_in_utc(from: Str, until: Str) -> QuietTimes {
+  QuietTimes {
+    localities: [quiet.Locality { zone: Zone.new_utc(), quiet_hours: [hours(from, until)] }],
+  }
 }
 
 fn morning() -> Span { span("2027-03-01T06:00:00Z", "2027-03-01T10:00:00Z") }
 
 // Returns each notice's hour of the day, or why it has none.
-fn outcomes(demands: [(Size, Size)], localities: [Locality], room: [Size]) -> List<Text> {
-  wanted = demands.map(((locality, segments)) => Demand { locality, segments })
+fn outcomes(demands: [(Size, Size)], localities: [QuietTimes], room: [Size]) -> List<Text> {
+  wanted = demands.map(((locality, segments)) => Demand { quiet_times: locality, segments })
   arrange(wanted, localities, morning(), room).map(slot => match slot.placement {
     :sent_in(window) => "{window.hour() % 24}"
     :always_quiet => "quiet"
