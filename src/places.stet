@@ -16,7 +16,7 @@ pub spec fn is_locality_of(locality: Locality, place: Place, run_hours: QuietHou
   opaque
   (zone_name, from, until) = place
   tzdata.load(zone_name) is some(named)
-    and identical(locality.zone, named)
+    and identical(locality.zone, Frozen.of(named))
     and if from == "" and until == "" {
       locality.quiet_hours == [run_hours]
     } else {
@@ -46,19 +46,37 @@ pub type Places {
   pub readonly run_hours: QuietHours,
   by_phone: Map<Text, List<Place>> = Map(),
   localities: Map<Place, Locality> = Map(),
+  zones: Map<Text, Frozen<Zone>> = Map(),  // by name, since each takes kilobytes
 }
-  claim every place, locality in @localities {
+
+pub spec fn Places.is_sound(self) -> Bool {
+  opaque
+  are_named_zones(@zones) and every place, locality in @localities {
     is_readable(place) and is_locality_of(locality, place, @run_hours)
   }
+}
+
+spec fn are_named_zones(zones: Map<Text, Frozen<Zone>>) -> Bool {
+  every name, kept in zones {
+    find_zone(name) is some(named) and identical(kept, Frozen.of(named))
+  }
+}
 
 pub spec fn Places.has(self, phone: Text, place: Place) -> Bool {
   @by_phone.get(phone) is some(given) and given.has(place)
 }
 
-pub fn Places.new(run_hours: QuietHours) -> Places { Places { run_hours } }
+pub fn Places.new(run_hours: QuietHours) -> Places {
+  claim result.is_sound()
+
+  Places { run_hours }
+}
 
 // If the place can't be read, this leaves it out, and returns why.
 pub fn Places.add(edit self, phone: Text, place: Place) -> Reason? {
+  proved require @is_sound()
+
+  claim @is_sound()
   claim (result is none) == is_readable(place)
   claim if result is some(reason) { has_fault(place, reason) }
   claim every number: Text {
@@ -70,7 +88,9 @@ pub fn Places.add(edit self, phone: Text, place: Place) -> Reason? {
   }
 
   if not @localities.has(place) {
-    @localities[place] = read_locality(place, @run_hours) catch reason { return reason }
+    @localities[place] = read_locality(place, @run_hours, edit @zones) catch reason {
+      return reason
+    }
   }
 
   @by_phone.get_or_insert(phone, []).push(place)
@@ -100,6 +120,8 @@ pub spec fn Phones.times_of(self, phone: Text) -> QuietTimes? {
 
 // Each of the phones has to have a place. Fails with 400 if they have too many different sets.
 pub fn Places.join(self, phones: [Text]) -> Phones {
+  proved require @is_sound()
+
   claim if succeeds {
     every phone in phones {
       result.times_of(phone) is some(times) and @are_joined_in(times, phone)
@@ -147,20 +169,29 @@ spec fn Places.are_read_into(self, times: QuietTimes, set: [Place]) -> Bool {
 }
 
 fn Places.quiet_times(self, set: [Place]) -> QuietTimes {
+  proved require @is_sound()
+
   claim @are_read_into(result, set)
 
   QuietTimes { localities: set.map(place => @localities[place]) }
 }
 
-fn read_locality(place: Place, quiet_hours: QuietHours) -> Locality {
-  claim if succeeds { is_locality_of(result, place, quiet_hours) }
+fn read_locality(
+  place: Place,
+  run_hours: QuietHours,
+  edit zones: Map<Text, Frozen<Zone>>,
+) -> Locality {
+  proved require are_named_zones(zones)
+
+  claim are_named_zones(zones)
+  claim if succeeds { is_locality_of(result, place, run_hours) }
 
   (zone_name, from, until) = place
-  var locality = Locality {
-    zone: find_zone(zone_name) else fail Reason.unknown_time_zone,
-    quiet_hours: [quiet_hours],
+  if not zones.has(zone_name) {
+    zones[zone_name] = Frozen.of(find_zone(zone_name) else fail Reason.unknown_time_zone)
   }
 
+  var locality = Locality { zone: zones[zone_name], quiet_hours: [run_hours] }
   if from != "" or until != "" {
     locality.quiet_hours.push(read_quiet_hours(from, until) else fail Reason.invalid_quiet_hours)
   }

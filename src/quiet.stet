@@ -3,6 +3,8 @@ import json { Json }
 import time { TimeOfDay }
 import zone { Zone }
 
+part proofs/quiet
+
 // Minutes since 1970 in UTC, up to the end of the year 9999. Clocks only change on a whole minute.
 pub type Minute = Int where 0 <= it <= 4_223_371_679
 
@@ -46,8 +48,18 @@ fn QuietHours.covers(self, local_minute: Int) -> Bool {
   }
 }
 
+// Returns the minutes until the quiet hours next begin or end.
+fn QuietHours.minutes_to_turn(self, local_minute: Int) -> Int {
+  require 0 <= local_minute < minutes_per_day
+
+  claim 0 < result < minutes_per_day
+
+  next = if @covers(local_minute) { @until } else { @from }
+  (minute_of_day(next) - local_minute).floor_mod(minutes_per_day)
+}
+
 // Where a row says that its recipient is, and the quiet hours that apply there.
-pub data Locality { zone: Zone, quiet_hours: List<QuietHours> }
+pub data Locality { zone: Frozen<Zone>, quiet_hours: List<QuietHours> }
 
 // The time on the zone's clocks as a minute begins, in milliseconds since midnight.
 spec fn clock_reading(place: Zone, minute: Minute) -> Int {
@@ -76,9 +88,46 @@ pub spec fn Locality.shows_quiet_time(self, minute: Minute) -> Bool {
 fn Locality.is_quiet(self, minute: Minute) -> Bool {
   claim result == @shows_quiet_time(minute)
 
-  local_seconds = minute * 60 + @zone.offset_at(moment(minute)).seconds
-  local_minute = local_seconds.floor_div(60).floor_mod(minutes_per_day)
+  local_minute = @local_minute(minute)
   @quiet_hours.any(hours => hours.covers(local_minute))
+}
+
+fn Locality.local_minute(self, minute: Minute) -> Int {
+  local_seconds = minute * 60 + @zone.offset_at(moment(minute)).seconds
+  local_seconds.floor_div(60).floor_mod(minutes_per_day)
+}
+
+// Returns when the clocks next change, or some quiet hours begin or end, or else the span's end.
+fn Locality.next_turn(self, span: Span) -> Minute {
+  require span.from < span.until
+
+  claim span.from < result <= span.until
+  claim every minute in span.from..result {
+    @shows_quiet_time(minute) == @shows_quiet_time(span.from)
+  }
+
+  var turn = Int(span.until)
+  if @zone.next_change(moment(span.from)) is some(change) {
+    turn = min(turn, change.micros().ceil_div(60_000_000))
+  }
+
+  local_minute = @local_minute(span.from)
+  for at, hours in @quiet_hours {
+    invariant every it in @quiet_hours[..at] {
+      turn <= span.from + it.minutes_to_turn(local_minute)
+    }
+
+    turn = min(turn, span.from + hours.minutes_to_turn(local_minute))
+  }
+
+  prove every minute in span.from..turn {
+    @shows_quiet_time(minute) == @shows_quiet_time(span.from)
+  } by {
+    prove @zone.offset_at(moment(minute)) == @zone.offset_at(moment(span.from))
+    is_steady(self, span.from, minute)
+  }
+
+  turn
 }
 
 // A phone is quiet whenever any of its rows' localities is.
@@ -89,10 +138,45 @@ pub spec fn QuietTimes.include(self, minute: Minute) -> Bool {
   any locality in @localities { locality.shows_quiet_time(minute) }
 }
 
-fn QuietTimes.is_quiet(self, minute: Minute) -> Bool {
-  claim result == @include(minute)
+// Returns whether each minute of the period is quiet. A phone may have a locality for every row of
+// the file, so this doesn't read each one's clock at each minute.
+fn QuietTimes.quiet_minutes(self, period: Span) -> List<Bool> {
+  claim result.size == period.until - period.from
+  claim every minute in period.from..period.until {
+    result[minute - period.from] == @include(minute)
+  }
 
-  @localities.any(locality => locality.is_quiet(minute))
+  var is_quiet = List.filled(period.until - period.from, false)
+  for at, locality in @localities {
+    invariant every minute in period.from..period.until {
+      is_quiet[minute - period.from] == any it in @localities[..at] { it.shows_quiet_time(minute) }
+    }
+
+    locality.mark_quiet_minutes(period, edit is_quiet)
+  }
+
+  is_quiet
+}
+
+fn Locality.mark_quiet_minutes(self, period: Span, edit is_quiet: [Bool]) {
+  require is_quiet.size == period.until - period.from
+
+  claim every minute in period.from..period.until {
+    is_quiet[minute - period.from]
+      == ((old is_quiet)[minute - period.from] or @shows_quiet_time(minute))
+  }
+
+  var from = period.from
+  while from < period.until {
+    invariant every minute in period.from..period.until {
+      is_quiet[minute - period.from]
+        == ((old is_quiet)[minute - period.from] or (minute < from and @shows_quiet_time(minute)))
+    }
+
+    until = @next_turn(Span { from, until: period.until })
+    if @is_quiet(from) { is_quiet[from - period.from..until - period.from].fill(true) }
+    from = until
+  }
 }
 
 // A window lies inside the period and inside one UTC hour, and none of its minutes is quiet.
@@ -117,6 +201,7 @@ pub fn QuietTimes.windows(self, period: Span) -> List<Span> {
   claim every window in result { @is_window(window, period) }
   claim @has_each_open_hour(result, period)
 
+  is_quiet = @quiet_minutes(period)
   var windows = List<Span>()
   for hour in period.hour()..period.until.ceil_div(60) {
     invariant every minute in period.from..min(hour * 60, period.until) {
@@ -124,25 +209,18 @@ pub fn QuietTimes.windows(self, period: Span) -> List<Span> {
     }
 
     in_period = Span { from: max(hour * 60, period.from), until: min(hour * 60 + 60, period.until) }
-    if @first_opening(in_period) is some(window) { windows.push(window) }
+    if first_opening(in_period, minute => is_quiet[minute - period.from]) is some(window) {
+      windows.push(window)
+    }
   }
 
   windows
 }
 
-fn QuietTimes.first_opening(self, span: Span) -> Span? {
-  claim if result is some(window) {
-    span.from <= window.from < window.until <= span.until
-      and every minute in window.from..window.until { not @include(minute) }
-  }
-
-  claim if result is none {
-    every minute in span.from..span.until { @include(minute) }
-  }
-
+fn first_opening(span: Span, is_quiet: fn(Minute) -> Bool) -> Span? {
   var from = span.from
-  while from < span.until and @is_quiet(from) { from += 1 }
+  while from < span.until and is_quiet(from) { from += 1 }
   var until = from
-  while until < span.until and not @is_quiet(until) { until += 1 }
+  while until < span.until and not is_quiet(until) { until += 1 }
   if from < until { Span { from, until } } else { none }
 }

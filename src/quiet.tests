@@ -2,7 +2,7 @@ import tzdata
 import ./samples { hours, span }
 
 fn locality(zone_name: Str, take quiet_hours: List<QuietHours>) -> Locality {
-  Locality { zone: tzdata.load(zone_name) else panic("that's a zone"), quiet_hours }
+  Locality { zone: Frozen.of(tzdata.load(zone_name) else panic("that's a zone")), quiet_hours }
 }
 
 fn quiet_in(zone_name: Str, take quiet_hours: List<QuietHours>) -> QuietTimes {
@@ -78,6 +78,27 @@ test "an hour has a window just if the local clock shows a time that isn't quiet
     } else {
       expect windows.count(window => window.hour() == minute / 60) == 1
     }
+  }
+}
+
+test "a phone is quiet just when one of its localities is, even as their clocks change" (
+  drawn: [(u16, MinuteOfDay, MinuteOfDay); 3],
+) {
+  names = ["America/New_York", "Europe/London", "Australia/Lord_Howe", "America/Santiago"]
+  localities = drawn.filter(it => it.1 != it.2).map(((zone_number, from, until)) => {
+    own = QuietHours {
+      from: TimeOfDay.from_ms_since_midnight(from * 60_000),
+      until: TimeOfDay.from_ms_since_midnight(until * 60_000),
+    }
+
+    locality(names[zone_number % names.size], [hours("01:30", "02:15"), own])
+  })
+
+  for changing in localities {
+    change = changing.zone.next_change(samples.at("2027-01-01T00:00:00Z")) else panic("they all do")
+    period = Span { from: change.seconds() / 60 - 1440, until: change.seconds() / 60 + 1440 }
+    expect QuietTimes { localities }.quiet_minutes(period)
+      == List.filled_by(2880, at => localities.any(it => it.is_quiet(period.from + at)))
   }
 }
 

@@ -154,6 +154,7 @@ pub fn read(file: Str, fields: [Text], quiet_hours: QuietHours) -> Roster {
       any it in roster.rows { it.line() == text.bytes }
     }
 
+    invariant given.is_sound()
     invariant every it in roster.rows {
       if places.is_readable(it.place()) { given.has(it.cell("phone"), it.place()) }
     }

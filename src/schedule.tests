@@ -3,7 +3,9 @@ import ./samples { hours, span }
 
 fn quiet_in_utc(from: Str, until: Str) -> QuietTimes {
   QuietTimes {
-    localities: [quiet.Locality { zone: Zone.new_utc(), quiet_hours: [hours(from, until)] }],
+    localities: [
+      quiet.Locality { zone: Frozen.of(Zone.new_utc()), quiet_hours: [hours(from, until)] },
+    ],
   }
 }
 

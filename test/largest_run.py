@@ -125,6 +125,18 @@ def check_most_parts(ann, starts_at):
     assert call(ann, "GET", f"{run}/notices")["items"][0]["segments"] == ["a" * 8 + "b" * 9_992]
 
 
+# Every row has quiet hours of its own, all within the run's, and they join into 1,000 sets.
+def check_most_places(ann, starts_at):
+    call(ann, "PUT", "/carriers/plain", CARRIER)
+    brief = {**largest_brief(starts_at), "carrier": "plain", "template": [{"text": "Hello."}]}
+    run = "/runs/" + call(ann, "POST", "/runs", brief)["id"]
+    clock = [f"{minute // 60:02}:{minute % 60:02}" for minute in range(480)]
+    hours = [f"{begins},{ends}" for at, begins in enumerate(clock) for ends in clock[at + 1:]]
+    rows = "".join(f"+1555{i % 1_000:07},America/New_York,{hours[i]}\n" for i in range(COUNT))
+    call(ann, "PUT", f"{run}/recipients", "phone,time_zone,quiet_from,quiet_until\n" + rows)
+    assert call(ann, "POST", f"{run}/prepare")["summary"]["quote"]["notices"] == COUNT
+
+
 def main():
     starts_at = datetime.datetime.now(datetime.timezone.utc).replace(second=0, microsecond=0) + datetime.timedelta(days=1)
     server = start()
@@ -150,6 +162,7 @@ def main():
 
         check_longest_notices(ann, rita, starts_at)
         check_most_parts(ann, starts_at)
+        check_most_places(ann, starts_at)
         server.terminate()
         assert server.wait(60) == 0
     finally:
