@@ -690,3 +690,56 @@ test "a phone's other zone counts if it can be read, even in an exception" with 
     }
   })
 }
+
+// Each row has a phone of its own.
+fn rows_in(zone_name: Str, count: Size, first_phone: Int = 0) -> List<Text> {
+  List.filled_by(count, at => "+1555{(first_phone + at).zero_pad(7)},{zone_name},,,$1")
+}
+
+// Counts each stretch of rows that have the same outcome.
+fn tally(reader: TestClient, run: Str) -> List<Text> {
+  outcomes(reader, run).chunks_by(it => it).map(same => "{same.size} {same[0]}")
+}
+
+test "a run that starts at 12:59 puts a minute's share in that minute" with scenarios {
+  with_example_carrier(ann => {
+    expect tally(ann, reminders(ann, "12:59", "20:00", rows_in("UTC", 6_000)))
+      == ["83 12:59-13:00", "5000 13:00-14:00", "917 14:00-15:00"]
+  })
+}
+
+test "quiet hours that end inside an hour leave just a share of it" with scenarios {
+  with_example_carrier(ann => {
+    (tokyo, kolkata) =
+      (rows_in("Asia/Tokyo", 2_500), rows_in("Asia/Kolkata", 3_000, first_phone: 2_500))
+    in_tokyo: List<Text> = ["2500 02:00-03:00"]
+    in_kolkata: List<Text> = ["2500 02:30-03:00", "500 no_capacity_before_deadline"]
+    orders = [(tokyo + kolkata, in_tokyo + in_kolkata), (kolkata + tokyo, in_kolkata + in_tokyo)]
+    for (rows, expected) in orders {
+      run = reminders(ann, "02:00", "03:00", rows)
+      expect tally(ann, run) == expected
+      expect ann.get(run).json_at("summary.quote.cost") == "37.500000"
+    }
+  })
+}
+
+test "runs in the same half hour share half of the capacity" with scenarios {
+  with_example_carrier(ann => {
+    rita = hire("rita", "reviewer")
+    first = reminders(ann, "14:00", "14:30", rows_in("UTC", 2_000))
+    second = reminders(ann, "14:00", "14:30", rows_in("UTC", 2_000, first_phone: 2_000))
+    expect tally(ann, first) == ["2000 14:00-14:30"] and tally(ann, second) == ["2000 14:00-14:30"]
+    expect release(rita, first).status() == 200
+
+    kill()
+    start([])
+    refusal = release(rita, second)
+    expect refusal.status() == 409 and refusal.text_at("error") == "capacity_taken"
+    expect prepare(ann, second).status() == 200
+    expect tally(ann, second) == ["500 14:00-14:30", "1500 no_capacity_before_deadline"]
+    expect release(rita, second, 4).status() == 200
+
+    third = reminders(ann, "14:00", "15:00", rows_in("UTC", 3_000, first_phone: 4_000))
+    expect tally(ann, third) == ["2500 14:00-15:00", "500 no_capacity_before_deadline"]
+  })
+}
