@@ -743,3 +743,83 @@ test "runs in the same half hour share half of the capacity" with scenarios {
     expect tally(ann, third) == ["2500 14:00-15:00", "500 no_capacity_before_deadline"]
   })
 }
+
+type PastNoon = Int where 0 <= it <= 59
+
+// A run within one hour. Some of its recipients are quiet until `wakes`, and come first or last.
+data Brisk {
+  ends: (PastNoon, PastNoon),
+  awake: Few,
+  asleep: Few,
+  wakes: PastNoon,
+  asleep_first: Bool,
+}
+
+type Turn = prepare_run(Tray, Brisk) | release_run(Tray) | set_capacity(Few)
+type Turns = List<Turn> where it.size <= 6
+
+// `lengths` has the minutes in each segment's window. Returns whether each share of the hour that a
+// window of `minutes` counts toward is kept to. The others may be over a capacity that was lowered.
+fn keeps_to_shares(lengths: [Int], minutes: Int, capacity: Int) -> Bool {
+  every most in minutes..=60 { lengths.count(it => it <= most) * 60 <= capacity * most }
+}
+
+test "every part of an hour gets up to its share, across runs, and no more" (
+  first: Brisk,
+  second: Brisk,
+  turns: Turns,
+) with scenarios {
+  set_time_limit(3m)
+  with_author(ann => {
+    rita = hire("rita", "reviewer")
+    var capacity = 0, sent = List<Int>(), waiting = Map<Int, (Text, List<Int>)>()
+    opening: List<Turn> = [
+      :set_capacity(4),
+      :prepare_run(0, first),
+      :prepare_run(1, second),
+      :release_run(0),
+    ]
+    closing: List<Turn> = [:release_run(1), :prepare_run(0, second), :release_run(0)]
+    for turn in opening + turns + closing {
+      match turn {
+        :prepare_run(tray, brisk) => {
+          (from, until) = (min(brisk.ends.0, brisk.ends.1), max(brisk.ends.0, brisk.ends.1) + 1)
+          var wakings = List.filled(brisk.awake, 0) + List.filled(brisk.asleep, Int(brisk.wakes))
+          if brisk.asleep_first { wakings.reverse() }
+
+          var rows = List<Text>(), expected = List<Text>(), lengths = List<Int>()
+          for position, wakes in wakings {
+            rows.push("+1555{position.zero_pad(7)},UTC,11:00,{past_noon(wakes)},$1")
+            opens = max(from, wakes)
+            if opens >= until {
+              expected.push("quiet_until_deadline")
+            } else if keeps_to_shares(sent + lengths + [until - opens], until - opens, capacity) {
+              expected.push("{past_noon(opens)}-{past_noon(until)}")
+              lengths.push(until - opens)
+            } else {
+              expected.push("no_capacity_before_deadline")
+            }
+          }
+
+          run = reminders(ann, past_noon(from), past_noon(until), rows)
+          expect outcomes(rita, run) == expected
+          waiting[tray] = (run, lengths)
+        }
+        :release_run(tray) => {
+          (run, lengths) = waiting.swap_remove(tray) else continue
+          fits = keeps_to_shares(sent + lengths, lengths.min() else continue, capacity)
+          expect release(rita, run).status() == if fits { 200 } else { 409 }
+          if fits { sent += lengths }
+        }
+        :set_capacity(size) => {
+          capacity = 7 * size
+          expect set_carrier(ann, Carrier { ..samples.carrier(), segments_per_hour: capacity })
+            == 204
+          waiting.clear()
+        }
+      }
+    }
+  })
+}
+
+fn past_noon(minutes: Int) -> Text { "{12 + minutes / 60}:{(minutes % 60).zero_pad(2)}" }
