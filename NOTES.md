@@ -1,11 +1,6 @@
 # Notes
 
 ## Open questions about the spec
-- **What does "hourly capacity" count?** Here it's segments in each UTC clock hour, for one carrier,
-  shared by all the runs that are released to it. It isn't a rolling 60 minutes, and an hour that's
-  only partly open still has its whole capacity. So a run that starts at 12:59 can put an hour's worth
-  in one minute, and whatever the sender can't send by 13:00 is lost without being listed. The
-  alternative is to give a part of an hour only its share.
 - **What happens when a member leaves?** Disabling them needs the id from when they were added, since no
   route lists members.
 
@@ -18,7 +13,9 @@
    accent, or a joined emoji.
 3. No phone is scheduled in a minute that any of its readable rows in that run makes quiet.
 4. No recipient is silently lost. Each is either scheduled by the deadline or listed as an exception.
-5. A carrier is never given more segments in an hour than it could take when they were released.
+5. No release gives an hour more than the carrier's capacity, or a part of an hour more than its share.
+   In each UTC hour, the segments whose windows last M minutes or less may be at most M/60 of the
+   capacity, rounded down, counting all the runs that are released to that carrier.
 6. Only what a reviewer saw and released is sent, and a released file never changes.
 7. Recipients' details are seen only by the run's author, by reviewers and, once they're released,
    by the sending system.
@@ -45,6 +42,7 @@
   that phones have. A set can be of any size. A phone isn't counted if all of its rows are set aside as
   the file is read.
 - The start is rounded up to a whole minute, and the deadline down.
+- In each hour, a phone's window is the first stretch that isn't quiet, even if a later one is longer.
 - A notice's segments all go in one hour. Earlier rows are served first, and get the earliest hour with
   room. If that leaves some late, the least wanted hours are tried first, and that schedule is kept if
   it leaves fewer late.
@@ -65,6 +63,9 @@
 - A run can't be prepared once its start has passed.
 - Capacity is booked at release, and not before. A release is refused if another run has taken its
   room, the carrier's tables have changed, its first notice is overdue, or it has no notices.
+- A share that's over a lowered capacity only stops the notices that would add to it, so those with
+  longer windows can still have the rest of the hour.
+- A run that was prepared before shares were counted is taken to have whole-hour windows.
 - A disabled author's prepared run can still be released.
 - A release can't be undone, and a released run is kept for good.
 - A member's duty never changes. An admin has none, but chooses each first password and could add

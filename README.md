@@ -80,6 +80,9 @@ error is `{"error": code, "message": …}`. A write that repeats an `idempotency
 - **Quiet hours belong to the phone.** A minute is quiet for all of a phone's rows in a run if it's quiet
   for any of them, each by its own zone and hours, even a row that's an exception. Rows whose zone or
   quiet hours can't be read aren't consulted, and nor are other runs.
+- **A short window gets its share of the hour.** In each UTC hour, the notices whose windows last M
+  minutes or less have at most M/60 of `segments_per_hour` between them, counting the runs that are
+  already released. At 5,000 an hour, a run from 12:59 puts 83 segments in its first minute.
 - **The schedule is a quick one.** A nearly full run across distant zones can list several percent as
   late although all would fit. A wording is chosen for its cost, before it's scheduled, so a notice is
   never shortened just to be on time.
@@ -119,12 +122,13 @@ These are proved for any brief, file of recipients and carrier. Begin with src/p
   can be read is only tested, as is that similar headings are refused.
   That clocks change only on and by whole minutes is tested, for every zone
   until 2127. The time zone database is built in and trusted, so rebuild when a country changes its clocks.
-- **Capacity.** No hour gets more segments than the room that the plan was given, and room is worked
-  out as the carrier's capacity less what's booked.
+- **Capacity.** In no hour do the windows of up to any length get more segments than the room that the
+  plan was given, and room is worked out as that length's share of the capacity, less what's booked.
 - **Nobody is lost.** Each row that the CSV library finds has exactly one notice or one exception.
   That the library gives each row its own number is checked at run time, on every row.
 - **An exception's reason is true.** A late recipient has no minute that isn't quiet, or no open hour
-  with room left for their cheapest wording. A better packing of the others may still exist. With
+  whose window has room left for their cheapest wording. That window is all of the hour's first open
+  stretch, by their own phone's rows alone. A better packing of the others may still exist. With
   `unsupported_character`, no set has all the characters of any version. With `too_long`, one has, but
   the service can't cut any version into `max_segments`. A duplicate matches an earlier row. A
   blank field, or a bad phone, zone or quiet hours, fails the service's check of that row's
@@ -135,15 +139,18 @@ These are proved for every route, in src/state.stet, and are also checked on eve
 - Only a reviewer who isn't its author releases a run, just as it was prepared, with the carrier's
   current tables and no notice overdue.
 - A run's recipients, notices and exceptions change only with its revision, and never after its release.
-- A release books its segments, and no booking takes an hour past the capacity that it then has.
+- A release books its segments, and no booking takes an hour past the capacity that it then has, or
+  its windows of up to any length past their share.
 
 These are proved too, but nothing checks them at run time:
 - A prepared or released run's stored notices add up to its quote and its hours, and fit the sets and
   prices that it was quoted with.
-- An hour's booking is the sum of what all the runs released to that carrier send in it.
+- An hour's booking is the sum of what all the runs released to that carrier send in it, for each
+  length of window.
 
 The proofs begin with an empty store, and show that each change keeps these true. Rows that an
-earlier build saved aren't examined.
+earlier build saved aren't examined. A run that was prepared before shares were counted is taken to
+have whole-hour windows, so prepare it again before it's released.
 
 Preparing reads a run, works out its plan, and then saves that. It's checked at run time that the run
 wasn't revised in between. That the plan is made from the run's own brief, file, carrier and room is

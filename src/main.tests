@@ -718,7 +718,11 @@ test "quiet hours that end inside an hour leave just a share of it" with scenari
     for (rows, expected) in orders {
       run = reminders(ann, "02:00", "03:00", rows)
       expect tally(ann, run) == expected
-      expect ann.get(run).json_at("summary.quote.cost") == "37.500000"
+
+      total = `{"notices":5000,"segments":5000,"cost":37.500000}`
+      expect ann.get(run).json_at("summary.quote") == total
+      expect ann.get(run).json_at("summary.by_hour")
+        == `[{"hour":"2035-03-01T02:00:00.000Z","total":` + total + `}]`
     }
   })
 }

@@ -7,6 +7,7 @@ import ./fitting { Fit, Fitted, Fitter, Unfit }
 import ./quiet { Span }
 import ./recipients { Recipient, Roster }
 import ./schedule { Demand }
+import ./shares { Room }
 import ./templates
 
 // These keep a plan small enough to be saved in one change.
@@ -67,20 +68,23 @@ spec fn Notice.is_well_timed(self, recipient: Recipient, roster: Roster, period:
   roster.phones.times_of(recipient.phone) is some(times) and times.is_window(@window, period)
 }
 
-// The segments that are sent in a UTC hour.
-pub spec fn load(notices: [Notice], hour: Int) -> Int {
-  notices.sum(notice => if notice.window.from / 60 == hour { notice.segments.size } else { 0 })
+// The segments that are sent in a UTC hour, in windows that last `minutes` or less.
+pub spec fn load(notices: [Notice], hour: Int, minutes: Int) -> Int {
+  notices.sum(notice => {
+    Span { from, until } = notice.window
+    if from / 60 == hour and until - from <= minutes { notice.segments.size } else { 0 }
+  })
 }
 
-// Whether `reason` is true of a recipient who was left out. `taken` gives an hour's segments.
+// Whether `reason` is true of a recipient who was left out. `taken` gives the plan's `load`.
 spec fn is_true_reason(
   reason: Reason,
   recipient: Recipient,
   roster: Roster,
   fitter: Fitter,
   period: Span,
-  room: [Size],
-  taken: fn(Int) -> Int,
+  room: [Room],
+  taken: fn(Int, Int) -> Int,
 ) -> Bool {
   match reason {
     :unsupported_character => fitter.lacks_a_character(recipient.values)
@@ -106,8 +110,8 @@ pub spec fn is_justified(
   roster: Roster,
   fitter: Fitter,
   period: Span,
-  room: [Size],
-  taken: fn(Int) -> Int,
+  room: [Room],
+  taken: fn(Int, Int) -> Int,
 ) -> Bool {
   roster.exceptions.has(listed) or any recipient in roster.recipients {
     listed.row == recipient.row
@@ -117,7 +121,7 @@ pub spec fn is_justified(
 }
 
 // `room` has the segments that the carrier can still take in each hour of the period.
-pub fn make(roster: Roster, fitter: Fitter, period: Span, room: [Size]) -> Plan {
+pub fn make(roster: Roster, fitter: Fitter, period: Span, room: [Room]) -> Plan {
   // There's one outcome for each row.
   claim if succeeds {
     result.notices.size + result.exceptions.size == roster.recipients.size + roster.exceptions.size
@@ -143,12 +147,23 @@ pub fn make(roster: Roster, fitter: Fitter, period: Span, room: [Size]) -> Plan 
   }
 
   claim if succeeds {
-    every at, free in room { load(result.notices, period.hour() + at) <= free }
+    every at, free in room {
+      every minutes in 0..=60 {
+        load(result.notices, period.hour() + at, minutes) <= free[minutes]
+      }
+    }
   }
 
   claim if succeeds {
     every listed in result.exceptions {
-      is_justified(listed, roster, fitter, period, room, hour => load(result.notices, hour))
+      is_justified(
+        listed,
+        roster,
+        fitter,
+        period,
+        room,
+        (hour, minutes) => load(result.notices, hour, minutes),
+      )
     }
   }
 
@@ -178,10 +193,21 @@ pub fn make(roster: Roster, fitter: Fitter, period: Span, room: [Size]) -> Plan 
 
     invariant every notice in notices { notice.suits(fitter.carrier) }
     invariant every listed in exceptions {
-      is_justified(listed, roster, fitter, period, room, hour => schedule.load(slots, hour))
+      is_justified(
+        listed,
+        roster,
+        fitter,
+        period,
+        room,
+        (hour, minutes) => schedule.load(slots, hour, minutes),
+      )
     }
 
-    invariant every hour: Int { load(notices, hour) == schedule.load(slots[..at], hour) }
+    invariant every hour: Int {
+      every minutes: Int {
+        load(notices, hour, minutes) == schedule.load(slots[..at], hour, minutes)
+      }
+    }
 
     recipient = roster.recipients[each.position]
     match slots[at].placement {

@@ -13,7 +13,7 @@ fn plan_for(rows: [Text], period: Span, room: [Size]) -> Plan {
     template.fields,
     hours("21:00", "08:00"),
   )
-  make(roster, Fitter(template, samples.carrier()), period, room)
+  make(roster, Fitter(template, samples.carrier()), period, samples.room(room))
 }
 
 test "each recipient gets a notice or an exception" {
@@ -28,7 +28,7 @@ test "each recipient gets a notice or an exception" {
       "+447700900104,Europe/London," + "e".repeat(500),
     ],
     span("2027-03-01T12:30:00Z", "2027-03-01T14:00:00Z"),
-    [1, 1],
+    [2, 1],
   )
 
   expect plan.notices.map(notice => notice.row) == [3, 2]
@@ -64,7 +64,7 @@ table Place | zone: Str          | opens: Int | closes: Int {
 }
 
 type Length = Int where 0 <= it <= 200
-type Room = Size where it <= 4
+type Capacity = Size where it <= 4
 data Person { place: Place, name_length: Length, is_accented: Bool }
 
 fn Person.name(self) -> Text {
@@ -73,7 +73,7 @@ fn Person.name(self) -> Text {
 
 test "whoever the recipients are, each has one outcome, and a notice is their own" (
   people: List<Person>,
-  room: [Room; 11],
+  room: [Capacity; 11],
 ) {
   rows = List.filled_by(
     people.size,

@@ -6,6 +6,7 @@ import ./plans { Notice, Plan }
 import ./quiet { Locality, Span }
 import ./recipients { Recipient, Roster, Row }
 import ./runs { Brief, Prepared }
+import ./shares { Room }
 import ./summaries
 import ./templates { Template }
 import ./places
@@ -59,7 +60,7 @@ proof fn suits_each_row(
 }
 
 // `room` has the segments that the carrier can still take in each hour of the brief's period.
-pub fn Proposal.new(brief: Brief, file: Str, carrier: Carrier, room: [Size]) -> Proposal {
+pub fn Proposal.new(brief: Brief, file: Str, carrier: Carrier, room: [Room]) -> Proposal {
   claim if succeeds {
     recipients.are_rows_of(result.roster.rows, file)
       and result.roster.accounts_for_its_rows(result.fitter.template.fields)
@@ -103,14 +104,16 @@ pub fn Proposal.new(brief: Brief, file: Str, carrier: Carrier, room: [Size]) -> 
         result.fitter,
         brief.period(),
         room,
-        hour => plans.load(result.plan.notices, hour),
+        (hour, minutes) => plans.load(result.plan.notices, hour, minutes),
       )
     }
   }
 
   claim if succeeds {
     every at, free in room {
-      plans.load(result.plan.notices, brief.period().hour() + at) <= free
+      every minutes in 0..=60 {
+        plans.load(result.plan.notices, brief.period().hour() + at, minutes) <= free[minutes]
+      }
     }
   }
 

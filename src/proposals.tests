@@ -51,7 +51,7 @@ test "a notice gets the first window in which none of its phone's rows is quiet"
   }
 
   file = "phone,time_zone,quiet_from,quiet_until,amount\n" + accounts.map(it => it.line()).join("")
-  plan = Proposal(brief, file, samples.carrier(), List.filled(24, Size(600))).plan
+  plan = Proposal(brief, file, samples.carrier(), samples.room(List.filled(24, Size(600)))).plan
   for position, account in accounts {
     same_phone = accounts.filter(it => it.phone == account.phone)
     is_open = List.filled_by(1440, minute => not same_phone.any(it => it.makes_quiet(minute)))

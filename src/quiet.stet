@@ -13,6 +13,8 @@ pub fn moment(minute: Minute) -> Moment { Moment.from_seconds(minute * 60) }
 // `until` isn't included.
 pub data Span { from: Minute, until: Minute }
 
+pub fn Span.minutes(self) -> Int { @until - @from }
+
 // The UTC hour that the span begins in, counted from 1970.
 pub fn Span.hour(self) -> Int { @from / 60 }
 
@@ -186,6 +188,14 @@ pub spec fn QuietTimes.is_window(self, window: Span, period: Span) -> Bool {
     and every minute in window.from..window.until { not @include(minute) }
 }
 
+// The window is all of the first stretch in its hour, and in the period, that isn't quiet.
+pub spec fn QuietTimes.is_first_opening(self, window: Span, period: Span) -> Bool {
+  opaque
+  @is_window(window, period)
+    and every minute in max(window.from / 60 * 60, period.from)..window.from { @include(minute) }
+    and (window.until % 60 == 0 or window.until == period.until or @include(window.until))
+}
+
 pub spec fn QuietTimes.has_each_open_hour(self, windows: [Span], period: Span) -> Bool {
   every minute in period.from..period.until {
     @include(minute) or any window in windows { window.from / 60 == minute / 60 }
@@ -199,6 +209,7 @@ pub spec fn QuietTimes.is_quiet_throughout(self, span: Span) -> Bool {
 // Returns a window for each UTC hour of the period that isn't quiet throughout, earliest first.
 pub fn QuietTimes.windows(self, period: Span) -> List<Span> {
   claim every window in result { @is_window(window, period) }
+  claim every window in result { @is_first_opening(window, period) }
   claim @has_each_open_hour(result, period)
 
   is_quiet = @quiet_minutes(period)

@@ -10,6 +10,7 @@ import ./carriers { Carrier }
 import ./proposals { Proposal }
 import ./recipients
 import ./runs { Brief, Release, Run }
+import ./shares { Room }
 import ./summaries { Summary }
 import ./state { database, State }
 
@@ -174,7 +175,7 @@ fn propose(
   brief: Brief,
   file: Str,
   carrier: Carrier,
-  room: [Size],
+  room: [Room],
 ) -> Frozen<Proposal> {
   tasks.limit_waits(max_planning_time, () => {
     request.compute(() => Frozen.of(Proposal(brief, file, carrier, room))) catch e {

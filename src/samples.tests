@@ -1,9 +1,11 @@
 // What several modules' tests share.
+import arrays
 import time
 import ./carriers { Carrier }
 import ./charsets { CharacterSet, CharacterTable, CodeRange }
 import ./quiet { QuietHours, Span }
 import ./runs { Brief }
+import ./shares { Room }
 import ./templates { Part }
 
 pub const gsm_basic = "@£$¥èéùìòÇ\nØø\rÅåΔ_ΦΓΛΩΠΨΣΘΞÆæßÉ !\"#¤%&'()*+,-./0123456789:;<=>?"
@@ -53,6 +55,11 @@ pub fn at(timestamp: Str) -> Moment { time.parse(timestamp) else panic("that's a
 
 pub fn span(from: Str, until: Str) -> Span {
   Span { from: at(from).seconds() / 60, until: at(until).seconds() / 60 }
+}
+
+// The room in hours that have these capacities, and nothing booked.
+pub fn room(capacities: [Size]) -> List<Room> {
+  capacities.map(capacity => arrays.filled_by(minutes => capacity * minutes / 60))
 }
 
 pub fn brief() -> Brief {

@@ -1,5 +1,6 @@
-// Gives each notice a window, within the carrier's capacity for each hour.
+// Gives each notice a window, within the carrier's capacity for each hour and each part of one.
 import ./quiet { QuietTimes, Span }
+import ./shares { Room }
 
 // A notice to be sent. `quiet_times` is a position in the list that's passed with it.
 pub data Demand { quiet_times: Size, segments: Size }
@@ -7,10 +8,12 @@ pub data Demand { quiet_times: Size, segments: Size }
 pub type Placement = sent_in(Span) | always_quiet | no_room
 pub data Slot { demand: Demand, placement: Placement }
 
-// The segments that are sent in a UTC hour.
-pub spec fn load(slots: [Slot], hour: Int) -> Int {
+// The segments that are sent in a UTC hour, in windows that last `minutes` or less.
+pub spec fn load(slots: [Slot], hour: Int, minutes: Int) -> Int {
   slots.sum(slot => {
-    if slot.placement is :sent_in(window) and window.from / 60 == hour {
+    if slot.placement is :sent_in(window)
+        and window.from / 60 == hour
+        and window.until - window.from <= minutes {
       slot.demand.segments
     } else {
       0
@@ -18,19 +21,25 @@ pub spec fn load(slots: [Slot], hour: Int) -> Int {
   })
 }
 
-// Some minutes aren't quiet, but each is in an hour that hasn't room for these segments beside the
-// `taken` ones.
+// Some minutes aren't quiet, but each is in an hour whose window hasn't room for these segments
+// beside the `taken` ones.
 pub spec fn is_crowded_out(
   times: QuietTimes,
   segments: Int,
   period: Span,
-  room: [Size],
-  taken: fn(Int) -> Int,
+  room: [Room],
+  taken: fn(Int, Int) -> Int,
 ) -> Bool {
   not times.is_quiet_throughout(period) and every minute in period.from..period.until {
-    times.include(minute)
-      or room.get(minute / 60 - period.hour()) is some(free)
-        and taken(minute / 60) + segments > free
+    times.include(minute) or any window: Span {
+      times.is_first_opening(window, period)
+        and window.from / 60 == minute / 60
+        and room.get(window.from / 60 - period.hour()) is some(free)
+        and any minutes in 0..=60 {
+          window.until - window.from <= minutes
+            and taken(window.from / 60, minutes) + segments > free[minutes]
+        }
+    }
   }
 }
 
@@ -40,7 +49,7 @@ pub fn arrange(
   demands: [Demand],
   quiet_times: [QuietTimes],
   period: Span,
-  room: [Size],
+  room: [Room],
 ) -> List<Slot> {
   claim result.size == demands.size and every at, slot in result { slot.demand == demands[at] }
 
@@ -52,16 +61,23 @@ pub fn arrange(
     }
   }
 
-  // No hour is given more than it has room for.
-  claim every at, free in room { load(result, period.hour() + at) <= free }
+  // No hour, or part of one, is given more than it has room for.
+  claim every at, free in room {
+    every minutes in 0..=60 { load(result, period.hour() + at, minutes) <= free[minutes] }
+  }
 
   // A notice is only left out for the reason that's given.
   claim every slot in result {
     quiet_times.get(slot.demand.quiet_times) is some(times) and match slot.placement {
       :sent_in(_) => true
       :always_quiet => times.is_quiet_throughout(period)
-      :no_room =>
-        is_crowded_out(times, slot.demand.segments, period, room, hour => load(result, hour))
+      :no_room => is_crowded_out(
+        times,
+        slot.demand.segments,
+        period,
+        room,
+        (hour, minutes) => load(result, hour, minutes),
+      )
     }
   }
 
@@ -102,37 +118,49 @@ fn first_fit(
   demands: [Demand],
   windows: [List<Span>],
   first_hour: Int,
-  room: [Size],
+  room: [Room],
 ) -> List<Slot> {
   claim result.size == demands.size and every at, slot in result { slot.demand == demands[at] }
   claim every slot in result { slot.is_among(windows) }
-  claim every at, free in room { load(result, first_hour + at) <= free }
+  claim every at, free in room {
+    every minutes in 0..=60 { load(result, first_hour + at, minutes) <= free[minutes] }
+  }
+
   claim every slot in result {
     if slot.placement is :no_room {
       every window in windows[slot.demand.quiet_times] {
-        room.get(window.from / 60 - first_hour) is some(free)
-          and load(result, window.from / 60) + slot.demand.segments > free
+        room.get(window.from / 60 - first_hour) is some(free) and any minutes in 0..=60 {
+          window.until - window.from <= minutes
+            and load(result, window.from / 60, minutes) + slot.demand.segments > free[minutes]
+        }
       }
     }
   }
 
   var slots = List<Slot>(), left = copy room
   for demand in demands {
-    invariant every at, free in room { load(slots, first_hour + at) + left[at] == free }
+    invariant every at, free in room {
+      every minutes in 0..=60 {
+        load(slots, first_hour + at, minutes) + left[at][minutes] == free[minutes]
+      }
+    }
 
     // Room only shrinks, so a notice that didn't fit in its turn won't fit at the end.
     invariant every slot in slots {
       if slot.placement is :no_room {
         every window in windows[slot.demand.quiet_times] {
-          left.get(window.from / 60 - first_hour) is some(free) and slot.demand.segments > free
+          left.get(window.from / 60 - first_hour) is some(free) and any minutes in 0..=60 {
+            window.until - window.from <= minutes and slot.demand.segments > free[minutes]
+          }
         }
       }
     }
 
     open = windows[demand.quiet_times]
     var placement: Placement = if open.is_empty() { :always_quiet } else { :no_room }
-    if open.first_where(it => left[it.hour() - first_hour] >= demand.segments) is some(window) {
-      left[window.hour() - first_hour] -= demand.segments
+    if open.first_where(it => fits(demand.segments, it, left[it.hour() - first_hour]))
+        is some(window) {
+      use_up(demand.segments, window, edit left[window.hour() - first_hour])
       placement = :sent_in(window)
     }
 
@@ -140,6 +168,20 @@ fn first_fit(
   }
 
   slots
+}
+
+// A window's segments count toward the share of its own length, and of each longer one.
+fn fits(segments: Size, window: Span, free: Room) -> Bool {
+  every minutes in window.minutes()..61 { segments <= free[minutes] }
+}
+
+fn use_up(segments: Size, window: Span, edit free: Room) {
+  claim every minutes in 0..=60 {
+    free[minutes]
+      == (old free)[minutes] - if window.until - window.from <= minutes { segments } else { 0 }
+  }
+
+  for minutes in window.minutes()..61 { free[minutes] -= segments }
 }
 
 spec fn Slot.is_among(self, windows: [List<Span>]) -> Bool {

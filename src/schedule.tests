@@ -14,7 +14,7 @@ fn morning() -> Span { span("2027-03-01T06:00:00Z", "2027-03-01T10:00:00Z") }
 // Returns each notice's hour of the day, or why it has none.
 fn outcomes(demands: [(Size, Size)], localities: [QuietTimes], room: [Size]) -> List<Text> {
   wanted = demands.map(((locality, segments)) => Demand { quiet_times: locality, segments })
-  arrange(wanted, localities, morning(), room).map(slot => match slot.placement {
+  arrange(wanted, localities, morning(), samples.room(room)).map(slot => match slot.placement {
     :sent_in(window) => "{window.hour() % 24}"
     :always_quiet => "quiet"
     :no_room => "full"
@@ -43,9 +43,10 @@ test "a notice that can wait makes way for one that can't" {
 }
 
 type Few = Int where 0 <= it <= 3
+type Position = Int where 0 <= it <= 4
 
 test "a notice is only late if none of its open hours has room left" (
-  demands: List<(Few, Few)>,
+  demands: List<(Position, Few)>,
   room: [Few; 4],
 ) {
   localities = [
@@ -53,23 +54,40 @@ test "a notice is only late if none of its open hours has room left" (
     quiet_in_utc("07:30", "21:00"),
     quiet_in_utc("07:00", "09:00"),
     quiet_in_utc("00:00", "12:00"),
+    quiet_in_utc("06:20", "07:15"),
   ]
 
-  open_hours: List<List<Int>> = [[8, 9], [6, 7], [6, 9], []]
+  // Each locality's open hours, with the minutes in their windows.
+  windows: List<Map<Int, Int>> = [
+    Map.of_pairs([(8, 60), (9, 60)]),
+    Map.of_pairs([(6, 60), (7, 30)]),
+    Map.of_pairs([(6, 60), (9, 60)]),
+    Map(),
+    Map.of_pairs([(6, 20), (7, 45), (8, 60), (9, 60)]),
+  ]
+
   wanted = demands.map(((locality, extra)) => (Size(locality), Size(1 + extra)))
   placed = outcomes(wanted, localities, room.map(free => Size(free * 3)))
-  var left = room.map(free => free * 3)
+
+  // This has the length of each segment's window, by hour.
+  var lengths = List.filled(4, List<Int>())
   for at, (locality, segments) in wanted {
     hour = placed[at].to_int() else continue
-    expect open_hours[locality].has(hour)
-    left[hour - 6] -= segments
+    expect windows[locality].has(hour)
+    lengths[hour - 6].grow_by(segments, windows[locality][hour])
   }
 
-  expect left.all(free => free >= 0)
+  for at, sent in lengths { expect can_be_sent(sent, room[at] * 3) }
   for at, (locality, segments) in wanted {
-    expect (placed[at] == "quiet") == open_hours[locality].is_empty()
-    if placed[at] == "full" {
-      expect open_hours[locality].all(hour => left[hour - 6] < segments)
+    expect (placed[at] == "quiet") == windows[locality].is_empty()
+    if placed[at] != "full" { continue }
+    for hour, minutes in windows[locality] {
+      expect not can_be_sent(lengths[hour - 6] + List.filled(segments, minutes), room[hour - 6] * 3)
     }
   }
+}
+
+// Whether each segment is out in time, if those with the shortest windows go first.
+fn can_be_sent(lengths: [Int], per_hour: Int) -> Bool {
+  every ahead, minutes in lengths.sorted() { (ahead + 1) * 60 <= per_hour * minutes }
 }

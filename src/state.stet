@@ -1,4 +1,5 @@
 // The stored data, and the rules that every change to it has to pass.
+import arrays
 import error
 import server/private_rows { Private, Reader }
 import server/saved_state { Tx }
@@ -8,6 +9,7 @@ import ./exceptions { Exception }
 import ./plans { Notice, Plan }
 import ./quiet { Span }
 import ./runs { Run }
+import ./shares { Booking, Length, Room, share, unbooked }
 import ./summaries { HourTotal }
 
 // A member has one duty for good, so nobody both writes a run and releases it.
@@ -81,9 +83,9 @@ spec fn keeps_other_runs<T: Copy + Owned + store.Row>(
 
 // Recipients' details are large, so they're on disk. The owner of each such row is its run's id.
 pub type State {
-  pub duties: store.Table<Text, Duty> = store.Table(),           // by member
-  pub carriers: store.Table<Text, Carrier> = store.Table(),      // by name
-  pub booked: store.Table<(Text, Moment), Int> = store.Table(),  // segments, by carrier and hour
+  pub duties: store.Table<Text, Duty> = store.Table(),               // by member
+  pub carriers: store.Table<Text, Carrier> = store.Table(),          // by name
+  pub booked: store.Table<(Text, Moment), Booking> = store.Table(),  // by carrier and hour
   pub runs: store.Table<Text, Run> = store.Table(),
   pub uploads: store.Table<(Text, Int), Private<Upload>, store.OnDisk> = store.Table(),
   pub notices: Batches<Notice> = store.Table(),
@@ -98,69 +100,79 @@ pub fn State.carrier_of(self, run: Run) -> Carrier {
   @carriers.get(run.brief.carrier) else panic("a carrier is never removed")
 }
 
-// The segments that released runs send through a carrier in the hour that begins at `hour`.
-fn State.booked_in(self, carrier: Str, hour: Moment) -> Int { @booked.get((carrier, hour)) else 0 }
+// What released runs send through a carrier in the hour that begins at `hour`.
+fn State.booked_in(self, carrier: Str, hour: Moment) -> Booking {
+  @booked.get((carrier, hour)) else unbooked
+}
 
-// Returns the segments that the run's carrier can still take in that hour. More than its capacity
-// may be booked, if that was lowered afterward.
-fn State.room_for(self, run: Run, hour: Moment) -> Size {
-  max(@carrier_of(run).segments_per_hour - @booked_in(run.brief.carrier, hour), 0)
+// Returns what the run's carrier can still take in that hour.
+fn State.room_for(self, run: Run, hour: Moment) -> Room {
+  @booked_in(run.brief.carrier, hour).room(@carrier_of(run).segments_per_hour)
 }
 
 // Returns the room in each UTC hour that the period touches.
-pub fn State.room_by_hour(self, run: Run, period: Span) -> List<Size> {
+pub fn State.room_by_hour(self, run: Run, period: Span) -> List<Room> {
   claim result.size == (period.until + 59) / 60 - period.from / 60
   claim every at, free in result {
     hour = Moment.from_seconds((period.from / 60 + at) * 3600)
-    @carriers.row(run.brief.carrier) is some(carrier)
-      and free == max(carrier.segments_per_hour - booking(@booked, run.brief.carrier, hour), 0)
+    @carriers.row(run.brief.carrier) is some(carrier) and every minutes: Length {
+      taken = booking(@booked, run.brief.carrier, hour, minutes)
+      free[minutes] == max(share(carrier.segments_per_hour, minutes) - taken, 0)
+    }
   }
 
   period.hours().map(hour => @room_for(run, hour))
 }
 
-// Just these hours have been added to the `earlier` bookings, and each is within the capacity.
+// Just these hours have been added to the `earlier` bookings, and no count has grown past its
+// share.
 spec fn State.has_booked(
   self,
-  earlier: store.Table<(Text, Moment), Int>,
+  earlier: store.Table<(Text, Moment), Booking>,
   carrier: Text,
   hours: [HourTotal],
 ) -> Bool {
   every name: Text {
     every hour: Moment {
-      added = if name == carrier { summaries.load(hours, hour) } else { 0 }
-      if added == 0 {
-        @booked.row((name, hour)) == earlier.row((name, hour))
-      } else {
-        added > 0
-          and @booked.row((name, hour)) is some(segments)
-          and segments == booking(earlier, name, hour) + added
+      if name == carrier and any it in hours { it.hour == hour } {
+        @booked.row((name, hour)) is some(now)
           and @carriers.row(name) is some(tables)
-          and segments <= tables.segments_per_hour
+          and now.within[60] > booking(earlier, name, hour, 60)
+          and every minutes: Length {
+            added = summaries.load(hours, hour, minutes)
+            now.within[minutes] == booking(earlier, name, hour, minutes) + added
+              and (added == 0
+                or (added > 0 and now.within[minutes] <= share(tables.segments_per_hour, minutes)))
+          }
+      } else {
+        identical(@booked.row((name, hour)), earlier.row((name, hour)))
       }
     }
   }
 }
 
-// Takes a run's share of each hour, or fails with 409 if other runs have taken it first.
+// Takes a run's part of each hour, or fails with 409 if other runs have taken it first.
 pub fn State.book(edit self, run: Run, hours: [HourTotal]) {
   claim if succeeds and summaries.are_bookable(hours) {
     @has_booked(old @booked, run.brief.carrier, hours)
   }
 
-  for at, HourTotal { hour, total } in hours {
+  for at, sent in hours {
     invariant if summaries.are_bookable(hours) {
       @has_booked(old @booked, run.brief.carrier, hours[..at])
     }
 
-    if total.segments > @room_for(run, hour) {
+    free = @room_for(run, sent.hour)
+    if any minutes in 0..=60 { sent.within(minutes) > free[minutes] } {
       fail error.conflict(
-        "other runs have filled the hour from {hour}, so prepare this one again",
+        "other runs have taken its room in the hour from {sent.hour}, so prepare this one again",
         code: "capacity_taken",
       )
     }
 
-    @booked.put((run.brief.carrier, hour), @booked_in(run.brief.carrier, hour) + total.segments)
+    earlier = @booked_in(run.brief.carrier, sent.hour)
+    within: [Int; 61] = arrays.filled_by(minutes => earlier.within[minutes] + sent.within(minutes))
+    @booked.put((run.brief.carrier, sent.hour), Booking { within })
   }
 }
 
@@ -251,18 +263,26 @@ pub spec fn State.stores_quoted_plan(self, id: Text) -> Bool {
 spec fn State.books_just_what_is_released(self) -> Bool {
   every carrier: Text {
     every hour: Moment {
-      booking(@booked, carrier, hour) == @runs.sum(run => released_in(run, carrier, hour))
+      every minutes: Length {
+        booking(@booked, carrier, hour, minutes)
+          == @runs.sum(run => released_in(run, carrier, hour, minutes))
+      }
     }
   }
 }
 
-spec fn booking(booked: store.Table<(Text, Moment), Int>, carrier: Text, hour: Moment) -> Int {
-  booked.row((carrier, hour)) else 0
+spec fn booking(
+  booked: store.Table<(Text, Moment), Booking>,
+  carrier: Text,
+  hour: Moment,
+  minutes: Length,
+) -> Int {
+  if booked.row((carrier, hour)) is some(it) { it.within[minutes] } else { 0 }
 }
 
-spec fn released_in(run: Run, carrier: Text, hour: Moment) -> Int {
+spec fn released_in(run: Run, carrier: Text, hour: Moment, minutes: Length) -> Int {
   if run.stage is :released(prepared, _) and run.brief.carrier == carrier {
-    summaries.load(prepared.summary.by_hour, hour)
+    summaries.load(prepared.summary.by_hour, hour, minutes)
   } else {
     0
   }
@@ -312,12 +332,15 @@ pub State is saved_state.Stored {
     tx.guard_rule("a release books the segments that it sends", is_booked)
 
     within_capacity = booked.all_changes(before.booked, ((name, hour), _, now) => {
-      now is some(segments)
+      now is some(grown)
         and carriers.get(name) is some(carrier)
-        and before.booked_in(name, hour) < segments <= carrier.segments_per_hour
+        and grows_within_shares(before.booked_in(name, hour), grown, carrier)
     })
 
-    tx.guard_rule("an hour's bookings only grow, and never past its capacity", within_capacity)
+    tx.guard_rule(
+      "an hour's bookings only grow, and never past a share of its capacity",
+      within_capacity,
+    )
 
     in_a_revision = uploads.all_changes(
       before.uploads,
@@ -371,8 +394,21 @@ fn books_its_hours(before: State, after: State, run: Run) -> Bool {
   :released(prepared, _) = run.stage else return true
   name = run.brief.carrier
   prepared.summary.by_hour.all(
-    it => after.booked_in(name, it.hour) == before.booked_in(name, it.hour) + it.total.segments
+    sent => grows_by(before.booked_in(name, sent.hour), after.booked_in(name, sent.hour), sent)
   )
+}
+
+fn grows_by(was: Booking, now: Booking, sent: HourTotal) -> Bool {
+  every minutes in 0..=60 {
+    was.within[minutes].checked_add(sent.within(minutes)) == now.within[minutes]
+  }
+}
+
+fn grows_within_shares(was: Booking, now: Booking, carrier: Carrier) -> Bool {
+  was.within[60] < now.within[60] and every minutes in 0..=60 {
+    now.within[minutes] == was.within[minutes]
+      or was.within[minutes] < now.within[minutes] <= share(carrier.segments_per_hour, minutes)
+  }
 }
 
 // Returns whether this change may save a row of the run's with that owner, or remove one if the

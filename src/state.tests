@@ -100,10 +100,18 @@ fn released(reviewer: Str) -> Run {
   Run { ..draft(), stage: :released(plan(), Release { reviewer, at: noon }) }
 }
 
-fn may_release(before: State, member: Str, run: Run, booked: Int = 3) -> Bool {
+// `short` of the segments have windows of half an hour, and the rest have the whole hour.
+fn booking_of(segments: Int, short: Int = 0) -> Booking {
+  var made = unbooked
+  made.within[30..60].fill(short)
+  made.within[60] = segments
+  made
+}
+
+fn may_release(before: State, member: Str, run: Run, booked: Int = 3, short: Int = 0) -> Bool {
   is_allowed(before, member, state => {
     state.runs.put("r", run)
-    state.booked.put(("acme", noon), booked)
+    state.booked.put(("acme", noon), booking_of(booked, short))
   })
 }
 
@@ -120,12 +128,30 @@ test "only a reviewer releases a run, and only as it was prepared" {
 test "a release books its segments, within the hour's capacity" {
   var before = with_run(prepared())
   expect not may_release(before, "rita", released("rita"), booked: 2)
-  before.booked.put(("acme", noon), 1)
+  before.booked.put(("acme", noon), booking_of(1))
   expect may_release(before, "rita", released("rita"), booked: 4)
-  before.booked.put(("acme", noon), 2)
+  before.booked.put(("acme", noon), booking_of(2))
   expect not may_release(before, "rita", released("rita"), booked: 5)
-  expect not is_allowed(before, "rita", state => state.booked.put(("acme", noon), 1))
+  expect not is_allowed(before, "rita", state => state.booked.put(("acme", noon), booking_of(1)))
   expect not is_allowed(before, "rita", state => state.booked.remove(("acme", noon)))
+}
+
+test "a release books its short windows, within their share of the capacity" {
+  var quoted = plan()
+  quoted.summary.by_hour[0].in_short_windows = List.filled_by(60, minutes => Size(minutes / 30))
+  var before = with_run(Run { ..draft(), stage: :prepared(quoted) })
+  run = Run { ..draft(), stage: :released(quoted, Release { reviewer: "rita", at: noon }) }
+  expect may_release(before, "rita", run, short: 1)
+  expect not may_release(before, "rita", run, short: 0)
+
+  // Half an hour's share is two. A count that's already over it can stay, but can't grow.
+  (was, now) = (each(0..=3), each(0..=4))
+  before.booked.put(("acme", noon), booking_of(3, short: was))
+  expect is_allowed(
+    before,
+    "rita",
+    state => state.booked.put(("acme", noon), booking_of(4, short: now)),
+  ) == (now == was or was < now <= 2)
 }
 
 test "a release has the carrier's current tables, and no overdue notice" {

@@ -1,13 +1,25 @@
 // What a reviewer is told about a plan. All of it is added up from the notices themselves.
 import json { Json }
+import server/store
 import ./charsets { Money }
 import ./exceptions { Reason }
 import ./plans { Notice, Plan }
+import ./shares { Length }
 import ./templates { Part, Template }
 
 pub data Total { notices: Int, segments: Int, cost: Money }
 pub data SetTotal { character_set: Text, total: Total }
-pub data HourTotal { hour: Moment, total: Total }
+
+// `in_short_windows` is for `within`. It's empty if all the windows are the whole hour, and in runs
+// that were prepared before it was kept.
+pub data HourTotal { hour: Moment, total: Total, in_short_windows: List<Size> = [] }
+pub HourTotal is Json { skip in_short_windows }
+pub HourTotal is store.Row
+
+// Returns the segments whose windows last `minutes` or less.
+pub fn HourTotal.within(self, minutes: Length) -> Int {
+  if minutes == 60 { @total.segments } else { @in_short_windows.get(minutes) else 0 }
+}
 
 // How many notices use a shorter wording of a part. The text is "" where the part is dropped.
 pub data Shortening { part: Size, text: Text, notices: Int }
@@ -27,15 +39,16 @@ pub data Summary {
 
 pub Summary is Json
 
-// The segments in the hour that begins at `hour`.
-pub spec fn load(hours: [HourTotal], hour: Moment) -> Int {
-  hours.sum(it => if it.hour == hour { it.total.segments } else { 0 })
+// The segments in the hour that begins at `hour`, in windows that last `minutes` or less.
+pub spec fn load(hours: [HourTotal], hour: Moment, minutes: Length) -> Int {
+  hours.sum(it => if it.hour == hour { it.within(minutes) } else { 0 })
 }
 
 // Each hour has some segments, and its entry has all of them.
 pub spec fn are_bookable(hours: [HourTotal]) -> Bool {
   every it in hours {
-    it.total.segments > 0 and load(hours, it.hour) == it.total.segments
+    it.total.segments > 0
+      and every minutes: Length { load(hours, it.hour, minutes) == it.within(minutes) }
   }
 }
 
@@ -53,14 +66,18 @@ pub spec fn Summary.describes(self, plan: Plan) -> Bool {
     and every notice in plan.notices {
       @first_send_at is some(first) and first.ms() <= notice.window.from * 60_000
     }
-    and every hour: Moment { load(@by_hour, hour) == sent_in(plan.notices, hour) }
+    and every hour: Moment {
+      every minutes: Length {
+        load(@by_hour, hour, minutes) == sent_in(plan.notices, hour, minutes)
+      }
+    }
 }
 
-pub spec fn sent_in(notices: [Notice], hour: Moment) -> Int {
-  notices.sum(notice => if Moment.from_seconds(notice.window.from / 60 * 3600) == hour {
-    notice.segments.size
-  } else {
-    0
+pub spec fn sent_in(notices: [Notice], hour: Moment, minutes: Length) -> Int {
+  notices.sum(notice => {
+    is_counted = Moment.from_seconds(notice.window.from / 60 * 3600) == hour
+      and min(notice.window.until - notice.window.from, 60) <= minutes
+    if is_counted { notice.segments.size } else { 0 }
   })
 }
 
@@ -138,28 +155,52 @@ fn totals_by_set(notices: [Notice]) -> List<SetTotal> {
 }
 
 fn totals_by_hour(notices: [Notice]) -> List<HourTotal> {
-  claim every hour: Moment { load(result, hour) == sent_in(notices, hour) }
+  claim every hour: Moment {
+    every minutes: Length {
+      load(result, hour, minutes) == sent_in(notices, hour, minutes)
+    }
+  }
+
   claim if notices.all(notice => notice.segments.size > 0) { are_bookable(result) }
 
-  var totals = Map<Moment, Total>()
+  var totals = Map<Moment, HourTotal>()
   for at, notice in notices {
+    invariant every hour, it in totals { it.hour == hour }
     invariant every hour: Moment {
-      (totals.get(hour)?.segments else 0) == sent_in(notices[..at], hour)
+      every minutes: Length {
+        sent_in(notices[..at], hour, minutes)
+          == if totals.get(hour) is some(it) { it.within(minutes) } else { 0 }
+      }
     }
 
     invariant if notices.all(it => it.segments.size > 0) {
-      every _, total in totals { total.segments > 0 }
+      every _, it in totals { it.total.segments > 0 }
     }
 
     invariant every hour: Moment {
-      totals.entry_list().sum(it => if it.key == hour { it.value.segments } else { 0 })
-        == sent_in(notices[..at], hour)
+      every minutes: Length {
+        load(totals.values(), hour, minutes) == sent_in(notices[..at], hour, minutes)
+      }
     }
 
-    totals.get_or_insert(Moment.from_seconds(notice.window.hour() * 3600), nothing).add(notice)
+    begins = Moment.from_seconds(notice.window.hour() * 3600)
+    totals.get_or_insert(begins, HourTotal { hour: begins, total: nothing, in_short_windows: [] })
+      .add(notice)
   }
 
-  totals.map((hour, total) => HourTotal { hour, total })
+  totals.values()
+}
+
+fn HourTotal.add(edit self, notice: Notice) {
+  claim every minutes: Length {
+    is_counted = min(notice.window.until - notice.window.from, 60) <= minutes
+    @within(minutes)
+      == (old self).within(minutes) + if is_counted { notice.segments.size } else { 0 }
+  }
+
+  @total.add(notice)
+  if notice.window.minutes() < 60 { @in_short_windows.grow_to(60, 0) }
+  for minutes in notice.window.minutes()..60 { @in_short_windows[minutes] += notice.segments.size }
 }
 
 // A notice that can't be sent in full has no cost to compare with.

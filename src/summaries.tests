@@ -17,7 +17,7 @@ test "the summary adds up the cost, the shortenings and the exceptions" {
     recipients.read(file, template.fields, hours("21:00", "08:00")),
     Fitter(template, samples.carrier()),
     span("2027-03-01T12:30:00Z", "2027-03-01T14:00:00Z"),
-    [3, 2],
+    samples.room([6, 2]),
   )
 
   expect summarize(plan, parts, template) == Summary {
@@ -30,6 +30,7 @@ test "the summary adds up the cost, the shortenings and the exceptions" {
       HourTotal {
         hour: at("2027-03-01T12:00:00Z"),
         total: Total { notices: 3, segments: 3, cost: 0.0235 },
+        in_short_windows: List.filled_by(60, minutes => if minutes < 30 { 0 } else { 3 }),
       },
       HourTotal {
         hour: at("2027-03-01T13:00:00Z"),
