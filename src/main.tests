@@ -67,6 +67,27 @@ test "a disabled member is shut out" with scenarios {
   })
 }
 
+test "an admin finds a member in the list, and shuts them out" with scenarios {
+  with_server(() => {
+    (rita, ann, admin) = (hire("rita", "reviewer"), hire("ann", "author"), log_in("admin"))
+    listed = admin.get("/members")
+    expect listed.status() == 200
+    (anns, ritas) = (listed.text_at("items.0.id"), listed.text_at("items.1.id"))
+    expect listed.body
+      == `{"items":[{"id":"`
+        + anns
+        + `","name":"ann","duty":"author","disabled":false},`
+        + `{"id":"`
+        + ritas
+        + `","name":"rita","duty":"reviewer","disabled":false}]}`
+
+    expect admin.post("/members/{ritas}/disable", "").status() == 204
+    expect rita.get("/runs").status() == 401
+    expect admin.get("/members").json_at("items.1.disabled") == "true"
+    expect ann.get("/members").status() == 403 and anonymous().get("/members").status() == 401
+  })
+}
+
 fn set_carrier(author: TestClient, carrier: Carrier = samples.carrier()) -> Int {
   author.put("/carriers/acme", json.encode(carrier)).status()
 }
