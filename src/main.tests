@@ -12,6 +12,7 @@ import ./exceptions { Exception }
 import ./carriers { Carrier }
 import ./runs { Brief }
 import ./samples { at }
+import ./state { Duty }
 import ./templates { Part }
 
 fn with_server(scenario: fn()) {
@@ -85,6 +86,51 @@ test "an admin finds a member in the list, and shuts them out" with scenarios {
     expect rita.get("/runs").status() == 401
     expect admin.get("/members").json_at("items.1.disabled") == "true"
     expect ann.get("/members").status() == 403 and anonymous().get("/members").status() == 401
+  })
+}
+
+// These are in order of name.
+table Person | login: Str | duty: Duty {
+  ann        | "ann"      | :sender
+  bo         | "Bo"       | :reviewer
+  cy         | "cy"       | :author
+  zoe        | "Zoë"      | :reviewer
+}
+
+type Staffing = joins(Person) | leaves(Person) | restart
+type Staffings = List<Staffing> where it.size <= 8
+data Listed is json.Json { id: Text, name: Text, duty: Duty, disabled: Bool }
+
+test "whoever has joined can be shut out, by an admin who knows just their name" (
+  changes: Staffings,
+) with scenarios {
+  with_server(() => {
+    admin = log_in("admin")
+    var clients = Map<Text, TestClient>(), gone = List<Person>(), listed = List<Listed>()
+    for change in changes {
+      match change {
+        :joins(person) => if not clients.has(person.login) {
+          clients[person.login] = hire(person.login, person.duty.name)
+        }
+        :leaves(person) => if listed.first_where(it => it.name == person.login) is some(found) {
+          expect admin.post("/members/{found.id}/disable", "").status() == 204
+          gone.push(person)
+        }
+        :restart => {
+          kill()
+          start([])
+        }
+      }
+
+      listed = json.decode<List<Listed>>(admin.get("/members").json_at("items"))
+      joined = Person.all.filter(it => clients.has(it.login))
+      expect listed.map(it => (it.name[..], it.duty, it.disabled))
+        == joined.map(it => (it.login, it.duty, gone.has(it)))
+      for person in joined {
+        expect clients[person.login].get("/members").status()
+          == if gone.has(person) { 401 } else { 403 }
+      }
+    }
   })
 }
 
