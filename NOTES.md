@@ -1,8 +1,7 @@
 # Notes
 
 ## Open questions about the spec
-- **What happens when a member leaves?** Disabling them needs the id from when they were added, since no
-  route lists members.
+None.
 
 ## Rules that must always hold
 1. Shortening never alters a name, an amount, a date or a required sentence. That means a field, a
@@ -68,5 +67,6 @@
 - A run that was prepared before shares were counted is taken to have whole-hour windows.
 - A disabled author's prepared run can still be released.
 - A release can't be undone, and a released run is kept for good.
+- Members are listed by name whatever its case, and otherwise by code point, so Émile comes after Zoë.
 - A member's duty never changes. An admin has none, but chooses each first password and could add
   accounts for themselves, so the split between author and reviewer trusts the admin.

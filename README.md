@@ -52,6 +52,7 @@ api $sender $run/outbox          # two notices, of which Zoë's is shortened to 
 | Route | Who | What it does |
 |-|-|-|
 | `POST /login`, `/logout`, `/password` | anyone, then members | The last takes `old_password` and `new_password` |
+| `GET /members` | admin | Lists each member who has a duty, by name, with their `id` and whether they're `disabled` |
 | `POST /members`, `/members/:id/disable` | admin | Adds a member, or shuts one out |
 | `PUT /carriers/:name` | author | Sets a carrier's tables, as in examples/carrier.json |
 | `GET /carriers`, `/carriers/:name` | author, reviewer | |

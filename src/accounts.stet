@@ -1,5 +1,6 @@
 // The bank's staff. Nobody signs up: an admin adds each member, with their duty.
 import json { Json }
+import unicode
 import server/account
 import server/http { Anyone, Created, NoLimit, Reply, Request, Response, SignedIn, Staff }
 import server/members
@@ -7,6 +8,7 @@ import server/verbs { Verbs }
 import ./state { database, Duty }
 
 pub fn add_routes(edit router: http.Router<Text>) {
+  router.read("GET /members", list)
   router.write("POST /logout", log_out)
   router.write("POST /members/:id/disable", disable)
 
@@ -27,6 +29,23 @@ fn add(admin: Staff<Text>, request: Request, new: NewMember) -> Response {
     member = members.add_account(edit tx, new.name, password, database)
     state.duties.insert(member.id, new.duty)
     Created(MemberResponse { id: member.id, name: member.name, duty: new.duty }).respond()
+  })
+}
+
+data ListedMember { id: Text, name: Text, duty: Duty, disabled: Bool }
+data MembersResponse is Json { items: List<ListedMember> }
+
+fn list(_: Staff<Text>, request: Request) -> MembersResponse {
+  everyone = database.members().list().items
+  database.read(request, state => {
+    var items = List<ListedMember>()
+    for member in everyone {
+      duty = state.duties.get(member.id) else continue
+      items.push(ListedMember { id: member.id, name: member.name, duty, disabled: member.disabled })
+    }
+
+    items.sort_by(it => unicode.fold_simple(it.name))
+    MembersResponse { items }
   })
 }
 
