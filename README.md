@@ -132,8 +132,10 @@ These are proved for any brief, file of recipients and carrier. Begin with src/p
   stretch, by their own phone's rows alone. A better packing of the others may still exist. With
   `unsupported_character`, no set has all the characters of any version. With `too_long`, one has, but
   the service can't cut any version into `max_segments`. A duplicate matches an earlier row. A
-  blank field, or a bad phone, zone or quiet hours, fails the service's check of that row's
-  cells. Those four checks are only tested, as is that every faulty row is set aside.
+  blank field has only control characters, spaces, and those that Unicode calls default ignorable. The
+  library's lists of those are tested on every character. A bad phone, zone or quiet hours fails the
+  service's check of that row's cells. Those three checks are only tested, as is that every faulty row
+  is set aside.
 
 ### The store
 These are proved for every route, in src/state.stet, and are also checked on every change:

@@ -894,3 +894,16 @@ test "every part of an hour gets up to its share, across runs, and no more" (
 }
 
 fn past_noon(minutes: Int) -> Text { "{12 + minutes / 60}:{(minutes % 60).zero_pad(2)}" }
+
+test "a name in any script, or just a sign, is sent as it was uploaded" with scenarios {
+  with_example_carrier(ann => {
+    names = ["Иван", "محمد", "€", "-", "\u{200b}"]
+    rows = List.filled_by(names.size, at => "+1202555010{at},UTC,{names[at]}\n")
+    brief = Brief { ..samples.brief(), template: [Part { text: `Dear {name}.` }] }
+    run = draft(ann, "phone,time_zone,name\n" + rows.join(""), brief)
+    expect prepare(ann, run).status() == 200
+    expect all_items<Line>(ann, "{run}/notices").map(it => it.segments.join(""))
+      == names[..4].map(name => "Dear {name}.")
+    expect outcomes(ann, run)[4] == "blank_field"
+  })
+}

@@ -52,7 +52,7 @@ spec fn Recipient.is_from(self, row: Row, fields: [Text]) -> Bool {
 spec fn Row.has_fault(self, reason: Reason, fields: [Text], rows: [Row]) -> Bool {
   match reason {
     :invalid_phone => not is_phone_number(@cell("phone"))
-    :blank_field => any field in fields { shows_nothing(@cell(field)) }
+    :blank_field => any field in fields { blanks.has_only_unseen(@cell(field)) }
     :duplicate_row => any earlier in rows { earlier.number < @number and earlier.cells == @cells }
     :unknown_time_zone | :invalid_quiet_hours => places.has_fault(@place(), reason)
 
