@@ -74,10 +74,7 @@ pub fn Places.new(run_hours: QuietHours) -> Places {
 
 // If the place can't be read, this leaves it out, and returns why.
 pub fn Places.add(edit self, phone: Text, place: Place) -> Reason? {
-  proved require @is_sound()
-
-  claim @is_sound()
-  claim (result is none) == is_readable(place)
+  claim if (old self).is_sound() { @is_sound() and (result is none) == is_readable(place) }
   claim if result is some(reason) { has_fault(place, reason) }
   claim every number: Text {
     every given: Place {
@@ -120,22 +117,21 @@ pub spec fn Phones.times_of(self, phone: Text) -> QuietTimes? {
 
 // Each of the phones has to have a place. Fails with 400 if they have too many different sets.
 pub fn Places.join(self, phones: [Text]) -> Phones {
-  proved require @is_sound()
-
-  claim if succeeds {
+  claim if succeeds and @is_sound() {
     every phone in phones {
       result.times_of(phone) is some(times) and @are_joined_in(times, phone)
     }
   }
 
   var joined = Phones {}, position_by_set = Map<List<Place>, Size>()
+  spec is_sound = @is_sound()
   for at, phone in phones {
     invariant every done in phones[..at] { joined.positions.has(done) }
-    invariant every set, position in position_by_set {
+    invariant not is_sound or every set, position in position_by_set {
       position < joined.quiet_times.size and @are_read_into(joined.quiet_times[position], set)
     }
 
-    invariant every done, position in joined.positions {
+    invariant not is_sound or every done, position in joined.positions {
       position < joined.quiet_times.size and @are_joined_in(joined.quiet_times[position], done)
     }
 
@@ -169,9 +165,7 @@ spec fn Places.are_read_into(self, times: QuietTimes, set: [Place]) -> Bool {
 }
 
 fn Places.quiet_times(self, set: [Place]) -> QuietTimes {
-  proved require @is_sound()
-
-  claim @are_read_into(result, set)
+  claim if @is_sound() { @are_read_into(result, set) }
 
   QuietTimes { localities: set.map(place => @localities[place]) }
 }
@@ -181,10 +175,8 @@ fn read_locality(
   run_hours: QuietHours,
   edit zones: Map<Text, Frozen<Zone>>,
 ) -> Locality {
-  proved require are_named_zones(zones)
-
-  claim are_named_zones(zones)
-  claim if succeeds { is_locality_of(result, place, run_hours) }
+  claim if are_named_zones(old zones) { are_named_zones(zones) }
+  claim if succeeds and are_named_zones(old zones) { is_locality_of(result, place, run_hours) }
 
   (zone_name, from, until) = place
   if not zones.has(zone_name) {
