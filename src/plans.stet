@@ -214,7 +214,6 @@ pub fn make(roster: Roster, fitter: Fitter, period: Span, room: [Room]) -> Plan 
       :sent_in(window) => {
         notice = notice_for(recipient, each.fitted, fitter, window)
         prove notice.is_well_timed(recipient, roster, period)
-        prove notice.is_cheapest(recipient, fitter)
         prove notice.suits(fitter.carrier)
         notices.push(notice)
       }

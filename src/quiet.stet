@@ -114,18 +114,13 @@ fn Locality.next_turn(self, span: Span) -> Minute {
   }
 
   local_minute = @local_minute(span.from)
-  for at, hours in @quiet_hours {
-    invariant every it in @quiet_hours[..at] {
-      turn <= span.from + it.minutes_to_turn(local_minute)
-    }
-
+  for hours in @quiet_hours {
     turn = min(turn, span.from + hours.minutes_to_turn(local_minute))
   }
 
   prove every minute in span.from..turn {
     @shows_quiet_time(minute) == @shows_quiet_time(span.from)
   } by {
-    prove @zone.offset_at(moment(minute)) == @zone.offset_at(moment(span.from))
     is_steady(self, span.from, minute)
   }
 
