@@ -1,5 +1,4 @@
 // What several modules' tests share.
-import arrays
 import time
 import ./carriers { Carrier }
 import ./charsets { CharacterSet, CharacterTable, CodeRange }
@@ -59,7 +58,11 @@ pub fn span(from: Str, until: Str) -> Span {
 
 // The room in hours that have these capacities, and nothing booked.
 pub fn room(capacities: [Size]) -> List<Room> {
-  capacities.map(capacity => arrays.filled_by(minutes => capacity * minutes / 60))
+  capacities.map(capacity => {
+    var free: Room = [0; 61]
+    for minutes in 0..=60 { free[minutes] = capacity * minutes / 60 }
+    free
+  })
 }
 
 pub fn brief() -> Brief {

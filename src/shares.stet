@@ -1,6 +1,5 @@
 // A part of an hour has just its share of a carrier's capacity. So an hour's segments are counted
 // once for each length of window, and a count includes those whose windows are shorter.
-import arrays
 import server/store
 import ./carriers { Capacity }
 
@@ -38,5 +37,7 @@ pub fn Booking.room(self, per_hour: Capacity) -> Room {
     result[minutes] == max(share(per_hour, minutes) - @within[minutes], 0)
   }
 
-  arrays.filled_by(minutes => max(share(per_hour, minutes) - @within[minutes], 0))
+  var free: Room = [0; 61]
+  for minutes, taken in @within { free[minutes] = max(share(per_hour, minutes) - taken, 0) }
+  free
 }

@@ -1,5 +1,4 @@
 // The stored data, and the rules that every change to it has to pass.
-import arrays
 import error
 import server/private_rows { Private, Reader }
 import server/saved_state { Tx }
@@ -170,10 +169,21 @@ pub fn State.book(edit self, run: Run, hours: [HourTotal]) {
       )
     }
 
-    earlier = @booked_in(run.brief.carrier, sent.hour)
-    within: [Int; 61] = arrays.filled_by(minutes => earlier.within[minutes] + sent.within(minutes))
-    @booked.put((run.brief.carrier, sent.hour), Booking { within })
+    @booked.put(
+      (run.brief.carrier, sent.hour),
+      plus(@booked_in(run.brief.carrier, sent.hour), sent),
+    )
   }
+}
+
+fn plus(earlier: Booking, sent: HourTotal) -> Booking {
+  claim every minutes: Length {
+    result.within[minutes] == earlier.within[minutes] + sent.within(minutes)
+  }
+
+  var total = unbooked
+  for minutes, taken in earlier.within { total.within[minutes] = taken + sent.within(minutes) }
+  total
 }
 
 pub fn State.save_upload(edit self, id: Str, file: [u8]) {
