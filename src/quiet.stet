@@ -223,7 +223,18 @@ pub fn QuietTimes.windows(self, period: Span) -> List<Span> {
   windows
 }
 
-fn first_opening(span: Span, is_quiet: fn(Minute) -> Bool) -> Span? {
+fn first_opening(span: Span, is_quiet: pure fn(Minute) -> Bool) -> Span? {
+  claim if result is some(window) {
+    span.from <= window.from < window.until <= span.until
+      and every minute in span.from..window.from { is_quiet(minute) }
+      and every minute in window.from..window.until { not is_quiet(minute) }
+      and (window.until == span.until or is_quiet(window.until))
+  }
+
+  claim if result is none {
+    every minute in span.from..span.until { is_quiet(minute) }
+  }
+
   var from = span.from
   while from < span.until and is_quiet(from) { from += 1 }
   var until = from
