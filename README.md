@@ -91,10 +91,10 @@ error is `{"error": code, "message": …}`. A write that repeats an `idempotency
   that window it may be quiet hours, so a notice whose window has passed mustn't be sent.
 - **Limits.** A run has up to 100,000 recipients in 16 MiB and 100 columns, 1,000 combinations of zone
   and quiet hours, 31 days, a million segments and 32 MiB of text. A phone's rows together make one
-  combination. A template has up to 10,000 bytes
-  and 256 combinations of wordings. 100,000 ordinary notices take about a second to prepare, and a
-  run at the limits takes up to about 500 MB of memory. Preparing gives up after a minute, with
-  `too_slow`. slow/endless_prepare.py tests that, and has to be run by hand.
+  combination. A template has up to 10,000 bytes and 256 combinations of wordings. 100,000 ordinary
+  notices take about a second to prepare, and a run at the limits takes up to about 500 MB of memory.
+  Preparing gives up after a minute, with `too_slow`. slow/endless_prepare.py tests that, and has to be
+  run by hand.
 
 ## What's proved, and what's only tested
 
@@ -117,12 +117,12 @@ These are proved for any brief, file of recipients and carrier. Begin with src/p
 - **The quote** is the sum of each scheduled segment's price in its own set. Each set's cost, each
   hour's segments, and the numbers of notices, exceptions and late recipients are the plan's too. The
   rest of the summary, and `forced_by`, are only tested.
-- **Quiet hours.** No minute of a notice's window is before the start or after the deadline, or
-  begins in a quiet time of any readable row with that phone. Those are the run's quiet hours and the
-  row's own, under `quiet_from` and `quiet_until`, by the clock in the row's zone. Which zones and hours
-  can be read is only tested, as is that similar headings are refused.
-  That clocks change only on and by whole minutes is tested, for every zone
-  until 2127. The time zone database is built in and trusted, so rebuild when a country changes its clocks.
+- **Quiet hours.** No minute of a notice's window is before the start or after the deadline, or begins
+  in a quiet time of any readable row with that phone. Those are the run's quiet hours and the row's
+  own, under `quiet_from` and `quiet_until`, by the clock in the row's zone. Which zones and hours can
+  be read is only tested, as is that similar headings are refused. That clocks change only on and by
+  whole minutes is tested, for every zone until 2127. The time zone database is built in and trusted, so
+  rebuild when a country changes its clocks.
 - **Capacity.** In no hour do the windows of up to any length get more segments than the room that the
   plan was given, and room is worked out as that length's share of the capacity, less what's booked.
 - **Nobody is lost.** Each row that the CSV library finds has exactly one notice or one exception.
@@ -171,4 +171,5 @@ sender once it's released, and that a release is of the revision that's named. A
 run to inspect it, nor an author to fetch its file. That each route asks these about the right member,
 action and revision is only tested. So is that no reply to another author, a sender or an admin depends
 on an unreleased run's recipients, or tells a sender about those who were left out. Other authors can
-tell how much of each hour a released run has booked.
+tell how much of each hour a released run has booked. The list of members, and that only an admin
+gets it, are only tested.

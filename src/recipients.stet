@@ -3,8 +3,8 @@ import csv
 import error
 import ./blanks { shows_nothing }
 import ./exceptions { Exception, Reason }
-import ./quiet { ClockTime, Locality, QuietHours }
 import ./places { Phones, Place, Places }
+import ./quiet { QuietHours }
 
 pub const max_file_bytes = 16 << 20
 const max_recipients = 100_000
