@@ -10,14 +10,20 @@ None.
 2. The quoted cost is the sum of the segments that are really in the file, and no character is split
    between two segments. A character is what a reader sees as one, such as a letter with its combining
    accent, or a joined emoji.
-3. No phone is scheduled in a minute that any of its readable rows in that run makes quiet.
+3. No phone is scheduled in a minute that any of its readable rows in that run makes quiet. For a
+   follow-up, those are all of its rows in the first file, even ones that were sent.
 4. No recipient is silently lost. Each is either scheduled by the deadline or listed as an exception.
 5. No release gives an hour more than the carrier's capacity, or a part of an hour more than its share.
    In each UTC hour, the segments whose windows last M minutes or less may be at most M/60 of the
-   capacity, rounded down, counting all the runs that are released to that carrier.
+   capacity, rounded down, counting all that's booked with that carrier.
 6. Only what a reviewer saw and released is sent, and a released file never changes.
 7. Recipients' details are seen only by the run's author, by reviewers and, once they're released,
-   by the sending system.
+   by the sending system. A sender learns nothing of exceptions, or of an unreleased follow-up.
+8. Across a run and its follow-ups, a row that was reported sent never gets another notice, and no row
+   is in two released files that aren't yet closed.
+9. A closed run's sent and unsent add up to its quote.
+10. What's booked is exactly the notices that were sent or still might be: all of a released or withdrawn
+    run's, and the sent ones of a closed run.
 
 ## Other rules that a user would notice
 - A notice is shortened only if that makes it cheaper, or it can't be sent otherwise. Among equally
@@ -39,7 +45,7 @@ None.
 - Rows share a phone only if they spell it alike, so an `invalid_phone` row counts for no other.
 - The limit of 1,000 combinations counts the different sets of zone and quiet hours, as they're spelled,
   that phones have. A set can be of any size. A phone isn't counted if all of its rows are set aside as
-  the file is read.
+  the file is read, which includes those that were already sent.
 - The start is rounded up to a whole minute, and the deadline down.
 - In each hour, a phone's window is the first stretch that isn't quiet, even if a later one is longer.
 - A notice's segments all go in one hour. Earlier rows are served first, and get the earliest hour with
@@ -64,9 +70,17 @@ None.
   room, the carrier's tables have changed, its first notice is overdue, or it has no notices.
 - A share that's over a lowered capacity only stops the notices that would add to it, so those with
   longer windows can still have the rest of the hour.
-- A run that was prepared before shares were counted is taken to have whole-hour windows.
+- A run that was prepared before shares were counted is taken to have whole-hour windows, both when it
+  books and when it gives back.
 - A disabled author's prepared run can still be released.
-- A release can't be undone, and a released run is kept for good.
+- A released run is kept for good. It can be withdrawn and closed, and neither of those can be undone.
+- A download that's under way when its run is withdrawn or closed is broken off, unless the service has
+  already read all of the file.
+- A sent id has to be spelled just as in the file. A bad one gets `unknown_notice` or `repeated_notice`,
+  but only if the run could otherwise be closed.
+- `sent=true` and `sent=false` go by that run's own closing, whatever a follow-up sends later.
+- A follow-up's times are checked as any brief's are. Once it's released, an upload to it gets `released`.
+- Only a run's own author follows it up, so a disabled author's run can't be.
 - Members are listed by name whatever its case, and otherwise by code point, so Émile comes after Zoë.
 - A member's duty never changes. An admin has none, but chooses each first password and could add
   accounts for themselves, so the split between author and reviewer trusts the admin.
