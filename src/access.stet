@@ -14,10 +14,12 @@ pub type Action =
   | discard_run
   | release_run
   | fetch_outbox
+  | withdraw_run
 
 table may(duty: Duty, action: Action) -> Bool {
   _                    | :list_runs                 => true
   :author or :reviewer | :see_carriers or :inspect_run or :discard_run => true
+  :author or :reviewer | :withdraw_run              => true
   :reviewer            | :release_run               => true
   :reviewer or :sender | :fetch_outbox              => true
   :author              | :set_carrier or :write_run => true
@@ -36,7 +38,7 @@ fn may_see(duty: Duty, member: Str, run: Run) -> Bool {
   match duty {
     :author => run.author == member
     :reviewer => true
-    :sender => run.stage is :released(_, _)
+    :sender => run.release() is not none
   }
 }
 
@@ -67,11 +69,14 @@ pub fn open_run(state: State, member: Str, id: Str, action: Action) -> OpenRun {
     duty = state.duties.get(member)
     duty == :reviewer
       or (duty == :author and result.run.author == member)
-      or (duty == :sender and result.run.stage is :released(_, _))
+      or (duty == :sender and result.run.stage is not (:draft | :prepared(_)))
   }
 
   claim if succeeds and action is :release_run { state.duties.get(member) == :reviewer }
-  claim if succeeds and action is :inspect_run { state.duties.get(member) != :sender }
+  claim if succeeds and action is :inspect_run | :withdraw_run {
+    state.duties.get(member) != :sender
+  }
+
   claim if succeeds and action is :fetch_outbox { state.duties.get(member) != :author }
 
   duty = duty_for(state, member, action)

@@ -346,16 +346,26 @@ test "a reviewer releases the revision that they saw, and then nothing changes i
     expect release(rita, run).text_at("error") == "run_changed"
     expect release(rita, run, 5).text_at("status") == "released"
 
-    refusals = [
-      release(rita, run, 5),
-      prepare(ann, run),
-      ann.put(run, json.encode(samples.brief())),
-      ann.put("{run}/recipients", londoners(2), :text),
-      rita.delete(run),
-    ]
-
-    expect refusals.all(reply => reply.text_at("error") == "released")
+    expect_no_edits(ann, rita, run)
   })
+}
+
+fn expect_no_edits(author: TestClient, reviewer: TestClient, run: Str) {
+  refusals = [
+    release(reviewer, run, reviewer.get(run).int_at("revision")),
+    prepare(author, run),
+    author.put(run, json.encode(samples.brief())),
+    author.put("{run}/recipients", londoners(2), :text),
+    reviewer.delete(run),
+  ]
+
+  expect refusals.all(reply => conflict(reply) == "released")
+}
+
+// Returns the code of a reply that has to be a 409.
+fn conflict(reply: Reply) -> Text {
+  expect reply.status() == 409
+  reply.text_at("error")
 }
 
 test "a plan that's empty or out of date isn't released" with scenarios {
@@ -610,7 +620,7 @@ test "until a release, no reply to an outsider depends on the recipients" with s
     )
 
     expect prepare(bo, bos_run).status() == 200
-    for outsider in outsiders { _ = outsider.put(run, json.encode(samples.brief())) }
+    for outsider in outsiders { try_to_change(outsider, run) }
     worlds.also_get(["{run}/exceptions?missing_deadline=true"])
   })
 }
@@ -635,10 +645,15 @@ test "a release tells the sending system nothing about those who were left out" 
     expect release(log_in("rita"), run, 4).status() == 200
     expect outbox(sam, run).size == 2
     for outsider in [bo, sam] {
-      _ = outsider.put(run, json.encode(samples.brief()))
+      try_to_change(outsider, run)
       _ = outsider.post("/members/{ann.get(run).text_at("author")}/disable", "")
     }
   })
+}
+
+fn try_to_change(outsider: TestClient, run: Str) {
+  _ = outsider.put(run, json.encode(samples.brief()))
+  _ = withdraw(outsider, run)
 }
 
 fn prepare_for(author: TestClient, run: Str, file: Str) -> Reply {
@@ -905,5 +920,42 @@ test "a name in any script, or just a sign, is sent as it was uploaded" with sce
     expect all_items<Line>(ann, "{run}/notices").map(it => it.segments.join(""))
       == names[..4].map(name => "Dear {name}.")
     expect outcomes(ann, run)[4] == "blank_field"
+  })
+}
+
+fn withdraw(member: TestClient, run: Str) -> Reply { member.post("{run}/withdraw", "") }
+
+// The scenario is given an author, a reviewer and a sender.
+fn with_team(scenario: fn(TestClient, TestClient, TestClient)) {
+  with_example_carrier(ann => scenario(ann, hire("rita", "reviewer"), hire("sam", "sender")))
+}
+
+// Returns all that a run has to keep once it's released.
+fn record_of(reader: TestClient, run: Str) -> List<Text> {
+  shown = reader.get(run)
+  ["release", "summary", "carrier", "brief"].map(field => shown.json_at(field))
+    + ["notices", "exceptions"].map(list => reader.get("{run}/{list}").body)
+}
+
+test "a withdrawn run keeps its record, and its file can't be fetched" with scenarios {
+  name = each("ann", "rita")
+  with_team((ann, rita, sam) => {
+    (member, run) = (log_in(name), prepared(ann, two_recipients + "555,UTC,Cy,$1,5 March"))
+    expect conflict(withdraw(member, run)) == "not_released"
+    expect release(rita, run).status() == 200
+    expect withdraw(sam, run).status() == 403
+      and withdraw(hire("bo", "author"), run).status() == 404
+
+    (record, asked_at) = (record_of(rita, run), Clock.now().round_down(1ms))
+    reply = withdraw(member, run)
+    expect reply.text_at("status") == "withdrawn" and reply.body == rita.get(run).body
+    expect asked_at <= at(reply.text_at("withdrawal.at")) <= Clock.now()
+    expect reply.text_at("withdrawal.member") == try_log_in(name, "{name} password").text_at("id")
+
+    expect sam.get("/runs").text_at("runs.0.status") == "withdrawn"
+    refusals = [sam.get("{run}/outbox"), rita.get("{run}/outbox"), withdraw(member, run)]
+    expect refusals.all(it => conflict(it) == "withdrawn")
+    expect_no_edits(ann, rita, run)
+    expect record_of(rita, run) == record
   })
 }

@@ -1,5 +1,4 @@
 // The routes that read a run's plan: its pages for a reviewer, and its file for the sending system.
-import error
 import json { Json }
 import server/http { Request, SignedIn }
 import server/store
@@ -135,8 +134,9 @@ fn list_exceptions(
   })
 }
 
-// Sends a line of JSON for each notice. A released run never changes, so its batches can be read
-// one at a time, and a slow client holds nothing open.
+// Sends a line of JSON for each notice. A released file never changes, so its batches can be read
+// one at a time, and a slow client holds nothing open. If the run is stopped meanwhile, the next
+// read fails, and the response breaks off before its end marker.
 fn send_outbox(caller: SignedIn<Text>, edit out: http.Stream, request: Request, id: Str) {
   // It reads the batches in order from the first, and sends each once before it reads the next.
   claim before outbox_batch(_, _, run_id, number) {
@@ -203,9 +203,6 @@ fn released_batch(state: State, member: Str, id: Str, number: Int) -> List<Notic
   }
 
   open = access.open_run(state, member, id, :fetch_outbox)
-  if open.run.release() is none {
-    fail error.conflict("the run isn't released", code: "not_released")
-  }
-
+  _ = open.run.check_sendable()
   some(open.read(try state.notices.get((id, number))).items)
 }

@@ -1,4 +1,4 @@
-// The routes by which a run is drafted, prepared and released.
+// The routes by which a run is drafted, prepared, released and withdrawn.
 import error
 import json { Json }
 import tasks
@@ -9,7 +9,7 @@ import ./access { OpenRun }
 import ./carriers { Carrier }
 import ./proposals { Proposal }
 import ./recipients
-import ./runs { Brief, Release, Run }
+import ./runs { Brief, Release, Run, Withdrawal }
 import ./shares { Room }
 import ./summaries { Summary }
 import ./state { database, State }
@@ -21,6 +21,7 @@ pub fn add_routes(edit router: http.Router<Text>) {
   router.read("GET /runs", list)
   router.read("GET /runs/:id", show)
   router.write("POST /runs/:id/release", release)
+  router.write("POST /runs/:id/withdraw", withdraw)
   router.with(large, group => {
     // allow(mass-assignment): the author supplies all of a brief
     group.write("POST /runs", create)
@@ -46,6 +47,7 @@ data RunResponse is Json {
   carrier: Carrier?,
   summary: Summary?,
   release: Release?,
+  withdrawal: Withdrawal?,
 }
 
 fn response(id: Str, run: Run) -> RunResponse {
@@ -60,6 +62,7 @@ fn response(id: Str, run: Run) -> RunResponse {
     carrier: prepared?.carrier,
     summary: prepared?.summary,
     release: run.release(),
+    withdrawal: run.withdrawal(),
   }
 }
 
@@ -230,6 +233,17 @@ fn release_revision(edit state: State, tx: Tx, id: Str, revision: Int) -> Respon
   run.stage = :released(prepared, Release { reviewer: tx.user_id, at: tx.now })
   state.runs.put(id, run)
   http.json_of(200, response(id, run))
+}
+
+// The run keeps its bookings, since the sender may have the file already.
+fn withdraw(caller: SignedIn<Text>, request: Request, id: Str) -> Response {
+  database.write(request, caller, (state, tx) => {
+    var run = access.open_run(state, tx.user_id, id, :withdraw_run).run
+    (prepared, released) = run.check_sendable()
+    run.stage = :withdrawn(prepared, released, Withdrawal { member: tx.user_id, at: tx.now })
+    state.runs.put(id, run)
+    http.json_of(200, response(id, run))
+  })
 }
 
 fn discard(caller: SignedIn<Text>, request: Request, id: Str) -> Response {

@@ -1,4 +1,4 @@
-// A run of notices, from its draft to its release.
+// A run of notices, from its draft until it's closed.
 import error
 import json { Json }
 import ./carriers { Carrier, CarrierName }
@@ -62,7 +62,14 @@ pub spec fn Prepared.is_for(self, plan: Plan) -> Bool {
 pub data Release { reviewer: Text, at: Moment }
 pub Release is Json
 
-pub type Stage = draft | prepared(Prepared) | released(Prepared, Release)
+pub data Withdrawal { member: Text, at: Moment }
+pub Withdrawal is Json
+
+pub type Stage =
+  | draft
+  | prepared(Prepared)
+  | released(Prepared, Release)
+  | withdrawn(Prepared, Release, Withdrawal)
 
 // The revision goes up whenever the brief, the recipients or the plan changes.
 pub data Run {
@@ -76,12 +83,23 @@ pub data Run {
 pub fn Run.prepared(self) -> Prepared? {
   match @stage {
     :draft => none
-    :prepared(prepared) | :released(prepared, _) => prepared
+    :prepared(prepared) | :released(prepared, _) | :withdrawn(prepared, _, _) => prepared
   }
 }
 
+// A run keeps its release through every later stage.
 pub fn Run.release(self) -> Release? {
-  if @stage is :released(_, release) { release } else { none }
+  match @stage {
+    :draft | :prepared(_) => none
+    :released(_, release) | :withdrawn(_, release, _) => release
+  }
+}
+
+pub fn Run.withdrawal(self) -> Withdrawal? {
+  match @stage {
+    :draft | :prepared(_) | :released(_, _) => none
+    :withdrawn(_, _, withdrawal) => withdrawal
+  }
 }
 
 // Returns the run's plan if it may be released, and otherwise fails with 409. `revision` is the one
@@ -131,7 +149,16 @@ pub fn not_prepared() -> error.Error {
 }
 
 pub fn Run.check_unreleased(self) {
-  if @stage is :released(_, _) {
+  if @release() is not none {
     fail error.conflict("the run has been released", code: "released")
+  }
+}
+
+// Fails with 409 unless the run is released, and hasn't been stopped since.
+pub fn Run.check_sendable(self) -> (Prepared, Release) {
+  match @stage {
+    :draft | :prepared(_) => fail error.conflict("the run isn't released", code: "not_released")
+    :released(prepared, release) => (prepared, release)
+    :withdrawn(_, _, _) => fail error.conflict("the run has been withdrawn", code: "withdrawn")
   }
 }

@@ -291,10 +291,11 @@ spec fn booking(
 }
 
 spec fn released_in(run: Run, carrier: Text, hour: Moment, minutes: Length) -> Int {
-  if run.stage is :released(prepared, _) and run.brief.carrier == carrier {
-    summaries.load(prepared.summary.by_hour, hour, minutes)
-  } else {
-    0
+  if run.brief.carrier != carrier { return 0 }
+  match run.stage {
+    :draft | :prepared(_) => 0
+    :released(prepared, _) | :withdrawn(prepared, _, _) =>
+      summaries.load(prepared.summary.by_hour, hour, minutes)
   }
 }
 
@@ -316,14 +317,14 @@ pub State is saved_state.Stored {
     kept_by_author = tx.keeps_rule("only an author sets a carrier, and none is removed", by_author)
     proved require kept_by_author
 
-    is_final = runs.all_old_rows(before.runs, run => run.release() is none)
-    kept_is_final = tx.keeps_rule("a released run never changes", is_final)
+    is_final = runs.all_changes(before.runs, (_, was, now) => keeps_its_release(was, now))
+    kept_is_final = tx.keeps_rule("what was released never changes", is_final)
     proved require kept_is_final
 
     by_the_right_member =
       runs.all_changes(before.runs, (_, was, now) => may_change(tx.user_id, duty, was, now))
     tx.guard_rule(
-      "a run is revised by its author, and released as it stands by a reviewer",
+      "a run takes one step at a time, each by the member whose duty it is",
       by_the_right_member,
     )
 
@@ -378,6 +379,15 @@ pub State is saved_state.Stored {
   }
 }
 
+fn keeps_its_release(was: Run?, now: Run?) -> Bool {
+  earlier = was else return true
+  earlier.release() is none
+    or (now is some(run)
+      and run.release() == earlier.release()
+      and run.prepared() == earlier.prepared()
+      and earlier == Run { ..run, stage: earlier.stage })
+}
+
 fn may_change(member: Str, duty: Duty?, was: Run?, now: Run?) -> Bool {
   match (was, now) {
     (none, none) => true
@@ -388,6 +398,9 @@ fn may_change(member: Str, duty: Duty?, was: Run?, now: Run?) -> Bool {
         and release.reviewer == member
         and earlier.author != member
         and earlier == Run { ..run, stage: :prepared(prepared) }
+      :withdrawn(_, _, withdrawal) => (duty == :reviewer or earlier.author == member)
+        and withdrawal.member == member
+        and earlier.stage is :released(_, _)
       :draft | :prepared(_) =>
         earlier.author == member and run.author == member and run.revision == earlier.revision + 1
     }

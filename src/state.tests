@@ -1,6 +1,6 @@
 // These tests break each rule in `State.rules` on purpose. The routes never do, so nothing else
 // would notice if a rule were weakened or removed.
-import ./runs { Prepared, Release }
+import ./runs { Prepared, Release, Withdrawal }
 import ./samples
 import ./summaries { Summary, Total }
 import ./templates { Template }
@@ -170,4 +170,29 @@ test "a released run and its notices never change" {
   expect not is_allowed(before, "ann", state => state.runs.put("r", revised()))
   expect not is_allowed(before, "rita", state => state.runs.remove("r"))
   expect not is_allowed(before, "ann", state => state.remove_plan("r"))
+}
+
+fn withdrawn(member: Str, quoted: Prepared = plan(), reviewer: Str = "rita") -> Run {
+  release = Release { reviewer, at: noon }
+  Run { ..draft(), stage: :withdrawn(quoted, release, Withdrawal { member, at: noon }) }
+}
+
+fn may_replace(was: Run, member: Str, now: Run) -> Bool {
+  is_allowed(with_run(was), member, state => state.runs.put("r", now))
+}
+
+test "a released run is withdrawn once, as it stands, by its author or a reviewer" {
+  (run, member) = (released("rita"), each("ann", "rita"))
+  expect may_replace(run, member, withdrawn(member))
+  expect not may_replace(run, "bo", withdrawn("bo"))
+  expect not may_replace(run, member, withdrawn("bo"))
+  expect not may_replace(prepared(), member, withdrawn(member))
+  expect not may_replace(withdrawn("bo"), member, withdrawn(member))
+  expect not may_release(with_run(withdrawn(member)), "rita", run)
+
+  var repriced = plan()
+  repriced.summary.quote.cost = 1
+  expect not may_replace(run, member, withdrawn(member, repriced))
+  expect not may_replace(run, member, withdrawn(member, reviewer: "bo"))
+  expect not may_replace(run, member, Run { ..withdrawn(member), revision: 2 })
 }
