@@ -79,7 +79,7 @@ fn notice_response(run_id: Str, notice: Notice) -> NoticeResponse {
   claim result.tells(run_id, notice)
 
   NoticeResponse {
-    id: "{run_id}-{notice.row}",
+    id: notice.id_in(run_id),
     row: notice.row,
     phone: notice.phone,
     send_at: notice.send_at(),

@@ -26,6 +26,7 @@ pub data Notice {
   full_cost: Money?,  // without shortening, if it could be sent that way
 }
 
+pub fn Notice.id_in(self, run_id: Str) -> Text { "{run_id}-{@row}" }
 pub fn Notice.cost(self) -> Money { @price_per_segment * @segments.size }
 pub fn Notice.send_at(self) -> Moment { quiet.moment(@window.from) }
 pub fn Notice.send_before(self) -> Moment { quiet.moment(@window.until) }

@@ -127,7 +127,7 @@ fn Total.add(edit self, notice: Notice) {
   @cost += notice.cost()
 }
 
-fn total_of(notices: [Notice]) -> Total {
+pub fn total_of(notices: [Notice]) -> Total {
   claim result.cost.units
     == notices.sum(notice => { notice.segments.sum(_ => notice.price_per_segment.units) })
   claim result.segments == notices.sum(notice => notice.segments.size)
@@ -154,7 +154,7 @@ fn totals_by_set(notices: [Notice]) -> List<SetTotal> {
   totals.map((character_set, total) => SetTotal { character_set, total })
 }
 
-fn totals_by_hour(notices: [Notice]) -> List<HourTotal> {
+pub fn totals_by_hour(notices: [Notice]) -> List<HourTotal> {
   claim every hour: Moment {
     every minutes: Length {
       load(result, hour, minutes) == sent_in(notices, hour, minutes)
