@@ -15,6 +15,7 @@ pub type Action =
   | release_run
   | fetch_outbox
   | withdraw_run
+  | close_run
 
 table may(duty: Duty, action: Action) -> Bool {
   _                    | :list_runs                 => true
@@ -22,6 +23,7 @@ table may(duty: Duty, action: Action) -> Bool {
   :author or :reviewer | :withdraw_run              => true
   :reviewer            | :release_run               => true
   :reviewer or :sender | :fetch_outbox              => true
+  :sender              | :close_run                 => true
   :author              | :set_carrier or :write_run => true
   _                    | _                          => false
 }
@@ -73,6 +75,7 @@ pub fn open_run(state: State, member: Str, id: Str, action: Action) -> OpenRun {
   }
 
   claim if succeeds and action is :release_run { state.duties.get(member) == :reviewer }
+  claim if succeeds and action is :close_run { state.duties.get(member) == :sender }
   claim if succeeds and action is :inspect_run | :withdraw_run {
     state.duties.get(member) != :sender
   }

@@ -590,11 +590,12 @@ fn set_up_author(name: Str) -> Customer {
   Customer {
     people: [author],
     staff: [rita, sam, log_in("admin")],
-    staff_only: ["/runs/:id/release", "/runs/:id/outbox", "/members/*"],
+    staff_only: ["/runs/:id/release", "/runs/:id/outbox", "/runs/:id/close", "/members/*"],
     refused: [
-      (sam, "/* except /runs /runs/:id/outbox /login /logout /password /healthz"),
+      (sam, "/* except /runs /runs/:id/outbox /runs/:id/close /login /logout /password /healthz"),
       (rita, "PUT /*"),
       (rita, "POST /runs/:id/prepare"),
+      (rita, "POST /runs/:id/close"),
     ],
     leavers: [(spare, spare.new_request("POST", "/logout", ""))],
   }
@@ -654,6 +655,7 @@ test "a release tells the sending system nothing about those who were left out" 
 fn try_to_change(outsider: TestClient, run: Str) {
   _ = outsider.put(run, json.encode(samples.brief()))
   _ = withdraw(outsider, run)
+  for row in [4, 2] { _ = close(outsider, run, [row]) }
 }
 
 fn prepare_for(author: TestClient, run: Str, file: Str) -> Reply {
@@ -957,5 +959,106 @@ test "a withdrawn run keeps its record, and its file can't be fetched" with scen
     expect refusals.all(it => conflict(it) == "withdrawn")
     expect_no_edits(ann, rita, run)
     expect record_of(rita, run) == record
+  })
+}
+
+fn notice_id(run: Str, row: Int) -> Text { "{run.trim_prefix("/runs/")}-{row}" }
+
+fn report(sender: TestClient, run: Str, ids: List<Text>) -> Reply {
+  sender.post("{run}/close", json.object().put("sent", ids).finish())
+}
+
+fn close(sender: TestClient, run: Str, sent_rows: [Int]) -> Reply {
+  report(sender, run, sent_rows.map(row => notice_id(run, row)))
+}
+
+fn rows_from(first: Int, last: Int) -> List<Int> {
+  List.filled_by(last + 1 - first, at => first + at)
+}
+
+test "a withdrawn run keeps its room until it's closed" with scenarios {
+  with_team((ann, rita, sam) => {
+    first = reminders(ann, "14:00", "15:00", rows_in("UTC", 5_000))
+    expect release(rita, first).status() == 200
+    withdrawal = withdraw(ann, first).json_at("withdrawal")
+    expect sam.get("/runs").text_at("runs.0.status") == "withdrawn"
+    expect conflict(sam.get("{first}/outbox")) == "withdrawn"
+    expect conflict(ann.delete(first)) == "released"
+
+    second = reminders(ann, "14:00", "15:00", rows_in("UTC", 500, first_phone: 5_000))
+    expect tally(ann, second) == ["500 no_capacity_before_deadline"]
+    expect close(sam, first, []).json_at("unsent.cost") == "37.500000"
+
+    kill()
+    start([])
+    expect ann.get(first).json_at("withdrawal") == withdrawal
+    expect prepare(ann, second).int_at("summary.quote.notices") == 500
+    expect release(rita, second, 4).status() == 200
+  })
+}
+
+// Returns a released run of rows 2 to 5, after which the carrier's prices have gone up to 0.01. Row
+// 3 takes two segments, and row 5 is an exception.
+fn released_before_a_price_rise(author: TestClient, reviewer: TestClient) -> Text {
+  rows: List<Text> = [
+    "+12025550102,UTC,,,$1",
+    "+12025550103,UTC,,,{"ł".repeat(70)}",
+    "+12025550104,UTC,,,$1",
+    "555,UTC,,,$1",
+  ]
+
+  run = reminders(author, "14:00", "20:00", rows)
+  expect release(reviewer, run).json_at("summary.quote")
+    == `{"notices":3,"segments":4,"cost":0.030000}`
+
+  var carrier = json.decode<Carrier>(example_carrier)
+  for edit set in carrier.character_sets { set.price_per_segment = 0.01 }
+  expect set_carrier(author, carrier) == 204
+  run
+}
+
+test "a sender closes a run once, with its own notices, at the quoted prices" with scenarios {
+  with_team((ann, rita, sam) => {
+    other = reminders(ann, "14:00", "20:00", rows_in("UTC", 1))
+    expect release(rita, other).status() == 200
+    run = released_before_a_price_rise(ann, rita)
+    (shown, record) = (rita.get(run).body, record_of(rita, run))
+
+    refusals = [
+      close(sam, run, [2, 2]),
+      close(sam, run, [5]),
+      report(sam, run, [notice_id(other, 2)]),
+    ]
+    expect refusals.all(it => it.status() == 400)
+    expect sam.post("{run}/close", `{}`).status() == 400
+    expect close(sam, run, [5]).body == close(sam, run, [6]).body
+    expect rita.get(run).body == shown
+
+    outcome = close(sam, run, [2]).body
+    expect outcome
+      == `{"sent":{"notices":1,"segments":1,"cost":0.007500},`
+        + `"unsent":{"notices":2,"segments":3,"cost":0.022500}}`
+    expect ann.get(run).json_at("outcome") == outcome
+    expect sam.get("/runs").text_at("runs.0.status") == "closed"
+
+    too_late = [
+      close(sam, run, [2]),
+      close(sam, run, [5]),
+      withdraw(ann, run),
+      sam.get("{run}/outbox"),
+    ]
+    expect too_late.all(it => conflict(it) == "closed")
+    expect_no_edits(ann, rita, run)
+    expect record_of(rita, run) == record
+  })
+}
+
+test "unsent notices give back their shares, and sent ones keep theirs" with scenarios {
+  with_team((ann, rita, sam) => {
+    first = reminders(ann, "12:59", "14:00", rows_in("UTC", 5_083))
+    expect release(rita, first).status() == 200
+    expect close(sam, first, rows_from(2, 51) + rows_from(85, 4_084)).status() == 200
+    expect tally(ann, reminders(ann, "12:59", "14:00", rows_in("UTC", 2_000, first_phone: 5_083)))
+      == ["33 12:59-13:00", "1000 13:00-14:00", "967 no_capacity_before_deadline"]
   })
 }

@@ -1,4 +1,4 @@
-// The routes by which a run is drafted, prepared, released and withdrawn.
+// The routes by which a run is drafted, prepared, released, withdrawn and closed.
 import error
 import json { Json }
 import tasks
@@ -7,6 +7,8 @@ import server/saved_state { Tx }
 import server/verbs { Verbs }
 import ./access { OpenRun }
 import ./carriers { Carrier }
+import ./outcomes { Outcome }
+import ./plans { Notice }
 import ./proposals { Proposal }
 import ./recipients
 import ./runs { Brief, Release, Run, Withdrawal }
@@ -16,6 +18,9 @@ import ./state { database, State }
 
 const large = http.Options { cpu: 60s, time_limit: 10m, memory: 1 << 30 }
 const max_planning_time = 1m
+
+// The ids of the largest run take under 5 MB, so this has room for any layout of them.
+const max_report_bytes = 16 << 20
 
 pub fn add_routes(edit router: http.Router<Text>) {
   router.read("GET /runs", list)
@@ -35,6 +40,10 @@ pub fn add_routes(edit router: http.Router<Text>) {
   router.with(http.Options { ..large, max_body: recipients.max_file_bytes }, group => {
     group.write("PUT /runs/:id/recipients", upload)
   })
+
+  router.with(http.Options { ..large, max_body: max_report_bytes }, group => {
+    group.write("POST /runs/:id/close", close)
+  })
 }
 
 data RunResponse is Json {
@@ -48,6 +57,7 @@ data RunResponse is Json {
   summary: Summary?,
   release: Release?,
   withdrawal: Withdrawal?,
+  outcome: Outcome?,
 }
 
 fn response(id: Str, run: Run) -> RunResponse {
@@ -63,6 +73,7 @@ fn response(id: Str, run: Run) -> RunResponse {
     summary: prepared?.summary,
     release: run.release(),
     withdrawal: run.withdrawal(),
+    outcome: run.outcome(),
   }
 }
 
@@ -244,6 +255,41 @@ fn withdraw(caller: SignedIn<Text>, request: Request, id: Str) -> Response {
     state.runs.put(id, run)
     http.json_of(200, response(id, run))
   })
+}
+
+data Report is Json { sent: List<Text> }
+
+// The reply is just the outcome, since the run would tell a sender about its exceptions.
+fn close(caller: SignedIn<Text>, request: Request, id: Str, body: http.Later<Report>) -> Response {
+  access.permit(database.state(), caller.id, :close_run)
+  report = request.compute(() => body.read())
+  database.write(
+    request,
+    caller,
+    (state, tx) => http.json_of(200, close_run(edit state, tx, id, report.sent)),
+  )
+}
+
+fn close_run(edit state: State, tx: Tx, id: Str, sent_ids: [Text]) -> Outcome {
+  open = access.open_run(state, tx.user_id, id, :close_run)
+  run = open.run
+  (prepared, released) = run.check_closable()
+  notices = stored_notices(state, open)
+  rows = outcomes.reported_rows(id, notices, sent_ids)
+  outcome = outcomes.settle(prepared.summary, notices, rows)
+  state.give_back(run, outcome.given_back)
+  state.runs.put(id, Run { ..run, stage: :closed(prepared, released, run.withdrawal(), outcome) })
+  outcome
+}
+
+fn stored_notices(state: State, open: OpenRun) -> List<Notice> {
+  var notices = List<Notice>(), number = 0
+  while state.notices.get((open.id, number)) is some(batch) {
+    notices.append(open.read(batch).items)
+    number += 1
+  }
+
+  notices
 }
 
 fn discard(caller: SignedIn<Text>, request: Request, id: Str) -> Response {

@@ -2,6 +2,7 @@
 import error
 import json { Json }
 import ./carriers { Carrier, CarrierName }
+import ./outcomes { Outcome }
 import ./plans { Plan }
 import ./summaries { Summary }
 import ./quiet { Minute, QuietHours, Span }
@@ -70,6 +71,7 @@ pub type Stage =
   | prepared(Prepared)
   | released(Prepared, Release)
   | withdrawn(Prepared, Release, Withdrawal)
+  | closed(Prepared, Release, Withdrawal?, Outcome)
 
 // The revision goes up whenever the brief, the recipients or the plan changes.
 pub data Run {
@@ -83,7 +85,10 @@ pub data Run {
 pub fn Run.prepared(self) -> Prepared? {
   match @stage {
     :draft => none
-    :prepared(prepared) | :released(prepared, _) | :withdrawn(prepared, _, _) => prepared
+    :prepared(prepared)
+      | :released(prepared, _)
+      | :withdrawn(prepared, _, _)
+      | :closed(prepared, _, _, _) => prepared
   }
 }
 
@@ -91,7 +96,7 @@ pub fn Run.prepared(self) -> Prepared? {
 pub fn Run.release(self) -> Release? {
   match @stage {
     :draft | :prepared(_) => none
-    :released(_, release) | :withdrawn(_, release, _) => release
+    :released(_, release) | :withdrawn(_, release, _) | :closed(_, release, _, _) => release
   }
 }
 
@@ -99,7 +104,12 @@ pub fn Run.withdrawal(self) -> Withdrawal? {
   match @stage {
     :draft | :prepared(_) | :released(_, _) => none
     :withdrawn(_, _, withdrawal) => withdrawal
+    :closed(_, _, withdrawal, _) => withdrawal
   }
+}
+
+pub fn Run.outcome(self) -> Outcome? {
+  if @stage is :closed(_, _, _, outcome) { outcome } else { none }
 }
 
 // Returns the run's plan if it may be released, and otherwise fails with 409. `revision` is the one
@@ -160,5 +170,11 @@ pub fn Run.check_sendable(self) -> (Prepared, Release) {
     :draft | :prepared(_) => fail error.conflict("the run isn't released", code: "not_released")
     :released(prepared, release) => (prepared, release)
     :withdrawn(_, _, _) => fail error.conflict("the run has been withdrawn", code: "withdrawn")
+    :closed(_, _, _, _) => fail error.conflict("the run has been closed", code: "closed")
   }
+}
+
+// Fails with 409 unless the run is released or withdrawn.
+pub fn Run.check_closable(self) -> (Prepared, Release) {
+  if @stage is :withdrawn(prepared, release, _) { (prepared, release) } else { @check_sendable() }
 }

@@ -12,7 +12,7 @@ pub fn share(per_hour: Capacity, minutes: Length) -> Int {
   per_hour * minutes / 60
 }
 
-// `within[m]` is the segments that released runs send in an hour, in windows of m minutes or less.
+// `within[m]` is the segments that are booked in an hour, in windows of m minutes or less.
 pub data Booking { within: [Int; 61] }
 
 pub Booking is store.Row {

@@ -99,7 +99,7 @@ pub fn State.carrier_of(self, run: Run) -> Carrier {
   @carriers.get(run.brief.carrier) else panic("a carrier is never removed")
 }
 
-// What released runs send through a carrier in the hour that begins at `hour`.
+// What was sent through a carrier, or still might be, in the hour that begins at `hour`.
 fn State.booked_in(self, carrier: Str, hour: Moment) -> Booking {
   @booked.get((carrier, hour)) else unbooked
 }
@@ -186,6 +186,22 @@ fn plus(earlier: Booking, sent: HourTotal) -> Booking {
   total
 }
 
+// Frees a part of what the run has booked.
+pub fn State.give_back(edit self, run: Run, hours: [HourTotal]) {
+  for unsent in hours {
+    @booked.put(
+      (run.brief.carrier, unsent.hour),
+      minus(@booked_in(run.brief.carrier, unsent.hour), unsent),
+    )
+  }
+}
+
+fn minus(earlier: Booking, unsent: HourTotal) -> Booking {
+  var total = unbooked
+  for minutes, taken in earlier.within { total.within[minutes] = taken - unsent.within(minutes) }
+  total
+}
+
 pub fn State.save_upload(edit self, id: Str, file: [u8]) {
   @remove_upload(id)
   for number, bytes in file.chunks(upload_bytes).list() {
@@ -269,7 +285,8 @@ pub spec fn State.stores_quoted_plan(self, id: Text) -> Bool {
   }
 }
 
-// An hour's booking is the segments that all the runs released to that carrier have in it.
+// An hour's booking is the segments that all the runs released to that carrier have in it, less
+// those that closed runs have given back.
 spec fn State.books_just_what_is_released(self) -> Bool {
   every carrier: Text {
     every hour: Moment {
@@ -296,6 +313,8 @@ spec fn released_in(run: Run, carrier: Text, hour: Moment, minutes: Length) -> I
     :draft | :prepared(_) => 0
     :released(prepared, _) | :withdrawn(prepared, _, _) =>
       summaries.load(prepared.summary.by_hour, hour, minutes)
+    :closed(prepared, _, _, outcome) => summaries.load(prepared.summary.by_hour, hour, minutes)
+      - summaries.load(outcome.given_back, hour, minutes)
   }
 }
 
@@ -342,14 +361,23 @@ pub State is saved_state.Stored {
     )
     tx.guard_rule("a release books the segments that it sends", is_booked)
 
+    is_settled = runs.all_changes(
+      before.runs,
+      (_, was, now) => not closes(was, now) or (now is some(run) and settles(before, after, run)),
+    )
+    tx.guard_rule("a closing adds up to the quote, and gives back what wasn't sent", is_settled)
+
+    closes_a_run = not runs.all_changes(before.runs, (_, was, now) => not closes(was, now))
     within_capacity = booked.all_changes(before.booked, ((name, hour), _, now) => {
-      now is some(grown)
+      earlier = before.booked_in(name, hour)
+      now is some(changed)
         and carriers.get(name) is some(carrier)
-        and grows_within_shares(before.booked_in(name, hour), grown, carrier)
+        and (grows_within_shares(earlier, changed, carrier)
+          or (closes_a_run and never_grows(earlier, changed)))
     })
 
     tx.guard_rule(
-      "an hour's bookings only grow, and never past a share of its capacity",
+      "bookings never grow past a share of the capacity, and only shrink when a run is closed",
       within_capacity,
     )
 
@@ -401,6 +429,9 @@ fn may_change(member: Str, duty: Duty?, was: Run?, now: Run?) -> Bool {
       :withdrawn(_, _, withdrawal) => (duty == :reviewer or earlier.author == member)
         and withdrawal.member == member
         and earlier.stage is :released(_, _)
+      :closed(_, _, withdrawal, _) => duty == :sender
+        and earlier.stage is :released(_, _) | :withdrawn(_, _, _)
+        and withdrawal == earlier.withdrawal()
       :draft | :prepared(_) =>
         earlier.author == member and run.author == member and run.revision == earlier.revision + 1
     }
@@ -419,6 +450,23 @@ fn books_its_hours(before: State, after: State, run: Run) -> Bool {
   prepared.summary.by_hour.all(
     sent => grows_by(before.booked_in(name, sent.hour), after.booked_in(name, sent.hour), sent)
   )
+}
+
+fn closes(was: Run?, now: Run?) -> Bool {
+  was?.stage is not some(:closed(_, _, _, _)) and now?.stage is some(:closed(_, _, _, _))
+}
+
+fn settles(before: State, after: State, run: Run) -> Bool {
+  :closed(prepared, _, _, outcome) = run.stage else return false
+  name = run.brief.carrier
+  outcome.adds_up_to(prepared.summary.quote)
+    and outcome.given_back.all(
+      it => grows_by(after.booked_in(name, it.hour), before.booked_in(name, it.hour), it)
+    )
+}
+
+fn never_grows(was: Booking, now: Booking) -> Bool {
+  every minutes in 0..=60 { now.within[minutes] <= was.within[minutes] }
 }
 
 fn grows_by(was: Booking, now: Booking, sent: HourTotal) -> Bool {

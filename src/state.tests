@@ -1,5 +1,6 @@
 // These tests break each rule in `State.rules` on purpose. The routes never do, so nothing else
 // would notice if a rule were weakened or removed.
+import ./outcomes { Outcome }
 import ./runs { Prepared, Release, Withdrawal }
 import ./samples
 import ./summaries { Summary, Total }
@@ -88,10 +89,9 @@ fn plan() -> Prepared {
     [],
     Template(samples.brief().template),
   )
-  by_hour: List<HourTotal> = [
-    HourTotal { hour: noon, total: Total { notices: 3, segments: 3, cost: 0.0225 } },
-  ]
-  Prepared { carrier: samples.carrier(), summary: Summary { ..nothing, by_hour } }
+  quote = Total { notices: 3, segments: 3, cost: 0.0225 }
+  by_hour: List<HourTotal> = [HourTotal { hour: noon, total: quote }]
+  Prepared { carrier: samples.carrier(), summary: Summary { ..nothing, quote, by_hour } }
 }
 
 fn prepared() -> Run { Run { ..draft(), stage: :prepared(plan()) } }
@@ -195,4 +195,51 @@ test "a released run is withdrawn once, as it stands, by its author or a reviewe
   expect not may_replace(run, member, withdrawn(member, repriced))
   expect not may_replace(run, member, withdrawn(member, reviewer: "bo"))
   expect not may_replace(run, member, Run { ..withdrawn(member), revision: 2 })
+}
+
+// One of the plan's three notices was sent.
+fn one_sent() -> Outcome {
+  unsent = Total { notices: 2, segments: 2, cost: 0.015 }
+  Outcome {
+    sent: Total { notices: 1, segments: 1, cost: 0.0075 },
+    unsent,
+    given_back: [HourTotal { hour: noon, total: unsent }],
+  }
+}
+
+fn closed(outcome: Outcome = one_sent(), withdrawal: Withdrawal? = none) -> Run {
+  release = Release { reviewer: "rita", at: noon }
+  Run { ..draft(), stage: :closed(plan(), release, withdrawal, outcome) }
+}
+
+fn may_close(was: Run, member: Str, now: Run, booked: Int = 1) -> Bool {
+  var before = with_run(was)
+  before.duties.put("sam", :sender)
+  before.booked.put(("acme", noon), booking_of(3))
+  is_allowed(before, member, state => {
+    state.runs.put("r", now)
+    state.booked.put(("acme", noon), booking_of(booked))
+  })
+}
+
+test "only a sender closes a run, once, and it keeps any withdrawal" {
+  run = each(released("rita"), withdrawn("ann"))
+  done = closed(withdrawal: run.withdrawal())
+  expect may_close(run, "sam", done)
+  expect not may_close(run, each("ann", "rita"), done)
+  expect not may_close(prepared(), "sam", done)
+  expect not may_close(withdrawn("ann"), "sam", closed())
+
+  corrected = Outcome { sent: one_sent().unsent, unsent: one_sent().sent, given_back: [] }
+  expect not may_close(closed(), "sam", closed(corrected), booked: 3)
+  expect not may_replace(closed(), "ann", withdrawn("ann"))
+}
+
+test "a closing adds up to the quote, and gives back what wasn't sent" {
+  expect not may_close(released("rita"), "sam", closed(), booked: each(0, 2, 3))
+
+  sent = one_sent().sent
+  wrong =
+    each(Total { ..sent, notices: 2 }, Total { ..sent, segments: 2 }, Total { ..sent, cost: 0 })
+  expect not may_close(released("rita"), "sam", closed(Outcome { ..one_sent(), sent: wrong }))
 }
