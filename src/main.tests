@@ -718,10 +718,10 @@ fn reminders(author: TestClient, from: Str, until: Str, rows: [Text]) -> Text {
   run
 }
 
-fn all_items<T: json.Json + Owned>(reader: TestClient, path: Str) -> List<T> {
+fn all_items<T: json.Json + Owned>(reader: TestClient, path: Str, filter: Str = "") -> List<T> {
   var items = List<T>(), from = "0"
   while from != "null" {
-    page = reader.get("{path}?limit=1000&from={from}")
+    page = reader.get("{path}?limit=1000&from={from}{filter}")
     items.append(json.decode<List<T>>(page.json_at("items")))
     from = page.json_at("next")
   }
@@ -1033,12 +1033,14 @@ test "a sender closes a run once, with its own notices, at the quoted prices" wi
     expect sam.post("{run}/close", `{}`).status() == 400
     expect close(sam, run, [5]).body == close(sam, run, [6]).body
     expect rita.get(run).body == shown
+    expect conflict(ann.get("{run}/notices?sent=false")) == "not_closed"
 
     outcome = close(sam, run, [2]).body
     expect outcome
       == `{"sent":{"notices":1,"segments":1,"cost":0.007500},`
         + `"unsent":{"notices":2,"segments":3,"cost":0.022500}}`
     expect ann.get(run).json_at("outcome") == outcome
+    expect rows_by_report(ann, run, true) == [2] and rows_by_report(ann, run, false) == [3, 4]
     expect sam.get("/runs").text_at("runs.0.status") == "closed"
 
     too_late = [
@@ -1060,5 +1062,24 @@ test "unsent notices give back their shares, and sent ones keep theirs" with sce
     expect close(sam, first, rows_from(2, 51) + rows_from(85, 4_084)).status() == 200
     expect tally(ann, reminders(ann, "12:59", "14:00", rows_in("UTC", 2_000, first_phone: 5_083)))
       == ["33 12:59-13:00", "1000 13:00-14:00", "967 no_capacity_before_deadline"]
+  })
+}
+
+fn rows_by_report(reader: TestClient, run: Str, sent: Bool) -> List<Int> {
+  all_items<Timed>(reader, "{run}/notices", "&sent={sent}").map(it => Int(it.row))
+}
+
+test "pages list a closed run's sent or unsent notices" with scenarios {
+  with_team((ann, rita, sam) => {
+    expect conflict(ann.get("{draft(ann)}/notices?sent=true")) == "not_closed"
+    (run, rows) = (reminders(ann, "14:00", "15:00", rows_in("UTC", 1_800)), rows_from(2, 1_801))
+    expect release(rita, run).status() == 200 and withdraw(rita, run).status() == 200
+    expect conflict(rita.get("{run}/notices?sent=true")) == "not_closed"
+
+    sent = rows.filter(row => row % 3 != 0)
+    expect close(sam, run, sent.reversed()).status() == 200
+    expect rows_by_report(rita, run, true) == sent
+    expect rows_by_report(rita, run, false) == rows.filter(row => row % 3 == 0)
+    expect sam.get("{run}/notices?sent=true").status() == 403
   })
 }

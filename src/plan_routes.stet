@@ -92,7 +92,7 @@ fn notice_response(run_id: Str, notice: Notice) -> NoticeResponse {
   }
 }
 
-data WantedNotices is http.Query { from: Size = 0, limit: PageSize = 100 }
+data WantedNotices is http.Query { from: Size = 0, limit: PageSize = 100, sent: Bool? }
 
 fn list_notices(
   caller: SignedIn<Text>,
@@ -102,13 +102,16 @@ fn list_notices(
 ) -> Page<NoticeResponse> {
   database.read(request, state => {
     open = access.open_run(state, caller.id, id, :inspect_run)
-    page(
-      open,
-      state.notices,
-      wanted.from,
-      wanted.limit,
-      notice => some(notice_response(id, notice)),
-    )
+    var sent_rows = Set<Size>()
+    if wanted.sent is not none {
+      _ = open.run.check_closed()
+      sent_rows = state.sent_by(id)
+    }
+
+    page(open, state.notices, wanted.from, wanted.limit, notice => {
+      is_wanted = wanted.sent is none or wanted.sent == sent_rows.has(notice.row)
+      if is_wanted { some(notice_response(id, notice)) } else { none }
+    })
   })
 }
 

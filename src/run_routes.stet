@@ -14,7 +14,7 @@ import ./recipients
 import ./runs { Brief, Release, Run, Withdrawal }
 import ./shares { Room }
 import ./summaries { Summary }
-import ./state { database, State }
+import ./state { database, Sent, State }
 
 const large = http.Options { cpu: 60s, time_limit: 10m, memory: 1 << 30 }
 const max_planning_time = 1m
@@ -278,6 +278,7 @@ fn close_run(edit state: State, tx: Tx, id: Str, sent_ids: [Text]) -> Outcome {
   rows = outcomes.reported_rows(id, notices, sent_ids)
   outcome = outcomes.settle(prepared.summary, notices, rows)
   state.give_back(run, outcome.given_back)
+  state.reports.insert(id, Sent { rows })
   state.runs.put(id, Run { ..run, stage: :closed(prepared, released, run.withdrawal(), outcome) })
   outcome
 }

@@ -178,3 +178,7 @@ pub fn Run.check_sendable(self) -> (Prepared, Release) {
 pub fn Run.check_closable(self) -> (Prepared, Release) {
   if @stage is :withdrawn(prepared, release, _) { (prepared, release) } else { @check_sendable() }
 }
+
+pub fn Run.check_closed(self) -> Outcome {
+  @outcome() else fail error.conflict("the run isn't closed", code: "not_closed")
+}

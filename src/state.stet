@@ -21,6 +21,9 @@ pub const admin_role = 1
 pub data Upload { bytes: List<u8> }
 const upload_bytes = 256 << 10
 
+// The rows whose notices were reported sent when a run was closed.
+pub data Sent { rows: Set<Size> }
+
 // A run's long list is stored in batches, by the run's id and the batch's number. All but the last
 // are full, so changing `batch_size` would misplace the pages of runs that are already saved.
 pub const batch_size = 500
@@ -89,6 +92,7 @@ pub type State {
   pub uploads: store.Table<(Text, Int), Private<Upload>, store.OnDisk> = store.Table(),
   pub notices: Batches<Notice> = store.Table(),
   pub exceptions: Batches<Exception> = store.Table(),
+  pub reports: store.Table<Text, Sent, store.OnDisk> = store.Table(),  // by run
 }
 
 pub State is store.Tables
@@ -261,6 +265,10 @@ pub fn State.remove_plan(edit self, id: Str) {
   _ = @exceptions.remove_range(:under(id))
 }
 
+pub fn State.sent_by(self, id: Str) -> Set<Size> {
+  @reports.get(id)?.rows else panic("a closed run has a report")
+}
+
 spec fn State.is_valid(self) -> Bool {
   @has_sound_runs()
     and @books_just_what_is_released()
@@ -323,7 +331,7 @@ pub State is saved_state.Stored {
 
   fn rules(before: State, after: State, edit tx: Tx) {
     // A new table won't compile until it's listed here.
-    State { duties, carriers, booked, runs, uploads, notices, exceptions } = after
+    State { duties, carriers, booked, runs, uploads, notices, exceptions, reports } = after
     duty = before.duties.get(tx.user_id)
 
     given_once =
@@ -396,6 +404,12 @@ pub State is saved_state.Stored {
     kept_in_a_revision =
       tx.keeps_rule("a run's details only change with its revision", in_a_revision)
     proved require kept_in_a_revision
+
+    with_a_closing = reports.all_changes(
+      before.reports,
+      (id, was, _) => was is none and closes(before.runs.get(id), runs.get(id)),
+    ) and runs.all_changes(before.runs, (id, was, now) => not closes(was, now) or reports.has(id))
+    tx.guard_rule("a report is saved as its run is closed, and never changes", with_a_closing)
 
     // These proofs also need what earlier changes have kept true of the rows.
     if not tx.skips_proof {

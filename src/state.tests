@@ -212,13 +212,16 @@ fn closed(outcome: Outcome = one_sent(), withdrawal: Withdrawal? = none) -> Run 
   Run { ..draft(), stage: :closed(plan(), release, withdrawal, outcome) }
 }
 
-fn may_close(was: Run, member: Str, now: Run, booked: Int = 1) -> Bool {
+fn report_row(edit state: State, row: Size) { state.reports.put("r", Sent { rows: Set.of([row]) }) }
+
+fn may_close(was: Run, member: Str, now: Run, booked: Int = 1, has_report: Bool = true) -> Bool {
   var before = with_run(was)
   before.duties.put("sam", :sender)
   before.booked.put(("acme", noon), booking_of(3))
   is_allowed(before, member, state => {
     state.runs.put("r", now)
     state.booked.put(("acme", noon), booking_of(booked))
+    if has_report { report_row(edit state, 2) }
   })
 }
 
@@ -231,7 +234,7 @@ test "only a sender closes a run, once, and it keeps any withdrawal" {
   expect not may_close(withdrawn("ann"), "sam", closed())
 
   corrected = Outcome { sent: one_sent().unsent, unsent: one_sent().sent, given_back: [] }
-  expect not may_close(closed(), "sam", closed(corrected), booked: 3)
+  expect not may_close(closed(), "sam", closed(corrected), booked: 3, has_report: false)
   expect not may_replace(closed(), "ann", withdrawn("ann"))
 }
 
@@ -242,4 +245,14 @@ test "a closing adds up to the quote, and gives back what wasn't sent" {
   wrong =
     each(Total { ..sent, notices: 2 }, Total { ..sent, segments: 2 }, Total { ..sent, cost: 0 })
   expect not may_close(released("rita"), "sam", closed(Outcome { ..one_sent(), sent: wrong }))
+}
+
+test "a report is saved as its run is closed, and never changes" {
+  expect not may_close(released("rita"), "sam", closed(), has_report: false)
+  expect not is_allowed(with_run(released("rita")), "sam", state => report_row(edit state, 2))
+
+  var before = with_run(closed())
+  report_row(edit before, 2)
+  expect not is_allowed(before, "sam", state => report_row(edit state, 3))
+  expect not is_allowed(before, "sam", state => state.reports.remove("r"))
 }
