@@ -14,7 +14,7 @@ fn proposal() -> Proposal {
 
   amounts: List<Text> = ["$2", "ł".repeat(70), "$4", "$5", ""]
   file = "phone,time_zone,amount\n" + amounts.map(it => "+12025550101,UTC,{it}\n").join("")
-  Proposal(brief, file, samples.carrier(), samples.room([6, 6]))
+  Proposal(brief, file, Set(), samples.carrier(), samples.room([6, 6]))
 }
 
 test "a report may name any of the notices, in any order" {

@@ -60,19 +60,33 @@ proof fn suits_each_row(
 }
 
 // `room` has the segments that the carrier can still take in each hour of the brief's period.
-pub fn Proposal.new(brief: Brief, file: Str, carrier: Carrier, room: [Room]) -> Proposal {
+// `sent` has the rows of the file that earlier runs have sent.
+pub fn Proposal.new(
+  brief: Brief,
+  file: Str,
+  sent: Set<Size>,
+  carrier: Carrier,
+  room: [Room],
+) -> Proposal {
   claim if succeeds {
     recipients.are_rows_of(result.roster.rows, file)
-      and result.roster.accounts_for_its_rows(result.fitter.template.fields)
+      and result.roster.accounts_for_its_rows(result.fitter.template.fields, sent)
       and result.roster.joins_each_phones_rows(brief.quiet_hours)
       and identical(result.fitter.template, Template(brief.template))
       and result.fitter.carrier == carrier
       and result.prepared.carrier == carrier
   }
 
-  // Each row of the file has one notice or one exception, and never both.
+  // Each row of the file has one notice or one exception, or neither if it has been sent.
   claim if succeeds {
-    every row in result.roster.rows { result.plan.count_row(row.number) == 1 }
+    every row in result.roster.rows {
+      result.plan.count_row(row.number) == if sent.has(row.number) { 0 } else { 1 }
+    }
+  }
+
+  // Nobody is sent a row's notice again.
+  claim if succeeds {
+    every notice in result.plan.notices { not sent.has(notice.row) }
   }
 
   // Nobody is sent another's details, or is woken.
@@ -118,7 +132,7 @@ pub fn Proposal.new(brief: Brief, file: Str, carrier: Carrier, room: [Room]) -> 
   }
 
   template = Template(brief.template)
-  roster = recipients.read(file, template.fields, brief.quiet_hours)
+  roster = recipients.read(file, template.fields, brief.quiet_hours, sent)
   fitter = Fitter(template, carrier)
   period = brief.period()
   plan = plans.make(roster, fitter, period, room)

@@ -16,6 +16,8 @@ type Amount = ordinary | blank | unsendable
 // A row of the file. Its own quiet hours can't be read if the two times are equal.
 data Account { phone: Phone, place: Place, own: (MinuteOfDay, MinuteOfDay)?, amount: Amount }
 type Accounts = List<Account> where it.size <= 10
+type RowNumber = Int where 2 <= it <= 11
+type SentRows = List<RowNumber> where it.size <= 4
 
 fn clock(minute: Int) -> Text { "{(minute / 60).zero_pad(2)}:{(minute % 60).zero_pad(2)}" }
 
@@ -41,6 +43,7 @@ fn Account.makes_quiet(self, utc_minute: Int) -> Bool {
 
 test "a notice gets the first window in which none of its phone's rows is quiet" (
   accounts: Accounts,
+  sent_rows: SentRows,
 ) {
   midnight = at("2027-03-01T00:00:00Z")
   brief = Brief {
@@ -51,7 +54,9 @@ test "a notice gets the first window in which none of its phone's rows is quiet"
   }
 
   file = "phone,time_zone,quiet_from,quiet_until,amount\n" + accounts.map(it => it.line()).join("")
-  plan = Proposal(brief, file, samples.carrier(), samples.room(List.filled(24, Size(600)))).plan
+  sent = Set.of(sent_rows.map(row => Size(row)))
+  plan =
+    Proposal(brief, file, sent, samples.carrier(), samples.room(List.filled(24, Size(600)))).plan
   for position, account in accounts {
     same_phone = accounts.filter(it => it.phone == account.phone)
     is_open = List.filled_by(1440, minute => not same_phone.any(it => it.makes_quiet(minute)))
@@ -61,7 +66,9 @@ test "a notice gets the first window in which none of its phone's rows is quiet"
       or account.place.offset is none
       or (account.own is some(own) and own.0 == own.1)
       or accounts[..position].has(account)
-    if is_faulty {
+    if sent.has(position + 2) {
+      expect window is none and reason is none
+    } else if is_faulty {
       expect reason?.misses_deadline == false
     } else if is_open.find(true) is some(from) {
       var until = from + 1

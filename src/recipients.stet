@@ -16,7 +16,7 @@ pub data Recipient { row: Size, phone: Text, values: List<Text> }
 // `number` is the one that a spreadsheet shows beside the row.
 pub data Row { number: Size, headings: List<Text>, cells: List<Text> }
 
-// Each row of the file is either a recipient or an exception.
+// Each row of the file is either a recipient or an exception, unless it has been sent already.
 pub data Roster {
   recipients: List<Recipient> = [],
   exceptions: List<Exception> = [],
@@ -78,8 +78,11 @@ proof fn lines_differ(a: Row, b: Row) {
 }
 
 // Each row appears once, as the recipient that it describes or as an exception with a true reason.
-pub spec fn Roster.accounts_for_its_rows(self, fields: [Text]) -> Bool {
-  every row in @rows { @count_row(row.number) == 1 }
+// One that has been sent doesn't appear.
+pub spec fn Roster.accounts_for_its_rows(self, fields: [Text], sent: Set<Size>) -> Bool {
+  every row in @rows {
+    @count_row(row.number) == if sent.has(row.number) { 0 } else { 1 }
+  }
     and every recipient in @recipients {
       any row in @rows { recipient.is_from(row, fields) }
     }
@@ -124,10 +127,11 @@ pub fn count(file: Str) -> Size {
 }
 
 // The run's quiet hours apply to every row, and a row's own are added to them. A phone is quiet
-// when any of its rows is, even one that's an exception.
-pub fn read(file: Str, fields: [Text], quiet_hours: QuietHours) -> Roster {
+// when any of its rows is, even one that's an exception. The rows in `sent` are left out, but still
+// count for quiet hours and for duplicates.
+pub fn read(file: Str, fields: [Text], quiet_hours: QuietHours, sent: Set<Size> = Set()) -> Roster {
   claim if succeeds { are_rows_of(result.rows, file) }
-  claim if succeeds { result.accounts_for_its_rows(fields) }
+  claim if succeeds { result.accounts_for_its_rows(fields, sent) }
   claim if succeeds { result.joins_each_phones_rows(quiet_hours) }
 
   var reader = open(file), roster = Roster {}, seen = Set<Text>()
@@ -149,7 +153,7 @@ pub fn read(file: Str, fields: [Text], quiet_hours: QuietHours) -> Roster {
 
     invariant every it in roster.rows { it.cells.size > 0 }
     invariant every number: Int { number <= reader.row_number or roster.count_row(number) == 0 }
-    invariant roster.accounts_for_its_rows(fields)
+    invariant roster.accounts_for_its_rows(fields, sent)
     invariant every text in seen {
       any it in roster.rows { it.line() == text.bytes }
     }
@@ -195,10 +199,10 @@ pub fn read(file: Str, fields: [Text], quiet_hours: QuietHours) -> Roster {
       seen.add(line)
       recipient = Recipient { row, phone, values }
       prove recipient.is_from(current, fields)
-      roster.recipients.push(recipient)
+      if not sent.has(row) { roster.recipients.push(recipient) }
     } catch Reason(reason) {
       prove current.has_fault(reason, fields, roster.rows)
-      roster.exceptions.push(Exception { row, phone, reason })
+      if not sent.has(row) { roster.exceptions.push(Exception { row, phone, reason }) }
     }
   }
 

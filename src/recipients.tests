@@ -163,3 +163,13 @@ test "a row's number counts blank lines, and not the line breaks inside a cell" 
 
   expect read(file, [], hours("21:00", "08:00")).recipients.map(it => Int(it.row)) == numbers
 }
+
+test "a phone whose rows were all sent doesn't count toward the 1,000 combinations" {
+  rows = List.filled_by(1_001, at => {
+    "+1555{at.zero_pad(7)},UTC,23:59,{(at / 60).zero_pad(2)}:{(at % 60).zero_pad(2)}\n"
+  })
+
+  file = "phone,time_zone,quiet_from,quiet_until\n" + rows.join("")
+  expect read(file, [], hours("21:00", "08:00")) fails error.Error { status: 400, .. }
+  expect read(file, [], hours("21:00", "08:00"), Set.of([Size(2)])).recipients.size == 1_000
+}

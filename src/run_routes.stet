@@ -192,7 +192,7 @@ fn propose(
   room: [Room],
 ) -> Frozen<Proposal> {
   tasks.limit_waits(max_planning_time, () => {
-    request.compute(() => Frozen.of(Proposal(brief, file, carrier, room))) catch e {
+    request.compute(() => Frozen.of(Proposal(brief, file, Set(), carrier, room))) catch e {
       if tasks.cancel_reason() is not some(:timed_out) { fail e }
       fail error.conflict(
         "preparing took over {max_planning_time}, so split the run, or try when the server is less busy",
