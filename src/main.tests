@@ -596,6 +596,7 @@ fn set_up_author(name: Str) -> Customer {
       (rita, "PUT /*"),
       (rita, "POST /runs/:id/prepare"),
       (rita, "POST /runs/:id/close"),
+      (rita, "POST /runs/:id/follow-up"),
     ],
     leavers: [(spare, spare.new_request("POST", "/logout", ""))],
   }
@@ -655,6 +656,7 @@ test "a release tells the sending system nothing about those who were left out" 
 fn try_to_change(outsider: TestClient, run: Str) {
   _ = outsider.put(run, json.encode(samples.brief()))
   _ = withdraw(outsider, run)
+  _ = follow_up(outsider, run)
   for row in [4, 2] { _ = close(outsider, run, [row]) }
 }
 
@@ -1081,5 +1083,119 @@ test "pages list a closed run's sent or unsent notices" with scenarios {
     expect rows_by_report(rita, run, true) == sent
     expect rows_by_report(rita, run, false) == rows.filter(row => row % 3 == 0)
     expect sam.get("{run}/notices?sent=true").status() == 403
+  })
+}
+
+fn follow_up(
+  author: TestClient,
+  run: Str,
+  from: Str = "15:00",
+  until: Str = "20:00",
+  day: Int = 1,
+) -> Reply {
+  times = json.object()
+    .put("starts_at", "2035-03-0{day}T{from}:00Z")
+    .put("deadline", "2035-03-0{day}T{until}:00Z")
+  author.post("{run}/follow-up", times.finish())
+}
+
+// Returns the path of the run that a reply has created.
+fn created(reply: Reply) -> Text {
+  expect reply.status() == 201
+  "/runs/" + reply.text_at("id")
+}
+
+test "a closed run's unsent rows are followed up, once, at today's prices" with scenarios {
+  with_team((ann, rita, sam) => {
+    first = released_before_a_price_rise(ann, rita)
+    expect close(sam, first, [2]).status() == 200
+    expect follow_up(ann, first, "15:00", "15:00").status() == 400
+
+    drafted = follow_up(ann, first)
+    unwanted = created(drafted)
+    expect drafted.text_at("status") == "draft" and drafted.int_at("recipients") == 3
+    expect "/runs/" + drafted.text_at("follows") == first
+    expect "/runs/" + ann.get(first).text_at("followed_by") == unwanted
+    expect drafted.json_at("brief") == ann.get(first).json_at("brief").replace("T14:", "T15:")
+    expect conflict(ann.put("{unwanted}/recipients", londoners(1), :text)) == "is_follow_up"
+    expect conflict(follow_up(ann, first)) == "followed_up"
+    expect rita.delete(unwanted).status() == 204 and not ann.get(first).contains("followed_by")
+
+    second = created(follow_up(ann, first))
+    expect prepare(ann, second).json_at("summary.quote.cost") == "0.030000"
+    expect rows_listed(ann, second) == ([3, 4], [5])
+    expect outcomes(ann, second) == ["15:00-16:00", "15:00-16:00", "invalid_phone"]
+    expect release(rita, second, 2).status() == 200
+    expect outbox(sam, second).map(it => it.id) == [notice_id(second, 3), notice_id(second, 4)]
+    expect report(sam, second, [notice_id(first, 4)]).status() == 400
+    expect close(sam, second, [4]).status() == 200
+
+    third = created(follow_up(ann, second))
+    expect prepare(ann, third).int_at("recipients") == 2 and rows_listed(ann, third) == ([3], [5])
+    expect conflict(follow_up(ann, first)) == "followed_up"
+    expect rows_by_report(ann, first, false) == [3, 4] and rows_by_report(ann, second, true) == [4]
+  })
+}
+
+// Returns the rows of the run's notices, and those of its exceptions.
+fn rows_listed(reader: TestClient, run: Str) -> (List<Int>, List<Int>) {
+  (
+    all_items<Timed>(reader, "{run}/notices").map(it => Int(it.row)),
+    all_items<Exception>(reader, "{run}/exceptions").map(it => Int(it.row)),
+  )
+}
+
+test "sent rows still count for a follow-up's quiet hours and duplicates" with scenarios {
+  with_team((ann, rita, sam) => {
+    rows: List<Text> = [
+      "+12025550101,America/New_York,08:00,12:00,$1",
+      "+12025550101,America/New_York,,,$2",
+      "+12025550102,America/New_York,,,$1",
+      "+12025550102,America/New_York,,,$1",
+    ]
+
+    first = reminders(ann, "14:00", "20:00", rows)
+    expect release(rita, first).status() == 200 and close(sam, first, [2, 4]).status() == 200
+    second = created(follow_up(ann, first, "14:00", day: 2))
+    expect prepare(ann, second).text_at("summary.first_send_at") == "2035-03-02T17:00:00.000Z"
+    expect rows_listed(ann, second) == ([3], [5])
+    expect outcomes(ann, second) == ["17:00-18:00", "duplicate_row"]
+  })
+}
+
+test "a follow-up's new brief can reach a row that was an exception" with scenarios {
+  with_team((ann, rita, sam) => {
+    first = reminders(ann, "14:00", "20:00", ["+12025550101,UTC,,,$1", "+12025550102,UTC,,,"])
+    expect release(rita, first).status() == 200 and close(sam, first, [2]).status() == 200
+    second = created(follow_up(ann, first))
+    brief = Brief { ..samples.brief(), template: [Part { text: "Please call us." }] }
+    expect ann.put(second, json.encode(brief)).status() == 200
+    expect prepare(ann, second).status() == 200 and release(rita, second).status() == 200
+    expect outbox(sam, second).map(it => "{it.phone} {it.segments[0]}")
+      == ["+12025550102 Please call us."]
+
+    expect withdraw(ann, second).status() == 200 and close(sam, second, [3]).status() == 200
+    expect conflict(follow_up(ann, second)) == "nothing_left"
+  })
+}
+
+test "withdrawing, closing and following up each need their duty and their stage" with scenarios {
+  with_team((ann, rita, sam) => {
+    (bo, run) = (hire("bo", "author"), reminders(ann, "14:00", "20:00", rows_in("UTC", 2)))
+    expect conflict(withdraw(rita, run)) == "not_released" and close(sam, run, []).status() == 404
+    expect release(rita, run).status() == 200
+
+    forbidden = [
+      withdraw(sam, run),
+      close(ann, run, []),
+      close(rita, run, []),
+      follow_up(rita, run),
+      follow_up(sam, run),
+    ]
+    expect forbidden.all(it => it.status() == 403)
+    expect withdraw(bo, run).status() == 404 and follow_up(bo, run).status() == 404
+    expect conflict(follow_up(ann, run)) == "not_closed"
+    expect withdraw(ann, run).status() == 200
+    expect conflict(follow_up(ann, run)) == "not_closed"
   })
 }

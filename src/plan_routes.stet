@@ -105,7 +105,7 @@ fn list_notices(
     var sent_rows = Set<Size>()
     if wanted.sent is not none {
       _ = open.run.check_closed()
-      sent_rows = state.sent_by(id)
+      sent_rows = state.sent_by(id, open.run)
     }
 
     page(open, state.notices, wanted.from, wanted.limit, notice => {

@@ -1,4 +1,4 @@
-// The routes by which a run is drafted, prepared, released, withdrawn and closed.
+// The routes by which a run is drafted, prepared, released, withdrawn, closed and followed up.
 import error
 import json { Json }
 import tasks
@@ -27,6 +27,7 @@ pub fn add_routes(edit router: http.Router<Text>) {
   router.read("GET /runs/:id", show)
   router.write("POST /runs/:id/release", release)
   router.write("POST /runs/:id/withdraw", withdraw)
+  router.write("POST /runs/:id/follow-up", follow_up)
   router.with(large, group => {
     // allow(mass-assignment): the author supplies all of a brief
     group.write("POST /runs", create)
@@ -58,6 +59,8 @@ data RunResponse is Json {
   release: Release?,
   withdrawal: Withdrawal?,
   outcome: Outcome?,
+  follows: Text?,
+  followed_by: Text?,
 }
 
 fn response(id: Str, run: Run) -> RunResponse {
@@ -74,6 +77,8 @@ fn response(id: Str, run: Run) -> RunResponse {
     release: run.release(),
     withdrawal: run.withdrawal(),
     outcome: run.outcome(),
+    follows: run.origin?.follows,
+    followed_by: run.followed_by,
   }
 }
 
@@ -119,7 +124,7 @@ fn check_brief(caller: SignedIn<Text>, request: Request, brief: Brief) {
 }
 
 // Makes the run's next revision, which is a draft with no plan unless `change` says otherwise.
-fn revise(edit state: State, tx: Tx, id: Str, change: fn(edit Run)) -> Response {
+fn revise(edit state: State, tx: Tx, id: Str, change: fn(edit Run) fails error.Error) -> Response {
   var run = access.open_run(state, tx.user_id, id, :write_run).run
   run.check_unreleased()
   run.revision += 1
@@ -142,7 +147,11 @@ fn upload(caller: SignedIn<Text>, request: Request, id: Str, body: http.Body) ->
   file = body.bytes.utf8() else fail error.bad_request("the file has to be in UTF-8")
   count = request.compute(() => recipients.count(file))
   database.write(request, caller, (state, tx) => {
-    reply = revise(edit state, tx, id, run => run.recipients = count)
+    reply = revise(edit state, tx, id, run => {
+      run.check_has_own_file()
+      run.recipients = count
+    })
+
     state.save_upload(id, file)
     reply
   })
@@ -156,7 +165,7 @@ fn uploaded_file(state: State, open: OpenRun) -> Text {
 
 // The plan is worked out before the change begins, so that other writers don't wait for it.
 fn prepare(caller: SignedIn<Text>, request: Request, id: Str) -> Response {
-  (run, file, carrier, room) = database.read(request, state => {
+  (run, file, sent, carrier, room) = database.read(request, state => {
     open = access.open_run(state, caller.id, id, :write_run)
     open.run.check_unreleased()
     if open.run.recipients == 0 {
@@ -164,7 +173,14 @@ fn prepare(caller: SignedIn<Text>, request: Request, id: Str) -> Response {
     }
 
     room = state.room_by_hour(open.run, open.run.brief.period())
-    (open.run, uploaded_file(state, open), state.carrier_of(open.run), room)
+    first = access.open_run(state, caller.id, open.run.first(id), :write_run)
+    (
+      open.run,
+      uploaded_file(state, first),
+      state.sent_from_file_of(first.id),
+      state.carrier_of(open.run),
+      room,
+    )
   })
 
   brief = run.brief
@@ -172,7 +188,7 @@ fn prepare(caller: SignedIn<Text>, request: Request, id: Str) -> Response {
     fail error.conflict("the run's start has passed, so give it a later one", code: "start_passed")
   }
 
-  proposal = propose(request, brief, file, carrier, room)
+  proposal = propose(request, brief, file, sent, carrier, room)
   database.write(request, caller, (state, tx) => {
     if state.runs.get(id)?.revision != run.revision {
       fail error.conflict("the run changed while it was being prepared", code: "run_changed")
@@ -188,11 +204,12 @@ fn propose(
   request: Request,
   brief: Brief,
   file: Str,
+  sent: Set<Size>,
   carrier: Carrier,
   room: [Room],
 ) -> Frozen<Proposal> {
   tasks.limit_waits(max_planning_time, () => {
-    request.compute(() => Frozen.of(Proposal(brief, file, Set(), carrier, room))) catch e {
+    request.compute(() => Frozen.of(Proposal(brief, file, sent, carrier, room))) catch e {
       if tasks.cancel_reason() is not some(:timed_out) { fail e }
       fail error.conflict(
         "preparing took over {max_planning_time}, so split the run, or try when the server is less busy",
@@ -278,7 +295,7 @@ fn close_run(edit state: State, tx: Tx, id: Str, sent_ids: [Text]) -> Outcome {
   rows = outcomes.reported_rows(id, notices, sent_ids)
   outcome = outcomes.settle(prepared.summary, notices, rows)
   state.give_back(run, outcome.given_back)
-  state.reports.insert(id, Sent { rows })
+  state.reports.insert((run.first(id), id), Sent { rows })
   state.runs.put(id, Run { ..run, stage: :closed(prepared, released, run.withdrawal(), outcome) })
   outcome
 }
@@ -293,9 +310,28 @@ fn stored_notices(state: State, open: OpenRun) -> List<Notice> {
   notices
 }
 
+data Times is Json { starts_at: Moment, deadline: Moment }
+
+fn follow_up(caller: SignedIn<Text>, request: Request, id: Str, times: Times) -> Response {
+  database.write(request, caller, (state, tx) => {
+    closed = access.open_run(state, tx.user_id, id, :write_run).run
+    (next_id, next) = (tx.new_id(), closed.follow_up(id, times.starts_at, times.deadline))
+    _ = next.brief.period()  // The rest of the brief was checked when it was written.
+    state.runs.insert(next_id, next)
+    state.runs.put(id, Run { ..closed, followed_by: next_id })
+    Created(response(next_id, next)).respond()
+  })
+}
+
 fn discard(caller: SignedIn<Text>, request: Request, id: Str) -> Response {
   database.write(request, caller, (state, tx) => {
-    access.open_run(state, tx.user_id, id, :discard_run).run.check_unreleased()
+    run = access.open_run(state, tx.user_id, id, :discard_run).run
+    run.check_unreleased()
+    if run.origin is some(origin) {
+      closed = state.runs.get(origin.follows) else panic("a closed run is never removed")
+      state.runs.put(origin.follows, Run { ..closed, followed_by: none })
+    }
+
     state.remove_plan(id)
     state.remove_upload(id)
     state.runs.remove(id)

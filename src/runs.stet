@@ -73,6 +73,10 @@ pub type Stage =
   | withdrawn(Prepared, Release, Withdrawal)
   | closed(Prepared, Release, Withdrawal?, Outcome)
 
+// A follow-up has no file of its own. It has what's left of the `first` run's, after the one that
+// it `follows` was closed.
+pub data Origin { first: Text, follows: Text }
+
 // The revision goes up whenever the brief, the recipients or the plan changes.
 pub data Run {
   author: Text,
@@ -80,6 +84,13 @@ pub data Run {
   recipients: Size = 0,
   revision: Int = 1,
   stage: Stage = :draft,
+  origin: Origin? = none,
+  followed_by: Text? = none,
+}
+
+// Given this run's id, returns that of the run that its file was uploaded to.
+pub fn Run.first(self, id: Str) -> Text {
+  if @origin is some(origin) { origin.first } else { id }
 }
 
 pub fn Run.prepared(self) -> Prepared? {
@@ -181,4 +192,31 @@ pub fn Run.check_closable(self) -> (Prepared, Release) {
 
 pub fn Run.check_closed(self) -> Outcome {
   @outcome() else fail error.conflict("the run isn't closed", code: "not_closed")
+}
+
+// Returns a draft for the rows that this run didn't send, or fails with 409.
+pub fn Run.follow_up(self, id: Str, starts_at: Moment, deadline: Moment) -> Run {
+  outcome = @check_closed()
+  if @followed_by is not none {
+    fail error.conflict("the run already has a follow-up", code: "followed_up")
+  }
+
+  recipients = @recipients - outcome.sent.notices
+  if recipients == 0 {
+    fail error.conflict("all of its rows were sent", code: "nothing_left")
+  }
+
+  Run {
+    author: @author,
+    brief: Brief { ..@brief, starts_at, deadline },
+    recipients,
+    origin: Origin { first: @first(id), follows: id },
+    followed_by: none,
+  }
+}
+
+pub fn Run.check_has_own_file(self) {
+  if @origin is not none {
+    fail error.conflict("a follow-up's recipients can't be replaced", code: "is_follow_up")
+  }
 }

@@ -21,7 +21,8 @@ pub const admin_role = 1
 pub data Upload { bytes: List<u8> }
 const upload_bytes = 256 << 10
 
-// The rows whose notices were reported sent when a run was closed.
+// The rows whose notices were reported sent when a run was closed. They're stored under the id of
+// the file's first run, and then the run's own.
 pub data Sent { rows: Set<Size> }
 
 // A run's long list is stored in batches, by the run's id and the batch's number. All but the last
@@ -92,7 +93,7 @@ pub type State {
   pub uploads: store.Table<(Text, Int), Private<Upload>, store.OnDisk> = store.Table(),
   pub notices: Batches<Notice> = store.Table(),
   pub exceptions: Batches<Exception> = store.Table(),
-  pub reports: store.Table<Text, Sent, store.OnDisk> = store.Table(),  // by run
+  pub reports: store.Table<(Text, Text), Sent, store.OnDisk> = store.Table(),
 }
 
 pub State is store.Tables
@@ -265,8 +266,15 @@ pub fn State.remove_plan(edit self, id: Str) {
   _ = @exceptions.remove_range(:under(id))
 }
 
-pub fn State.sent_by(self, id: Str) -> Set<Size> {
-  @reports.get(id)?.rows else panic("a closed run has a report")
+pub fn State.sent_by(self, id: Str, run: Run) -> Set<Size> {
+  @reports.get((run.first(id), id))?.rows else panic("a closed run has a report")
+}
+
+// Returns the rows that the `first` run and all of its follow-ups have sent.
+pub fn State.sent_from_file_of(self, first: Str) -> Set<Size> {
+  var rows = Set<Size>()
+  for report in @reports.all().under(first).values() { rows.add_all(report.rows) }
+  rows
 }
 
 spec fn State.is_valid(self) -> Bool {
@@ -355,6 +363,10 @@ pub State is saved_state.Stored {
       by_the_right_member,
     )
 
+    is_linked =
+      runs.all_changes(before.runs, (id, was, now) => keeps_links(before, after, id, was, now))
+    tx.guard_rule("only a closed run has a follow-up, and it has just one", is_linked)
+
     is_current = runs.all_changes(
       before.runs,
       (_, _, now) => now is not some(run) or not is_stale_release(after, run, tx.now),
@@ -407,8 +419,12 @@ pub State is saved_state.Stored {
 
     with_a_closing = reports.all_changes(
       before.reports,
-      (id, was, _) => was is none and closes(before.runs.get(id), runs.get(id)),
-    ) and runs.all_changes(before.runs, (id, was, now) => not closes(was, now) or reports.has(id))
+      ((_, id), was, _) => was is none and closes(before.runs.get(id), runs.get(id)),
+    )
+      and runs.all_changes(before.runs, (id, was, now) => {
+        not closes(was, now) or (now is some(run) and reports.has((run.first(id), id)))
+      })
+
     tx.guard_rule("a report is saved as its run is closed, and never changes", with_a_closing)
 
     // These proofs also need what earlier changes have kept true of the rows.
@@ -427,7 +443,7 @@ fn keeps_its_release(was: Run?, now: Run?) -> Bool {
     or (now is some(run)
       and run.release() == earlier.release()
       and run.prepared() == earlier.prepared()
-      and earlier == Run { ..run, stage: earlier.stage })
+      and earlier == Run { ..run, stage: earlier.stage, followed_by: earlier.followed_by })
 }
 
 fn may_change(member: Str, duty: Duty?, was: Run?, now: Run?) -> Bool {
@@ -443,6 +459,8 @@ fn may_change(member: Str, duty: Duty?, was: Run?, now: Run?) -> Bool {
       :withdrawn(_, _, withdrawal) => (duty == :reviewer or earlier.author == member)
         and withdrawal.member == member
         and earlier.stage is :released(_, _)
+      :closed(_, _, _, _) if run.stage == earlier.stage =>
+        earlier.author == member or duty == :reviewer
       :closed(_, _, withdrawal, _) => duty == :sender
         and earlier.stage is :released(_, _) | :withdrawn(_, _, _)
         and withdrawal == earlier.withdrawal()
@@ -450,6 +468,32 @@ fn may_change(member: Str, duty: Duty?, was: Run?, now: Run?) -> Bool {
         earlier.author == member and run.author == member and run.revision == earlier.revision + 1
     }
   }
+}
+
+// A follow-up and the run that it follows name each other, from its draft until it's discarded.
+fn keeps_links(before: State, after: State, id: Str, was: Run?, now: Run?) -> Bool {
+  match (was, now) {
+    (none, none) => true
+    (none, some(run)) => run.followed_by is none and may_follow(before, after, id, run)
+    (some(run), none) => run.origin is not some(origin)
+      or (after.runs.get(origin.follows) is some(closed) and closed.followed_by is none)
+    (some(earlier), some(run)) => run.origin == earlier.origin
+      and match (earlier.followed_by, run.followed_by) {
+        (none, some(next)) => after.runs.get(next)?.origin?.follows == id
+        (some(next), none) => not after.runs.has(next)
+        else => run.followed_by == earlier.followed_by
+      }
+  }
+}
+
+fn may_follow(before: State, after: State, id: Str, run: Run) -> Bool {
+  origin = run.origin else return true
+  before.runs.get(origin.follows) is some(closed)
+    and closed.stage is :closed(_, _, _, _)
+    and closed.followed_by is none
+    and closed.author == run.author
+    and closed.first(origin.follows) == origin.first
+    and after.runs.get(origin.follows)?.followed_by == id
 }
 
 fn is_stale_release(state: State, run: Run, now: Moment) -> Bool {

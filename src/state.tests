@@ -1,7 +1,7 @@
 // These tests break each rule in `State.rules` on purpose. The routes never do, so nothing else
 // would notice if a rule were weakened or removed.
 import ./outcomes { Outcome }
-import ./runs { Prepared, Release, Withdrawal }
+import ./runs { Origin, Prepared, Release, Withdrawal }
 import ./samples
 import ./summaries { Summary, Total }
 import ./templates { Template }
@@ -212,7 +212,9 @@ fn closed(outcome: Outcome = one_sent(), withdrawal: Withdrawal? = none) -> Run 
   Run { ..draft(), stage: :closed(plan(), release, withdrawal, outcome) }
 }
 
-fn report_row(edit state: State, row: Size) { state.reports.put("r", Sent { rows: Set.of([row]) }) }
+fn report_row(edit state: State, row: Size) {
+  state.reports.put(("r", "r"), Sent { rows: Set.of([row]) })
+}
 
 fn may_close(was: Run, member: Str, now: Run, booked: Int = 1, has_report: Bool = true) -> Bool {
   var before = with_run(was)
@@ -254,5 +256,37 @@ test "a report is saved as its run is closed, and never changes" {
   var before = with_run(closed())
   report_row(edit before, 2)
   expect not is_allowed(before, "sam", state => report_row(edit state, 3))
-  expect not is_allowed(before, "sam", state => state.reports.remove("r"))
+  expect not is_allowed(before, "sam", state => state.reports.remove(("r", "r")))
+}
+
+fn follow_up(first: Str = "r") -> Run { Run { ..draft(), origin: Origin { first, follows: "r" } } }
+
+fn may_follow_up(run: Run, next: Run = follow_up(), followed_by: Text? = "next") -> Bool {
+  is_allowed(with_run(run), "ann", state => {
+    state.runs.put("r", Run { ..run, followed_by })
+    state.runs.put("next", next)
+  })
+}
+
+test "only a closed run has a follow-up, and it has just one" {
+  expect may_follow_up(closed())
+  expect not may_follow_up(each(prepared(), released("rita"), withdrawn("ann")))
+  expect not may_follow_up(Run { ..closed(), followed_by: "another" })
+  expect not may_follow_up(closed(), followed_by: none)
+  expect not may_follow_up(closed(), draft())
+  expect not may_follow_up(closed(), follow_up("another"))
+}
+
+test "a follow-up stays linked to its run until it's discarded" {
+  var before = with_run(Run { ..closed(), followed_by: "next" })
+  before.runs.put("next", follow_up())
+  expect not is_allowed(before, "ann", state => state.runs.put("next", revised()))
+
+  (unlinks, discards) = (each(false, true), each(false, true))
+  allowed = is_allowed(before, "rita", state => {
+    if unlinks { state.runs.put("r", closed()) }
+    if discards { state.runs.remove("next") }
+  })
+
+  expect allowed == (unlinks == discards)
 }
