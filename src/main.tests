@@ -575,7 +575,8 @@ fn with_staff(scenario: fn()) {
   })
 }
 
-// Here a "customer" is an author, with one released run and one that's only prepared.
+// Here a "customer" is an author, with one released run, one that's only prepared, and one that's
+// closed and can be followed up.
 fn set_up_author(name: Str) -> Customer {
   (author, rita, sam) = (hire(name, "author"), log_in("rita"), log_in("sam"))
   expect set_carrier(author, Carrier { ..samples.carrier(), segments_per_hour: 8 }) == 204
@@ -586,6 +587,12 @@ fn set_up_author(name: Str) -> Customer {
   expect prepare(author, sent).status() == 200 and prepare(author, waiting).status() == 200
   spare = log_in(name)
   expect release(rita, sent).status() == 200
+
+  stopped = draft(author, file, brief)
+  expect prepare(author, stopped).status() == 200 and release(rita, stopped).status() == 200
+  expect withdraw(author, stopped).status() == 200 and close(sam, stopped, [2]).status() == 200
+  expect author.get("{stopped}/notices?sent=true").status() == 200
+  expect author.delete(created(follow_up(author, stopped))).status() == 204
 
   Customer {
     people: [author],
@@ -1197,5 +1204,81 @@ test "withdrawing, closing and following up each need their duty and their stage
     expect conflict(follow_up(ann, run)) == "not_closed"
     expect withdraw(ann, run).status() == 200
     expect conflict(follow_up(ann, run)) == "not_closed"
+  })
+}
+
+test "the sending system can't tell that a follow-up is waiting" with scenarios {
+  set_time_limit(5m)
+  two_worlds.run(with_staff, worlds => {
+    (ann, sam) = (hire("ann", "author"), log_in("sam"))
+    expect set_carrier(ann) == 204
+    run = prepared(ann)
+    expect release(log_in("rita"), run).status() == 200 and close(sam, run, [2]).status() == 200
+    _ = worlds.secretly(
+      owner: ann,
+      outsiders: [sam],
+      () => prepare(ann, created(follow_up(ann, run))),
+    )
+    expect release(log_in("rita"), prepared(ann)).status() == 200
+    try_to_change(sam, run)
+    worlds.also_get(["/runs?limit=1"])
+  })
+}
+
+test "of two follow-ups that are asked for at once, one is made" with scenarios {
+  with_author(ann => {
+    (rita, sam, run) = (hire("rita", "reviewer"), hire("sam", "sender"), prepared(ann))
+    expect release(rita, run).status() == 200 and close(sam, run, []).status() == 200
+    replies = simulate(only: [], () => tasks.map_index(2, _ => follow_up(ann, run)))
+      .sorted_by(reply => reply.status())
+    expect created(replies[0]) == "/runs/" + ann.get(run).text_at("followed_by")
+    expect conflict(replies[1]) == "followed_up" and ann.get("/runs").int_at("runs.size") == 2
+  })
+}
+
+test "of two reports and a withdrawal at once, just the accepted ones count" with scenarios {
+  with_author(ann => {
+    (rita, sam, run) = (hire("rita", "reviewer"), hire("sam", "sender"), prepared(ann))
+    expect release(rita, run).status() == 200
+    reports: List<List<Int>> = [[], [3]]
+    replies = simulate(only: [], () => tasks.map_index(3, i => {
+      if i < 2 { close(sam, run, reports[i]) } else { withdraw(ann, run) }
+    }))
+
+    winner = if replies[0].status() == 200 { 0 } else { 1 }
+    expect conflict(replies[1 - winner]) == "closed"
+    expect ann.get(run).json_at("outcome") == replies[winner].body
+    expect ann.get(run).contains("withdrawal") == (replies[2].status() == 200)
+    expect rows_by_report(ann, run, true) == reports[winner]
+    expect room_left(ann) == 8 - reports[winner].size
+  })
+}
+
+// In the sample brief's two hours.
+fn room_left(author: TestClient) -> Int {
+  author.get(prepared(author, londoners(20))).int_at("summary.quote.segments")
+}
+
+test "whatever fails, a run gives back its room once, and has one follow-up" with scenarios {
+  set_time_limit(3m)
+  with_author(ann => {
+    (rita, sam, run) =
+      (hire("rita", "reviewer"), hire("sam", "sender"), prepared(ann, londoners(5)))
+    expect release(rita, run).status() == 200
+    (author, sender) =
+      (ann.with_header("idempotency-key", "k"), sam.with_header("idempotency-key", "k"))
+    reply = simulate(() => {
+      closing = close(sender, run, [2, 6])
+      _ = follow_up(author, run)
+      closing
+    })
+
+    if reply.end is :status(200) { expect rita.get(run).text_at("status") == "closed" }
+
+    // Clients that got no reply send the same requests again.
+    expect close(sender, run, [2, 6]).int_at("sent.notices") == 2
+    next = created(follow_up(author, run))
+    expect ann.get("/runs").int_at("runs.size") == 2 and room_left(ann) == 6
+    expect prepare(ann, next).status() == 200 and rows_listed(ann, next).0 == [3, 4, 5]
   })
 }
