@@ -585,14 +585,15 @@ fn set_up_author(name: Str) -> Customer {
   (waiting, sent) = (draft(author, file, brief), draft(author, file, brief))
   expect author.put(waiting, json.encode(brief)).status() == 200
   expect prepare(author, sent).status() == 200 and prepare(author, waiting).status() == 200
-  spare = log_in(name)
-  expect release(rita, sent).status() == 200
 
   stopped = draft(author, file, brief)
   expect prepare(author, stopped).status() == 200 and release(rita, stopped).status() == 200
-  expect withdraw(author, stopped).status() == 200 and close(sam, stopped, [2]).status() == 200
-  expect author.get("{stopped}/notices?sent=true").status() == 200
+  expect withdraw(author, stopped).status() == 200 and close(sam, stopped, []).status() == 200
+  expect author.get("{stopped}/notices?sent=false").status() == 200
   expect author.delete(created(follow_up(author, stopped))).status() == 204
+
+  spare = log_in(name)
+  expect release(rita, sent).status() == 200
 
   Customer {
     people: [author],
@@ -1221,6 +1222,7 @@ test "the sending system can't tell that a follow-up is waiting" with scenarios 
     )
     expect release(log_in("rita"), prepared(ann)).status() == 200
     try_to_change(sam, run)
+    _ = sam.post("/members/{ann.get(run).text_at("author")}/disable", "")
     worlds.also_get(["/runs?limit=1"])
   })
 }
@@ -1280,5 +1282,116 @@ test "whatever fails, a run gives back its room once, and has one follow-up" wit
     next = created(follow_up(author, run))
     expect ann.get("/runs").int_at("runs.size") == 2 and room_left(ann) == 6
     expect prepare(ann, next).status() == 200 and rows_listed(ann, next).0 == [3, 4, 5]
+  })
+}
+
+// `advance` takes a file's latest run to its next stage, and has the rows to report if that closes
+// it.
+type Move = advance(Tray, [Bool; 5]) | withdraw_run(Tray) | discard_run(Tray) | lose_power
+type Moves = List<Move> where it.size <= 16
+type Progress = drafted | planned | out | stopped | done
+
+// A file of rows 2 to 6 and a bad row 7, with its runs so far. `notices` are the last run's.
+data Campaign {
+  runs: List<Text>,
+  progress: Progress = :drafted,
+  notices: List<Timed> = [],
+  sent: List<Timed> = [],
+}
+
+fn Campaign.booked(self) -> List<Timed> {
+  if @progress is :out | :stopped { @sent + @notices } else { @sent }
+}
+
+// Counts the notices that go from 12:30, and those from 13:00.
+fn by_window(notices: [Timed]) -> (Int, Int) {
+  early = notices.count(it => it.send_at == at("2035-03-01T12:30:00Z"))
+  (early, notices.size - early)
+}
+
+fn Campaign.advance(
+  edit self,
+  team: (TestClient, TestClient, TestClient),
+  room: (Int, Int),
+  went: [Bool; 5],
+) {
+  (ann, rita, sam) = team
+  run = @latest()
+  match @progress {
+    :drafted => {
+      expect prepare(ann, run).status() == 200
+      (noticed, listed) = rows_listed(rita, run)
+      expect (noticed + listed).sorted()
+        == rows_from(2, 7).filter(row => not @sent.any(it => it.row == row))
+
+      @notices = all_items<Timed>(rita, "{run}/notices")
+      early = min(5 - @sent.size, room.0)
+      expect by_window(@notices) == (early, min(5 - @sent.size - early, room.1))
+      @progress = :planned
+    }
+    :planned => {
+      (early, late) = by_window(@notices)
+      fits = early + late > 0 and early <= room.0 and late <= room.1
+      expect release(rita, run, rita.get(run).int_at("revision")).status()
+        == if fits { 200 } else { 409 }
+      @progress = if fits { :out } else { :drafted }
+    }
+    :out | :stopped => {
+      expect conflict(follow_up(ann, run)) == "not_closed"
+      gone = @notices.filter(it => went[it.row - 2])
+      reply = close(sam, run, gone.map(it => Int(it.row)))
+      expect reply.int_at("sent.notices") == gone.size
+      expect reply.int_at("unsent.notices") == @notices.size - gone.size
+      @sent += gone
+      @progress = :done
+    }
+    :done => {
+      @runs.push(created(follow_up(ann, run, "12:30", "14:00")))
+      for earlier in @runs[..@runs.size - 1] {
+        expect conflict(follow_up(ann, earlier)) == "followed_up"
+      }
+
+      @progress = :drafted
+    }
+  }
+}
+
+fn Campaign.latest(self) -> Text { @runs[@runs.size - 1] }
+
+test "no row is sent twice or lost, and just what may be sent is booked" (
+  went: [Bool; 5],
+  moves: Moves,
+) with scenarios {
+  set_time_limit(3m)
+  with_author(ann => {
+    team = (ann, hire("rita", "reviewer"), hire("sam", "sender"))
+    rows = rows_in("UTC", 5) + ["555,UTC,,,$1"]
+    var both = List.filled_by(2, _ => Campaign { runs: [reminders(ann, "12:30", "14:00", rows)] })
+    onward = List.filled_by(12, turn => Move.advance(turn % 2, went))
+    for move in onward[..7] + moves + onward {
+      match move {
+        :advance(tray, reported) => {
+          (early, late) = by_window(both.flat_map(it => it.booked()))
+          both[tray].advance(team, (2 - early, 4 - late), reported)
+        }
+        :withdraw_run(tray) => {
+          is_allowed = both[tray].progress is :out
+          expect withdraw(ann, both[tray].latest()).status() == if is_allowed { 200 } else { 409 }
+          if is_allowed { both[tray].progress = :stopped }
+        }
+        :discard_run(tray) => if both[tray].runs.size > 1 {
+          is_allowed = both[tray].progress is :drafted | :planned
+          expect ann.delete(both[tray].latest()).status() == if is_allowed { 204 } else { 409 }
+          if is_allowed {
+            _ = both[tray].runs.pop()
+            both[tray].progress = :done
+          }
+        }
+        :lose_power => {
+          power_loss()
+          start([])
+        }
+      }
+    }
   })
 }
