@@ -1,10 +1,12 @@
 #!/usr/bin/env python3
 """Takes a run of the largest size through the built server, and checks its file independently."""
-import collections, datetime, decimal, json, os, pathlib, subprocess, time, urllib.request
+import collections, datetime, decimal, http.client, json, os, pathlib, socket, subprocess, time
+import urllib.error, urllib.request
 
 CARRIER = json.loads((pathlib.Path(__file__).parent.parent / "examples/carrier.json").read_text("utf-8"))
 BASIC, ESCAPED = (table["characters"] for table in CARRIER["character_sets"][0]["tables"])
 COUNT = 100_000
+TWO_DAYS = {"starts_at": "2035-03-01T08:00:00Z", "deadline": "2035-03-02T21:00:00Z"}
 
 # These zones have no summer time, so their offsets in minutes are known without a database.
 ZONES = [("Asia/Kathmandu", 345), ("Asia/Tokyo", 540), ("Pacific/Honolulu", -600), ("Africa/Lagos", 60)]
@@ -38,6 +40,13 @@ def parse(text):
 
 def call(*args):
     return parse(send(*args) or "null")
+
+
+def refusal(*args):
+    try:
+        send(*args)
+    except urllib.error.HTTPError as error:
+        return error.code, parse(error.read())["error"]
 
 
 def log_in(name):
@@ -137,6 +146,90 @@ def check_most_places(ann, starts_at):
     assert call(ann, "POST", f"{run}/prepare")["summary"]["quote"]["notices"] == COUNT
 
 
+def release(ann, rita, run):
+    return call(rita, "POST", f"{run}/release", {"revision": call(ann, "POST", f"{run}/prepare")["revision"]})
+
+
+def released_reminders(ann, rita, carrier, amount):
+    brief = {
+        "title": "Reminders",
+        "carrier": carrier,
+        "template": [{"text": "Pay {amount}."}],
+        "quiet_hours": {"from": "21:00", "until": "08:00"},
+        **TWO_DAYS,
+    }
+    run = "/runs/" + call(ann, "POST", "/runs", brief)["id"]
+    rows = "".join(f"+1555{i:07},UTC,{amount}\n" for i in range(COUNT))
+    call(ann, "PUT", f"{run}/recipients", "phone,time_zone,amount\n" + rows)
+    release(ann, rita, run)
+    return run
+
+
+def outbox(sam, run):
+    return [parse(line) for line in send(sam, "GET", f"{run}/outbox").split("\n")[:-1]]
+
+
+def check_all_sent(ann, rita, sam):
+    call(ann, "PUT", "/carriers/unbooked", CARRIER)
+    run = released_reminders(ann, rita, "unbooked", "$1")
+    assert call(sam, "POST", f"{run}/close", {"sent": [it["id"] for it in reversed(outbox(sam, run))]}) == {
+        "sent": {"notices": COUNT, "segments": COUNT, "cost": 750},
+        "unsent": {"notices": 0, "segments": 0, "cost": 0},
+    }
+    assert call(ann, "GET", f"{run}/notices?sent=false")["items"] == []
+    assert refusal(ann, "POST", f"{run}/follow-up", TWO_DAYS) == (409, "nothing_left")
+
+
+def begin_download(sam, run, version):
+    connection = socket.create_connection(("127.0.0.1", int(os.environ["PORT"])), timeout=600)
+    connection.sendall(f"GET {run}/outbox {version}\r\nHost: localhost\r\nAuthorization: Bearer {sam}\r\n\r\n".encode())
+    reply = http.client.HTTPResponse(connection)
+    reply.begin()
+    assert reply.status == 200
+    return reply
+
+
+def is_broken_off(download):
+    try:
+        download.read()
+    except (http.client.IncompleteRead, ConnectionResetError):
+        return True
+    return False
+
+
+# This run has a million segments. Its file is too large for the sockets' buffers, so the downloads are
+# still under way when it's withdrawn. HTTP/1.0, which some proxies use, has no end marker.
+def check_most_segments(ann, rita, sam):
+    tiny = {**CARRIER["character_sets"][0], "single_segment_units": 15, "multipart_segment_units": 15}
+    call(ann, "PUT", "/carriers/tiny", {**CARRIER, "max_segments": 10, "segments_per_hour": 50_000, "character_sets": [tiny]})
+    run = released_reminders(ann, rita, "tiny", "1" * 145)
+    downloads = [begin_download(sam, run, version) for version in ("HTTP/1.1", "HTTP/1.0")]
+    call(rita, "POST", f"{run}/withdraw")
+    assert [is_broken_off(it) for it in downloads] == [True, True]
+    assert call(sam, "POST", f"{run}/close", {"sent": []})["unsent"]["segments"] == 1_000_000
+
+
+def check_half_sent(ann, rita, sam, run, notices, starts_at):
+    sent = notices[::2]
+    outcome = call(sam, "POST", f"{run}/close", {"sent": [it["id"] for it in sent]})
+    assert outcome["sent"]["cost"] == sum(it["cost"] for it in sent)
+    assert outcome["unsent"]["cost"] == sum(it["cost"] for it in notices[1::2])
+
+    times = {key: largest_brief(starts_at)[key] for key in ("starts_at", "deadline")}
+    rest = "/runs/" + call(ann, "POST", f"{run}/follow-up", times)["id"]
+    exceptions = release(ann, rita, rest)["summary"]["exceptions"]
+    both = sent + outbox(sam, rest)
+    assert len({it["row"] for it in both}) == len(both) == COUNT - exceptions > COUNT * 0.9
+    assert max(segments_by_hour(both).values()) == 320
+
+
+def segments_by_hour(notices):
+    by_hour = collections.Counter()
+    for notice in notices:
+        by_hour[notice["send_at"][:13]] += len(notice["segments"])
+    return by_hour
+
+
 def main():
     starts_at = datetime.datetime.now(datetime.timezone.utc).replace(second=0, microsecond=0) + datetime.timedelta(days=1)
     server = start()
@@ -154,12 +247,15 @@ def main():
         server.kill()
         server.wait()
         server = start()
-        notices = [parse(line) for line in send(sam, "GET", f"{run}/outbox").split("\n")[:-1]]
+        notices = outbox(sam, run)
         late, position = [], 0
         while position is not None:
             page = call(rita, "GET", f"{run}/exceptions?missing_deadline=true&limit=1000&from={position}")
             late, position = late + page["items"], page["next"]
 
+        check_half_sent(ann, rita, sam, run, notices, starts_at)
+        check_all_sent(ann, rita, sam)
+        check_most_segments(ann, rita, sam)
         check_longest_notices(ann, rita, starts_at)
         check_most_parts(ann, starts_at)
         check_most_places(ann, starts_at)
@@ -171,10 +267,9 @@ def main():
     assert 0 < len(late) < COUNT // 10, len(late)
     assert sorted(it["row"] for it in notices + late) == list(range(2, COUNT + 2))
     assert quote["cost"] == sum(notice["cost"] for notice in notices)
-    by_hour = collections.Counter()
     for notice in notices:
         check_notice(notice, starts_at)
-        by_hour[notice["send_at"][:13]] += len(notice["segments"])
+    by_hour = segments_by_hour(notices)
     assert max(by_hour.values()) == 320 and sum(by_hour.values()) == quote["segments"]
 
 
