@@ -571,6 +571,7 @@ fn with_staff(scenario: fn()) {
   with_server(() => {
     _ = hire("rita", "reviewer")
     _ = hire("sam", "sender")
+    _ = hire("sid", "sender")
     scenario()
   })
 }
@@ -586,9 +587,12 @@ fn set_up_author(name: Str) -> Customer {
   expect author.put(waiting, json.encode(brief)).status() == 200
   expect prepare(author, sent).status() == 200 and prepare(author, waiting).status() == 200
 
+  // Another sender closes this, since the test can't try a release as one whom the set-up still
+  // needs.
   stopped = draft(author, file, brief)
   expect prepare(author, stopped).status() == 200 and release(rita, stopped).status() == 200
-  expect withdraw(author, stopped).status() == 200 and close(sam, stopped, []).status() == 200
+  expect withdraw(author, stopped).status() == 200
+    and close(log_in("sid"), stopped, []).status() == 200
   expect author.get("{stopped}/notices?sent=false").status() == 200
   expect author.delete(created(follow_up(author, stopped))).status() == 204
 
