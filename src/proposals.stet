@@ -14,10 +14,14 @@ import ./places
 pub type Proposal {
   pub readonly plan: Plan,
   pub readonly prepared: Prepared,
+  pub readonly sent: Set<Size>,  // the rows that were left out
   roster: ProofOnly<Roster>,
   fitter: ProofOnly<Fitter>,
 }
   claim @prepared.is_for(@plan) and summaries.are_bookable(@prepared.summary.by_hour)
+
+  // Nobody is sent a row's notice again.
+  claim every notice in @plan.notices { not @sent.has(notice.row) }
 
 // The notice goes to the row's phone, and is a version of the template with that row's cells.
 spec fn is_worded_for(notice: Notice, row: Row, template: Template) -> Bool {
@@ -84,11 +88,6 @@ pub fn Proposal.new(
     }
   }
 
-  // Nobody is sent a row's notice again.
-  claim if succeeds {
-    every notice in result.plan.notices { not sent.has(notice.row) }
-  }
-
   // Nobody is sent another's details, or is woken.
   claim if succeeds {
     every notice in result.plan.notices {
@@ -153,6 +152,7 @@ pub fn Proposal.new(
   Proposal {
     plan,
     prepared: Prepared { carrier, summary },
+    sent,
     roster: proof_only(roster),
     fitter: proof_only(fitter),
   }

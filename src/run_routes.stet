@@ -8,13 +8,13 @@ import server/verbs { Verbs }
 import ./access { OpenRun }
 import ./carriers { Carrier }
 import ./outcomes { Outcome }
-import ./plans { Notice }
+import ./plans { Notice, Plan }
 import ./proposals { Proposal }
 import ./recipients
 import ./runs { Brief, Release, Run, Withdrawal }
 import ./shares { Room }
 import ./summaries { Summary }
-import ./state { database, Sent, State }
+import ./state { batch_size, database, Sent, State }
 
 const large = http.Options { cpu: 60s, time_limit: 10m, memory: 1 << 30 }
 const max_planning_time = 1m
@@ -234,6 +234,10 @@ fn save_proposal(edit state: State, tx: Tx, id: Str, proposal: Proposal) -> Resp
   }
 
   reply = revise(edit state, tx, id, run => run.stage = :prepared(proposal.prepared))
+  if state.runs.get(id) is some(run) and state.sent_from_file_of(run.first(id)) != proposal.sent {
+    panic("a file's other runs are all closed, so nothing is reported while this one is prepared")
+  }
+
   state.save_plan(id, proposal.plan)
   reply
 }
@@ -288,6 +292,23 @@ fn close(caller: SignedIn<Text>, request: Request, id: Str, body: http.Later<Rep
 }
 
 fn close_run(edit state: State, tx: Tx, id: Str, sent_ids: [Text]) -> Outcome {
+  // What's saved as sent is just what the sender named.
+  claim every plan: Plan {
+    if succeeds and (old state).holds_plan(id, plan) {
+      state.runs.row(id) is some(saved)
+        and saved.outcome() == result
+        and state.reports.row((saved.first(id), id)) is some(report)
+        and outcomes.are_rows_of(report.rows, id, plan.notices, sent_ids)
+    }
+  }
+
+  claim if succeeds and (old state).stores_quoted_plan(id) {
+    state.stores_quoted_plan(id)
+      and summaries.are_bookable(result.given_back)
+      and state.runs.row(id)?.prepared() is some(quoted)
+      and result.adds_up_to(quoted.summary.quote)
+  }
+
   open = access.open_run(state, tx.user_id, id, :close_run)
   run = open.run
   (prepared, released) = run.check_closable()
@@ -301,8 +322,18 @@ fn close_run(edit state: State, tx: Tx, id: Str, sent_ids: [Text]) -> Outcome {
 }
 
 fn stored_notices(state: State, open: OpenRun) -> List<Notice> {
+  claim every plan: Plan {
+    if state.holds_plan(open.id, plan) { identical(result, plan.notices) }
+  }
+
   var notices = List<Notice>(), number = 0
   while state.notices.get((open.id, number)) is some(batch) {
+    invariant every plan: Plan {
+      if state.holds_plan(open.id, plan) {
+        identical(notices, plan.notices[..min(number * batch_size, plan.notices.size)])
+      }
+    }
+
     notices.append(open.read(batch).items)
     number += 1
   }
@@ -329,6 +360,7 @@ fn discard(caller: SignedIn<Text>, request: Request, id: Str) -> Response {
     run.check_unreleased()
     if run.origin is some(origin) {
       closed = state.runs.get(origin.follows) else panic("a closed run is never removed")
+      if closed.stage is not :closed(_, _, _, _) { panic("only a closed run is followed up") }
       state.runs.put(origin.follows, Run { ..closed, followed_by: none })
     }
 

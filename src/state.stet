@@ -7,7 +7,7 @@ import ./carriers { Carrier }
 import ./exceptions { Exception }
 import ./plans { Notice, Plan }
 import ./quiet { Span }
-import ./runs { Run }
+import ./runs { Origin, Run }
 import ./shares { Booking, Length, Room, share, unbooked }
 import ./summaries { HourTotal }
 
@@ -191,9 +191,36 @@ fn plus(earlier: Booking, sent: HourTotal) -> Booking {
   total
 }
 
+// Just these hours have been taken from the `earlier` bookings.
+spec fn State.has_given_back(
+  self,
+  earlier: store.Table<(Text, Moment), Booking>,
+  carrier: Text,
+  hours: [HourTotal],
+) -> Bool {
+  every name: Text {
+    every hour: Moment {
+      if name == carrier and any it in hours { it.hour == hour } {
+        @booked.row((name, hour)) is some(now) and every minutes: Length {
+          freed = summaries.load(hours, hour, minutes)
+          freed >= 0 and now.within[minutes] == booking(earlier, name, hour, minutes) - freed
+        }
+      } else {
+        identical(@booked.row((name, hour)), earlier.row((name, hour)))
+      }
+    }
+  }
+}
+
 // Frees a part of what the run has booked.
 pub fn State.give_back(edit self, run: Run, hours: [HourTotal]) {
-  for unsent in hours {
+  claim if summaries.are_bookable(hours) { @has_given_back(old @booked, run.brief.carrier, hours) }
+
+  for at, unsent in hours {
+    invariant if summaries.are_bookable(hours) {
+      @has_given_back(old @booked, run.brief.carrier, hours[..at])
+    }
+
     @booked.put(
       (run.brief.carrier, unsent.hour),
       minus(@booked_in(run.brief.carrier, unsent.hour), unsent),
@@ -202,6 +229,10 @@ pub fn State.give_back(edit self, run: Run, hours: [HourTotal]) {
 }
 
 fn minus(earlier: Booking, unsent: HourTotal) -> Booking {
+  claim every minutes: Length {
+    result.within[minutes] == earlier.within[minutes] - unsent.within(minutes)
+  }
+
   var total = unbooked
   for minutes, taken in earlier.within { total.within[minutes] = taken - unsent.within(minutes) }
   total
@@ -270,15 +301,33 @@ pub fn State.sent_by(self, id: Str, run: Run) -> Set<Size> {
   @reports.get((run.first(id), id))?.rows else panic("a closed run has a report")
 }
 
+pub spec fn State.was_sent(self, first: Text, row: Size) -> Bool {
+  any id: Text {
+    @reports.row((first, id)) is some(report) and report.rows.has(row)
+  }
+}
+
 // Returns the rows that the `first` run and all of its follow-ups have sent.
 pub fn State.sent_from_file_of(self, first: Str) -> Set<Size> {
+  claim every row: Size { result.has(row) == @was_sent(first, row) }
+
   var rows = Set<Size>()
-  for report in @reports.all().under(first).values() { rows.add_all(report.rows) }
+  keys = @reports.keys_in(:under(first))
+  for at, key in keys {
+    invariant every row: Size {
+      rows.has(row)
+        == any done in keys[..at] { @reports.row(done) is some(it) and it.rows.has(row) }
+    }
+
+    rows.add_all(@reports.get(key)?.rows else panic("its key was just listed"))
+  }
+
   rows
 }
 
 spec fn State.is_valid(self) -> Bool {
   @has_sound_runs()
+    and @has_one_line_of_runs_per_file()
     and @books_just_what_is_released()
     and every id: Text { @stores_quoted_plan(id) }
 }
@@ -289,15 +338,63 @@ spec fn State.has_sound_runs(self) -> Bool {
   every id: Text {
     if @runs.row(id) is some(run) {
       @duties.row(run.author) == :author
+        and (run.release() is none or @carriers.row(run.brief.carrier) is not none)
         and if run.stage is :prepared(prepared) { summaries.are_bookable(prepared.summary.by_hour) }
     }
+  }
+}
+
+// All of a file's runs but the latest are closed, and have been followed up.
+spec fn State.has_one_line_of_runs_per_file(self) -> Bool {
+  every id: Text {
+    if @runs.row(id) is some(run) {
+      (run.followed_by is none or run.stage is :closed(_, _, _, _))
+        and (run.origin is not some(origin) or @is_origin_of(id, run, origin))
+        and every other_id: Text {
+          if other_id != id
+              and @runs.row(other_id) is some(other)
+              and other.first(other_id) == run.first(id) {
+            run.followed_by is not none or other.followed_by is not none
+          }
+        }
+    }
+  }
+}
+
+spec fn State.is_origin_of(self, id: Text, run: Run, origin: Origin) -> Bool {
+  @runs.row(origin.first)?.stage is some(:closed(_, _, _, _))
+    and @runs.row(origin.follows) is some(closed)
+    and closed.followed_by == id
+    and closed.author == run.author
+    and closed.first(origin.follows) == origin.first
+}
+
+// So no row is in two released files that aren't yet closed.
+pub proof fn a_file_has_one_open_run(state: State, id: Text, other_id: Text) {
+  require state.is_valid() and id != other_id
+  claim if state.runs.row(id) is some(run)
+      and state.runs.row(other_id) is some(other)
+      and run.first(id) == other.first(other_id) {
+    run.stage is :closed(_, _, _, _) or other.stage is :closed(_, _, _, _)
   }
 }
 
 // A run's stored notices and exceptions are the plan that its summary adds up.
 pub spec fn State.stores_quoted_plan(self, id: Text) -> Bool {
   if @runs.row(id) is some(run) and run.prepared() is some(prepared) {
-    any plan: Plan { prepared.is_for(plan) and @holds_plan(id, plan) }
+    any plan: Plan {
+      prepared.is_for(plan) and @holds_plan(id, plan) and @agrees_with_reports(id, run, plan)
+    }
+  }
+}
+
+// A closed run's outcome follows from its report. Any other has no notice for a row that was sent.
+pub spec fn State.agrees_with_reports(self, id: Text, run: Run, plan: Plan) -> Bool {
+  if run.stage is :closed(prepared, _, _, outcome) {
+    @reports.row((run.first(id), id)) is some(report)
+      and outcome.describes(prepared.summary, plan.notices, report.rows)
+  } else {
+    every notice in plan.notices { not @was_sent(run.first(id), notice.row) }
   }
 }
 
@@ -425,13 +522,17 @@ pub State is saved_state.Stored {
         not closes(was, now) or (now is some(run) and reports.has((run.first(id), id)))
       })
 
-    tx.guard_rule("a report is saved as its run is closed, and never changes", with_a_closing)
+    kept_with_a_closing =
+      tx.keeps_rule("a report is saved as its run is closed, and never changes", with_a_closing)
+    proved require kept_with_a_closing
 
     // These proofs also need what earlier changes have kept true of the rows.
     if not tx.skips_proof {
       proved require if before.is_valid() { after.is_valid() }
       proved require if before.is_valid() { by_the_right_member }
+      proved require if before.is_valid() { is_linked }
       proved require if before.is_valid() { is_booked }
+      proved require if before.is_valid() { is_settled }
       proved require if before.is_valid() { within_capacity }
     }
   }
