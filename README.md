@@ -3,7 +3,8 @@
 An HTTP service that prepares a bank's bulk text notices. An author uploads a carrier's tables, a
 template and recipients. The service gives each recipient the cheapest approved wording, cuts it into
 billable segments, and schedules it around quiet hours and the carrier's hourly capacity. A reviewer
-inspects the cost and the exceptions, and releases a file for another system to send.
+inspects the cost and the exceptions, and releases a file for another system to send. That system
+reports what it sent, and the author can follow up the rest.
 
 ## Running it
 
@@ -45,6 +46,8 @@ api $author $run/prepare -X POST
 api $reviewer $run/exceptions    # one recipient is quiet until the deadline, and one has a bad phone
 api $reviewer $run/release --json '{"revision": '$(api $reviewer $run | field revision)'}'
 api $sender $run/outbox          # two notices, of which Zoë's is shortened to one UCS-2 segment
+api $sender $run/close --json '{"sent": ["'${run#/runs/}'-2"]}'    # just the first one went
+api $author $run/follow-up --json '{"starts_at": "2035-03-02T12:00:00Z", "deadline": "2035-03-03T12:00:00Z"}'
 ```
 
 ## Routes
@@ -59,12 +62,15 @@ api $sender $run/outbox          # two notices, of which Zoë's is shortened to 
 | `POST /runs`, `PUT /runs/:id` | author | Drafts or rewrites a run |
 | `PUT /runs/:id/recipients` | author | Replaces its recipients with a CSV file in UTF-8 |
 | `POST /runs/:id/prepare` | author | Words, prices and schedules every notice |
-| `GET /runs` | all three | Lists an author's own runs, every run for a reviewer, and released ones for a sender |
-| `GET /runs/:id` | author, reviewer | Shows the run, with its quote, hourly load, shortenings and counts of exceptions |
-| `GET /runs/:id/notices`, `/exceptions` | author, reviewer | `/exceptions?missing_deadline=true` has just the late ones |
+| `GET /runs` | all three | Lists an author's own runs, every run for a reviewer, and released, withdrawn and closed ones for a sender |
+| `GET /runs/:id` | author, reviewer | Shows the run, with its quote, hourly load, shortenings and counts of exceptions, and any `withdrawal`, `outcome`, `follows` and `followed_by` |
+| `GET /runs/:id/notices`, `/exceptions` | author, reviewer | `/exceptions?missing_deadline=true` has just the late ones. A closed run's `/notices` takes `sent=true` or `sent=false` |
 | `POST /runs/:id/release` | reviewer | Releases the `revision` that they inspected |
 | `DELETE /runs/:id` | author, reviewer | Discards a run that isn't released |
 | `GET /runs/:id/outbox` | sender, reviewer | Sends the released file, as a line of JSON for each notice |
+| `POST /runs/:id/withdraw` | author, reviewer | Stops a released run's file from being fetched. The run keeps its capacity |
+| `POST /runs/:id/close` | sender | Takes the ids of the notices that were `sent`, in up to 16 MiB, and frees the others' capacity |
+| `POST /runs/:id/follow-up` | author | Drafts a run of a closed run's unsent rows, with a new `starts_at` and `deadline` |
 
 Lists of runs, notices and exceptions take `limit`, and `from`, which is the last page's `next`. An
 error is `{"error": code, "message": …}`. A write that repeats an `idempotency-key` is done once.
@@ -80,15 +86,27 @@ error is `{"error": code, "message": …}`. A write that repeats an `idempotency
   America/New_York). `quiet_from` and `quiet_until` add someone's own quiet hours to the run's.
 - **Quiet hours belong to the phone.** A minute is quiet for all of a phone's rows in a run if it's quiet
   for any of them, each by its own zone and hours, even a row that's an exception. Rows whose zone or
-  quiet hours can't be read aren't consulted, and nor are other runs.
+  quiet hours can't be read aren't consulted, and nor are other files.
 - **A short window gets its share of the hour.** In each UTC hour, the notices whose windows last M
-  minutes or less have at most M/60 of `segments_per_hour` between them, counting the runs that are
-  already released. At 5,000 an hour, a run from 12:59 puts 83 segments in its first minute.
+  minutes or less have at most M/60 of `segments_per_hour` between them, counting what's
+  already booked. At 5,000 an hour, a run from 12:59 puts 83 segments in its first minute.
 - **The schedule is a quick one.** A nearly full run across distant zones can list several percent as
   late although all would fit. A wording is chosen for its cost, before it's scheduled, so a notice is
   never shortened just to be on time.
 - **The sending system** sends a notice's `segments` from `send_at` and before `send_before`. Outside
   that window it may be quiet hours, so a notice whose window has passed mustn't be sent.
+  - **Watch for withdrawals.** Keep reading `GET /runs` while sending, and stop if the run's status is
+    `withdrawn`. Its outbox then gets 409, and a download under way may break off. Don't use a part of a file.
+  - **Close every run,** once nothing more of it will go, even if it's withdrawn, or all or none of it
+    was sent. Until then it keeps all of its capacity, and can't be followed up.
+  - **The sender's word is taken, and can't be corrected.** A sent notice that's left off the list may
+    be sent again by a follow-up, and an unsent one that's on it never will be.
+- **A follow-up** has all of the closed run's rows that weren't sent, exceptions included, with their
+  numbers from the first file. The sent rows still count for quiet hours and duplicates. Its brief can be
+  edited, but not its recipients, and it's prepared, released and closed like any run. A run has one at
+  most, though discarding it lets another be made.
+- **Separately uploaded runs aren't compared.** Someone who's in two uploads gets both notices, so follow
+  a run up instead of uploading its rows again.
 - **Limits.** A run has up to 100,000 recipients in 16 MiB and 100 columns, 1,000 combinations of zone
   and quiet hours, 31 days, a million segments and 32 MiB of text. A phone's rows together make one
   combination. A template has up to 10,000 bytes and 256 combinations of wordings. 100,000 ordinary
@@ -102,7 +120,7 @@ The proofs are about requests that succeed. That a valid request does succeed is
 is what survives races, crashes and disk faults. They take the store's library at its word.
 
 ### The plan
-These are proved for any brief, file of recipients and carrier. Begin with src/proposals.stet.
+These are proved for any brief, file of recipients, set of sent rows and carrier. Begin with src/proposals.stet.
 - **Wording.** A notice goes to its row's phone, and spells out a version of the template with that
   row's values, byte for byte. Each version has one of the author's wordings for each part, drops
   only optional parts, and has the same fields in the same order. No other version or set would cost
@@ -125,8 +143,9 @@ These are proved for any brief, file of recipients and carrier. Begin with src/p
   rebuild when a country changes its clocks.
 - **Capacity.** In no hour do the windows of up to any length get more segments than the room that the
   plan was given, and room is worked out as that length's share of the capacity, less what's booked.
-- **Nobody is lost.** Each row that the CSV library finds has exactly one notice or one exception.
-  That the library gives each row its own number is checked at run time, on every row.
+- **Nobody is lost.** Each row that the CSV library finds has exactly one notice or one exception,
+  or neither if it was already sent. That the library gives each row its own number is checked at run
+  time, on every row.
 - **An exception's reason is true.** A late recipient has no minute that isn't quiet, or no open hour
   whose window has room left for their cheapest wording. That window is all of the hour's first open
   stretch, by their own phone's rows alone. A better packing of the others may still exist. With
@@ -144,32 +163,46 @@ These are proved for every route, in src/state.stet, and are also checked on eve
 - A run's recipients, notices and exceptions change only with its revision, and never after its release.
 - A release books its segments, and no booking takes an hour past the capacity that it then has, or
   its windows of up to any length past their share.
+- Only a reviewer or its author withdraws a released run. Only a sender closes a run, once, and the
+  report never changes. Neither step changes the run's release or quote.
+- A closed run's sent and unsent add up to its quote. Bookings only shrink when a run is closed.
+- Only a closed run is followed up, by its own author, and it has one follow-up at most.
 
 These are proved too, but nothing checks them at run time:
 - A prepared or released run's stored notices add up to its quote and its hours, and fit the sets and
   prices that it was quoted with.
-- An hour's booking is the sum of what all the runs released to that carrier send in it, for each
-  length of window.
+- The rows that are saved as sent are just those that the sender named, each once, and each has a
+  notice in that run. The outcome's totals are those of the stored notices that were and weren't named.
+- An hour's booking, for each length of window, is the segments of that carrier's released and withdrawn
+  runs, and of the sent notices of its closed ones.
+- Of a run and its follow-ups, at most one isn't closed. So no row is in two files that may still be sent.
+
+A row that was reported sent never gets another notice in a follow-up. It's proved that a plan has none
+for the rows that it's told were sent, and it's checked whenever a plan is saved that those are just the
+rows in the file's reports. Given that check, the rule is proved for every route.
 
 The proofs begin with an empty store, and show that each change keeps these true. Rows that an
 earlier build saved aren't examined. A run that was prepared before shares were counted is taken to
-have whole-hour windows, so prepare it again before it's released.
+have whole-hour windows, so prepare it again before it's released. That closing such a run gives back
+no share is only tested.
 
 Preparing reads a run, works out its plan, and then saves that. It's checked at run time that the run
 wasn't revised in between. That the plan is made from the run's own brief, file, carrier and room is
-only tested, so the plan's proofs stop there.
+only tested, so the plan's proofs stop there. So is that a follow-up starts with the closed run's brief,
+counts its recipients rightly, and is planned from the first run's file.
 
 ### The file
 It's proved that the outbox reads a released run's stored notices in order, to the last, and sends one
 line for each. A line means, as JSON, that notice's id, row, phone, window, set, segments and cost. So
-a complete download adds up to the quote and to the run's booked hours. That the reviewer's pages show
-the same notices, and all of the exceptions, is only tested.
+a complete download adds up to the quote and to the run's booked hours. It reads nothing more
+once the run is withdrawn or closed. That the download then visibly fails is only tested. So is that the
+reviewer's pages show the same notices, the sent or unsent ones when asked, and all of the exceptions.
 
 ### Who sees what
 It's proved that recipients' stored details can be opened only for the run's author, a reviewer, or a
 sender once it's released, and that a release is of the revision that's named. A sender can't open a
 run to inspect it, nor an author to fetch its file. That each route asks these about the right member,
 action and revision is only tested. So is that no reply to another author, a sender or an admin depends
-on an unreleased run's recipients, or tells a sender about those who were left out. Other authors can
-tell how much of each hour a released run has booked. The list of members, and that only an admin
-gets it, are only tested.
+on an unreleased run's recipients, or tells a sender about those who were left out or about an unreleased
+follow-up. Other authors can tell how much of each hour is booked. The list of members, and that only an
+admin gets it, are only tested.
