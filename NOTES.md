@@ -1,7 +1,12 @@
 # Notes
 
 ## Open questions about the spec
-None.
+- Should a sender's list of runs have all that the others' lists do? The ticket for that list makes no
+  exception, but rule 7 does, and has been kept. A sender gets no `exceptions`, and no `recipients`, which
+  less the quote's notices is the same number. They get `followed_by` only once the follow-up is released.
+  `needs_follow_up` would give both secrets away, so it gets 403 unless `status` rules out closed runs.
+- May a sender see that a released run `follows` another? It's taken that they may, though a follow-up with
+  more notices than were unsent shows that some of its rows were once exceptions.
 
 ## Rules that must always hold
 1. Shortening never alters a name, an amount, a date or a required sentence. That means a field, a
@@ -24,6 +29,8 @@ None.
 9. A closed run's sent and unsent add up to its quote.
 10. What's booked is exactly the notices that were sent or still might be: all of a released or withdrawn
     run's, and the sent ones of a closed run.
+11. Every figure in the list of runs is the run's own, as it stands now.
+12. While no run changes, paging through a filtered list gives each matching run once, and no others.
 
 ## Other rules that a user would notice
 - A notice is shortened only if that makes it cheaper, or it can't be sent otherwise. Among equally
@@ -80,7 +87,9 @@ None.
   but only if the run could otherwise be closed.
 - `sent=true` and `sent=false` go by that run's own closing, whatever a follow-up sends later.
 - A follow-up's times are checked as any brief's are. Once it's released, an upload to it gets `released`.
-- Only a run's own author follows it up, so a disabled author's run can't be.
+- Only a run's own author follows it up, so a disabled author's run can't be. A reviewer still finds it
+  by `needs_follow_up=true`.
+- A run whose follow-up is only a draft doesn't need one, and needs one again if that's discarded.
 - Members are listed by name whatever its case, and otherwise by code point, so Émile comes after Zoë.
 - A member's duty never changes. An admin has none, but chooses each first password and could add
   accounts for themselves, so the split between author and reviewer trusts the admin.
