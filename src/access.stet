@@ -2,6 +2,7 @@
 import error
 import server/private_rows { Private, Reader }
 import server/store
+import ./listing { ListedRun }
 import ./runs { Run }
 import ./state { Duty, State }
 
@@ -45,17 +46,24 @@ fn may_see(duty: Duty, member: Str, run: Run) -> Bool {
 }
 
 // Returns a page of the runs that the member may see, newest first.
-pub fn list_runs<T: Owned>(
-  state: State,
-  member: Str,
-  cursor: Str,
-  limit: Int,
-  to_item: fn(Text, Run) -> T,
-) -> store.Page<T> {
+pub fn list_runs(state: State, member: Str, cursor: Str, limit: Int) -> store.Page<ListedRun> {
   duty = duty_for(state, member, :list_runs)
   state.runs.all().reversed().page(cursor, limit, (id, run) => {
-    if may_see(duty, member, run) { some(to_item(id, run)) } else { none }
+    if may_see(duty, member, run) { some(listed_for(state, duty, id, run)) } else { none }
   })
+}
+
+// A sender mustn't learn of exceptions, or of a follow-up that isn't released. The number of
+// recipients would tell them, since it's the quote's notices plus the exceptions.
+fn listed_for(state: State, duty: Duty, id: Str, run: Run) -> ListedRun {
+  if may(duty, :inspect_run) { return listing.in_full(id, run) }
+
+  var listed = listing.outline(id, run)
+  if run.followed_by is some(next) and state.runs.get(next)?.release() is not none {
+    listed.followed_by = next
+  }
+
+  listed
 }
 
 // A run that the caller may work with. It's the only way to read its recipients' details.

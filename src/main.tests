@@ -1399,3 +1399,86 @@ test "no row is sent twice or lost, and just what may be sent is booked" (
     }
   })
 }
+
+// The paths of five runs, oldest first. A and B are closed with every notice sent, but A has an
+// exception. C is withdrawn, D is prepared with one exception, and E is an empty draft.
+data Month { a: Text, b: Text, c: Text, d: Text, e: Text }
+
+fn a_month_of_runs(ann: TestClient, rita: TestClient, sam: TestClient) -> Month {
+  a = reminders(ann, "14:00", "20:00", rows_in("UTC", 2) + ["555,UTC,,,$1"])
+  b = reminders(ann, "14:00", "20:00", rows_in("UTC", 2, first_phone: 2))
+  for run in [a, b] {
+    expect release(rita, run).status() == 200 and close(sam, run, [2, 3]).status() == 200
+  }
+
+  c = reminders(ann, "14:00", "20:00", rows_in("UTC", 2, first_phone: 4))
+  expect release(rita, c).status() == 200 and withdraw(ann, c).status() == 200
+  far_apart = rows_in("UTC", 2, first_phone: 6) + rows_in("Asia/Tokyo", 1, first_phone: 8)
+  d = reminders(ann, "14:00", "20:00", far_apart)
+  Month { a, b, c, d, e: created(ann.post("/runs", ann.get(d).json_at("brief"))) }
+}
+
+fn id_of(run: Str) -> Text { run.trim_prefix("/runs/") }
+
+// Returns the paths of the runs on a page.
+fn paths_in(page: Reply) -> List<Text> {
+  expect page.status() == 200
+  List.filled_by(page.int_at("runs.size"), at => "/runs/" + page.text_at("runs.{at}.id"))
+}
+
+// Returns what the list has for one of the month's runs, which ends with these figures.
+fn entry(run: Str, status: Str, figures: [Text], from: Str = "14:00") -> Text {
+  start = json.object()
+    .put("id", id_of(run))
+    .put("title", "Payments due")
+    .put("carrier", "acme")
+    .put("status", status)
+    .put("starts_at", "2035-03-01T{from}:00.000Z")
+    .put("deadline", "2035-03-01T20:00:00.000Z")
+  "{start.finish().trim_suffix("}")},{figures.join(",")}}"
+}
+
+const two_notices = `{"notices":2,"segments":2,"cost":0.015000}`
+const no_notices = `{"notices":0,"segments":0,"cost":0.000000}`
+const quote_of_two = `"quote":` + two_notices
+const both_sent = `"outcome":{"sent":` + two_notices + `,"unsent":` + no_notices + `}`
+
+test "the list shows where each run stands, and leaves out what a run lacks" with scenarios {
+  with_team((ann, rita, sam) => {
+    Month { a, b, c, d, e } = a_month_of_runs(ann, rita, sam)
+    entries = [
+      entry(e, "draft", [`"recipients":0`]),
+      entry(d, "prepared", [`"recipients":3`, quote_of_two, `"exceptions":1`]),
+      entry(c, "withdrawn", [`"recipients":2`, quote_of_two, `"exceptions":0`]),
+      entry(b, "closed", [`"recipients":2`, quote_of_two, `"exceptions":0`, both_sent]),
+      entry(a, "closed", [`"recipients":3`, quote_of_two, `"exceptions":1`, both_sent]),
+    ]
+
+    for member in [ann, rita] {
+      expect member.get("/runs").body == `{"runs":[` + entries.join(",") + `],"next":null}`
+    }
+  })
+}
+
+test "a sender's list has no counts of rows, and links just the released runs" with scenarios {
+  with_team((ann, rita, sam) => {
+    Month { a, b, c, .. } = a_month_of_runs(ann, rita, sam)
+    entries = [
+      entry(c, "withdrawn", [quote_of_two]),
+      entry(b, "closed", [quote_of_two, both_sent]),
+      entry(a, "closed", [quote_of_two, both_sent]),
+    ]
+
+    expect sam.get("/runs").json_at("runs") == "[{entries.join(",")}]"
+    expect close(sam, c, []).status() == 200
+    (before, next) = (sam.get("/runs").body, created(follow_up(ann, c)))
+    expect sam.get("/runs").body == before
+    expect prepare(ann, next).status() == 200 and sam.get("/runs").body == before
+
+    expect release(rita, next, 2).status() == 200
+    page = sam.get("/runs")
+    expect page.json_at("runs.0")
+      == entry(next, "released", [quote_of_two, "\"follows\":\"{id_of(c)}\""], from: "15:00")
+    expect page.text_at("runs.1.followed_by") == id_of(next)
+  })
+}

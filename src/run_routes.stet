@@ -7,6 +7,7 @@ import server/saved_state { Tx }
 import server/verbs { Verbs }
 import ./access { OpenRun }
 import ./carriers { Carrier }
+import ./listing { ListedRun }
 import ./outcomes { Outcome }
 import ./plans { Notice, Plan }
 import ./proposals { Proposal }
@@ -84,16 +85,12 @@ fn response(id: Str, run: Run) -> RunResponse {
 
 type PageSize = Int where 1 <= it <= 200
 data Wanted is http.Query { from: Text = "", limit: PageSize = 50 }
-data ListedRun { id: Text, title: Text, carrier: Text, status: Text }
 data RunsResponse { runs: List<ListedRun>, next: Text? }
 RunsResponse is Json { writes_null = true }
 
 fn list(caller: SignedIn<Text>, request: Request, wanted: Wanted) -> RunsResponse {
   database.read(request, state => {
-    page = access.list_runs(state, caller.id, wanted.from, wanted.limit, (id, run) => {
-      ListedRun { id, title: run.brief.title, carrier: run.brief.carrier, status: run.stage.name }
-    })
-
+    page = access.list_runs(state, caller.id, wanted.from, wanted.limit)
     RunsResponse { runs: page.items, next: page.next }
   })
 }
