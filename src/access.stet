@@ -2,7 +2,7 @@
 import error
 import server/private_rows { Private, Reader }
 import server/store
-import ./listing { ListedRun }
+import ./listing { Filter, ListedRun }
 import ./runs { Run }
 import ./state { Duty, State }
 
@@ -45,11 +45,19 @@ fn may_see(duty: Duty, member: Str, run: Run) -> Bool {
   }
 }
 
-// Returns a page of the runs that the member may see, newest first.
-pub fn list_runs(state: State, member: Str, cursor: Str, limit: Int) -> store.Page<ListedRun> {
+// Returns a page of the runs that the member may see and the filter keeps, newest first.
+pub fn list_runs(
+  state: State,
+  member: Str,
+  filter: Filter,
+  cursor: Str,
+  limit: Int,
+) -> store.Page<ListedRun> {
   duty = duty_for(state, member, :list_runs)
+  if filter.inspects_runs() { permit(state, member, :inspect_run) }
   state.runs.all().reversed().page(cursor, limit, (id, run) => {
-    if may_see(duty, member, run) { some(listed_for(state, duty, id, run)) } else { none }
+    is_listed = may_see(duty, member, run) and filter.keeps(run)
+    if is_listed { some(listed_for(state, duty, id, run)) } else { none }
   })
 }
 

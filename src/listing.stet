@@ -1,15 +1,29 @@
-// What the list of runs says about each run.
+// What the list of runs says about each run, and which runs it keeps.
 import json { Json }
 import ./outcomes { Outcome }
-import ./runs { Run }
+import ./runs { Run, Status }
 import ./summaries { Total }
+
+// A run has to match each field that isn't none.
+pub data Filter { status: Status?, needs_follow_up: Bool? }
+
+pub fn Filter.keeps(self, run: Run) -> Bool {
+  (@status is none or @status == run.status())
+    and (@needs_follow_up is none or @needs_follow_up == run.needs_follow_up())
+}
+
+// Whether a closed run needs a follow-up depends on its exceptions, and on a follow-up that may be
+// a draft.
+pub fn Filter.inspects_runs(self) -> Bool {
+  @needs_follow_up is not none and (@status is none or @status == :closed)
+}
 
 // A field that's none is left out of the reply.
 pub data ListedRun {
   id: Text,
   title: Text,
   carrier: Text,
-  status: Text,
+  status: Status,
   starts_at: Moment,
   deadline: Moment,
   recipients: Size? = none,
@@ -28,7 +42,7 @@ pub fn outline(id: Str, run: Run) -> ListedRun {
     id,
     title: run.brief.title,
     carrier: run.brief.carrier,
-    status: run.stage.name,
+    status: run.status(),
     starts_at: run.brief.starts_at,
     deadline: run.brief.deadline,
     quote: run.prepared()?.summary.quote,

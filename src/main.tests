@@ -1227,7 +1227,7 @@ test "the sending system can't tell that a follow-up is waiting" with scenarios 
     expect release(log_in("rita"), prepared(ann)).status() == 200
     try_to_change(sam, run)
     _ = sam.post("/members/{ann.get(run).text_at("author")}/disable", "")
-    worlds.also_get(["/runs?limit=1"])
+    worlds.also_get(filtered_lists() + ["/runs?limit=1"])
   })
 }
 
@@ -1480,5 +1480,115 @@ test "a sender's list has no counts of rows, and links just the released runs" w
     expect page.json_at("runs.0")
       == entry(next, "released", [quote_of_two, "\"follows\":\"{id_of(c)}\""], from: "15:00")
     expect page.text_at("runs.1.followed_by") == id_of(next)
+  })
+}
+
+fn runs_with(member: TestClient, filter: Str) -> List<Text> {
+  paths_in(member.get("/runs?{filter}"))
+}
+
+test "the list is filtered by status before it's cut into pages" with scenarios {
+  with_team((ann, rita, sam) => {
+    Month { a, b, c, d, e } = a_month_of_runs(ann, rita, sam)
+    expect runs_with(rita, "status=closed") == [b, a]
+    first = rita.get("/runs?status=closed&limit=1")
+    second = rita.get("/runs?status=closed&limit=1&from={first.text_at("next")}")
+    expect paths_in(first) == [b] and paths_in(second) == [a] and second.json_at("next") == "null"
+    expect rita.get("/runs?status=released").body == `{"runs":[],"next":null}`
+    expect runs_with(rita, "status=draft") == [e] and runs_with(rita, "status=prepared") == [d]
+    expect runs_with(sam, "status=draft") == [] and runs_with(sam, "status=prepared") == []
+    expect runs_with(rita, "status=&needs_follow_up=") == [e, d, c, b, a]
+    expect runs_with(sam, "status=&needs_follow_up=") == [c, b, a]
+  })
+}
+
+test "a filter's value has to be spelled exactly" with scenarios {
+  with_author(ann => {
+    for status in ["sent", "Closed", "closed,draft", "closed%20", "4"] {
+      expect ann.get("/runs?status={status}").status() == 400
+    }
+
+    for answer in ["maybe", "True", "FALSE", "1", "0", "on", "off", "yes", "null"] {
+      expect ann.get("/runs?needs_follow_up={answer}").status() == 400
+    }
+  })
+}
+
+test "a closed run needs a follow-up while it has an unsent row and no follow-up" with scenarios {
+  with_team((ann, rita, sam) => {
+    Month { a, b, c, d, e } = a_month_of_runs(ann, rita, sam)
+    expect runs_with(ann, "needs_follow_up=true") == [a]
+    expect runs_with(ann, "needs_follow_up=false") == [e, d, c, b]
+    expect runs_with(ann, "status=closed&needs_follow_up=false") == [b]
+    expect runs_with(hire("bo", "author"), "needs_follow_up=true") == []
+
+    f = created(follow_up(ann, a))
+    page = ann.get("/runs")
+    expect page.json_at("runs.0")
+      == entry(f, "draft", [`"recipients":1`, "\"follows\":\"{id_of(a)}\""], from: "15:00")
+    expect paths_in(page)[5] == a and page.text_at("runs.5.followed_by") == id_of(f)
+    expect runs_with(ann, "needs_follow_up=true") == []
+    expect rita.delete(f).status() == 204
+    again = ann.get("/runs?needs_follow_up=true")
+    expect paths_in(again) == [a] and not again.contains("followed_by")
+
+    expect runs_with(sam, "status=withdrawn") == [c]
+    expect close(sam, c, []).status() == 200 and runs_with(sam, "status=withdrawn") == []
+    both = ann.get("/runs?needs_follow_up=true")
+    expect paths_in(both) == [c, a] and both.json_at("runs.0.outcome.unsent") == two_notices
+
+    brief = ann.get(d).json_at("brief")
+    expect ann.put(d, brief).status() == 200
+    for _ in 0..300 { expect ann.post("/runs", brief).status() == 201 }
+    kill()
+    start([])
+    later = ann.get("/runs?limit=200").text_at("next")
+    expect ann.get("/runs?limit=200&from={later}").json_at("runs.101")
+      == entry(d, "draft", [`"recipients":3`])
+    expect runs_with(ann, "status=closed") == [c, b, a]
+  })
+}
+
+test "a sender can't ask which closed runs need a follow-up" with scenarios {
+  with_team((ann, rita, sam) => {
+    month = a_month_of_runs(ann, rita, sam)
+    for answer in [true, false] {
+      for status in ["", "closed"] {
+        refusal = sam.get("/runs?status={status}&needs_follow_up={answer}")
+        expect refusal.status() == 403 and refusal.text_at("error") == "not_allowed"
+      }
+    }
+
+    expect runs_with(sam, "status=withdrawn&needs_follow_up=false") == [month.c]
+    expect runs_with(sam, "status=withdrawn&needs_follow_up=true") == []
+  })
+}
+
+const statuses: List<Text> = ["", "draft", "prepared", "released", "withdrawn", "closed"]
+const answers: List<Text> = ["", "true", "false"]
+
+// Returns a path for each combination of the filters.
+fn filtered_lists() -> List<Text> {
+  statuses.flat_map(status => answers.map(it => "/runs?status={status}&needs_follow_up={it}"))
+}
+
+test "a sender can't tell from the list that a fully sent run had an exception" with scenarios {
+  set_time_limit(5m)
+  two_worlds.run(with_staff, worlds => {
+    (ann, sam) = (hire("ann", "author"), log_in("sam"))
+    expect set_carrier(ann) == 204
+    run = draft(ann)
+    _ = worlds.secretly_either(
+      owner: ann,
+      outsiders: [sam],
+      () => prepare_for(ann, run, two_recipients),
+      () => prepare_for(ann, run, two_recipients + "555,UTC,Cy,$1,5 March"),
+    )
+
+    expect release(log_in("rita"), run, 4).status() == 200
+    expect close(sam, run, [2, 3]).status() == 200
+    try_to_change(sam, run)
+    _ = sam.post("/members/{ann.get(run).text_at("author")}/disable", "")
+    worlds.also_get(filtered_lists())
   })
 }

@@ -7,12 +7,12 @@ import server/saved_state { Tx }
 import server/verbs { Verbs }
 import ./access { OpenRun }
 import ./carriers { Carrier }
-import ./listing { ListedRun }
+import ./listing { Filter, ListedRun }
 import ./outcomes { Outcome }
 import ./plans { Notice, Plan }
 import ./proposals { Proposal }
 import ./recipients
-import ./runs { Brief, Release, Run, Withdrawal }
+import ./runs { Brief, Release, Run, Status, Withdrawal }
 import ./shares { Room }
 import ./summaries { Summary }
 import ./state { batch_size, database, Sent, State }
@@ -83,14 +83,34 @@ fn response(id: Str, run: Run) -> RunResponse {
   }
 }
 
+// A query's Bool would also take other spellings, such as "True".
+type Answer = yes | no
+
+Answer is http.Query {
+  yes as "true"
+  no as "false"
+}
+
 type PageSize = Int where 1 <= it <= 200
-data Wanted is http.Query { from: Text = "", limit: PageSize = 50 }
+
+data Wanted is http.Query {
+  from: Text = "",
+  limit: PageSize = 50,
+  status: Status?,
+  needs_follow_up: Answer?,
+}
+
 data RunsResponse { runs: List<ListedRun>, next: Text? }
 RunsResponse is Json { writes_null = true }
 
 fn list(caller: SignedIn<Text>, request: Request, wanted: Wanted) -> RunsResponse {
+  filter = Filter {
+    status: wanted.status,
+    needs_follow_up: wanted.needs_follow_up.map(it => it is :yes),
+  }
+
   database.read(request, state => {
-    page = access.list_runs(state, caller.id, wanted.from, wanted.limit)
+    page = access.list_runs(state, caller.id, filter, wanted.from, wanted.limit)
     RunsResponse { runs: page.items, next: page.next }
   })
 }

@@ -73,6 +73,9 @@ pub type Stage =
   | withdrawn(Prepared, Release, Withdrawal)
   | closed(Prepared, Release, Withdrawal?, Outcome)
 
+// A stage without what it holds.
+pub type Status = draft | prepared | released | withdrawn | closed
+
 // A follow-up has no file of its own. It has what's left of the `first` run's, after the one that
 // it `follows` was closed.
 pub data Origin { first: Text, follows: Text }
@@ -91,6 +94,16 @@ pub data Run {
 // Given this run's id, returns that of the run that its file was uploaded to.
 pub fn Run.first(self, id: Str) -> Text {
   if @origin is some(origin) { origin.first } else { id }
+}
+
+pub fn Run.status(self) -> Status {
+  match @stage {
+    :draft => :draft
+    :prepared(_) => :prepared
+    :released(_, _) => :released
+    :withdrawn(_, _, _) => :withdrawn
+    :closed(_, _, _, _) => :closed
+  }
 }
 
 pub fn Run.prepared(self) -> Prepared? {
@@ -192,6 +205,11 @@ pub fn Run.check_closable(self) -> (Prepared, Release) {
 
 pub fn Run.check_closed(self) -> Outcome {
   @outcome() else fail error.conflict("the run isn't closed", code: "not_closed")
+}
+
+// A row that was an exception wasn't sent either.
+pub fn Run.needs_follow_up(self) -> Bool {
+  @outcome() is some(outcome) and outcome.sent.notices < @recipients and @followed_by is none
 }
 
 // Returns a draft for the rows that this run didn't send, or fails with 409.
