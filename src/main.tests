@@ -1564,12 +1564,15 @@ test "a sender can't ask which closed runs need a follow-up" with scenarios {
   })
 }
 
-const statuses: List<Text> = ["", "draft", "prepared", "released", "withdrawn", "closed"]
-const answers: List<Text> = ["", "true", "false"]
+// Returns each pair of values for `status` and `needs_follow_up`.
+fn every_filter() -> List<(Text, Text)> {
+  statuses: List<Text> = ["", "draft", "prepared", "released", "withdrawn", "closed"]
+  answers: List<Text> = ["", "true", "false"]
+  statuses.flat_map(status => answers.map(answer => (copy status, copy answer)))
+}
 
-// Returns a path for each combination of the filters.
 fn filtered_lists() -> List<Text> {
-  statuses.flat_map(status => answers.map(it => "/runs?status={status}&needs_follow_up={it}"))
+  every_filter().map(((status, answer)) => "/runs?status={status}&needs_follow_up={answer}")
 }
 
 test "a sender can't tell from the list that a fully sent run had an exception" with scenarios {
@@ -1590,5 +1593,130 @@ test "a sender can't tell from the list that a fully sent run had an exception" 
     try_to_change(sam, run)
     _ = sam.post("/members/{ann.get(run).text_at("author")}/disable", "")
     worlds.also_get(filtered_lists())
+  })
+}
+
+// How far a run of two good rows gets. It's a follow-up of the run before it, if that can have one
+// and `follows` is set.
+data Fate { author: Tray, follows: Bool, has_bad_row: Bool, reaches: Progress, went: [Bool; 2] }
+
+type Fates = List<Fate> where it.size <= 6
+
+// Returns the run's path. `last` is that of the run before it.
+fn play_out(fate: Fate, author: TestClient, staff: (TestClient, TestClient), last: Str?) -> Text {
+  (rita, sam) = staff
+  asked = if fate.follows and last is some(earlier) {
+    some(follow_up(author, earlier))
+  } else {
+    none
+  }
+
+  run = if asked is some(reply) and reply.status() == 201 {
+    created(reply)
+  } else {
+    draft(author, londoners(2) + if fate.has_bad_row { "555,UTC,Cy,$1,5 March" } else { "" })
+  }
+
+  if fate.reaches is :drafted { return run }
+  plan = prepare(author, run)
+  if fate.reaches is :planned or plan.int_at("summary.quote.notices") == 0 { return run }
+  expect release(rita, run, plan.int_at("revision")).status() == 200
+  if fate.reaches is :stopped { expect withdraw(author, run).status() == 200 }
+  if fate.reaches is :done {
+    sent = rows_listed(rita, run).0.filter(row => fate.went[row - 2])
+    expect close(sam, run, sent).status() == 200
+  }
+
+  run
+}
+
+// What's found by opening a run. `fields` has its JSON for each of `listed_fields`.
+data Opened { path: Text, author: Tray, status: Text, needs_follow_up: Bool, fields: List<Text> }
+
+// Each field of the list, and where the run itself has it.
+const listed_fields: List<(Text, Text)> = [
+  ("id", "id"),
+  ("title", "brief.title"),
+  ("carrier", "brief.carrier"),
+  ("status", "status"),
+  ("starts_at", "brief.starts_at"),
+  ("deadline", "brief.deadline"),
+  ("recipients", "recipients"),
+  ("quote", "summary.quote"),
+  ("exceptions", "summary.exceptions"),
+  ("outcome", "outcome"),
+  ("follows", "follows"),
+  ("followed_by", "followed_by"),
+]
+
+// Returns "" if there's no such field.
+fn field_in(body: Str, path: Str) -> Text {
+  doc = json.parse(body)
+  var node = doc.root()
+  for name in path.split('.') { node = node.get(name) else return "" }
+  node.json()
+}
+
+fn open_in_turn(reviewer: TestClient, run: Str, author: Tray) -> Opened {
+  shown = reviewer.get(run)
+  status = shown.text_at("status")
+  needs_follow_up = status == "closed"
+    and not shown.contains("followed_by")
+    and rows_by_report(reviewer, run, false) + rows_listed(reviewer, run).1 != []
+  fields = listed_fields.map(it => field_in(shown.body, it.1))
+  Opened { path: run, author, status, needs_follow_up, fields }
+}
+
+// Returns the JSON of each run on each page, and expects all pages but the last to be full.
+fn page_through(member: TestClient, filter: Str, limit: Int) -> List<Text> {
+  var entries = List<Text>(), from = ""
+  loop {
+    page = member.get("/runs?{filter}&limit={limit}&from={from}")
+    size = page.int_at("runs.size")
+    expect size <= limit and (size > 0 or from == "")
+    entries += List.filled_by(size, at => page.json_at("runs.{at}"))
+    if page.json_at("next") == "null" { return entries }
+    expect size == limit
+    from = page.text_at("next")
+  }
+}
+
+test "a filtered list has just what opening every run would find" (fates: Fates, extra: Tray)
+    with scenarios {
+  set_time_limit(3m)
+  with_author(ann => {
+    (bo, rita, sam) = (hire("bo", "author"), hire("rita", "reviewer"), hire("sam", "sender"))
+    expect set_carrier(ann, Carrier { ..samples.carrier(), segments_per_hour: 16 }) == 204
+    closed = Fate {
+      author: 0,
+      follows: true,
+      has_bad_row: true,
+      reaches: :done,
+      went: [true, false],
+    }
+
+    var made = List<(Text, Tray)>()
+    for fate in [closed, closed] + fates {
+      (author, last) = (if fate.author == 0 { ann } else { bo }, made.last().map(it => copy it.0))
+      made.push((play_out(fate, author, (rita, sam), last), fate.author))
+    }
+
+    opened = made.reversed().map(it => open_in_turn(rita, it.0, it.1))
+    for (status, answer) in every_filter() {
+      filter = "status={status}&needs_follow_up={answer}"
+      matching = opened.filter(it => {
+        (status == "" or it.status == status) and (answer == "" or "{it.needs_follow_up}" == answer)
+      })
+
+      for (member, sees_all) in [(rita, true), (ann, false)] {
+        listed = page_through(member, filter, 1 + extra)
+        expect listed.map(run => listed_fields.map(it => field_in(run, it.0)))
+          == matching.filter(it => sees_all or it.author == 0).map(it => it.fields)
+      }
+
+      if answer != "" { continue }
+      expect page_through(sam, filter, 1 + extra).map(run => field_in(run, "id"))
+        == matching.filter(it => it.status is not ("draft" | "prepared")).map(it => it.fields[0])
+    }
   })
 }
