@@ -45,6 +45,30 @@ fn may_see(duty: Duty, member: Str, run: Run) -> Bool {
   }
 }
 
+// The item is true of the run, and has all that the member may know of it, and no more.
+spec fn may_be_told(state: State, member: Str, item: ListedRun, run: Run) -> Bool {
+  duty = state.duties.get(member)
+  item.outlines(run)
+    and if duty == :sender {
+      has_released_follow_up = run.followed_by is some(next)
+        and state.runs.row(next) is some(it)
+        and it.stage is not (:draft | :prepared(_))
+      run.stage is not (:draft | :prepared(_))
+        and item.recipients is none
+        and item.exceptions is none
+        and if has_released_follow_up {
+          item.followed_by == run.followed_by
+        } else {
+          item.followed_by is none
+        }
+    } else {
+      (duty == :reviewer or (duty == :author and run.author == member))
+        and item.recipients == run.recipients
+        and item.exceptions == run.prepared()?.summary.exceptions
+        and item.followed_by == run.followed_by
+    }
+}
+
 // Returns a page of the runs that the member may see and the filter keeps, newest first.
 pub fn list_runs(
   state: State,
@@ -53,6 +77,19 @@ pub fn list_runs(
   cursor: Str,
   limit: Int,
 ) -> store.Page<ListedRun> {
+  claim if succeeds {
+    every item in result.items {
+      state.runs.row(item.id) is some(run)
+        and filter.keeps(run)
+        and may_be_told(state, member, item, run)
+    }
+  }
+
+  // A sender can't learn a secret from which closed runs are listed.
+  claim if succeeds and state.duties.get(member) == :sender and filter.needs_follow_up is not none {
+    filter.status is some(status) and status != :closed
+  }
+
   duty = duty_for(state, member, :list_runs)
   if filter.inspects_runs() { permit(state, member, :inspect_run) }
   state.runs.all().reversed().page(cursor, limit, (id, run) => {

@@ -36,6 +36,18 @@ pub data ListedRun {
 
 pub ListedRun is Json
 
+pub spec fn ListedRun.outlines(self, run: Run) -> Bool {
+  @title == run.brief.title
+    and @carrier == run.brief.carrier
+    and @status == run.status()
+    and @starts_at == run.brief.starts_at
+    and @deadline == run.brief.deadline
+    and @quote == run.prepared()?.summary.quote
+    and @outcome?.sent == run.outcome()?.sent
+    and @outcome?.unsent == run.outcome()?.unsent
+    and @follows == run.origin?.follows
+}
+
 // Has just what everyone who sees the run may know.
 pub fn outline(id: Str, run: Run) -> ListedRun {
   ListedRun {

@@ -97,6 +97,8 @@ pub fn Run.first(self, id: Str) -> Text {
 }
 
 pub fn Run.status(self) -> Status {
+  claim result.name == @stage.name
+
   match @stage {
     :draft => :draft
     :prepared(_) => :prepared
@@ -214,6 +216,8 @@ pub fn Run.needs_follow_up(self) -> Bool {
 
 // Returns a draft for the rows that this run didn't send, or fails with 409.
 pub fn Run.follow_up(self, id: Str, starts_at: Moment, deadline: Moment) -> Run {
+  claim succeeds == @needs_follow_up()
+
   outcome = @check_closed()
   if @followed_by is not none {
     fail error.conflict("the run already has a follow-up", code: "followed_up")
