@@ -62,7 +62,7 @@ api $author $run/follow-up --json '{"starts_at": "2035-03-02T12:00:00Z", "deadli
 | `POST /runs`, `PUT /runs/:id` | author | Drafts or rewrites a run |
 | `PUT /runs/:id/recipients` | author | Replaces its recipients with a CSV file in UTF-8 |
 | `POST /runs/:id/prepare` | author | Words, prices and schedules every notice |
-| `GET /runs` | all three | Lists an author's own runs, every run for a reviewer, and released, withdrawn and closed ones for a sender |
+| `GET /runs` | all three | Lists an author's own runs, every run for a reviewer, and released, withdrawn and closed ones for a sender, newest first. It takes `status` and `needs_follow_up` |
 | `GET /runs/:id` | author, reviewer | Shows the run, with its quote, hourly load, shortenings and counts of exceptions, and any `withdrawal`, `outcome`, `follows` and `followed_by` |
 | `GET /runs/:id/notices`, `/exceptions` | author, reviewer | `/exceptions?missing_deadline=true` has just the late ones. A closed run's `/notices` takes `sent=true` or `sent=false` |
 | `POST /runs/:id/release` | reviewer | Releases the `revision` that they inspected |
@@ -75,6 +75,12 @@ api $author $run/follow-up --json '{"starts_at": "2035-03-02T12:00:00Z", "deadli
 Lists of runs, notices and exceptions take `limit`, and `from`, which is the last page's `next`. An
 error is `{"error": code, "message": …}`. A write that repeats an `idempotency-key` is done once.
 
+- **The list of runs** has each one's `id`, `title`, `carrier`, `status`, `starts_at`, `deadline` and
+  `recipients`, and any `quote`, count of `exceptions`, `outcome`, `follows` and `followed_by`. `status` keeps
+  the runs that are `draft`, `prepared`, `released`, `withdrawn` or `closed`, and `needs_follow_up` is `true` or
+  `false`. An empty filter is ignored, and any other value gets 400. Send the same filters for each page.
+  A sender gets no `recipients` or `exceptions`, and `followed_by` only once that run is released. They get 403
+  for `needs_follow_up`, unless `status` rules out closed runs.
 - **A template** is a list of parts, which are joined as they are, so each brings its own spaces. A
   part is required word for word, unless it has `shorter` wordings or is `optional`. `{name}` is a
   column of the recipients' file, and `{{` and `}}` are braces.
@@ -95,8 +101,9 @@ error is `{"error": code, "message": …}`. A write that repeats an `idempotency
   never shortened just to be on time.
 - **The sending system** sends a notice's `segments` from `send_at` and before `send_before`. Outside
   that window it may be quiet hours, so a notice whose window has passed mustn't be sent.
-  - **Watch for withdrawals.** Keep reading `GET /runs` while sending, and stop if the run's status is
-    `withdrawn`. Its outbox then gets 409, and a download under way may break off. Don't use a part of a file.
+  - **Watch for withdrawals.** Keep reading `GET /runs?status=withdrawn` while sending, and stop if the run
+    is listed. It stays there until it's closed. Its outbox gets 409, and a download under way may break
+    off. Don't use a part of a file.
   - **Close every run,** once nothing more of it will go, even if it's withdrawn, or all or none of it
     was sent. Until then it keeps all of its capacity, and can't be followed up.
   - **The sender's word is taken, and can't be corrected.** A sent notice that's left off the list may
@@ -105,6 +112,9 @@ error is `{"error": code, "message": …}`. A write that repeats an `idempotency
   numbers from the first file. The sent rows still count for quiet hours and duplicates. Its brief can be
   edited, but not its recipients, and it's prepared, released and closed like any run. A run has one at
   most, though discarding it lets another be made.
+- **To find the runs that need a follow-up,** an author asks for `GET /runs?needs_follow_up=true`. That lists
+  their closed runs that have an unsent row or an exception, and no follow-up yet. A follow-up counts from
+  its draft, so look for unfinished ones with `status=draft` and `status=prepared`.
 - **Separately uploaded runs aren't compared.** Someone who's in two uploads gets both notices, so follow
   a run up instead of uploading its rows again.
 - **Limits.** A run has up to 100,000 recipients in 16 MiB and 100 columns, 1,000 combinations of zone
@@ -197,6 +207,14 @@ line for each. A line means, as JSON, that notice's id, row, phone, window, set,
 a complete download adds up to the quote and to the run's booked hours. It reads nothing more
 once the run is withdrawn or closed. That the download then visibly fails is only tested. So is that the
 reviewer's pages show the same notices, the sent or unsent ones when asked, and all of the exceptions.
+
+### The list of runs
+It's proved, in src/access.stet, that each run on a page is one that the member may see, with the times,
+figures and links that are stored for it at that moment. A sender's has no count of recipients or
+exceptions and names no unreleased follow-up, and a sender can't filter closed runs by `needs_follow_up`.
+A run counts as needing a follow-up just when its stage and rows let one be drafted. That the filters
+keep the right runs, that paging gives each of those once and newest first, and the reply's JSON are only
+tested, against opening every run.
 
 ### Who sees what
 It's proved that recipients' stored details can be opened only for the run's author, a reviewer, or a
