@@ -88,6 +88,7 @@ error is `{"error": code, "message": …}`. A write that repeats an `idempotency
   A shorter wording can change any other typed name, month or currency sign, as from `£{amount}` to
   `{amount}`, so put those in a required part. An optional part can't have a field, and is dropped with
   all that's typed in it, so an amount that mustn't be dropped belongs in a required part too.
+  The check on numbers misses some signs and fractions, as in `-$50.00` and `4½%` (see REVIEWS.md).
 - **Recipients** need the columns `phone` (as in +12025550101) and `time_zone` (as in
   America/New_York). `quiet_from` and `quiet_until` add someone's own quiet hours to the run's.
 - **Quiet hours belong to the phone.** A minute is quiet for all of a phone's rows in a run if it's quiet
@@ -126,17 +127,22 @@ error is `{"error": code, "message": …}`. A write that repeats an `idempotency
 
 ## What's proved, and what's only tested
 
-The proofs are about requests that succeed. That a valid request does succeed is only tested, and so
-is what survives races, crashes and disk faults. They take the store's library at its word.
+The proofs are about requests that succeed, and take the store's library at its word. That a valid request
+does succeed is only tested. So are reading requests, writing any reply but the outbox, and what survives
+races, crashes and disk faults. Unless a rule is proved "for every route", it's also only tested that each
+route hands the right member and values to the proved code.
 
 ### The plan
-These are proved for any brief, file of recipients, set of sent rows and carrier. Begin with src/proposals.stet.
+These are proved, starting in src/proposals.stet, for any brief, file of recipients, carrier and free
+capacity. That a run is planned from the right ones is only tested. That includes reading its file back as
+it was uploaded, and giving a follow-up the closed run's brief and the first run's file. Each time a plan
+is saved, it's checked that the run wasn't revised meanwhile.
 - **Wording.** A notice goes to its row's phone, and spells out a version of the template with that
   row's values, byte for byte. Each version has one of the author's wordings for each part, drops
   only optional parts, and has the same fields in the same order. No other version or set would cost
   less, as the service cuts them. That every combination of wordings is among the versions, and their
-  order of preference, are only tested. So is that a shorter wording keeps the numbers that are typed
-  in the full one, and that no version is blank.
+  order of preference, are only tested. So is that no version is blank. That a shorter wording keeps the
+  numbers that are typed in the full one isn't proved, and REVIEWS.md has cases where it doesn't.
 - **Segments.** By the carrier's tables as uploaded, the set that a notice names has all of its
   characters, and each segment is within that set's limit. There are at most `max_segments`, and no
   code point is split. Where the cuts fall is only tested: that each segment is as full as it can be,
@@ -151,28 +157,27 @@ These are proved for any brief, file of recipients, set of sent rows and carrier
   be read is only tested, as is that similar headings are refused. That clocks change only on and by
   whole minutes is tested, for every zone until 2127. The time zone database is built in and trusted, so
   rebuild when a country changes its clocks.
-- **Capacity.** In no hour do the windows of up to any length get more segments than the room that the
-  plan was given, and room is worked out as that length's share of the capacity, less what's booked.
+- **Capacity.** A plan gives no hour, or part of one, more segments than it has room for. Its room is its
+  share of the carrier's capacity, less what's booked.
 - **Nobody is lost.** Each row that the CSV library finds has exactly one notice or one exception,
   or neither if it was already sent. That the library gives each row its own number is checked at run
   time, on every row.
-- **An exception's reason is true.** A late recipient has no minute that isn't quiet, or no open hour
-  whose window has room left for their cheapest wording. That window is all of the hour's first open
-  stretch, by their own phone's rows alone. A better packing of the others may still exist. With
-  `unsupported_character`, no set has all the characters of any version. With `too_long`, one has, but
-  the service can't cut any version into `max_segments`. A duplicate matches an earlier row. A
-  blank field has only control characters, spaces, and those that Unicode calls default ignorable. The
-  library's lists of those are tested on every character. A bad phone, zone or quiet hours fails the
-  service's check of that row's cells. Those three checks are only tested, as is that every faulty row
-  is set aside.
+- **An exception's reason is true.** That every faulty row becomes an exception is only tested.
+  - A late recipient is quiet for the whole run, or else no hour has room left for their cheapest wording
+    in its first stretch that isn't quiet for them. A better packing of the others may still exist.
+  - With `unsupported_character`, no set has all the characters of any version. With `too_long`, one has,
+    but the service can't cut any version into `max_segments`.
+  - A duplicate matches an earlier row.
+  - A blank field has only control characters, spaces, and those that Unicode calls default ignorable.
+    The library's lists of those are tested on every character.
+  - A bad phone, zone or quiet hours fails the service's check of that row. Those checks are only tested.
 
 ### The store
 These are proved for every route, in src/state.stet, and are also checked on every change:
 - Only a reviewer who isn't its author releases a run, just as it was prepared, with the carrier's
   current tables and no notice overdue.
 - A run's recipients, notices and exceptions change only with its revision, and never after its release.
-- A release books its segments, and no booking takes an hour past the capacity that it then has, or
-  its windows of up to any length past their share.
+- A release books its segments, and takes no hour, or part of one, past its share of the capacity at that time.
 - Only a reviewer or its author withdraws a released run. Only a sender closes a run, once, and the
   report never changes. Neither step changes the run's release or quote.
 - A closed run's sent and unsent add up to its quote. Bookings only shrink when a run is closed.
@@ -185,42 +190,47 @@ These are proved too, but nothing checks them at run time:
   notice in that run. The outcome's totals are those of the stored notices that were and weren't named.
 - An hour's booking, for each length of window, is the segments of that carrier's released and withdrawn
   runs, and of the sent notices of its closed ones.
-- Of a run and its follow-ups, at most one isn't closed. So no row is in two files that may still be sent.
+- Of a run and its follow-ups, at most one isn't closed. So no row of one upload is in two files that may
+  still be sent.
 
-A row that was reported sent never gets another notice in a follow-up. It's proved that a plan has none
-for the rows that it's told were sent, and it's checked whenever a plan is saved that those are just the
-rows in the file's reports. Given that check, the rule is proved for every route.
+A row that was reported sent never gets another notice in a follow-up. It's proved that a plan leaves out
+the rows that it's told were sent. That it was told the right rows is checked each time a plan is saved.
 
-The proofs begin with an empty store, and show that each change keeps these true. Rows that an
-earlier build saved aren't examined. A run that was prepared before shares were counted is taken to
+The proofs begin with an empty store, and show that each change keeps these true. Data that an
+earlier build saved isn't examined. A run that was prepared before shares were counted is taken to
 have whole-hour windows, so prepare it again before it's released. That closing such a run gives back
 no share is only tested.
 
-Preparing reads a run, works out its plan, and then saves that. It's checked at run time that the run
-wasn't revised in between. That the plan is made from the run's own brief, file, carrier and room is
-only tested, so the plan's proofs stop there. So is that a follow-up starts with the closed run's brief,
-counts its recipients rightly, and is planned from the first run's file.
-
 ### The file
-It's proved that the outbox reads a released run's stored notices in order, to the last, and sends one
-line for each. A line means, as JSON, that notice's id, row, phone, window, set, segments and cost. So
-a complete download adds up to the quote and to the run's booked hours. It reads nothing more
-once the run is withdrawn or closed. That the download then visibly fails is only tested. So is that the
-reviewer's pages show the same notices, the sent or unsent ones when asked, and all of the exceptions.
+The outbox is read from the store in batches. These are proved:
+- A batch has the run's stored notices, and none is read once the run is withdrawn or closed.
+- A download asks for the batches in order, to the last, and sends one line for each notice that it gets.
+- A line is JSON with that notice's id, row, phone, window, set, segments and cost.
+
+That a download gets the batch that it asks for, and so adds up to the quote, is only tested. So is that
+the earliest notices come first, that a stopped download visibly fails, and that the reviewer's pages
+show the same notices, the sent or unsent ones when asked, and all of the exceptions.
 
 ### The list of runs
-It's proved, in src/access.stet, that each run on a page is one that the member may see, with the times,
-figures and links that are stored for it at that moment. A sender's has no count of recipients or
-exceptions and names no unreleased follow-up, and a sender can't filter closed runs by `needs_follow_up`.
-A run counts as needing a follow-up just when its stage and rows let one be drafted. That the filters
-keep the right runs, that paging gives each of those once and newest first, and the reply's JSON are only
-tested, against opening every run.
+These are proved, in src/access.stet and src/runs.stet:
+- Each listed run is one that the member may see, with the times, figures and links that are stored for it.
+- A sender's list has no count of recipients or exceptions, and names no unreleased follow-up. A sender
+  can't filter closed runs by `needs_follow_up`.
+- A run is said to need a follow-up just when one could be drafted for it.
+
+Whether a run needs a follow-up, or can have one, goes by its count of `recipients`. That this count is right
+is only tested, and so is that every run with an unsent row is found. That the filters keep the right runs,
+and that paging gives each once and newest first, are only tested too.
 
 ### Who sees what
 It's proved that recipients' stored details can be opened only for the run's author, a reviewer, or a
-sender once it's released, and that a release is of the revision that's named. A sender can't open a
-run to inspect it, nor an author to fetch its file. That each route asks these about the right member,
-action and revision is only tested. So is that no reply to another author, a sender or an admin depends
-on an unreleased run's recipients, or tells a sender about those who were left out or about an unreleased
-follow-up. Other authors can tell how much of each hour is booked. The list of members, and that only an
-admin gets it, are only tested.
+sender once it's released. It's also proved that a sender can't inspect a run, that an author can't fetch
+its file, and that a release is of the revision that's named.
+
+These are only tested:
+- No reply to another author, a sender or an admin depends on an unreleased run's recipients.
+- A sender isn't told who was left out or why, or of an unreleased follow-up.
+- The list of members is right, and only an admin gets it.
+
+A sender can still tell that rows were left out, from gaps in a file's row numbers or new rows in its
+follow-up. Other authors can tell how much of each hour is booked.
