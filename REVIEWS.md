@@ -70,3 +70,82 @@ All of it went through the built server.
   16 MB cell, 12 large runs prepared and released at once, and a list of 1,500 bulky closed runs.
 - **Interruptions:** a kill while preparing, a slow download, and a withdrawal or a kill during one, which visibly
   failed in both HTTP/1.0 and 1.1. Data saved by 0e5830d was listed, closed and followed up.
+
+## 8 January 2027, a second review, at 6e0bb0b
+This looked where the first didn't, and found two more bugs. The code hasn't changed, so the first's two are still
+open. Cases use the same carrier, quiet hours and times, and rows in UTC.
+
+### Bugs
+**1. With a digit in a field's name, a shorter wording can change a date, and the right wording is refused.**
+- **Input.** Draft a run with this template, upload this file, and prepare and release it.
+
+      [{"text": "Dear {name}, "},
+       {"text": "the payment for your credit card ending {last4} is due on 3/4.",
+        "shorter": ["pay by 4/3 for card {last4}."]}]
+
+      phone,time_zone,name,last4
+      +12025550101,UTC,Ann Lee,1234
+      +12025550102,UTC,Zoë Marsh,5678
+
+- **Right answer.** `POST /runs` gets 400, and gets 201 if the shorter wording says `3/4`. SPEC.md says that
+  shortening never alters a date, and NOTES.md asks for the same numbers in the same order. Those are the answers
+  when the field is called `{card}`.
+- **What happened.** It was the other way round. The wording with `4/3` was released, so Ann is told "due on 3/4",
+  and Zoë gets "Dear Zoë Marsh, pay by 4/3 for card 5678." The wording with `3/4` got 400.
+- **How likely it is.** The changed date takes a coincidence of digits, but the refusal doesn't. "Your card ending
+  {last4} was charged $25." can't be shortened to "$25 charged to {last4}." either, though with `{card}` it can.
+
+**2. A file is refused when two unused columns have the same heading (minor).**
+- **Input.** With the template "Pay {amount}.", upload this file.
+
+      phone,time_zone,amount,Address,Address
+      +12025550101,UTC,1,a,b
+
+- **Right answer.** 200, with one recipient. NOTES.md says that unused columns are ignored, unless a heading has
+  "quiet" in it. Several columns with no heading are accepted.
+- **What happened.** 400, "two columns have the same name, on line 1".
+
+### For the owner to decide
+Each of these was seen, and could hurt someone, but may be what's wanted.
+1. **The words that belong to a number aren't protected.** In released files, Zoë got "$5" where Ann got
+   "$5 million". So too "50.00 DR" for "50.00 CR", "five" for "fifty", and "9am" for "9pm". And
+   `${dollars}.{cents}` was shortened to `${dollars}{cents}`, so $12.50 went out as $1250. README.md warns of none of
+   these. Is the reviewer's reading enough?
+2. **A file that was withdrawn as wrong is listed as needing a follow-up.** Withdraw a run, and close it with nothing
+   sent. It's in `needs_follow_up=true`, and neither its entry nor its follow-up mentions the withdrawal. The
+   follow-up was released with the same rows. Should the list and the follow-up's reviewer be told of a withdrawal?
+3. **Two sending systems can text everyone twice.** Each sender gets the whole file, and either can close it. Once
+   one closes a withdrawn run, it leaves the other's `status=withdrawn`, which is all that README.md says to
+   watch. A follow-up then has every row that the first didn't report. Should a run belong to one sender?
+4. **A run that the sender never closes isn't flagged.** After its deadline had really passed, its outbox was still
+   served, and it wasn't in `needs_follow_up=true`. Should the list show overdue runs?
+5. **A file that was cut short inside its last cell is sent.** `$1250.00` cut to `$12` went out as "Pay $12." That's
+   valid CSV. Should a file have to end with a line break? An upload that breaks off in transit is rightly refused.
+6. **Quiet hours under a heading without "quiet" are ignored.** With 13:00 to 18:00 under `quite_from` and
+   `quite_until`, or `dnd_from` and `dnd_until`, the row got 14:00. Should the reviewer see the unused headings?
+7. **A spreadsheet's empty rows count as recipients.** Two rows and two lines of `,,` make four recipients, of whom
+   two are `invalid_phone`. That's an easy way into the first review's item 3. Should they be skipped, as blank
+   lines are?
+8. **Disabling a sender doesn't stop their download at once.** A slow one went on for 27 s, and got some 46,000
+   notices before it was cut.
+
+This can hurt too, and works as NOTES.md says. In a run from 14:00 to 15:00, with 1,000 rows that are quiet from
+14:01 until 14:10, 917 were listed as late although the last 50 minutes were free.
+
+### What was tried, with no bug found
+All of it went through the built server.
+- **Other carriers:** 400 drawn carriers of up to eight sets, with tied and zero prices, against an independent model
+  of the wording, set, cuts, `forced_by`, savings, and counts of shortenings and reasons. Also odd prices and tables.
+- **Characters:** 3,000 notices of flags, joined emoji, keycaps, CR LF, and Indic, Thai, Arabic and Korean clusters.
+- **Zones:** all 520 that are accepted, on each day of the coming year, against Python's reading of the built-in
+  database (2026f). Against an older database (2025b), 12 zones in Canada, Cuba and Morocco differ.
+- **The real clock:** releasing, preparing and following up after a start had passed.
+- **Stored files:** cut short, with a flipped bit, missing, reached through a link, opened by a second server, and
+  refusing a write. No damage gave a wrong outbox, or brought back a withdrawn run. The log had no phone, amount,
+  token or password.
+- **Uploads and pages:** UTF-16, Latin-1, gzip, a form, semicolons, chunks, a broken connection, and odd queries on
+  a run's notices.
+- **Accounts:** names that differ in case or in how an accent is spelled, old tokens after a new password, a restart
+  with the admin's first password still set, and an admin disabling themselves.
+- **Size:** a million segments at nearly the highest price, 10,000 parts over 744 hours through every stage, 100,000
+  rows through 29 follow-ups, and a withdrawn run behind 50,000 newer ones.
