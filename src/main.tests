@@ -1720,3 +1720,47 @@ test "a filtered list has just what opening every run would find" (fates: Fates,
     }
   })
 }
+
+fn afternoon_brief(template: List<Part>) -> Brief {
+  Brief {
+    ..samples.brief(),
+    template,
+    starts_at: at("2035-03-01T14:00:00Z"),
+    deadline: at("2035-03-01T20:00:00Z"),
+  }
+}
+
+// Each row is given as its note and its amount.
+fn with_notes(rows: [Str]) -> Text {
+  "phone,time_zone,note,amount"
+    + List.filled_by(rows.size, at => "\n+1202555010{at + 1},UTC,{rows[at]}").join("")
+}
+
+test "a file with two stray quotes is refused, and the run stays as it was" with scenarios {
+  (file, row) = each(
+    (with_notes([`",$1`, "x,$900", `",$3`]), 2),
+    (with_notes([`x,"`, "x,$900", `x,"`]), 2),
+    (with_notes(["x,$1", "x,$900", "\"1 High St\nLeeds\",$3"]), 4),
+  )
+
+  with_example_carrier(ann => {
+    run = draft(ann, with_notes(["x,$7"]), afternoon_brief([Part { text: `Pay {amount}.` }]))
+    shown = prepare(ann, run).body
+    refusal = ann.put("{run}/recipients", file, :text)
+    expect refusal.status() == 400 and refusal.text_at("message").starts_with("row {row} ")
+    expect ann.get(run).body == shown
+    expect prepare(ann, run).status() == 200
+    expect all_items<Line>(ann, "{run}/notices").map(it => it.segments.join("")) == ["Pay $7."]
+  })
+}
+
+test "each line is a recipient, however it ends and whatever is quoted in it" with scenarios {
+  (note, last_break, ending) = (each("x", `"say ""hi"", Bo"`), each("", "\n"), each("\n", "\r\n"))
+  file = (with_notes(["x,$1", "{note},$900", "x,$3"]) + last_break).replace("\n", ending)
+  with_example_carrier(ann => {
+    run = draft(ann, file, afternoon_brief([Part { text: `Pay {amount}.` }]))
+    expect prepare(ann, run).int_at("recipients") == 3
+    expect all_items<Line>(ann, "{run}/notices").map(it => it.segments.join(""))
+      == ["Pay $1.", "Pay $900.", "Pay $3."]
+  })
+}
