@@ -113,8 +113,17 @@ pub spec fn Roster.joins_each_phones_rows(self, run_hours: QuietHours) -> Bool {
   }
 }
 
+spec fn are_on_one_line(cells: [List<u8>]) -> Bool {
+  every cell in cells { not cell.has('\n') and not cell.has('\r') }
+}
+
 // Returns the number of rows. Fails with 400 if the file as a whole can't be used.
 pub fn count(file: Str) -> Size {
+  // No cell has taken in any of another line.
+  claim if succeeds and open(file) returns opened {
+    every cells in csv.table_of(opened.remaining(), ',') { are_on_one_line(cells) }
+  }
+
   var reader = open(file), rows = 0
   _ = find_columns(reader.names, [])
   while next_row(edit reader) {

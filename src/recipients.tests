@@ -173,3 +173,63 @@ test "a phone whose rows were all sent doesn't count toward the 1,000 combinatio
   expect read(file, [], hours("21:00", "08:00")) fails error.Error { status: 400, .. }
   expect read(file, [], hours("21:00", "08:00"), Set.of([Size(2)])).recipients.size == 1_000
 }
+
+// A cell that has no value doesn't end on the line where it begins.
+table Cell   | typed: Str         | value: Str? {
+  plain      | "$1"               | "$1"
+  other      | "$900"             | "$900"
+  quoted     | `"$1,200"`         | "$1,200"
+  has_quotes | `"say ""hi"", Bo"` | `say "hi", Bo`
+  one_quote  | `""""`             | `"`
+  ditto      | `"`                | none
+  unclosed   | `"$3`              | none
+  has_lf     | "\"a\nb\""         | none
+  has_cr     | "\"a\rb\""         | none
+  ends_in_lf | "\"a\r\n\""        | none
+  bare_cr    | "a\rb"             | none
+}
+
+// The CSV library words some faults, by their line. That's their row if no earlier row is broken.
+fn refuses_row(refusal: error.Error, row: Int) -> Bool {
+  message = refusal.public_message()
+  refusal.status == 400 and (message.starts_with("row {row} ") or message.ends_with(" line {row}"))
+}
+
+data TypedRow { follows_blank_line: Bool, note: Cell, amount: Cell }
+type TypedRows = List<TypedRow> where 1 <= it.size <= 4
+
+test "a file is read line for line, or is refused at the first row that isn't one line" (
+  rows: TypedRows,
+  has_return: Bool,
+) {
+  var lines: List<Text> = ["phone,time_zone,note,amount"], wanted = List<Recipient>()
+  var broken = List<Size>()
+  for at, TypedRow { follows_blank_line, note, amount } in rows {
+    if follows_blank_line { lines.push("") }
+    phone = "+1202555010{at}"
+    lines.push("{phone},UTC,{note.typed},{amount.typed}")
+    if note.value is not none and amount.value is some(value) {
+      wanted.push(Recipient { row: lines.size, phone, values: [value] })
+    } else {
+      broken.push(lines.size)
+    }
+  }
+
+  file = lines.join(if has_return { "\r\n" } else { "\n" })
+  if broken.first() is some(row) {
+    expect count(file) fails e and refuses_row(e, row)
+  } else {
+    expect count(file) == rows.size
+    expect read(file, ["amount"], hours("21:00", "08:00")).recipients == wanted
+  }
+}
+
+test "a heading has to be on one line too, even if its column isn't used" {
+  (heading, (above, row)) = (each(Cell.all), each(("", 1), ("\u{feff}", 1), ("\n\r\n", 3)))
+  file = "{above}phone,time_zone,{heading.typed}\n+12025550101,UTC,\"x\"\n"
+  if heading.value is none {
+    expect count(file) fails e and refuses_row(e, row)
+  } else {
+    expect count(file) == 1
+  }
+}
