@@ -31,6 +31,8 @@
     run's, and the sent ones of a closed run.
 11. Every figure in the list of runs is the run's own, as it stands now.
 12. While no run changes, paging through a filtered list gives each matching run once, and no others.
+13. In a newly uploaded file, each line below the headings that isn't blank is exactly one row, and a
+    notice's values all come from its own line.
 
 ## Other rules that a user would notice
 - A notice is shortened only if that makes it cheaper, or it can't be sent otherwise. Among equally

@@ -91,6 +91,11 @@ error is `{"error": code, "message": …}`. A write that repeats an `idempotency
   The check on numbers misses some signs and fractions, as in `-$50.00` and `4½%` (see REVIEWS.md).
 - **Recipients** need the columns `phone` (as in +12025550101) and `time_zone` (as in
   America/New_York). `quiet_from` and `quiet_until` add someone's own quiet hours to the run's.
+- **Each row is one line.** Two stray quotes, such as ditto marks, would make one cell of all the lines between
+  them. So an upload gets 400 if any cell or heading holds a CR or LF, even in an unused column. The message
+  names the first such row, and the run is unchanged. That also refuses an address that's meant to have two
+  lines, and doesn't catch stray quotes that pair up within one line. A file that an earlier build accepted is
+  read as it was then, by its follow-ups too, so upload an unreleased run's file again to have it checked.
 - **Quiet hours belong to the phone.** A minute is quiet for all of a phone's rows in a run if it's quiet
   for any of them, each by its own zone and hours, even a row that's an exception. Rows whose zone or
   quiet hours can't be read aren't consulted, and nor are other files.
@@ -131,6 +136,11 @@ The proofs are about requests that succeed, and take the store's library at its 
 does succeed is only tested. So are reading requests, writing any reply but the outbox, and what survives
 races, crashes and disk faults. Unless a rule is proved "for every route", it's also only tested that each
 route hands the right member and values to the proved code.
+
+### Uploads
+It's proved, in src/recipients.stet, that a file is accepted only if no cell that the CSV library finds below
+its headings has a CR or LF. That each line which isn't blank is then one row, with its own values, is only
+tested. So are the check on the headings, and the row that a refusal names.
 
 ### The plan
 These are proved, starting in src/proposals.stet, for any brief, file of recipients, carrier and free

@@ -233,3 +233,9 @@ test "a heading has to be on one line too, even if its column isn't used" {
     expect count(file) == 1
   }
 }
+
+test "a line break is what's reported, even if it also makes the CSV invalid" {
+  rows = each("1,UTC,a\rb", "1,\",a\n2,UTC,\"", "1,UTC,\"\n2,UTC,\"b\"")
+  expect count("phone,time_zone,note\n\n{rows}") fails e
+    and e.public_message() == "row 3 has a line break in a cell, perhaps because of a stray quote"
+}
