@@ -43,19 +43,126 @@ test "a shorter wording can't change a fee that's typed in the template" {
   expect Template([part]) fails error.Error { status: 400, .. }
 }
 
+fn is_accepted(parts: [Part]) -> Bool {
+  _ = Template(parts) catch error.Error { status: 400, .. } { return false }
+  true
+}
+
+fn may_become(text: Wording, shorter: Wording) -> Bool {
+  is_accepted([Part { text, shorter: [shorter] }])
+}
+
+// No two of these tell a customer the same thing.
 const typed_numbers: List<Text> = [
   "", "25", "250", "2.5", "2,5", "2 5", "-25", "−25", ".25", "52", "05/03", "03/05", "٢٥", "٥٢",
+  "–25", "25-", "(25)", "(-25)", "(25-)", "-.25", ",25", "(.25)", "25½", "25¼", "½", "2€5", "2$5",
+  "2:5", "2'5", "٢٫٥", "٢٬٥", "٫٢٥", "２５", "－２５", "（２５）", "2⁵",
 ]
 
 test "a shorter wording is accepted just if it has the full one's numbers" {
   (said, shortened) = (each(typed_numbers), each(typed_numbers))
-  (before, after) = each((`{name}: `, "."), (`{name}, ref:`, ", ok"), (`{name}`, ""))
-  part = Part { text: `Dear {name}, it's ` + said + " now.", shorter: [before + shortened + after] }
-  if said == shortened {
-    expect texts([part], ["Zoë"]).all(text => text.contains(said))
-  } else {
-    expect Template([part]) fails error.Error { status: 400, .. }
+  for (before, after) in [(`{name}: `, "."), (`{name}, ref:`, ", ok"), (`{name} `, "")] {
+    part = Part {
+      text: `Dear {name}, it's ` + said + " now.",
+      shorter: [before + shortened + after],
+    }
+
+    if said == shortened {
+      expect texts([part], ["Zoë"]).all(text => text.contains(said))
+    } else {
+      expect Template([part]) fails error.Error { status: 400, .. }
+    }
   }
+}
+
+test "a shorter wording can't put a number up against a field" {
+  number = each(typed_numbers)
+  expect may_become(`Dear {name}, it's ` + number + " now.", `{name}` + number) == number.is_empty()
+}
+
+table Value  | typed: Str     | has_field: Bool {
+  three      | "3"            | false
+  four       | "4"            | false
+  date       | "3/4"          | false
+  fraction   | "٣½"           | false
+  card       | `{card}`       | true
+  last_four  | `{last4}`      | true
+  with_cents | `{dollars}.34` | true
+}
+
+table Gap        | typed: Str | separates: Bool {
+  space          | " "        | true
+  no_break_space | "\u{a0}"   | true
+  word           | " to "     | true
+  letter         | "x"        | true
+  hyphen         | "-"        | true
+  price_range    | "€–$"      | true
+  comma_space    | ", "       | true
+  nothing        | ""         | false
+  point          | "."        | false
+  slash          | "/"        | false
+  currency       | "€"        | false
+  brace          | `{{`       | false
+  soft_hyphen    | "\u{ad}"   | false
+}
+
+test "shortening can't join two figures, or split one, wherever the parts meet" (
+  left: Value,
+  right: Value,
+  said: Gap,
+  shortened: Gap,
+) {
+  (first, last) = (Part { text: "Pay {left.typed}" }, Part { text: "{right.typed} now" })
+  (text, shorter) = (said.typed + last.text, shortened.typed + last.text)
+  is_faithful = said == shortened or (said.separates and shortened.separates)
+  expect may_become(first.text + text, first.text + shorter) == is_faithful
+  expect is_accepted([first, Part { text, shorter: [shorter] }]) == is_faithful
+
+  // Without the middle one of three figures, just the gap is left between the other two.
+  middle = Part { text: " or 7", optional: true }
+  expect is_accepted([first, middle, Part { text: shorter }]) == shortened.separates
+}
+
+type Mentions = List<Value> where it.size <= 4
+type Slip = swaps(u8, u8) | replaces(u8, Value) | loses(u8) | adds(Value)
+type Slips = List<Slip> where it.size <= 2
+
+test "figures with a field keep their order, as do those without" (said: Mentions, slips: Slips) {
+  var shortened: List<Value> = said
+  for slip in slips {
+    size = shortened.size
+    match slip {
+      :adds(value) => shortened.push(value)
+      :swaps(a, b) => if size > 0 { shortened.swap(a % size, b % size) }
+      :replaces(at, value) => if size > 0 { shortened[at % size] = value }
+      :loses(at) => if size > 0 { _ = shortened.remove(at % size) }
+    }
+  }
+
+  is_faithful = [true, false].all(has_field => {
+    said.filter(it => it.has_field == has_field)
+      == shortened.filter(it => it.has_field == has_field)
+  })
+
+  text = "It's " + said.map(it => it.typed).join(" and ")
+  expect may_become(text, "Is " + shortened.map(it => it.typed).join(", ")) == is_faithful
+}
+
+test "an optional part can hold all of a figure, or none of it" {
+  figure = each("-50.00", "(1,250)", ".50", "4½", "12€50", "50-", "3/4")
+  characters = "a {figure} b".char_list()
+  (from, until) = (each(1..characters.size), each(1..characters.size))
+  if from >= until { return }
+
+  [before, dropped, after] = [characters[..from], characters[from..until], characters[until..]].map(
+    stretch => stretch.map(it => "{it}").join("")
+  ) else panic("there are three")
+  (begins, ends) = (2, characters.size - 2)
+  expect is_accepted([
+    Part { text: before },
+    Part { text: dropped, optional: true },
+    Part { text: after },
+  ]) == (until <= begins or ends <= from or (from <= begins and ends <= until))
 }
 
 test "a part that has a field can't be dropped" {
