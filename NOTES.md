@@ -10,8 +10,9 @@
 
 ## Rules that must always hold
 1. Shortening never alters a name, an amount, a date or a required sentence. That means a field, a
-   required part, or a number in a part that has a shorter wording. Any other typed name, month or
-   currency sign belongs in a required part, as does an amount that mustn't be dropped.
+   required part, or a figure, as README.md defines it. Shortening never adds, alters, joins or splits a
+   figure, and loses one only by dropping all of it. Any other typed word or sign that matters belongs in
+   a required part, as does a figure that mustn't be dropped.
 2. The quoted cost is the sum of the segments that are really in the file, and no character is split
    between two segments. A character is what a reader sees as one, such as a letter with its combining
    accent, or a joined emoji.
@@ -37,8 +38,10 @@
 ## Other rules that a user would notice
 - A notice is shortened only if that makes it cheaper, or it can't be sent otherwise. Among equally
   cheap versions, the one that drops fewest parts wins, and then the one with the earliest wordings.
-- A shorter wording has to have the same fields as the full one, in the same order. So too with numbers,
-  digit for digit, which means that "1,000.00" can't become "1000", nor "24 hours" "1 day".
+- A shorter wording has to have the same fields as the full one, in the same order.
+- In a figure, a character is what a reader sees as one, so a letter with a combining mark is a letter.
+  Superscript and circled digits are digits. Arabic and full-width points and commas count, as do
+  full-width round brackets. A soft hyphen isn't a dash, since it would let "3 to 5" show as "35".
 - An optional part has no field, since dropping it would lose that value. Such a template is refused.
 - The author lists the shorter wordings, and the reviewer approves them by releasing the run.
 - A template spells a column one way throughout, so one with both `{name}` and `{Name}` can't be prepared.

@@ -84,11 +84,29 @@ error is `{"error": code, "message": …}`. A write that repeats an `idempotency
 - **A template** is a list of parts, which are joined as they are, so each brings its own spaces. A
   part is required word for word, unless it has `shorter` wordings or is `optional`. `{name}` is a
   column of the recipients' file, and `{{` and `}}` are braces.
-- **What shortening protects** is the fields, the required parts, and the numbers in a shorter wording.
-  A shorter wording can change any other typed name, month or currency sign, as from `£{amount}` to
-  `{amount}`, so put those in a required part. An optional part can't have a field, and is dropped with
-  all that's typed in it, so an amount that mustn't be dropped belongs in a required part too.
-  The check on numbers misses some signs and fractions, as in `-$50.00` and `4½%` (see REVIEWS.md).
+- **Shortening protects** the fields, the required parts and the figures. Every version of the whole notice
+  must have the full one's figures, spelled alike, less those that lie wholly in parts that it drops. Figures
+  with a field keep their order, as do those without. Otherwise the template gets 400, with a message that
+  shows a figure that differs. So "3 to 5 days" may become "3-5 days", but not "35 days" or "3 -5 days".
+- **A figure** is a stretch of digits in any script, fractions and fields. A field counts as one digit, whatever
+  its name. Two stretches with a single character between them are one figure, unless that's a letter, white
+  space or a dash. Hyphens and minus signs are dashes. Passing over a currency sign at either end, a figure
+  also takes in these, where they touch it:
+  - A point or comma at its start, as in `$.50`, unless that directly follows a letter, as in `Rs.500`.
+  - A dash at either end, as in `-$50`, unless it leads from a figure straight to a letter or another
+    figure, as in `24-hour` or `$5-$10`.
+  - Round brackets around all of that, as in `($50.00)`.
+- **The rule on figures has limits,** so the reviewer still has to read each shorter wording.
+  - Words such as "million", "CR" and "pm" are protected only in a required part. So are typed names and months,
+    and numbers in letters, such as "fifty", 五 or Ⅳ.
+  - So is any sign that a figure doesn't take in: a currency sign at its end, `%`, `+`, or a dash that's beyond
+    a space, an invisible character or its brackets. `£{amount}` may become `{amount}`, or even `${amount}`.
+  - An optional part can't have a field, and is dropped with all that's typed in it, figures included.
+  - A figure with a field may change places with one that has none.
+  - Some faithful wordings are refused: "1000" for "1,000.00", "1 day" for "24 hours", "5%-9%" for "5% to 9%",
+    and "-5" for "–5".
+  - An earlier run whose template is now refused can still be opened, released if it's prepared, fetched,
+    withdrawn, closed and followed up. Preparing it, or its follow-up, gets 400 until the template is edited.
 - **Recipients** need the columns `phone` (as in +12025550101) and `time_zone` (as in
   America/New_York). `quiet_from` and `quiet_until` add someone's own quiet hours to the run's.
 - **Each row is one line.** Two stray quotes, such as ditto marks, would make one cell of all the lines between
@@ -151,8 +169,10 @@ is saved, it's checked that the run wasn't revised meanwhile.
   row's values, byte for byte. Each version has one of the author's wordings for each part, drops
   only optional parts, and has the same fields in the same order. No other version or set would cost
   less, as the service cuts them. That every combination of wordings is among the versions, and their
-  order of preference, are only tested. So is that no version is blank. That a shorter wording keeps the
-  numbers that are typed in the full one isn't proved, and REVIEWS.md has cases where it doesn't.
+  order of preference, are only tested. So is that no version is blank.
+- **Figures** are checked for every version, each time a run is prepared. It's proved that no version misses
+  that check, and that two lists of figures pass just when they're spelled alike and in order. Putting a
+  version's text together for it, finding the figures and telling which were dropped are only tested.
 - **Segments.** By the carrier's tables as uploaded, the set that a notice names has all of its
   characters, and each segment is within that set's limit. There are at most `max_segments`, and no
   code point is split. Where the cuts fall is only tested: that each segment is as full as it can be,

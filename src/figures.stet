@@ -19,6 +19,41 @@ pub fn find(notice: Str) -> List<Figure> {
   })
 }
 
+pub type Change = altered(Text, Text) | lost(Text) | added(Text)
+
+// This completes the sentence "Shortening would …".
+pub fn Change.described(self) -> Text {
+  match self {
+    :altered(full, shortened) => "put {shortened} in place of the figure {full}"
+    :lost(figure) => "lose the figure {figure}"
+    :added(figure) => "add the figure {figure}"
+  }
+}
+
+// Figures that have a field have to keep their order, as do those that don't.
+pub fn first_change(wanted: [Figure], found: [Figure]) -> Change? {
+  claim (result is none)
+    == every has_field: Bool { spellings(wanted, has_field) == spellings(found, has_field) }
+
+  first_difference(spellings(wanted, has_field: true), spellings(found, has_field: true))
+    else first_difference(spellings(wanted, has_field: false), spellings(found, has_field: false))
+}
+
+fn spellings(figures: [Figure], has_field: Bool) -> List<Text> {
+  figures.filter(it => it.has_field == has_field).map(it => it.spelling)
+}
+
+fn first_difference(wanted: [Text], found: [Text]) -> Change? {
+  claim (result is none) == (wanted == found)
+
+  for at, spelling in wanted {
+    shortened = found.get(at) else return :lost(spelling)
+    if shortened != spelling { return :altered(spelling, shortened) }
+  }
+
+  :added(try found.get(wanted.size))
+}
+
 type Kind = digit | field | letter | space | dash | point | currency | opening | closing | other
 
 fn kind_of_code(code: Char) -> Kind {

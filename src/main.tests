@@ -1834,3 +1834,20 @@ test "a range's dash or an abbreviation's point doesn't change a figure" with sc
     }
   })
 }
+
+test "a refusal shows a figure that differs, and names a part that changes it" with scenarios {
+  (part, change): (Part, Str) = each(
+    (shortened("pay -$50.00", "$50.00"), "put 50.00 in place of the figure -50.00"),
+    (shortened("it's 4½%", "4%"), "put 4 in place of the figure 4½"),
+    (shortened(`{a}.{b}`, `{a}{b}`), `put {a}{b} in place of the figure {a}.{b}`),
+    (shortened("in 24 hours", "in a day"), "lose the figure 24"),
+    (shortened("in a day", "in 24h"), "add the figure 24"),
+  )
+
+  with_example_carrier(ann => {
+    brief = afternoon_brief([shortened("Hello, ", "Hi, "), part])
+    refusal = ann.post("/runs", json.encode(brief))
+    expect refusal.text_at("error") == "bad_request" and refusal.text_at("field") == "template[1]"
+    expect refusal.text_at("message") == "template[1]: shortening would {change}"
+  })
+}

@@ -1,8 +1,8 @@
 // A notice's template, and the versions of it that its author allows.
 import error
 import json { Json }
-import unicode
 import ./blanks { shows_nothing }
+import ./figures { Figure }
 
 part proofs/templates
 
@@ -108,12 +108,16 @@ spec fn reads_as(pieces: [Piece], fields: [Text], text: [u8]) -> Bool {
   }
 }
 
-// Fails with 400 if a part can't be read, or if shortening could alter one of its fields or
-// numbers.
+// Fails with 400 if a part can't be read, or if shortening could alter a field or a figure.
 pub fn Template.new(parts: [Part]) -> Template {
   // Each version has one of the author's own wordings for each part, and only drops optional ones.
   claim if succeeds {
     every version in result.versions { version.is_approved(parts, result.fields) }
+  }
+
+  // Each version is checked against the figures of the whole notice in full.
+  claim if succeeds {
+    every version in result.versions { version.changed_figure(parts, full_figures(parts)) is none }
   }
 
   size = parts.sum(part => part.text.size + part.shorter.sum(wording => wording.size))
@@ -145,7 +149,46 @@ pub fn Template.new(parts: [Part]) -> Template {
   }
 
   versions.sort_by(version => version.loss())
+  check_figures(parts, versions)
   Template { fields, versions }
+}
+
+// A figure can run across parts, so this looks at each version of the whole notice.
+fn check_figures(parts: [Part], versions: [Version]) {
+  full = full_figures(parts)
+  for version in versions {
+    change = version.changed_figure(parts, full) else continue
+
+    // The versions that change less have passed, so each part that this one changes is at fault.
+    at = version.choices.find_where(it => it is not :full)
+      else panic("a version agrees with itself")
+    refusal =
+      error.with_field(error.bad_request("shortening would change a figure"), "template[{at}]")
+    fail error.with_sentence(refusal, `shortening would {change}`, [("change", change.described())])
+  }
+}
+
+fn full_figures(parts: [Part]) -> List<Figure> {
+  figures.find(parts.map(part => part.text[..]).join(""))
+}
+
+fn Version.changed_figure(self, parts: [Part], full: [Figure]) -> figures.Change? {
+  // `is_kept` has an item for each byte of the full notice.
+  var notice = "", is_kept = List<Bool>()
+  for at, part in parts {
+    match @choices[at] {
+      :full => notice.add(part.text)
+      :shorter(wording) => notice.add(part.shorter[wording])
+      :dropped => {}
+    }
+
+    is_kept.grow_by(part.text.size, @choices[at] is not :dropped)
+  }
+
+  figures.first_change(
+    full.filter(it => is_kept[it.from..it.until].has(true)),
+    figures.find(notice),
+  )
 }
 
 data Option { choice: Choice, pieces: List<Piece> }
@@ -165,7 +208,6 @@ fn options_for(part: Part, edit fields: List<Text>) -> List<Option> {
     every option in result { option.is_approved(part, fields) }
   }
 
-  part.check_numbers()
   is_required = part.shorter.is_empty() and not part.optional
   full = parse(part.text, is_required, edit fields)
   var options: List<Option> = [Option { choice: :full, pieces: full }]
@@ -202,29 +244,6 @@ fn options_for(part: Part, edit fields: List<Text>) -> List<Option> {
   }
 
   options
-}
-
-// A number that's typed in the template may be an amount or a date.
-fn Part.check_numbers(self) {
-  numbers = numbers_in(@text)
-  error.check(
-    @shorter.all(wording => numbers_in(wording) == numbers),
-    "a shorter wording has to keep the same numbers, in the same order",
-  )
-}
-
-// A number includes its minus sign, point and commas.
-fn numbers_in(wording: Str) -> List<Text> {
-  characters = wording.char_list()
-  var kept = ""
-  for at, character in characters {
-    is_before_digit = characters.get(at + 1) is some(next) and unicode.is_digit(next)
-    is_kept =
-      unicode.is_digit(character) or (is_before_digit and character is '.' | ',' | '-' | '−')
-    kept.push_char(if is_kept { character } else { ' ' })
-  }
-
-  kept.words().map(number => copy number)
 }
 
 spec fn is_combined(made: Version, versions: [Version], options: [Option]) -> Bool {

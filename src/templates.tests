@@ -77,7 +77,8 @@ test "a shorter wording is accepted just if it has the full one's numbers" {
 
 test "a shorter wording can't put a number up against a field" {
   number = each(typed_numbers)
-  expect may_become(`Dear {name}, it's ` + number + " now.", `{name}` + number) == number.is_empty()
+  stays_apart = number is "" | "(-25)" | "(.25)"  // It takes two characters to part them.
+  expect may_become(`Dear {name}, it's ` + number + " now.", `{name}` + number) == stays_apart
 }
 
 table Value  | typed: Str     | has_field: Bool {
@@ -150,7 +151,7 @@ test "figures with a field keep their order, as do those without" (said: Mention
 
 test "an optional part can hold all of a figure, or none of it" {
   figure = each("-50.00", "(1,250)", ".50", "4½", "12€50", "50-", "3/4")
-  characters = "a {figure} b".char_list()
+  characters = ": {figure} !".char_list()
   (from, until) = (each(1..characters.size), each(1..characters.size))
   if from >= until { return }
 
@@ -163,6 +164,12 @@ test "an optional part can hold all of a figure, or none of it" {
     Part { text: dropped, optional: true },
     Part { text: after },
   ]) == (until <= begins or ends <= from or (from <= begins and ends <= until))
+}
+
+test "dropping a space can't give a figure's point or sign to a word" {
+  (before, after) = each(("a", ".50 b"), ("a 50-", "b"))
+  parts = [Part { text: before }, Part { text: " ", optional: true }, Part { text: after }]
+  expect not is_accepted(parts)
 }
 
 test "a part that has a field can't be dropped" {
