@@ -229,7 +229,8 @@ the rows that it's told were sent. That it was told the right rows is checked ea
 The proofs begin with an empty store, and show that each change keeps these true. Data that an
 earlier build saved isn't examined. A run that was prepared before shares were counted is taken to
 have whole-hour windows, so prepare it again before it's released. That closing such a run gives back
-no share is only tested.
+no share is only tested. So is what can be done with an earlier run whose template or file would now be
+refused, which test/earlier_runs.py tries on data that an earlier build saved.
 
 ### The file
 The outbox is read from the store in batches. These are proved:

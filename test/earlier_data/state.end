@@ -1,0 +1,2 @@
+
+709739535 22625 34 2 10777
