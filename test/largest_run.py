@@ -134,6 +134,23 @@ def check_most_parts(ann, starts_at):
     assert call(ann, "GET", f"{run}/notices")["items"][0]["segments"] == ["a" * 8 + "b" * 9_992]
 
 
+# Each of its 256 versions has 4,996 figures. The second template joins two of them only in its last version.
+def check_most_figures(ann, starts_at):
+    figures, optional = [{"text": "1 " * 4_995 + "2"}], [{"text": " ", "optional": True}] * 8
+    brief = {**largest_brief(starts_at), "carrier": "roomy", "template": figures + optional + [{"text": "."}]}
+    run = "/runs/" + call(ann, "POST", "/runs", brief)["id"]
+    assert refusal(ann, "PUT", run, {**brief, "template": figures + optional + [{"text": "3"}]}) == (400, "bad_request")
+    call(ann, "PUT", f"{run}/recipients", "phone,time_zone\n+15550000000,UTC")
+    assert call(ann, "POST", f"{run}/prepare")["summary"]["quote"]["notices"] == 1
+
+
+# Two stray quotes make one cell of nearly all of the largest file.
+def check_farthest_quotes(ann, starts_at):
+    run = "/runs/" + call(ann, "POST", "/runs", largest_brief(starts_at))["id"]
+    file = largest_file().replace(",x", ',"', 1) + '"'
+    assert refusal(ann, "PUT", f"{run}/recipients", file) == (400, "bad_request")
+
+
 # Every row has quiet hours of its own, all within the run's, and they join into 1,000 sets.
 def check_most_places(ann, starts_at):
     call(ann, "PUT", "/carriers/plain", CARRIER)
@@ -258,6 +275,8 @@ def main():
         check_most_segments(ann, rita, sam)
         check_longest_notices(ann, rita, starts_at)
         check_most_parts(ann, starts_at)
+        check_most_figures(ann, starts_at)
+        check_farthest_quotes(ann, starts_at)
         check_most_places(ann, starts_at)
         server.terminate()
         assert server.wait(60) == 0
