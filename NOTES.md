@@ -1,12 +1,8 @@
 # Notes
 
 ## Open questions about the spec
-- Should a sender's list of runs have all that the others' lists do? The ticket for that list makes no
-  exception, but rule 7 does, and has been kept. A sender gets no `exceptions`, and no `recipients`, which
-  less the quote's notices is the same number. They get `followed_by` only once the follow-up is released.
-  `needs_follow_up` would give both secrets away, so it gets 403 unless `status` rules out closed runs.
-- May a sender see that a released run `follows` another? It's taken that they may, though a follow-up with
-  more notices than were unsent shows that some of its rows were once exceptions.
+- Should a figure take in a minus sign that's beyond its brackets or a currency's letters? As the rule is
+  worded it doesn't, so "-(50.00)" may be shortened to "(50.00)", and "-US$50" to "US$50".
 
 ## Rules that must always hold
 1. Shortening never alters a name, an amount, a date or a required sentence. That means a field, a
@@ -24,7 +20,9 @@
    capacity, rounded down, counting all that's booked with that carrier.
 6. Only what a reviewer saw and released is sent, and a released file never changes.
 7. Recipients' details are seen only by the run's author, by reviewers and, once they're released,
-   by the sending system. A sender learns nothing of exceptions, or of an unreleased follow-up.
+   by the sending system. A sender learns nothing of exceptions, or of an unreleased follow-up. This allows
+   gaps in a file's row numbers. It also lets a sender see that a released run `follows` another, though
+   a follow-up with more notices than were unsent shows that some of its rows were once exceptions.
 8. Across a run and its follow-ups, a row that was reported sent never gets another notice, and no row
    is in two released files that aren't yet closed.
 9. A closed run's sent and unsent add up to its quote.
@@ -76,6 +74,7 @@
   refused, since they ignore summer time.
 - Column names ignore ASCII case and the spaces around them. Unused columns are ignored, but a file is
   refused if "quiet" is in any heading other than `quiet_from` and `quiet_until`.
+- A repeated heading is refused, even if it's unused. Several columns may have no heading.
 - Each edit, upload or preparation makes a new revision. An edit or an upload makes the run a draft again.
 - A run can't be prepared once its start has passed.
 - Capacity is booked at release, and not before. A release is refused if another run has taken its

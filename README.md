@@ -100,7 +100,8 @@ error is `{"error": code, "message": …}`. A write that repeats an `idempotency
   - Words such as "million", "CR" and "pm" are protected only in a required part. So are typed names and months,
     and numbers in letters, such as "fifty", 五 or Ⅳ.
   - So is any sign that a figure doesn't take in: a currency sign at its end, `%`, `+`, or a dash that's beyond
-    a space, an invisible character or its brackets. `£{amount}` may become `{amount}`, or even `${amount}`.
+    a space, an invisible character, its brackets or letters, as in `-US$50`. `£{amount}` may become `{amount}`,
+    or even `${amount}`.
   - An optional part can't have a field, and is dropped with all that's typed in it, figures included.
   - A figure with a field may change places with one that has none.
   - Some faithful wordings are refused: "1000" for "1,000.00", "1 day" for "24 hours", "5%-9%" for "5% to 9%",
