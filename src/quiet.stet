@@ -145,6 +145,7 @@ fn QuietTimes.quiet_minutes(self, period: Span) -> List<Bool> {
 
   var is_quiet = List.filled(period.until - period.from, false)
   for at, locality in @localities {
+    // A minute is marked just if it's quiet in one of the localities so far.
     invariant every minute in period.from..period.until {
       is_quiet[minute - period.from] == any it in @localities[..at] { it.shows_quiet_time(minute) }
     }
