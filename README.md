@@ -172,8 +172,9 @@ is saved, it's checked that the run wasn't revised meanwhile.
   less, as the service cuts them. That every combination of wordings is among the versions, and their
   order of preference, are only tested. So is that no version is blank.
 - **Figures** are checked for every version, each time a run is prepared. It's proved that no version misses
-  that check, and that two lists of figures pass just when they're spelled alike and in order. Putting a
-  version's text together for it, finding the figures and telling which were dropped are only tested.
+  that check, and that two lists of figures pass just when those with a field are spelled alike and in the same
+  order, as are those without. Putting a version's text together for the check, finding its figures and telling
+  which were dropped are only tested.
 - **Segments.** By the carrier's tables as uploaded, the set that a notice names has all of its
   characters, and each segment is within that set's limit. There are at most `max_segments`, and no
   code point is split. Where the cuts fall is only tested: that each segment is as full as it can be,

@@ -32,8 +32,10 @@ pub fn Change.described(self) -> Text {
 
 // Figures that have a field have to keep their order, as do those that don't.
 pub fn first_change(wanted: [Figure], found: [Figure]) -> Change? {
-  claim (result is none)
-    == every has_field: Bool { spellings(wanted, has_field) == spellings(found, has_field) }
+  claim (result is none) == every has_field: Bool {
+    wanted.filter(it => it.has_field == has_field).map(it => it.spelling)
+      == found.filter(it => it.has_field == has_field).map(it => it.spelling)
+  }
 
   first_difference(spellings(wanted, has_field: true), spellings(found, has_field: true))
     else first_difference(spellings(wanted, has_field: false), spellings(found, has_field: false))
