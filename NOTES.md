@@ -1,9 +1,5 @@
 # Notes
 
-## Open questions about the spec
-- Should a figure take in a minus sign that's beyond its brackets or a currency's letters? As the rule is
-  worded it doesn't, so "-(50.00)" may be shortened to "(50.00)", and "-US$50" to "US$50".
-
 ## Rules that must always hold
 1. Shortening never alters a name, an amount, a date or a required sentence. That means a field, a
    required part, or a figure, as README.md defines it. Shortening never adds, alters, joins or splits a
@@ -28,7 +24,7 @@
 9. A closed run's sent and unsent add up to its quote.
 10. What's booked is exactly the notices that were sent or still might be: all of a released or withdrawn
     run's, and the sent ones of a closed run.
-11. Every figure in the list of runs is the run's own, as it stands now.
+11. Every count and cost in the list of runs is the run's own, as it stands now.
 12. While no run changes, paging through a filtered list gives each matching run once, and no others.
 13. In a newly uploaded file, each line below the headings that isn't blank is exactly one row, and a
     notice's values all come from its own line.
@@ -40,7 +36,6 @@
 - In a figure, a character is what a reader sees as one, so a letter with a combining mark is a letter.
   Superscript and circled digits are digits. Arabic and full-width points and commas count, as do
   full-width round brackets. A soft hyphen isn't a dash, since it would let "3 to 5" show as "35".
-- An optional part has no field, since dropping it would lose that value. Such a template is refused.
 - The author lists the shorter wordings, and the reviewer approves them by releasing the run.
 - A template spells a column one way throughout, so one with both `{name}` and `{Name}` can't be prepared.
 - A value or a wording is blank if it has only spaces, control characters and invisible ones. A template
@@ -61,8 +56,6 @@
 - A notice's segments all go in one hour. Earlier rows are served first, and get the earliest hour with
   room. If that leaves some late, the least wanted hours are tried first, and that schedule is kept if
   it leaves fewer late.
-- The schedule is a quick one, and isn't always the best possible. It never shortens a notice just to be
-  on time.
 - A row becomes an exception for one of these reasons: `invalid_phone`, `blank_field`, `duplicate_row`,
   `unknown_time_zone`, `invalid_quiet_hours`, `unsupported_character`, `too_long`,
   `quiet_until_deadline` or `no_capacity_before_deadline`. It isn't charged for or sent, and doesn't
