@@ -174,7 +174,7 @@ const two_recipients = header
 
 // Returns the new run's path.
 fn draft(author: TestClient, file: Str = two_recipients, brief: Brief = samples.brief()) -> Text {
-  run = "/runs/" + author.post("/runs", json.encode(brief)).text_at("id")
+  run = created(author.post("/runs", json.encode(brief)))
   expect author.put("{run}/recipients", file, :text).status() == 200
   run
 }
@@ -265,8 +265,8 @@ test "a reviewer inspects a prepared run's cost, notices and exceptions" with sc
     expect shown.int_at("summary.exceptions") == 2 and shown.int_at("summary.missing_deadline") == 1
     expect rita.get("{run}/notices").json_at("items.1")
       == `{"id":"`
-        + run.trim_prefix("/runs/")
-        + `-3","row":3,"phone":"+12025550101","send_at":"2027-03-01T13:00:00.000Z",`
+        + notice_id(run, 3)
+        + `","row":3,"phone":"+12025550101","send_at":"2027-03-01T13:00:00.000Z",`
         + `"send_before":"2027-03-01T14:00:00.000Z","character_set":"UCS-2","forced_by":"ë",`
         + `"shortened":true,`
         + `"segments":["Zoë: $1,200.00 is due on 5 March. Thank you for banking with us."],`
@@ -282,13 +282,7 @@ test "pages cover a long list once, and a new plan replaces all of the old one" 
   with_author(ann => {
     run = draft(ann, londoners(1_108))
     expect prepare(ann, run).int_at("summary.missing_deadline") == 1_100
-    var rows = List<Int>(), from = "0"
-    while from != "null" {
-      page = ann.get("{run}/exceptions?limit=275&from={from}")
-      rows += json.decode<List<Exception>>(page.json_at("items")).map(it => Int(it.row))
-      from = page.json_at("next")
-    }
-
+    rows = all_items<Exception>(ann, "{run}/exceptions", limit: 275).map(it => Int(it.row))
     expect rows == List.filled_by(1_100, i => Int(i + 10))
 
     edited = ann.put("{run}/recipients", two_recipients, :text)
@@ -301,7 +295,7 @@ test "pages cover a long list once, and a new plan replaces all of the old one" 
 
 test "preparing needs recipients, their columns and a start that's still to come" with scenarios {
   with_author(ann => {
-    empty = "/runs/" + ann.post("/runs", json.encode(samples.brief())).text_at("id")
+    empty = created(ann.post("/runs", json.encode(samples.brief())))
     expect prepare(ann, empty).text_at("error") == "no_recipients"
 
     lacking = prepare(ann, draft(ann, "phone,time_zone,name,date\n+447700900101,UTC,Ann,5 March"))
@@ -472,13 +466,7 @@ type Steps = List<Step> where it.size <= 8
 data Inspected { run: Text, capacity: Int, quote: Money, lines: List<Line> }
 
 fn inspect(reviewer: TestClient, run: Str) -> Inspected {
-  var lines = List<Line>(), from = "0"
-  while from != "null" {
-    page = reviewer.get("{run}/notices?limit=300&from={from}")
-    lines += json.decode<List<Line>>(page.json_at("items"))
-    from = page.json_at("next")
-  }
-
+  lines = all_items<Line>(reviewer, "{run}/notices", limit: 300)
   shown = reviewer.get(run)
   Inspected {
     run,
@@ -718,29 +706,47 @@ fn with_example_carrier(scenario: fn(TestClient)) {
   })
 }
 
-// Returns the path of a prepared run, which is between two times of one day in UTC.
-fn reminders(author: TestClient, from: Str, until: Str, rows: [Text]) -> Text {
-  brief = Brief {
+// The times are of 1 March 2035, in UTC.
+fn reminder_brief(
+  from: Str = "14:00",
+  until: Str = "20:00",
+  template: List<Part> = [Part { text: `Pay {amount}.` }],
+) -> Brief {
+  Brief {
     ..samples.brief(),
-    template: [Part { text: `Pay {amount}.` }],
+    template,
     starts_at: at("2035-03-01T{from}:00Z"),
     deadline: at("2035-03-01T{until}:00Z"),
   }
+}
 
+// Returns the path of a prepared run. Each row has a phone, a zone, two quiet times and an amount.
+fn reminders(author: TestClient, from: Str, until: Str, rows: [Text]) -> Text {
+  brief = reminder_brief(from, until)
   run = draft(author, "phone,time_zone,quiet_from,quiet_until,amount\n" + rows.join("\n"), brief)
   expect prepare(author, run).status() == 200
   run
 }
 
-fn all_items<T: json.Json + Owned>(reader: TestClient, path: Str, filter: Str = "") -> List<T> {
+// Reads every page of a run's notices or exceptions.
+fn all_items<T: json.Json + Owned>(
+  reader: TestClient,
+  path: Str,
+  filter: Str = "",
+  limit: Int = 1_000,
+) -> List<T> {
   var items = List<T>(), from = "0"
   while from != "null" {
-    page = reader.get("{path}?limit=1000&from={from}{filter}")
+    page = reader.get("{path}?limit={limit}&from={from}{filter}")
     items.append(json.decode<List<T>>(page.json_at("items")))
     from = page.json_at("next")
   }
 
   items
+}
+
+fn notice_texts(reader: TestClient, run: Str) -> List<Text> {
+  all_items<Line>(reader, "{run}/notices").map(it => it.segments.join(""))
 }
 
 data Timed is json.Json { row: Size, send_at: Moment, send_before: Moment }
@@ -933,8 +939,7 @@ test "a name in any script, or just a sign, is sent as it was uploaded" with sce
     brief = Brief { ..samples.brief(), template: [Part { text: `Dear {name}.` }] }
     run = draft(ann, "phone,time_zone,name\n" + rows.join(""), brief)
     expect prepare(ann, run).status() == 200
-    expect all_items<Line>(ann, "{run}/notices").map(it => it.segments.join(""))
-      == names[..4].map(name => "Dear {name}.")
+    expect notice_texts(ann, run) == names[..4].map(name => "Dear {name}.")
     expect outcomes(ann, run)[4] == "blank_field"
   })
 }
@@ -976,7 +981,7 @@ test "a withdrawn run keeps its record, and its file can't be fetched" with scen
   })
 }
 
-fn notice_id(run: Str, row: Int) -> Text { "{run.trim_prefix("/runs/")}-{row}" }
+fn notice_id(run: Str, row: Int) -> Text { "{id_of(run)}-{row}" }
 
 fn report(sender: TestClient, run: Str, ids: List<Text>) -> Reply {
   sender.post("{run}/close", json.object().put("sent", ids).finish())
@@ -1721,15 +1726,6 @@ test "a filtered list has just what opening every run would find" (fates: Fates,
   })
 }
 
-fn afternoon_brief(template: List<Part>) -> Brief {
-  Brief {
-    ..samples.brief(),
-    template,
-    starts_at: at("2035-03-01T14:00:00Z"),
-    deadline: at("2035-03-01T20:00:00Z"),
-  }
-}
-
 // Each row is given as its note and its amount.
 fn with_notes(rows: [Str]) -> Text {
   "phone,time_zone,note,amount"
@@ -1744,13 +1740,13 @@ test "a file with two stray quotes is refused, and the run stays as it was" with
   )
 
   with_example_carrier(ann => {
-    run = draft(ann, with_notes(["x,$7"]), afternoon_brief([Part { text: `Pay {amount}.` }]))
+    run = draft(ann, with_notes(["x,$7"]), reminder_brief())
     shown = prepare(ann, run).body
     refusal = ann.put("{run}/recipients", file, :text)
     expect refusal.status() == 400 and refusal.text_at("message").starts_with("row {row} ")
     expect ann.get(run).body == shown
     expect prepare(ann, run).status() == 200
-    expect all_items<Line>(ann, "{run}/notices").map(it => it.segments.join("")) == ["Pay $7."]
+    expect notice_texts(ann, run) == ["Pay $7."]
   })
 }
 
@@ -1758,10 +1754,9 @@ test "each line is a recipient, however it ends and whatever is quoted in it" wi
   (note, last_break, ending) = (each("x", `"say ""hi"", Bo"`), each("", "\n"), each("\n", "\r\n"))
   file = (with_notes(["x,$1", "{note},$900", "x,$3"]) + last_break).replace("\n", ending)
   with_example_carrier(ann => {
-    run = draft(ann, file, afternoon_brief([Part { text: `Pay {amount}.` }]))
+    run = draft(ann, file, reminder_brief())
     expect prepare(ann, run).int_at("recipients") == 3
-    expect all_items<Line>(ann, "{run}/notices").map(it => it.segments.join(""))
-      == ["Pay $1.", "Pay $900.", "Pay $3."]
+    expect notice_texts(ann, run) == ["Pay $1.", "Pay $900.", "Pay $3."]
   })
 }
 
@@ -1769,7 +1764,7 @@ fn shortened(text: Wording, shorter: Wording) -> Part { Part { text, shorter: [s
 
 // Drafting and rewriting have to agree.
 fn is_accepted(author: TestClient, template: List<Part>) -> Bool {
-  brief = json.encode(afternoon_brief(template))
+  brief = json.encode(reminder_brief(template: template))
   statuses = (author.post("/runs", brief).status(), author.put(draft(author), brief).status())
   expect statuses is (201, 200) | (400, 400)
   statuses.0 == 201
@@ -1845,7 +1840,7 @@ test "a refusal shows a figure that differs, and names a part that changes it" w
   )
 
   with_example_carrier(ann => {
-    brief = afternoon_brief([shortened("Hello, ", "Hi, "), part])
+    brief = reminder_brief(template: [shortened("Hello, ", "Hi, "), part])
     refusal = ann.post("/runs", json.encode(brief))
     expect refusal.text_at("error") == "bad_request" and refusal.text_at("field") == "template[1]"
     expect refusal.text_at("message") == "template[1]: shortening would {change}"
