@@ -179,6 +179,7 @@ fn draft(author: TestClient, file: Str = two_recipients, brief: Brief = samples.
   run
 }
 
+// The scenario is given an author, who has set the sample carrier, of 4 segments an hour.
 fn with_author(scenario: fn(TestClient)) {
   with_server(() => {
     ann = hire("ann", "author")
@@ -455,6 +456,7 @@ test "the file adds up to the quote, and outlasts new prices and a power failure
   })
 }
 
+// One of two places where a test keeps a run, so that its steps often meet the same one.
 type Tray = Int where 0 <= it <= 1
 type Few = Int where 1 <= it <= 6
 
@@ -490,8 +492,8 @@ test "the room that's left is what the released files don't use" (steps: Steps) 
     opening: List<Step> = [:propose(0, 2), :propose(1, 3)]
     closing: List<Step> = [:approve(0), :approve(1), :propose(0, 6), :approve(0)]
     for step in opening + steps + closing {
-      sent = released.flat_map(it => it.lines)
-      room = hours.map(hour => max(capacity - segments_in(sent, hour), 0))
+      booked = released.flat_map(it => it.lines)
+      room = hours.map(hour => max(capacity - segments_in(booked, hour), 0))
       match step {
         :propose(tray, count) => {
           waiting[tray] = inspect(rita, prepared(ann, londoners(count)))
@@ -555,7 +557,8 @@ test "whatever fails, a run is released whole and books its hours once" with sce
   })
 }
 
-fn with_staff(scenario: fn()) {
+// Hires rita, sam and sid, and leaves the scenario to hire its authors and set a carrier.
+fn with_reviewer_and_senders(scenario: fn()) {
   with_server(() => {
     _ = hire("rita", "reviewer")
     _ = hire("sam", "sender")
@@ -571,9 +574,9 @@ fn set_up_author(name: Str) -> Customer {
   expect set_carrier(author, Carrier { ..samples.carrier(), segments_per_hour: 8 }) == 204
   file = header + "+447700900101,Europe/London,{name},£1,5 March\n{name},UTC,{name},£2,5 March"
   brief = Brief { ..samples.brief(), title: "{name}'s run" }
-  (waiting, sent) = (draft(author, file, brief), draft(author, file, brief))
+  (waiting, released) = (draft(author, file, brief), draft(author, file, brief))
   expect author.put(waiting, json.encode(brief)).status() == 200
-  expect prepare(author, sent).status() == 200 and prepare(author, waiting).status() == 200
+  expect prepare(author, released).status() == 200 and prepare(author, waiting).status() == 200
 
   // Another sender closes this, since the test can't try a release as one whom the set-up still
   // needs.
@@ -585,7 +588,7 @@ fn set_up_author(name: Str) -> Customer {
   expect author.delete(created(follow_up(author, stopped))).status() == 204
 
   spare = log_in(name)
-  expect release(rita, sent).status() == 200
+  expect release(rita, released).status() == 200
 
   Customer {
     people: [author],
@@ -604,12 +607,15 @@ fn set_up_author(name: Str) -> Customer {
 
 test "each route keeps authors' runs apart" with scenarios {
   set_time_limit(5m)
-  access_test.run(with_staff, set_up_author, [:shared("/carriers/*"), :shared_table("carriers")])
+  access_test.run(with_reviewer_and_senders, set_up_author, [
+    :shared("/carriers/*"),
+    :shared_table("carriers"),
+  ])
 }
 
 test "until a release, no reply to an outsider depends on the recipients" with scenarios {
   set_time_limit(5m)
-  two_worlds.run(with_staff, worlds => {
+  two_worlds.run(with_reviewer_and_senders, worlds => {
     (ann, bo) = (hire("ann", "author"), hire("bo", "author"))
     expect set_carrier(ann) == 204
     (run, bos_run) = (draft(ann), draft(bo))
@@ -629,7 +635,7 @@ test "until a release, no reply to an outsider depends on the recipients" with s
 
 test "a release tells the sending system nothing about those who were left out" with scenarios {
   set_time_limit(5m)
-  two_worlds.run(with_staff, worlds => {
+  two_worlds.run(with_reviewer_and_senders, worlds => {
     (ann, bo, sam) = (hire("ann", "author"), hire("bo", "author"), log_in("sam"))
     expect set_carrier(ann) == 204
     run = draft(ann)
@@ -668,7 +674,7 @@ fn prepare_for(author: TestClient, run: Str, file: Str) -> Reply {
 // This fails if a generated request breaks a rule in state.stet, causes a panic or gets a 500.
 test "no sequence of requests breaks a rule" (seed: request_search.Seed) with scenarios {
   set_time_limit(5m)
-  request_search.run(with_staff, seed, set_up_author)
+  request_search.run(with_reviewer_and_senders, seed, set_up_author)
 }
 
 test "a long file is stored in pieces, and a short one replaces them all" with scenarios {
@@ -698,7 +704,7 @@ test "a column that's spelled in hundreds of ways doesn't use up the memory" wit
 
 const example_carrier: [u8] = embed "../examples/carrier.json"
 
-// The carrier takes 5,000 segments an hour.
+// This is like `with_author`, but the carrier takes 5,000 segments an hour.
 fn with_example_carrier(scenario: fn(TestClient)) {
   with_author(ann => {
     expect set_carrier(ann, json.decode<Carrier>(example_carrier)) == 204
@@ -752,7 +758,7 @@ fn notice_texts(reader: TestClient, run: Str) -> List<Text> {
 data Timed is json.Json { row: Size, send_at: Moment, send_before: Moment }
 
 // Returns each row's window, or why it has none, in the order of the file.
-fn outcomes(reader: TestClient, run: Str) -> List<Text> {
+fn windows_or_reasons(reader: TestClient, run: Str) -> List<Text> {
   var by_row: List<(Size, Text)> = all_items<Timed>(reader, "{run}/notices")
     .map(it => (it.row, zone.format("%H:%M-", it.send_at) + zone.format("%H:%M", it.send_before)))
 
@@ -771,8 +777,9 @@ test "a phone's quiet hours hold for both of its rows" with scenarios {
     ]
 
     for rows in [both, both.reversed()] {
-      expect outcomes(ann, reminders(ann, "14:00", "20:00", rows)) == ["17:00-18:00", "17:00-18:00"]
-      expect outcomes(ann, reminders(ann, "14:00", "17:00", rows))
+      expect windows_or_reasons(ann, reminders(ann, "14:00", "20:00", rows))
+        == ["17:00-18:00", "17:00-18:00"]
+      expect windows_or_reasons(ann, reminders(ann, "14:00", "17:00", rows))
         == ["quiet_until_deadline", "quiet_until_deadline"]
     }
   })
@@ -790,7 +797,7 @@ test "a phone's other zone counts if it can be read, even in an exception" with 
 
     for (second, expected) in cases {
       rows: List<Text> = ["+12025550101,America/New_York,,,$1", "+12025550101,{second}"]
-      expect outcomes(ann, reminders(ann, "14:00", "20:00", rows)).join(" ") == expected
+      expect windows_or_reasons(ann, reminders(ann, "14:00", "20:00", rows)).join(" ") == expected
     }
   })
 }
@@ -800,9 +807,9 @@ fn rows_in(zone_name: Str, count: Size, first_phone: Int = 0) -> List<Text> {
   List.filled_by(count, at => "+1555{(first_phone + at).zero_pad(7)},{zone_name},,,$1")
 }
 
-// Counts each stretch of rows that have the same outcome.
+// Counts each stretch of rows that have the same window, or the same reason for having none.
 fn tally(reader: TestClient, run: Str) -> List<Text> {
-  outcomes(reader, run).chunks_by(it => it).map(same => "{same.size} {same[0]}")
+  windows_or_reasons(reader, run).chunks_by(it => it).map(same => "{same.size} {same[0]}")
 }
 
 test "a run that starts at 12:59 puts a minute's share in that minute" with scenarios {
@@ -880,7 +887,7 @@ test "every part of an hour gets up to its share, across runs, and no more" (
   set_time_limit(3m)
   with_author(ann => {
     rita = hire("rita", "reviewer")
-    var capacity = 0, sent = List<Int>(), waiting = Map<Int, (Text, List<Int>)>()
+    var capacity = 0, booked = List<Int>(), waiting = Map<Int, (Text, List<Int>)>()
     opening: List<Turn> = [
       :set_capacity(4),
       :prepare_run(0, first),
@@ -901,7 +908,7 @@ test "every part of an hour gets up to its share, across runs, and no more" (
             opens = max(from, wakes)
             if opens >= until {
               expected.push("quiet_until_deadline")
-            } else if keeps_to_shares(sent + lengths + [until - opens], until - opens, capacity) {
+            } else if keeps_to_shares(booked + lengths + [until - opens], until - opens, capacity) {
               expected.push("{past_noon(opens)}-{past_noon(until)}")
               lengths.push(until - opens)
             } else {
@@ -910,14 +917,14 @@ test "every part of an hour gets up to its share, across runs, and no more" (
           }
 
           run = reminders(ann, past_noon(from), past_noon(until), rows)
-          expect outcomes(rita, run) == expected
+          expect windows_or_reasons(rita, run) == expected
           waiting[tray] = (run, lengths)
         }
         :release_run(tray) => {
           (run, lengths) = waiting.swap_remove(tray) else continue
-          fits = keeps_to_shares(sent + lengths, lengths.min() else continue, capacity)
+          fits = keeps_to_shares(booked + lengths, lengths.min() else continue, capacity)
           expect release(rita, run).status() == if fits { 200 } else { 409 }
-          if fits { sent += lengths }
+          if fits { booked += lengths }
         }
         :set_capacity(size) => {
           capacity = 7 * size
@@ -940,14 +947,14 @@ test "a name in any script, or just a sign, is sent as it was uploaded" with sce
     run = draft(ann, "phone,time_zone,name\n" + rows.join(""), brief)
     expect prepare(ann, run).status() == 200
     expect notice_texts(ann, run) == names[..4].map(name => "Dear {name}.")
-    expect outcomes(ann, run)[4] == "blank_field"
+    expect windows_or_reasons(ann, run)[4] == "blank_field"
   })
 }
 
 fn withdraw(member: TestClient, run: Str) -> Reply { member.post("{run}/withdraw", "") }
 
-// The scenario is given an author, a reviewer and a sender.
-fn with_team(scenario: fn(TestClient, TestClient, TestClient)) {
+// The scenario is given an author, a reviewer and a sender, and has the example's carrier.
+fn with_each_duty(scenario: fn(TestClient, TestClient, TestClient)) {
   with_example_carrier(ann => scenario(ann, hire("rita", "reviewer"), hire("sam", "sender")))
 }
 
@@ -960,7 +967,7 @@ fn record_of(reader: TestClient, run: Str) -> List<Text> {
 
 test "a withdrawn run keeps its record, and its file can't be fetched" with scenarios {
   name = each("ann", "rita")
-  with_team((ann, rita, sam) => {
+  with_each_duty((ann, rita, sam) => {
     (member, run) = (log_in(name), prepared(ann, two_recipients + "555,UTC,Cy,$1,5 March"))
     expect conflict(withdraw(member, run)) == "not_released"
     expect release(rita, run).status() == 200
@@ -996,7 +1003,7 @@ fn rows_from(first: Int, last: Int) -> List<Int> {
 }
 
 test "a withdrawn run keeps its room until it's closed" with scenarios {
-  with_team((ann, rita, sam) => {
+  with_each_duty((ann, rita, sam) => {
     first = reminders(ann, "14:00", "15:00", rows_in("UTC", 5_000))
     expect release(rita, first).status() == 200
     withdrawal = withdraw(ann, first).json_at("withdrawal")
@@ -1037,7 +1044,7 @@ fn released_before_a_price_rise(author: TestClient, reviewer: TestClient) -> Tex
 }
 
 test "a sender closes a run once, with its own notices, at the quoted prices" with scenarios {
-  with_team((ann, rita, sam) => {
+  with_each_duty((ann, rita, sam) => {
     other = reminders(ann, "14:00", "20:00", rows_in("UTC", 1))
     expect release(rita, other).status() == 200
     run = released_before_a_price_rise(ann, rita)
@@ -1075,7 +1082,7 @@ test "a sender closes a run once, with its own notices, at the quoted prices" wi
 }
 
 test "unsent notices give back their shares, and sent ones keep theirs" with scenarios {
-  with_team((ann, rita, sam) => {
+  with_each_duty((ann, rita, sam) => {
     first = reminders(ann, "12:59", "14:00", rows_in("UTC", 5_083))
     expect release(rita, first).status() == 200
     expect close(sam, first, rows_from(2, 51) + rows_from(85, 4_084)).status() == 200
@@ -1089,7 +1096,7 @@ fn rows_by_report(reader: TestClient, run: Str, sent: Bool) -> List<Int> {
 }
 
 test "pages list a closed run's sent or unsent notices" with scenarios {
-  with_team((ann, rita, sam) => {
+  with_each_duty((ann, rita, sam) => {
     expect conflict(ann.get("{draft(ann)}/notices?sent=true")) == "not_closed"
     (run, rows) = (reminders(ann, "14:00", "15:00", rows_in("UTC", 1_800)), rows_from(2, 1_801))
     expect release(rita, run).status() == 200 and withdraw(rita, run).status() == 200
@@ -1123,7 +1130,7 @@ fn created(reply: Reply) -> Text {
 }
 
 test "a closed run's unsent rows are followed up, once, at today's prices" with scenarios {
-  with_team((ann, rita, sam) => {
+  with_each_duty((ann, rita, sam) => {
     first = released_before_a_price_rise(ann, rita)
     expect close(sam, first, [2]).status() == 200
     expect follow_up(ann, first, "15:00", "15:00").status() == 400
@@ -1141,7 +1148,7 @@ test "a closed run's unsent rows are followed up, once, at today's prices" with 
     second = created(follow_up(ann, first))
     expect prepare(ann, second).json_at("summary.quote.cost") == "0.030000"
     expect rows_listed(ann, second) == ([3, 4], [5])
-    expect outcomes(ann, second) == ["15:00-16:00", "15:00-16:00", "invalid_phone"]
+    expect windows_or_reasons(ann, second) == ["15:00-16:00", "15:00-16:00", "invalid_phone"]
     expect release(rita, second, 2).status() == 200
     expect outbox(sam, second).map(it => it.id) == [notice_id(second, 3), notice_id(second, 4)]
     expect report(sam, second, [notice_id(first, 4)]).status() == 400
@@ -1163,7 +1170,7 @@ fn rows_listed(reader: TestClient, run: Str) -> (List<Int>, List<Int>) {
 }
 
 test "sent rows still count for a follow-up's quiet hours and duplicates" with scenarios {
-  with_team((ann, rita, sam) => {
+  with_each_duty((ann, rita, sam) => {
     rows: List<Text> = [
       "+12025550101,America/New_York,08:00,12:00,$1",
       "+12025550101,America/New_York,,,$2",
@@ -1176,12 +1183,12 @@ test "sent rows still count for a follow-up's quiet hours and duplicates" with s
     second = created(follow_up(ann, first, "14:00", day: 2))
     expect prepare(ann, second).text_at("summary.first_send_at") == "2035-03-02T17:00:00.000Z"
     expect rows_listed(ann, second) == ([3], [5])
-    expect outcomes(ann, second) == ["17:00-18:00", "duplicate_row"]
+    expect windows_or_reasons(ann, second) == ["17:00-18:00", "duplicate_row"]
   })
 }
 
 test "a follow-up's new brief can reach a row that was an exception" with scenarios {
-  with_team((ann, rita, sam) => {
+  with_each_duty((ann, rita, sam) => {
     first = reminders(ann, "14:00", "20:00", ["+12025550101,UTC,,,$1", "+12025550102,UTC,,,"])
     expect release(rita, first).status() == 200 and close(sam, first, [2]).status() == 200
     second = created(follow_up(ann, first))
@@ -1197,7 +1204,7 @@ test "a follow-up's new brief can reach a row that was an exception" with scenar
 }
 
 test "withdrawing, closing and following up each need their duty and their stage" with scenarios {
-  with_team((ann, rita, sam) => {
+  with_each_duty((ann, rita, sam) => {
     (bo, run) = (hire("bo", "author"), reminders(ann, "14:00", "20:00", rows_in("UTC", 2)))
     expect conflict(withdraw(rita, run)) == "not_released" and close(sam, run, []).status() == 404
     expect release(rita, run).status() == 200
@@ -1219,7 +1226,7 @@ test "withdrawing, closing and following up each need their duty and their stage
 
 test "the sending system can't tell that a follow-up is waiting" with scenarios {
   set_time_limit(5m)
-  two_worlds.run(with_staff, worlds => {
+  two_worlds.run(with_reviewer_and_senders, worlds => {
     (ann, sam) = (hire("ann", "author"), log_in("sam"))
     expect set_carrier(ann) == 204
     run = prepared(ann)
@@ -1431,8 +1438,8 @@ fn paths_in(page: Reply) -> List<Text> {
   List.filled_by(page.int_at("runs.size"), at => "/runs/" + page.text_at("runs.{at}.id"))
 }
 
-// Returns what the list has for one of the month's runs, which ends with these figures.
-fn entry(run: Str, status: Str, figures: [Text], from: Str = "14:00") -> Text {
+// Returns what the list has for one of the month's runs, which ends with these fields.
+fn entry(run: Str, status: Str, fields: [Text], from: Str = "14:00") -> Text {
   start = json.object()
     .put("id", id_of(run))
     .put("title", "Payments due")
@@ -1440,7 +1447,7 @@ fn entry(run: Str, status: Str, figures: [Text], from: Str = "14:00") -> Text {
     .put("status", status)
     .put("starts_at", "2035-03-01T{from}:00.000Z")
     .put("deadline", "2035-03-01T20:00:00.000Z")
-  "{start.finish().trim_suffix("}")},{figures.join(",")}}"
+  "{start.finish().trim_suffix("}")},{fields.join(",")}}"
 }
 
 const two_notices = `{"notices":2,"segments":2,"cost":0.015000}`
@@ -1449,7 +1456,7 @@ const quote_of_two = `"quote":` + two_notices
 const both_sent = `"outcome":{"sent":` + two_notices + `,"unsent":` + no_notices + `}`
 
 test "the list shows where each run stands, and leaves out what a run lacks" with scenarios {
-  with_team((ann, rita, sam) => {
+  with_each_duty((ann, rita, sam) => {
     Month { a, b, c, d, e } = a_month_of_runs(ann, rita, sam)
     entries = [
       entry(e, "draft", [`"recipients":0`]),
@@ -1466,7 +1473,7 @@ test "the list shows where each run stands, and leaves out what a run lacks" wit
 }
 
 test "a sender's list has no counts of rows, and links just the released runs" with scenarios {
-  with_team((ann, rita, sam) => {
+  with_each_duty((ann, rita, sam) => {
     Month { a, b, c, .. } = a_month_of_runs(ann, rita, sam)
     entries = [
       entry(c, "withdrawn", [quote_of_two]),
@@ -1493,7 +1500,7 @@ fn runs_with(member: TestClient, filter: Str) -> List<Text> {
 }
 
 test "the list is filtered by status before it's cut into pages" with scenarios {
-  with_team((ann, rita, sam) => {
+  with_each_duty((ann, rita, sam) => {
     Month { a, b, c, d, e } = a_month_of_runs(ann, rita, sam)
     expect runs_with(rita, "status=closed") == [b, a]
     first = rita.get("/runs?status=closed&limit=1")
@@ -1520,7 +1527,7 @@ test "a filter's value has to be spelled exactly" with scenarios {
 }
 
 test "a closed run needs a follow-up while it has an unsent row and no follow-up" with scenarios {
-  with_team((ann, rita, sam) => {
+  with_each_duty((ann, rita, sam) => {
     Month { a, b, c, d, e } = a_month_of_runs(ann, rita, sam)
     expect runs_with(ann, "needs_follow_up=true") == [a]
     expect runs_with(ann, "needs_follow_up=false") == [e, d, c, b]
@@ -1555,7 +1562,7 @@ test "a closed run needs a follow-up while it has an unsent row and no follow-up
 }
 
 test "a sender can't ask which closed runs need a follow-up" with scenarios {
-  with_team((ann, rita, sam) => {
+  with_each_duty((ann, rita, sam) => {
     month = a_month_of_runs(ann, rita, sam)
     for answer in [true, false] {
       for status in ["", "closed"] {
@@ -1582,7 +1589,7 @@ fn filtered_lists() -> List<Text> {
 
 test "a sender can't tell from the list that a fully sent run had an exception" with scenarios {
   set_time_limit(5m)
-  two_worlds.run(with_staff, worlds => {
+  two_worlds.run(with_reviewer_and_senders, worlds => {
     (ann, sam) = (hire("ann", "author"), log_in("sam"))
     expect set_carrier(ann) == 204
     run = draft(ann)
@@ -1601,9 +1608,11 @@ test "a sender can't tell from the list that a fully sent run had an exception" 
   })
 }
 
+type Author = ann | bo
+
 // How far a run of two good rows gets. It's a follow-up of the run before it, if that can have one
 // and `follows` is set.
-data Fate { author: Tray, follows: Bool, has_bad_row: Bool, reaches: Progress, went: [Bool; 2] }
+data Fate { author: Author, follows: Bool, has_bad_row: Bool, reaches: Progress, went: [Bool; 2] }
 
 type Fates = List<Fate> where it.size <= 6
 
@@ -1636,7 +1645,7 @@ fn play_out(fate: Fate, author: TestClient, staff: (TestClient, TestClient), las
 }
 
 // What's found by opening a run. `fields` has its JSON for each of `listed_fields`.
-data Opened { path: Text, author: Tray, status: Text, needs_follow_up: Bool, fields: List<Text> }
+data Opened { path: Text, author: Author, status: Text, needs_follow_up: Bool, fields: List<Text> }
 
 // Each field of the list, and where the run itself has it.
 const listed_fields: List<(Text, Text)> = [
@@ -1662,7 +1671,7 @@ fn field_in(body: Str, path: Str) -> Text {
   node.json()
 }
 
-fn open_in_turn(reviewer: TestClient, run: Str, author: Tray) -> Opened {
+fn open_in_turn(reviewer: TestClient, run: Str, author: Author) -> Opened {
   shown = reviewer.get(run)
   status = shown.text_at("status")
   needs_follow_up = status == "closed"
@@ -1686,23 +1695,26 @@ fn page_through(member: TestClient, filter: Str, limit: Int) -> List<Text> {
   }
 }
 
-test "a filtered list has just what opening every run would find" (fates: Fates, extra: Tray)
+type ShortPage = Int where 1 <= it <= 2
+
+test "a filtered list has just what opening every run would find" (fates: Fates, limit: ShortPage)
     with scenarios {
   set_time_limit(3m)
   with_author(ann => {
     (bo, rita, sam) = (hire("bo", "author"), hire("rita", "reviewer"), hire("sam", "sender"))
     expect set_carrier(ann, Carrier { ..samples.carrier(), segments_per_hour: 16 }) == 204
     closed = Fate {
-      author: 0,
+      author: :ann,
       follows: true,
       has_bad_row: true,
       reaches: :done,
       went: [true, false],
     }
 
-    var made = List<(Text, Tray)>()
+    var made = List<(Text, Author)>()
     for fate in [closed, closed] + fates {
-      (author, last) = (if fate.author == 0 { ann } else { bo }, made.last().map(it => copy it.0))
+      (author, last) =
+        (if fate.author is :ann { ann } else { bo }, made.last().map(it => copy it.0))
       made.push((play_out(fate, author, (rita, sam), last), fate.author))
     }
 
@@ -1714,13 +1726,13 @@ test "a filtered list has just what opening every run would find" (fates: Fates,
       })
 
       for (member, sees_all) in [(rita, true), (ann, false)] {
-        listed = page_through(member, filter, 1 + extra)
+        listed = page_through(member, filter, limit)
         expect listed.map(run => listed_fields.map(it => field_in(run, it.0)))
-          == matching.filter(it => sees_all or it.author == 0).map(it => it.fields)
+          == matching.filter(it => sees_all or it.author is :ann).map(it => it.fields)
       }
 
       if answer != "" { continue }
-      expect page_through(sam, filter, 1 + extra).map(run => field_in(run, "id"))
+      expect page_through(sam, filter, limit).map(run => field_in(run, "id"))
         == matching.filter(it => it.status is not ("draft" | "prepared")).map(it => it.fields[0])
     }
   })

@@ -12,7 +12,7 @@ fn quiet_in_utc(from: Str, until: Str) -> QuietTimes {
 fn morning() -> Span { span("2027-03-01T06:00:00Z", "2027-03-01T10:00:00Z") }
 
 // Returns each notice's hour of the day, or why it has none.
-fn outcomes(demands: [(Size, Size)], localities: [QuietTimes], room: [Size]) -> List<Text> {
+fn placements(demands: [(Size, Size)], localities: [QuietTimes], room: [Size]) -> List<Text> {
   wanted = demands.map(((locality, segments)) => Demand { quiet_times: locality, segments })
   arrange(wanted, localities, morning(), samples.room(room)).map(slot => match slot.placement {
     :sent_in(window) => "{window.hour() % 24}"
@@ -22,7 +22,7 @@ fn outcomes(demands: [(Size, Size)], localities: [QuietTimes], room: [Size]) -> 
 }
 
 test "notices fill the earliest open hours, and the rest are late" {
-  expect outcomes(
+  expect placements(
     [(0, 2), (0, 2), (0, 1), (0, 2), (0, 1)],
     [quiet_in_utc("21:00", "08:00")],
     [3, 3, 3, 3],
@@ -30,16 +30,16 @@ test "notices fill the earliest open hours, and the rest are late" {
 }
 
 test "an hour that another run has filled is skipped" {
-  expect outcomes([(0, 1)], [quiet_in_utc("21:00", "06:00")], [0, 0, 1, 1]) == ["8"]
+  expect placements([(0, 1)], [quiet_in_utc("21:00", "06:00")], [0, 0, 1, 1]) == ["8"]
 }
 
 test "a recipient who's asleep until the deadline is late however much room there is" {
-  expect outcomes([(0, 1)], [quiet_in_utc("21:00", "10:00")], [9, 9, 9, 9]) == ["quiet"]
+  expect placements([(0, 1)], [quiet_in_utc("21:00", "10:00")], [9, 9, 9, 9]) == ["quiet"]
 }
 
 test "a notice that can wait makes way for one that can't" {
   localities = [quiet_in_utc("21:00", "06:00"), quiet_in_utc("07:00", "21:00")]
-  expect outcomes([(0, 1), (0, 1), (1, 1)], localities, [1, 1, 1, 1]) == ["7", "8", "6"]
+  expect placements([(0, 1), (0, 1), (1, 1)], localities, [1, 1, 1, 1]) == ["7", "8", "6"]
 }
 
 type Few = Int where 0 <= it <= 3
@@ -67,7 +67,7 @@ test "a notice is only late if none of its open hours has room left" (
   ]
 
   wanted = demands.map(((locality, extra)) => (Size(locality), Size(1 + extra)))
-  placed = outcomes(wanted, localities, room.map(free => Size(free * 3)))
+  placed = placements(wanted, localities, room.map(free => Size(free * 3)))
 
   // This has the length of each segment's window, by hour.
   var lengths = List.filled(4, List<Int>())

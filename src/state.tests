@@ -6,7 +6,7 @@ import ./samples
 import ./summaries { Summary, Total }
 import ./templates { Template }
 
-fn with_staff() -> State {
+fn with_duties() -> State {
   var state = State {}
   state.duties.put("ann", :author)
   state.duties.put("rita", :reviewer)
@@ -22,14 +22,14 @@ fn is_allowed(before: State, user_id: Str, make_edit: fn(edit State)) -> Bool {
 }
 
 test "an admin gives a duty, and it never changes" {
-  expect is_allowed(with_staff(), "admin", state => state.duties.put("bo", :author))
-  expect not is_allowed(with_staff(), "ann", state => state.duties.put("bo", :author))
-  expect not is_allowed(with_staff(), "admin", state => state.duties.put("ann", :reviewer))
-  expect not is_allowed(with_staff(), "admin", state => state.duties.remove("ann"))
+  expect is_allowed(with_duties(), "admin", state => state.duties.put("bo", :author))
+  expect not is_allowed(with_duties(), "ann", state => state.duties.put("bo", :author))
+  expect not is_allowed(with_duties(), "admin", state => state.duties.put("ann", :reviewer))
+  expect not is_allowed(with_duties(), "admin", state => state.duties.remove("ann"))
 }
 
 test "only an author sets a carrier, and none is removed" {
-  var before = with_staff()
+  var before = with_duties()
   expect is_allowed(before, "ann", state => state.carriers.put("acme", samples.carrier()))
   expect not is_allowed(before, "rita", state => state.carriers.put("acme", samples.carrier()))
   before.carriers.put("acme", samples.carrier())
@@ -37,7 +37,7 @@ test "only an author sets a carrier, and none is removed" {
 }
 
 fn with_run(take run: Run) -> State {
-  var state = with_staff()
+  var state = with_duties()
   state.carriers.put("acme", samples.carrier())
   state.runs.put("r", run)
   state
@@ -122,7 +122,7 @@ test "only a reviewer releases a run, and only as it was prepared" {
   expect not may_release(with_run(prepared()), "rita", released("bo"))
   expect not may_release(with_run(prepared()), "rita", Run { ..released("rita"), revision: 2 })
   expect not may_release(with_run(draft()), "rita", released("rita"))
-  expect not may_release(with_staff(), "ann", released("rita"))
+  expect not may_release(with_duties(), "ann", released("rita"))
 }
 
 test "a release books its segments, within the hour's capacity" {
