@@ -2,38 +2,35 @@
 // 2027-03-01 just after 09:00 UTC.
 import json
 import tasks
-import zone
 import server/access_test { Customer }
 import server/request_search
-import server/scenarios { Reply, TestClient, anonymous, as_user, kill, power_loss, start, wait }
+import server/scenarios { Reply, TestClient, anonymous, kill, power_loss, start, wait }
 import server/two_worlds
-import ./charsets { Money }
-import ./exceptions { Exception }
 import ./carriers { Carrier }
+import ./exceptions { Exception }
 import ./runs { Brief }
 import ./samples { at }
 import ./state { Duty }
 import ./templates { Part, Wording }
+import ./scenes/helpers/inputs {
+  Few, Progress, Tray, every_filter, header, londoners, reminder_brief, rows_from, rows_in,
+  two_recipients,
+}
+import ./scenes/helpers/replies {
+  Inspected, Line, Timed, all_items, conflict, created, id_of, inspect, notice_id, notice_texts,
+  outbox, rows_by_report, rows_listed, tally, windows_or_reasons,
+}
+import ./scenes/helpers/setups {
+  hire, log_in, member_json, set_carrier, try_log_in, with_author, with_each_duty,
+  with_example_carrier, with_reviewer_and_senders,
+}
+import ./scenes/helpers/steps {
+  close, draft, expect_no_edits, follow_up, prepare, prepared, release,
+  released_before_a_price_rise, reminders, report, room_left, withdraw,
+}
 
-fn with_server(scenario: fn()) {
+pub fn with_server(scenario: fn()) {
   scenarios.run(main, settings: ["ADMIN_NAME=admin", "ADMIN_PASSWORD=admin password"], scenario)
-}
-
-fn try_log_in(name: Str, password: Str) -> Reply {
-  anonymous().post("/login", json.object().put("name", name).put("password", password).finish())
-}
-
-fn log_in(name: Str) -> TestClient {
-  as_user(name).with_login(try_log_in(name, "{name} password"))
-}
-
-fn member_json(name: Str, duty: Str) -> Text {
-  json.object().put("name", name).put("password", "{name} password").put("duty", duty).finish()
-}
-
-fn hire(name: Str, duty: Str) -> TestClient {
-  expect log_in("admin").post("/members", member_json(name, duty)).status() == 201
-  log_in(name)
 }
 
 test "only an admin adds members, and they outlast a crash" with scenarios {
@@ -134,10 +131,6 @@ test "whoever has joined can be shut out, by an admin who knows just their name"
   })
 }
 
-fn set_carrier(author: TestClient, carrier: Carrier = samples.carrier()) -> Int {
-  author.put("/carriers/acme", json.encode(carrier)).status()
-}
-
 test "an author uploads a carrier's tables, and a reviewer reads them" with scenarios {
   with_server(() => {
     (ann, rita) = (hire("ann", "author"), hire("rita", "reviewer"))
@@ -163,28 +156,6 @@ test "a carrier that makes no sense is refused" with scenarios {
     expect ann.put("/carriers/acme", sent.replace("153", "161")).status() == 400
     expect ann.put("/carriers/acme", sent.replace("0.007500", "0.0000001")).status() == 400
     expect ann.get("/carriers").int_at("carriers.size") == 0
-  })
-}
-
-const header = "phone,time_zone,name,amount,date\n"
-
-const two_recipients = header
-  + "+447700900101,Europe/London,Ann,£12.50,5 March\n"
-  + "+12025550101,America/New_York,Zoë,\"$1,200.00\",5 March\n"
-
-// Returns the new run's path.
-fn draft(author: TestClient, file: Str = two_recipients, brief: Brief = samples.brief()) -> Text {
-  run = created(author.post("/runs", json.encode(brief)))
-  expect author.put("{run}/recipients", file, :text).status() == 200
-  run
-}
-
-// The scenario is given an author, who has set the sample carrier, of 4 segments an hour.
-fn with_author(scenario: fn(TestClient)) {
-  with_server(() => {
-    ann = hire("ann", "author")
-    expect set_carrier(ann) == 204
-    scenario(ann)
   })
 }
 
@@ -238,16 +209,6 @@ test "a bad brief or file is refused, and the run stays as it was" with scenario
     expect ann.call_with_bytes("PUT", "{run}/recipients", latin_1).status() == 400
     expect ann.get(run).int_at("revision") == 2
   })
-}
-
-fn prepare(author: TestClient, run: Str) -> Reply { author.post("{run}/prepare", "") }
-
-// Returns a file of recipients in London, whose notices each take one segment.
-fn londoners(count: Size) -> Text {
-  header
-    + List
-      .filled_by(count, i => "+4477009{i.zero_pad(5)},Europe/London,Ann,£{i},5 March\n")
-      .join("")
 }
 
 test "a reviewer inspects a prepared run's cost, notices and exceptions" with scenarios {
@@ -320,17 +281,6 @@ test "a plan is never saved for recipients who were replaced meanwhile" with sce
   })
 }
 
-fn release(reviewer: TestClient, run: Str, revision: Int = 3) -> Reply {
-  reviewer.post("{run}/release", json.object().put("revision", revision).finish())
-}
-
-// Returns the path of a new run, which is prepared and at revision 3.
-fn prepared(author: TestClient, file: Str = two_recipients) -> Text {
-  run = draft(author, file)
-  expect prepare(author, run).status() == 200
-  run
-}
-
 test "a reviewer releases the revision that they saw, and then nothing changes it" with scenarios {
   with_author(ann => {
     (rita, run) = (hire("rita", "reviewer"), prepared(ann))
@@ -343,24 +293,6 @@ test "a reviewer releases the revision that they saw, and then nothing changes i
 
     expect_no_edits(ann, rita, run)
   })
-}
-
-fn expect_no_edits(author: TestClient, reviewer: TestClient, run: Str) {
-  refusals = [
-    release(reviewer, run, reviewer.get(run).int_at("revision")),
-    prepare(author, run),
-    author.put(run, json.encode(samples.brief())),
-    author.put("{run}/recipients", londoners(2), :text),
-    reviewer.delete(run),
-  ]
-
-  expect refusals.all(reply => conflict(reply) == "released")
-}
-
-// Returns the code of a reply that has to be a 409.
-fn conflict(reply: Reply) -> Text {
-  expect reply.status() == 409
-  reply.text_at("error")
 }
 
 test "a plan that's empty or out of date isn't released" with scenarios {
@@ -409,14 +341,6 @@ test "a release and an edit at once never release what wasn't seen" with scenari
   })
 }
 
-data Line is json.Json { id: Text, phone: Text, send_at: Moment, segments: List<Text>, cost: Money }
-
-fn outbox(sender: TestClient, run: Str) -> List<Line> {
-  reply = sender.get("{run}/outbox")
-  expect reply.status() == 200
-  reply.body.lines().map(line => json.decode<Line>(line))
-}
-
 test "the sending system gets a file only once it's released, and nothing else" with scenarios {
   with_author(ann => {
     (rita, sam, run) = (hire("rita", "reviewer"), hire("sam", "sender"), prepared(ann))
@@ -456,27 +380,9 @@ test "the file adds up to the quote, and outlasts new prices and a power failure
   })
 }
 
-// One of two places where a test keeps a run, so that its steps often meet the same one.
-type Tray = Int where 0 <= it <= 1
-type Few = Int where 1 <= it <= 6
-
 type Step = propose(Tray, Few) | approve(Tray) | change_capacity(Few) | crash
 
 type Steps = List<Step> where it.size <= 8
-
-// A prepared run, as its reviewer saw it.
-data Inspected { run: Text, capacity: Int, quote: Money, lines: List<Line> }
-
-fn inspect(reviewer: TestClient, run: Str) -> Inspected {
-  lines = all_items<Line>(reviewer, "{run}/notices", limit: 300)
-  shown = reviewer.get(run)
-  Inspected {
-    run,
-    capacity: shown.int_at("carrier.segments_per_hour"),
-    quote: json.decode<Money>(shown.json_at("summary.quote.cost")),
-    lines,
-  }
-}
 
 fn segments_in(lines: [Line], hour: Moment) -> Int {
   lines.filter(line => hour <= line.send_at < hour + 1h).sum(line => line.segments.size)
@@ -554,16 +460,6 @@ test "whatever fails, a run is released whole and books its hours once" with sce
     expect release(reviewer, run).status() == 200
     expect outbox(rita, run).size == 5
     expect ann.get(prepared(ann, londoners(5))).int_at("summary.quote.segments") == 3
-  })
-}
-
-// Hires rita, sam and sid, and leaves the scenario to hire its authors and set a carrier.
-fn with_reviewer_and_senders(scenario: fn()) {
-  with_server(() => {
-    _ = hire("rita", "reviewer")
-    _ = hire("sam", "sender")
-    _ = hire("sid", "sender")
-    scenario()
   })
 }
 
@@ -702,73 +598,6 @@ test "a column that's spelled in hundreds of ways doesn't use up the memory" wit
   })
 }
 
-const example_carrier: [u8] = embed "../examples/carrier.json"
-
-// This is like `with_author`, but the carrier takes 5,000 segments an hour.
-fn with_example_carrier(scenario: fn(TestClient)) {
-  with_author(ann => {
-    expect set_carrier(ann, json.decode<Carrier>(example_carrier)) == 204
-    scenario(ann)
-  })
-}
-
-// The times are of 1 March 2035, in UTC.
-fn reminder_brief(
-  from: Str = "14:00",
-  until: Str = "20:00",
-  template: List<Part> = [Part { text: `Pay {amount}.` }],
-) -> Brief {
-  Brief {
-    ..samples.brief(),
-    template,
-    starts_at: at("2035-03-01T{from}:00Z"),
-    deadline: at("2035-03-01T{until}:00Z"),
-  }
-}
-
-// Returns the path of a prepared run. Each row has a phone, a zone, two quiet times and an amount.
-fn reminders(author: TestClient, from: Str, until: Str, rows: [Text]) -> Text {
-  brief = reminder_brief(from, until)
-  run = draft(author, "phone,time_zone,quiet_from,quiet_until,amount\n" + rows.join("\n"), brief)
-  expect prepare(author, run).status() == 200
-  run
-}
-
-// Reads every page of a run's notices or exceptions.
-fn all_items<T: json.Json + Owned>(
-  reader: TestClient,
-  path: Str,
-  filter: Str = "",
-  limit: Int = 1_000,
-) -> List<T> {
-  var items = List<T>(), from = "0"
-  while from != "null" {
-    page = reader.get("{path}?limit={limit}&from={from}{filter}")
-    items.append(json.decode<List<T>>(page.json_at("items")))
-    from = page.json_at("next")
-  }
-
-  items
-}
-
-fn notice_texts(reader: TestClient, run: Str) -> List<Text> {
-  all_items<Line>(reader, "{run}/notices").map(it => it.segments.join(""))
-}
-
-data Timed is json.Json { row: Size, send_at: Moment, send_before: Moment }
-
-// Returns each row's window, or why it has none, in the order of the file.
-fn windows_or_reasons(reader: TestClient, run: Str) -> List<Text> {
-  var by_row: List<(Size, Text)> = all_items<Timed>(reader, "{run}/notices")
-    .map(it => (it.row, zone.format("%H:%M-", it.send_at) + zone.format("%H:%M", it.send_before)))
-
-  for it in all_items<Exception>(reader, "{run}/exceptions") {
-    by_row.push((it.row, it.reason.name))
-  }
-
-  by_row.sorted().map(it => it.1)
-}
-
 test "a phone's quiet hours hold for both of its rows" with scenarios {
   with_example_carrier(ann => {
     both: List<Text> = [
@@ -800,16 +629,6 @@ test "a phone's other zone counts if it can be read, even in an exception" with 
       expect windows_or_reasons(ann, reminders(ann, "14:00", "20:00", rows)).join(" ") == expected
     }
   })
-}
-
-// Each row has a phone of its own.
-fn rows_in(zone_name: Str, count: Size, first_phone: Int = 0) -> List<Text> {
-  List.filled_by(count, at => "+1555{(first_phone + at).zero_pad(7)},{zone_name},,,$1")
-}
-
-// Counts each stretch of rows that have the same window, or the same reason for having none.
-fn tally(reader: TestClient, run: Str) -> List<Text> {
-  windows_or_reasons(reader, run).chunks_by(it => it).map(same => "{same.size} {same[0]}")
 }
 
 test "a run that starts at 12:59 puts a minute's share in that minute" with scenarios {
@@ -951,13 +770,6 @@ test "a name in any script, or just a sign, is sent as it was uploaded" with sce
   })
 }
 
-fn withdraw(member: TestClient, run: Str) -> Reply { member.post("{run}/withdraw", "") }
-
-// The scenario is given an author, a reviewer and a sender, and has the example's carrier.
-fn with_each_duty(scenario: fn(TestClient, TestClient, TestClient)) {
-  with_example_carrier(ann => scenario(ann, hire("rita", "reviewer"), hire("sam", "sender")))
-}
-
 // Returns all that a run has to keep once it's released.
 fn record_of(reader: TestClient, run: Str) -> List<Text> {
   shown = reader.get(run)
@@ -988,20 +800,6 @@ test "a withdrawn run keeps its record, and its file can't be fetched" with scen
   })
 }
 
-fn notice_id(run: Str, row: Int) -> Text { "{id_of(run)}-{row}" }
-
-fn report(sender: TestClient, run: Str, ids: List<Text>) -> Reply {
-  sender.post("{run}/close", json.object().put("sent", ids).finish())
-}
-
-fn close(sender: TestClient, run: Str, sent_rows: [Int]) -> Reply {
-  report(sender, run, sent_rows.map(row => notice_id(run, row)))
-}
-
-fn rows_from(first: Int, last: Int) -> List<Int> {
-  List.filled_by(last + 1 - first, at => first + at)
-}
-
 test "a withdrawn run keeps its room until it's closed" with scenarios {
   with_each_duty((ann, rita, sam) => {
     first = reminders(ann, "14:00", "15:00", rows_in("UTC", 5_000))
@@ -1021,26 +819,6 @@ test "a withdrawn run keeps its room until it's closed" with scenarios {
     expect prepare(ann, second).int_at("summary.quote.notices") == 500
     expect release(rita, second, 4).status() == 200
   })
-}
-
-// Returns a released run of rows 2 to 5, after which the carrier's prices have gone up to 0.01. Row
-// 3 takes two segments, and row 5 is an exception.
-fn released_before_a_price_rise(author: TestClient, reviewer: TestClient) -> Text {
-  rows: List<Text> = [
-    "+12025550102,UTC,,,$1",
-    "+12025550103,UTC,,,{"ł".repeat(70)}",
-    "+12025550104,UTC,,,$1",
-    "555,UTC,,,$1",
-  ]
-
-  run = reminders(author, "14:00", "20:00", rows)
-  expect release(reviewer, run).json_at("summary.quote")
-    == `{"notices":3,"segments":4,"cost":0.030000}`
-
-  var carrier = json.decode<Carrier>(example_carrier)
-  for edit set in carrier.character_sets { set.price_per_segment = 0.01 }
-  expect set_carrier(author, carrier) == 204
-  run
 }
 
 test "a sender closes a run once, with its own notices, at the quoted prices" with scenarios {
@@ -1091,10 +869,6 @@ test "unsent notices give back their shares, and sent ones keep theirs" with sce
   })
 }
 
-fn rows_by_report(reader: TestClient, run: Str, sent: Bool) -> List<Int> {
-  all_items<Timed>(reader, "{run}/notices", "&sent={sent}").map(it => Int(it.row))
-}
-
 test "pages list a closed run's sent or unsent notices" with scenarios {
   with_each_duty((ann, rita, sam) => {
     expect conflict(ann.get("{draft(ann)}/notices?sent=true")) == "not_closed"
@@ -1108,25 +882,6 @@ test "pages list a closed run's sent or unsent notices" with scenarios {
     expect rows_by_report(rita, run, false) == rows.filter(row => row % 3 == 0)
     expect sam.get("{run}/notices?sent=true").status() == 403
   })
-}
-
-fn follow_up(
-  author: TestClient,
-  run: Str,
-  from: Str = "15:00",
-  until: Str = "20:00",
-  day: Int = 1,
-) -> Reply {
-  times = json.object()
-    .put("starts_at", "2035-03-0{day}T{from}:00Z")
-    .put("deadline", "2035-03-0{day}T{until}:00Z")
-  author.post("{run}/follow-up", times.finish())
-}
-
-// Returns the path of the run that a reply has created.
-fn created(reply: Reply) -> Text {
-  expect reply.status() == 201
-  "/runs/" + reply.text_at("id")
 }
 
 test "a closed run's unsent rows are followed up, once, at today's prices" with scenarios {
@@ -1159,14 +914,6 @@ test "a closed run's unsent rows are followed up, once, at today's prices" with 
     expect conflict(follow_up(ann, first)) == "followed_up"
     expect rows_by_report(ann, first, false) == [3, 4] and rows_by_report(ann, second, true) == [4]
   })
-}
-
-// Returns the rows of the run's notices, and those of its exceptions.
-fn rows_listed(reader: TestClient, run: Str) -> (List<Int>, List<Int>) {
-  (
-    all_items<Timed>(reader, "{run}/notices").map(it => Int(it.row)),
-    all_items<Exception>(reader, "{run}/exceptions").map(it => Int(it.row)),
-  )
 }
 
 test "sent rows still count for a follow-up's quiet hours and duplicates" with scenarios {
@@ -1272,11 +1019,6 @@ test "of two reports and a withdrawal at once, just the accepted ones count" wit
   })
 }
 
-// In the sample brief's two hours.
-fn room_left(author: TestClient) -> Int {
-  author.get(prepared(author, londoners(20))).int_at("summary.quote.segments")
-}
-
 test "whatever fails, a run gives back its room once, and has one follow-up" with scenarios {
   set_time_limit(3m)
   with_author(ann => {
@@ -1305,7 +1047,6 @@ test "whatever fails, a run gives back its room once, and has one follow-up" wit
 // it.
 type Move = advance(Tray, [Bool; 5]) | withdraw_run(Tray) | discard_run(Tray) | lose_power
 type Moves = List<Move> where it.size <= 16
-type Progress = drafted | planned | out | stopped | done
 
 // A file of rows 2 to 6 and a bad row 7, with its runs so far. `notices` are the last run's.
 data Campaign {
@@ -1429,8 +1170,6 @@ fn a_month_of_runs(ann: TestClient, rita: TestClient, sam: TestClient) -> Month 
   d = reminders(ann, "14:00", "20:00", far_apart)
   Month { a, b, c, d, e: created(ann.post("/runs", ann.get(d).json_at("brief"))) }
 }
-
-fn id_of(run: Str) -> Text { run.trim_prefix("/runs/") }
 
 // Returns the paths of the runs on a page.
 fn paths_in(page: Reply) -> List<Text> {
@@ -1574,13 +1313,6 @@ test "a sender can't ask which closed runs need a follow-up" with scenarios {
     expect runs_with(sam, "status=withdrawn&needs_follow_up=false") == [month.c]
     expect runs_with(sam, "status=withdrawn&needs_follow_up=true") == []
   })
-}
-
-// Returns each pair of values for `status` and `needs_follow_up`.
-fn every_filter() -> List<(Text, Text)> {
-  statuses: List<Text> = ["", "draft", "prepared", "released", "withdrawn", "closed"]
-  answers: List<Text> = ["", "true", "false"]
-  statuses.flat_map(status => answers.map(answer => (copy status, copy answer)))
 }
 
 fn filtered_lists() -> List<Text> {
