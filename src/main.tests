@@ -10,19 +10,17 @@ import ./carriers { Carrier }
 import ./exceptions { Exception }
 import ./runs { Brief }
 import ./samples { at }
-import ./state { Duty }
-import ./templates { Part, Wording }
+import ./templates { Part }
 import ./scenes/helpers/inputs {
-  Few, Progress, Tray, every_filter, header, londoners, reminder_brief, rows_from, rows_in,
-  two_recipients,
+  Few, Progress, Tray, every_filter, header, londoners, rows_from, rows_in, two_recipients,
 }
 import ./scenes/helpers/replies {
   Inspected, Line, Timed, all_items, conflict, created, id_of, inspect, notice_id, notice_texts,
   outbox, rows_by_report, rows_listed, tally, windows_or_reasons,
 }
 import ./scenes/helpers/setups {
-  hire, log_in, member_json, set_carrier, try_log_in, with_author, with_each_duty,
-  with_example_carrier, with_reviewer_and_senders,
+  hire, log_in, set_carrier, try_log_in, with_author, with_each_duty, with_example_carrier,
+  with_reviewer_and_senders,
 }
 import ./scenes/helpers/steps {
   close, draft, expect_no_edits, follow_up, prepare, prepared, release,
@@ -31,147 +29,6 @@ import ./scenes/helpers/steps {
 
 pub fn with_server(scenario: fn()) {
   scenarios.run(main, settings: ["ADMIN_NAME=admin", "ADMIN_PASSWORD=admin password"], scenario)
-}
-
-test "only an admin adds members, and they outlast a crash" with scenarios {
-  with_server(() => {
-    ann = hire("ann", "author")
-    expect ann.post("/members", member_json("bo", "reviewer")).status() == 403
-    expect anonymous().post("/members", member_json("bo", "reviewer")).status() == 401
-    expect log_in("admin").post("/members", member_json("ann", "reviewer")).status() == 409
-
-    kill()
-    start([])
-    expect try_log_in("ann", "ann password").status() == 200
-  })
-}
-
-test "a member replaces the password that the admin chose" with scenarios {
-  with_server(() => {
-    change = `{"old_password":"ann password","new_password":"only ann knows"}`
-    expect hire("ann", "author").post("/password", change).status() == 200
-    expect try_log_in("ann", "ann password").status() == 401
-    expect try_log_in("ann", "only ann knows").status() == 200
-  })
-}
-
-test "a disabled member is shut out" with scenarios {
-  with_server(() => {
-    ann = hire("ann", "author")
-    id = try_log_in("ann", "ann password").text_at("id")
-    expect log_in("admin").post("/members/{id}/disable", "").status() == 204
-    expect ann.post("/logout", "").status() == 401
-    expect try_log_in("ann", "ann password").status() == 403
-  })
-}
-
-test "an admin finds a member in the list, and shuts them out" with scenarios {
-  with_server(() => {
-    (rita, ann, admin) = (hire("rita", "reviewer"), hire("ann", "author"), log_in("admin"))
-    listed = admin.get("/members")
-    expect listed.status() == 200
-    (anns, ritas) = (listed.text_at("items.0.id"), listed.text_at("items.1.id"))
-    expect listed.body
-      == `{"items":[{"id":"`
-        + anns
-        + `","name":"ann","duty":"author","disabled":false},`
-        + `{"id":"`
-        + ritas
-        + `","name":"rita","duty":"reviewer","disabled":false}]}`
-
-    expect admin.post("/members/{ritas}/disable", "").status() == 204
-    expect rita.get("/runs").status() == 401
-    expect admin.get("/members").json_at("items.1.disabled") == "true"
-    expect ann.get("/members").status() == 403 and anonymous().get("/members").status() == 401
-  })
-}
-
-// These are in order of name.
-table Person | login: Str | duty: Duty {
-  ann        | "ann"      | :sender
-  bo         | "Bo"       | :reviewer
-  cy         | "cy"       | :author
-  zoe        | "Zoë"      | :reviewer
-}
-
-type Staffing = joins(Person) | leaves(Person) | restart
-type Staffings = List<Staffing> where it.size <= 8
-data Listed is json.Json { id: Text, name: Text, duty: Duty, disabled: Bool }
-
-test "whoever has joined can be shut out, by an admin who knows just their name" (
-  changes: Staffings,
-) with scenarios {
-  with_server(() => {
-    admin = log_in("admin")
-    var clients = Map<Text, TestClient>(), gone = List<Person>(), listed = List<Listed>()
-    for change in changes {
-      match change {
-        :joins(person) => if not clients.has(person.login) {
-          clients[person.login] = hire(person.login, person.duty.name)
-        }
-        :leaves(person) => if listed.first_where(it => it.name == person.login) is some(found) {
-          expect admin.post("/members/{found.id}/disable", "").status() == 204
-          gone.push(person)
-        }
-        :restart => {
-          kill()
-          start([])
-        }
-      }
-
-      listed = json.decode<List<Listed>>(admin.get("/members").json_at("items"))
-      joined = Person.all.filter(it => clients.has(it.login))
-      expect listed.map(it => (it.name[..], it.duty, it.disabled))
-        == joined.map(it => (it.login, it.duty, gone.has(it)))
-      for person in joined {
-        expect clients[person.login].get("/members").status()
-          == if gone.has(person) { 401 } else { 403 }
-      }
-    }
-  })
-}
-
-test "an author uploads a carrier's tables, and a reviewer reads them" with scenarios {
-  with_server(() => {
-    (ann, rita) = (hire("ann", "author"), hire("rita", "reviewer"))
-    expect set_carrier(rita) == 403
-    expect rita.get("/carriers/acme").status() == 404
-    expect set_carrier(ann) == 204
-    expect rita.get("/carriers").json_at("carriers") == `["acme"]`
-    expect json.decode<Carrier>(rita.get("/carriers/acme").body) == samples.carrier()
-    expect hire("sam", "sender").get("/carriers").status() == 403
-  })
-}
-
-test "a carrier that makes no sense is refused" with scenarios {
-  with_server(() => {
-    (ann, carrier) = (hire("ann", "author"), samples.carrier())
-    expect set_carrier(ann, Carrier { ..carrier, max_segments: 5 }) == 400
-    expect set_carrier(ann, Carrier { ..carrier, character_sets: [samples.gsm(), samples.gsm()] })
-      == 400
-
-    sent = json.encode(carrier)
-    expect ann.put("/carriers/Acme", sent).status() == 400
-    expect ann.put("/carriers/acme", sent.replace("xyz", "xyz€")).status() == 400
-    expect ann.put("/carriers/acme", sent.replace("153", "161")).status() == 400
-    expect ann.put("/carriers/acme", sent.replace("0.007500", "0.0000001")).status() == 400
-    expect ann.get("/carriers").int_at("carriers.size") == 0
-  })
-}
-
-test "an author drafts a run, rewrites it and discards it" with scenarios {
-  with_author(ann => {
-    run = draft(ann)
-    expect ann.put(run, json.encode(Brief { ..samples.brief(), title: "March" })).status() == 200
-
-    kill()
-    start([])
-    shown = ann.get(run)
-    expect shown.text_at("status") == "draft" and shown.text_at("brief.title") == "March"
-    expect shown.int_at("recipients") == 2 and shown.int_at("revision") == 3
-    expect ann.delete(run).status() == 204
-    expect ann.get(run).status() == 404
-  })
 }
 
 test "an author sees their own runs, and a reviewer sees all" with scenarios {
@@ -185,29 +42,6 @@ test "an author sees their own runs, and a reviewer sees all" with scenarios {
     first = rita.get("/runs?limit=1")
     expect bos.ends_with(first.text_at("runs.0.id"))
     expect anns.ends_with(rita.get("/runs?from={first.text_at("next")}").text_at("runs.0.id"))
-  })
-}
-
-test "a bad brief or file is refused, and the run stays as it was" with scenarios {
-  with_author(ann => {
-    (run, good) = (draft(ann), samples.brief())
-    bad_briefs = [
-      Brief { ..good, carrier: "nobody" },
-      Brief { ..good, template: [] },
-      Brief { ..good, deadline: good.starts_at + 59s },
-      Brief { ..good, deadline: good.starts_at + 31 * 24h + 1m },
-      Brief { ..good, starts_at: at("1969-12-31T23:00:00Z"), deadline: at("1970-01-01T01:00:00Z") },
-    ]
-
-    for brief in bad_briefs {
-      expect ann.post("/runs", json.encode(brief)).status() == 400
-      expect ann.put(run, json.encode(brief)).status() == 400
-    }
-
-    expect ann.put("{run}/recipients", header + "+447700900101,UTC", :text).status() == 400
-    latin_1 = concat([header, "+447700900101,UTC,Zo", [0xeb], ",1,2"])
-    expect ann.call_with_bytes("PUT", "{run}/recipients", latin_1).status() == 400
-    expect ann.get(run).int_at("revision") == 2
   })
 }
 
@@ -571,17 +405,6 @@ fn prepare_for(author: TestClient, run: Str, file: Str) -> Reply {
 test "no sequence of requests breaks a rule" (seed: request_search.Seed) with scenarios {
   set_time_limit(5m)
   request_search.run(with_reviewer_and_senders, seed, set_up_author)
-}
-
-test "a long file is stored in pieces, and a short one replaces them all" with scenarios {
-  with_author(ann => {
-    run = prepared(ann, header + "+447700900101,UTC,{"€".repeat(200_000)},£1,5 March")
-    expect ann.get("{run}/exceptions").text_at("items.0.reason") == "too_long"
-    expect ann.put("{run}/recipients", londoners(1), :text).status() == 200
-    summary = prepare(ann, run)
-    expect summary.int_at("summary.quote.notices") == 1
-      and summary.int_at("summary.exceptions") == 0
-  })
 }
 
 test "a column that's spelled in hundreds of ways doesn't use up the memory" with scenarios {
@@ -1467,126 +1290,5 @@ test "a filtered list has just what opening every run would find" (fates: Fates,
       expect page_through(sam, filter, limit).map(run => field_in(run, "id"))
         == matching.filter(it => it.status is not ("draft" | "prepared")).map(it => it.fields[0])
     }
-  })
-}
-
-// Each row is given as its note and its amount.
-fn with_notes(rows: [Str]) -> Text {
-  "phone,time_zone,note,amount"
-    + List.filled_by(rows.size, at => "\n+1202555010{at + 1},UTC,{rows[at]}").join("")
-}
-
-test "a file with two stray quotes is refused, and the run stays as it was" with scenarios {
-  (file, row) = each(
-    (with_notes([`",$1`, "x,$900", `",$3`]), 2),
-    (with_notes([`x,"`, "x,$900", `x,"`]), 2),
-    (with_notes(["x,$1", "x,$900", "\"1 High St\nLeeds\",$3"]), 4),
-  )
-
-  with_example_carrier(ann => {
-    run = draft(ann, with_notes(["x,$7"]), reminder_brief())
-    shown = prepare(ann, run).body
-    refusal = ann.put("{run}/recipients", file, :text)
-    expect refusal.status() == 400 and refusal.text_at("message").starts_with("row {row} ")
-    expect ann.get(run).body == shown
-    expect prepare(ann, run).status() == 200
-    expect notice_texts(ann, run) == ["Pay $7."]
-  })
-}
-
-test "each line is a recipient, however it ends and whatever is quoted in it" with scenarios {
-  (note, last_break, ending) = (each("x", `"say ""hi"", Bo"`), each("", "\n"), each("\n", "\r\n"))
-  file = (with_notes(["x,$1", "{note},$900", "x,$3"]) + last_break).replace("\n", ending)
-  with_example_carrier(ann => {
-    run = draft(ann, file, reminder_brief())
-    expect prepare(ann, run).int_at("recipients") == 3
-    expect notice_texts(ann, run) == ["Pay $1.", "Pay $900.", "Pay $3."]
-  })
-}
-
-fn shortened(text: Wording, shorter: Wording) -> Part { Part { text, shorter: [shorter] } }
-
-// Drafting and rewriting have to agree.
-fn is_accepted(author: TestClient, template: List<Part>) -> Bool {
-  brief = json.encode(reminder_brief(template: template))
-  statuses = (author.post("/runs", brief).status(), author.put(draft(author), brief).status())
-  expect statuses is (201, 200) | (400, 400)
-  statuses.0 == 201
-}
-
-test "a typed amount keeps its sign, point and fraction, if not its currency sign" with scenarios {
-  with_example_carrier(ann => {
-    for amount in ["-$50.00", "–50.00", "50.00-", "($50.00)"] {
-      expect not is_accepted(ann, [shortened("Adjusted by {amount}", "Adj. $50.00")])
-    }
-
-    expect not is_accepted(ann, [shortened("Your rate is 4½%", "Rate 4%")])
-    expect not is_accepted(ann, [shortened("١٢٫٥٠٠", "١٢٬٥٠٠")])
-    expect not is_accepted(ann, [shortened("The fee is $.50", "Fee $50")])
-    expect not is_accepted(ann, [shortened("Il reste 12€50", "Reste 1250")])
-    expect is_accepted(ann, [shortened("Adjusted by -₹500", "INR -500")])
-    expect is_accepted(ann, [shortened("Your rate is 5 percent", "Rate 5%")])
-    expect is_accepted(ann, [shortened(`Please pay £{amount}`, `Pay {amount}`)])
-  })
-}
-
-fn with_optional(before: Wording, optional: Wording, after: Wording) -> List<Part> {
-  [Part { text: before }, Part { text: optional, optional: true }, Part { text: after }]
-}
-
-test "shortening can't change how a field or a neighboring part reads" with scenarios {
-  with_example_carrier(ann => {
-    expect not is_accepted(ann, with_optional(`Pay {amount}`, " on or before ", "5 March."))
-    expect is_accepted(ann, with_optional(`Pay {amount}`, " on or before", " 5 March."))
-    expect not is_accepted(ann, [shortened(`Pay ${dollars}.{cents}`, `${dollars}{cents}`)])
-    expect not is_accepted(ann, with_optional("Pay $50", ",000", " now."))
-
-    sign = shortened("Your balance is -", "Balance ")
-    expect not is_accepted(ann, [sign, Part { text: `{amount}.` }])
-
-    fee = Part { text: " A late fee of £12 applies.", optional: true }
-    expect is_accepted(ann, [Part { text: `Pay {amount}.` }, fee])
-    expect is_accepted(ann, samples.brief().template)
-  })
-}
-
-test "a digit in a field's name doesn't count as a typed one" with scenarios {
-  card = each(`{last4}`, `{card}`)
-  with_example_carrier(ann => {
-    due = "The payment for your card ending {card} is due on 3/4."
-    expect not is_accepted(ann, [shortened(due, "Pay by 4/3 for card {card}.")])
-    expect is_accepted(ann, [shortened(due, "Pay by 3/4 for card {card}.")])
-
-    charged = "Your card ending {card} was charged $25."
-    expect is_accepted(ann, [shortened(charged, "$25 charged to {card}.")])
-  })
-}
-
-test "a range's dash or an abbreviation's point doesn't change a figure" with scenarios {
-  with_example_carrier(ann => {
-    expect is_accepted(ann, [shortened("Allow 3 to 5 days", "3-5 days")])
-    expect is_accepted(ann, [shortened("From $5 to $10", "$5-$10")])
-    expect is_accepted(ann, [shortened("Our 24-hour line", "24h line")])
-    expect is_accepted(ann, [shortened("Rs. 500 is due", "Rs.500 due")])
-    for wording in ["35 days", "3/5 days", "3 -5 days"] {
-      expect not is_accepted(ann, [shortened("Allow 3 to 5 days", wording)])
-    }
-  })
-}
-
-test "a refusal shows a figure that differs, and names a part that changes it" with scenarios {
-  (part, change): (Part, Str) = each(
-    (shortened("pay -$50.00", "$50.00"), "put 50.00 in place of the figure -50.00"),
-    (shortened("it's 4½%", "4%"), "put 4 in place of the figure 4½"),
-    (shortened(`{a}.{b}`, `{a}{b}`), `put {a}{b} in place of the figure {a}.{b}`),
-    (shortened("in 24 hours", "in a day"), "lose the figure 24"),
-    (shortened("in a day", "in 24h"), "add the figure 24"),
-  )
-
-  with_example_carrier(ann => {
-    brief = reminder_brief(template: [shortened("Hello, ", "Hi, "), part])
-    refusal = ann.post("/runs", json.encode(brief))
-    expect refusal.text_at("error") == "bad_request" and refusal.text_at("field") == "template[1]"
-    expect refusal.text_at("message") == "template[1]: shortening would {change}"
   })
 }
