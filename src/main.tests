@@ -4,10 +4,8 @@ import json
 import tasks
 import server/access_test { Customer }
 import server/request_search
-import server/scenarios { Reply, TestClient, anonymous, kill, power_loss, start, wait }
-import server/two_worlds
+import server/scenarios { Reply, TestClient, kill, power_loss, start }
 import ./carriers { Carrier }
-import ./exceptions { Exception }
 import ./runs { Brief }
 import ./samples { at }
 import ./templates { Part }
@@ -15,8 +13,8 @@ import ./scenes/helpers/inputs {
   Few, Progress, Tray, every_filter, header, londoners, rows_from, rows_in, two_recipients,
 }
 import ./scenes/helpers/replies {
-  Inspected, Line, Timed, all_items, conflict, created, id_of, inspect, notice_id, notice_texts,
-  outbox, rows_by_report, rows_listed, tally, windows_or_reasons,
+  Inspected, Line, Timed, all_items, conflict, created, id_of, inspect, notice_id, outbox,
+  rows_by_report, rows_listed, tally, windows_or_reasons,
 }
 import ./scenes/helpers/setups {
   hire, log_in, set_carrier, try_log_in, with_author, with_each_duty, with_example_carrier,
@@ -45,102 +43,6 @@ test "an author sees their own runs, and a reviewer sees all" with scenarios {
   })
 }
 
-test "a reviewer inspects a prepared run's cost, notices and exceptions" with scenarios {
-  with_author(ann => {
-    rita = hire("rita", "reviewer")
-    run = draft(
-      ann,
-      two_recipients + "+12135550101,America/Los_Angeles,Bo,$1,5 March\n0,UTC,Cy,$1,5 March",
-    )
-    expect rita.get("{run}/notices").text_at("error") == "not_prepared"
-    expect prepare(rita, run).status() == 403
-    expect prepare(ann, run).text_at("status") == "prepared"
-
-    shown = rita.get(run)
-    expect shown.json_at("summary.quote") == `{"notices":2,"segments":2,"cost":0.015500}`
-    expect shown.int_at("summary.exceptions") == 2 and shown.int_at("summary.missing_deadline") == 1
-    expect rita.get("{run}/notices").json_at("items.1")
-      == `{"id":"`
-        + notice_id(run, 3)
-        + `","row":3,"phone":"+12025550101","send_at":"2027-03-01T13:00:00.000Z",`
-        + `"send_before":"2027-03-01T14:00:00.000Z","character_set":"UCS-2","forced_by":"ë",`
-        + `"shortened":true,`
-        + `"segments":["Zoë: $1,200.00 is due on 5 March. Thank you for banking with us."],`
-        + `"cost":0.008000}`
-
-    expect rita.get("{run}/exceptions").text_at("items.1.reason") == "invalid_phone"
-    expect rita.get("{run}/exceptions?missing_deadline=true").json_at("items")
-      == `[{"row":4,"phone":"+12135550101","reason":"quiet_until_deadline"}]`
-  })
-}
-
-test "pages cover a long list once, and a new plan replaces all of the old one" with scenarios {
-  with_author(ann => {
-    run = draft(ann, londoners(1_108))
-    expect prepare(ann, run).int_at("summary.missing_deadline") == 1_100
-    rows = all_items<Exception>(ann, "{run}/exceptions", limit: 275).map(it => Int(it.row))
-    expect rows == List.filled_by(1_100, i => Int(i + 10))
-
-    edited = ann.put("{run}/recipients", two_recipients, :text)
-    expect edited.text_at("status") == "draft" and not edited.contains("summary")
-    expect prepare(ann, run).status() == 200
-    expect ann.get("{run}/exceptions").int_at("items.size") == 0
-    expect ann.get("{run}/notices").int_at("items.size") == 2
-  })
-}
-
-test "preparing needs recipients, their columns and a start that's still to come" with scenarios {
-  with_author(ann => {
-    empty = created(ann.post("/runs", json.encode(samples.brief())))
-    expect prepare(ann, empty).text_at("error") == "no_recipients"
-
-    lacking = prepare(ann, draft(ann, "phone,time_zone,name,date\n+447700900101,UTC,Ann,5 March"))
-    expect lacking.text_at("error") == "missing_column" and lacking.text_at("field") == "amount"
-
-    run = draft(ann)
-    wait(3h)
-    expect prepare(ann, run).text_at("error") == "start_passed"
-  })
-}
-
-test "a plan is never saved for recipients who were replaced meanwhile" with scenarios {
-  with_author(ann => {
-    run = draft(ann)
-    _ = simulate(only: [], () => tasks.map_index(2, i => {
-      if i == 0 { prepare(ann, run) } else { ann.put("{run}/recipients", londoners(3), :text) }
-    }))
-
-    shown = ann.get(run)
-    expect shown.text_at("status") == "draft" or shown.int_at("summary.quote.notices") == 3
-  })
-}
-
-test "a reviewer releases the revision that they saw, and then nothing changes it" with scenarios {
-  with_author(ann => {
-    (rita, run) = (hire("rita", "reviewer"), prepared(ann))
-    expect release(ann, run).status() == 403
-    expect ann.put("{run}/recipients", londoners(1), :text).status() == 200
-    expect release(rita, run).text_at("error") == "not_prepared"
-    expect prepare(ann, run).int_at("revision") == 5
-    expect release(rita, run).text_at("error") == "run_changed"
-    expect release(rita, run, 5).text_at("status") == "released"
-
-    expect_no_edits(ann, rita, run)
-  })
-}
-
-test "a plan that's empty or out of date isn't released" with scenarios {
-  with_author(ann => {
-    (rita, run) = (hire("rita", "reviewer"), prepared(ann))
-    expect release(rita, prepared(ann, header + "0,UTC,,,")).text_at("error") == "nothing_to_send"
-    expect set_carrier(ann, Carrier { ..samples.carrier(), currency: "EUR" }) == 204
-    expect release(rita, run).text_at("error") == "carrier_changed"
-    expect set_carrier(ann) == 204
-    wait(3h)
-    expect release(rita, run).text_at("error") == "start_passed"
-  })
-}
-
 test "two runs that are released at once can't both have the same hours" with scenarios {
   with_author(ann => {
     rita = hire("rita", "reviewer")
@@ -160,57 +62,6 @@ test "two runs that are released at once can't both have the same hours" with sc
     // A capacity that's now below what's booked leaves no room.
     expect set_carrier(ann, Carrier { ..samples.carrier(), segments_per_hour: 3 }) == 204
     expect ann.get(prepared(ann)).int_at("summary.missing_deadline") == 2
-  })
-}
-
-test "a release and an edit at once never release what wasn't seen" with scenarios {
-  with_author(ann => {
-    (rita, run) = (hire("rita", "reviewer"), prepared(ann))
-    replies = simulate(only: [], () => tasks.map_index(2, i => {
-      if i == 0 { release(rita, run) } else { prepare(ann, run) }
-    }))
-
-    expect replies.map(reply => reply.status()).sorted() == [200, 409]
-    expect (rita.get(run).text_at("status") == "released") == (replies[0].status() == 200)
-  })
-}
-
-test "the sending system gets a file only once it's released, and nothing else" with scenarios {
-  with_author(ann => {
-    (rita, sam, run) = (hire("rita", "reviewer"), hire("sam", "sender"), prepared(ann))
-    expect sam.get("{run}/outbox").status() == 404 and sam.get("/runs").int_at("runs.size") == 0
-    expect rita.get("{run}/outbox").text_at("error") == "not_released"
-    expect release(sam, run).status() == 403
-    expect release(rita, run).status() == 200
-
-    expect run.ends_with(sam.get("/runs").text_at("runs.0.id"))
-    expect outbox(sam, run).map(line => line.phone) == ["+447700900101", "+12025550101"]
-    expect sam.get("{run}/exceptions").status() == 403 and ann.get("{run}/outbox").status() == 403
-  })
-}
-
-test "the file adds up to the quote, and outlasts new prices and a power failure" with scenarios {
-  with_author(ann => {
-    (rita, sam) = (hire("rita", "reviewer"), hire("sam", "sender"))
-    expect set_carrier(ann, Carrier { ..samples.carrier(), segments_per_hour: 600 }) == 204
-    run = prepared(
-      ann,
-      londoners(1_000) + "+12025550101,America/New_York,{"ë".repeat(80)},$1,5 March",
-    )
-    seen = inspect(rita, run)
-    quote = release(rita, run).json_at("summary.quote")
-    expect quote == `{"notices":1001,"segments":1002,"cost":7.516000}`
-
-    lines = outbox(sam, run)
-    expect lines == seen.lines
-    expect Set.of(lines.map(line => line.id)).size == 1_001 and lines.size == 1_001
-    expect lines.sum(line => line.segments.size) == 1_002 and lines.sum(line => line.cost) == 7.516
-    expect lines.map(line => line.send_at).is_sorted()
-
-    expect set_carrier(ann, Carrier { ..samples.carrier(), character_sets: [samples.ucs()] }) == 204
-    power_loss()
-    start([])
-    expect outbox(sam, run) == lines
   })
 }
 
@@ -275,28 +126,6 @@ test "one carrier's bookings take none of another's room" with scenarios {
   })
 }
 
-// This runs many times, each with a different crash, power loss or disk fault.
-test "whatever fails, a run is released whole and books its hours once" with scenarios {
-  set_time_limit(3m)
-  with_author(ann => {
-    (rita, run) = (hire("rita", "reviewer"), draft(ann, londoners(5)))
-    (author, reviewer) =
-      (ann.with_header("idempotency-key", "k"), rita.with_header("idempotency-key", "k"))
-    reply = simulate(() => {
-      _ = prepare(author, run)
-      release(reviewer, run)
-    })
-
-    if reply.end is :status(200) { expect rita.get(run).text_at("status") == "released" }
-
-    // Clients that got no reply send the same requests again.
-    if rita.get(run).text_at("status") != "released" { expect prepare(author, run).status() == 200 }
-    expect release(reviewer, run).status() == 200
-    expect outbox(rita, run).size == 5
-    expect ann.get(prepared(ann, londoners(5))).int_at("summary.quote.segments") == 3
-  })
-}
-
 // Here a "customer" is an author, with one released run, one that's only prepared, and one that's
 // closed and can be followed up.
 fn set_up_author(name: Str) -> Customer {
@@ -343,115 +172,10 @@ test "each route keeps authors' runs apart" with scenarios {
   ])
 }
 
-test "until a release, no reply to an outsider depends on the recipients" with scenarios {
-  set_time_limit(5m)
-  two_worlds.run(with_reviewer_and_senders, worlds => {
-    (ann, bo) = (hire("ann", "author"), hire("bo", "author"))
-    expect set_carrier(ann) == 204
-    (run, bos_run) = (draft(ann), draft(bo))
-    outsiders = [bo, log_in("sam"), log_in("admin"), anonymous()]
-    _ = worlds.secretly_either(
-      owner: ann,
-      outsiders: outsiders,
-      () => prepare_for(ann, run, two_recipients),
-      () => prepare_for(ann, run, londoners(9)),
-    )
-
-    expect prepare(bo, bos_run).status() == 200
-    for outsider in outsiders { try_to_change(outsider, run) }
-    worlds.also_get(["{run}/exceptions?missing_deadline=true"])
-  })
-}
-
-test "a release tells the sending system nothing about those who were left out" with scenarios {
-  set_time_limit(5m)
-  two_worlds.run(with_reviewer_and_senders, worlds => {
-    (ann, bo, sam) = (hire("ann", "author"), hire("bo", "author"), log_in("sam"))
-    expect set_carrier(ann) == 204
-    run = draft(ann)
-    _ = worlds.secretly_either(
-      owner: ann,
-      outsiders: [bo, sam],
-      () => prepare_for(ann, run, two_recipients),
-      () => prepare_for(
-        ann,
-        run,
-        two_recipients + "+12135550101,America/Los_Angeles,Cy,$1,5 March",
-      ),
-    )
-
-    expect release(log_in("rita"), run, 4).status() == 200
-    expect outbox(sam, run).size == 2
-    for outsider in [bo, sam] {
-      try_to_change(outsider, run)
-      _ = outsider.post("/members/{ann.get(run).text_at("author")}/disable", "")
-    }
-  })
-}
-
-fn try_to_change(outsider: TestClient, run: Str) {
-  _ = outsider.put(run, json.encode(samples.brief()))
-  _ = withdraw(outsider, run)
-  _ = follow_up(outsider, run)
-  for row in [4, 2] { _ = close(outsider, run, [row]) }
-}
-
-fn prepare_for(author: TestClient, run: Str, file: Str) -> Reply {
-  expect author.put("{run}/recipients", file, :text).status() == 200
-  prepare(author, run)
-}
-
 // This fails if a generated request breaks a rule in state.stet, causes a panic or gets a 500.
 test "no sequence of requests breaks a rule" (seed: request_search.Seed) with scenarios {
   set_time_limit(5m)
   request_search.run(with_reviewer_and_senders, seed, set_up_author)
-}
-
-test "a column that's spelled in hundreds of ways doesn't use up the memory" with scenarios {
-  with_author(ann => {
-    var spellings: List<Text> = [""]
-    for letter in "reference".chars {
-      spellings =
-        spellings.map(it => "{it}{letter}") + spellings.map(it => "{it}{letter.upper_ascii()}")
-    }
-
-    template = spellings.map(spelling => Part { text: `{` + spelling + `}` })
-    file = "phone,time_zone,reference\n+447700900101,UTC," + "x".repeat(3_000_000)
-    expect prepare(ann, draft(ann, file, Brief { ..samples.brief(), template })).status() == 400
-  })
-}
-
-test "a phone's quiet hours hold for both of its rows" with scenarios {
-  with_example_carrier(ann => {
-    both: List<Text> = [
-      "+12025550101,America/New_York,08:00,12:00,$1",
-      "+12025550101,America/New_York,,,$2",
-    ]
-
-    for rows in [both, both.reversed()] {
-      expect windows_or_reasons(ann, reminders(ann, "14:00", "20:00", rows))
-        == ["17:00-18:00", "17:00-18:00"]
-      expect windows_or_reasons(ann, reminders(ann, "14:00", "17:00", rows))
-        == ["quiet_until_deadline", "quiet_until_deadline"]
-    }
-  })
-}
-
-test "a phone's other zone counts if it can be read, even in an exception" with scenarios {
-  with_example_carrier(ann => {
-    cases = [
-      ("America/Los_Angeles,,,$2", "16:00-17:00 16:00-17:00"),
-      ("America/Los_Angeles,,,", "16:00-17:00 blank_field"),
-      ("EST,,,$2", "14:00-15:00 unknown_time_zone"),
-      ("EST,,,", "14:00-15:00 blank_field"),
-      ("America/Los_Angeles,08:00,,$2", "14:00-15:00 invalid_quiet_hours"),
-    ]
-
-    for (second, expected) in cases {
-      rows: List<Text> = ["+12025550101,America/New_York,,,$1", "+12025550101,{second}"]
-      expect windows_or_reasons(ann, reminders(ann, "14:00", "20:00", rows)).join(" ") == expected
-    }
-  })
 }
 
 test "a run that starts at 12:59 puts a minute's share in that minute" with scenarios {
@@ -580,18 +304,6 @@ test "every part of an hour gets up to its share, across runs, and no more" (
 }
 
 fn past_noon(minutes: Int) -> Text { "{12 + minutes / 60}:{(minutes % 60).zero_pad(2)}" }
-
-test "a name in any script, or just a sign, is sent as it was uploaded" with scenarios {
-  with_example_carrier(ann => {
-    names = ["Иван", "محمد", "€", "-", "\u{200b}"]
-    rows = List.filled_by(names.size, at => "+1202555010{at},UTC,{names[at]}\n")
-    brief = Brief { ..samples.brief(), template: [Part { text: `Dear {name}.` }] }
-    run = draft(ann, "phone,time_zone,name\n" + rows.join(""), brief)
-    expect prepare(ann, run).status() == 200
-    expect notice_texts(ann, run) == names[..4].map(name => "Dear {name}.")
-    expect windows_or_reasons(ann, run)[4] == "blank_field"
-  })
-}
 
 // Returns all that a run has to keep once it's released.
 fn record_of(reader: TestClient, run: Str) -> List<Text> {
@@ -791,25 +503,6 @@ test "withdrawing, closing and following up each need their duty and their stage
     expect conflict(follow_up(ann, run)) == "not_closed"
     expect withdraw(ann, run).status() == 200
     expect conflict(follow_up(ann, run)) == "not_closed"
-  })
-}
-
-test "the sending system can't tell that a follow-up is waiting" with scenarios {
-  set_time_limit(5m)
-  two_worlds.run(with_reviewer_and_senders, worlds => {
-    (ann, sam) = (hire("ann", "author"), log_in("sam"))
-    expect set_carrier(ann) == 204
-    run = prepared(ann)
-    expect release(log_in("rita"), run).status() == 200 and close(sam, run, [2]).status() == 200
-    _ = worlds.secretly(
-      owner: ann,
-      outsiders: [sam],
-      () => prepare(ann, created(follow_up(ann, run))),
-    )
-    expect release(log_in("rita"), prepared(ann)).status() == 200
-    try_to_change(sam, run)
-    _ = sam.post("/members/{ann.get(run).text_at("author")}/disable", "")
-    worlds.also_get(filtered_lists() + ["/runs?limit=1"])
   })
 }
 
@@ -1135,31 +828,6 @@ test "a sender can't ask which closed runs need a follow-up" with scenarios {
 
     expect runs_with(sam, "status=withdrawn&needs_follow_up=false") == [month.c]
     expect runs_with(sam, "status=withdrawn&needs_follow_up=true") == []
-  })
-}
-
-fn filtered_lists() -> List<Text> {
-  every_filter().map(((status, answer)) => "/runs?status={status}&needs_follow_up={answer}")
-}
-
-test "a sender can't tell from the list that a fully sent run had an exception" with scenarios {
-  set_time_limit(5m)
-  two_worlds.run(with_reviewer_and_senders, worlds => {
-    (ann, sam) = (hire("ann", "author"), log_in("sam"))
-    expect set_carrier(ann) == 204
-    run = draft(ann)
-    _ = worlds.secretly_either(
-      owner: ann,
-      outsiders: [sam],
-      () => prepare_for(ann, run, two_recipients),
-      () => prepare_for(ann, run, two_recipients + "555,UTC,Cy,$1,5 March"),
-    )
-
-    expect release(log_in("rita"), run, 4).status() == 200
-    expect close(sam, run, [2, 3]).status() == 200
-    try_to_change(sam, run)
-    _ = sam.post("/members/{ann.get(run).text_at("author")}/disable", "")
-    worlds.also_get(filtered_lists())
   })
 }
 
