@@ -4,7 +4,7 @@ import server/scenarios { kill, start }
 import ../runs { Brief }
 import ../samples { at }
 import ./helpers/inputs { header, londoners, reminder_brief }
-import ./helpers/replies { notice_texts }
+import ./helpers/replies { bad_request, notice_texts }
 import ./helpers/setups { with_author, with_example_carrier }
 import ./helpers/steps { draft, prepare, prepared }
 
@@ -43,6 +43,29 @@ test "a bad brief or file is refused, and the run stays as it was" with scenario
     latin_1 = concat([header, "+447700900101,UTC,Zo", [0xeb], ",1,2"])
     expect ann.call_with_bytes("PUT", "{run}/recipients", latin_1).status() == 400
     expect ann.get(run).int_at("revision") == 2
+  })
+}
+
+test "a brief has to name a carrier that exists" with scenarios {
+  with_example_carrier(ann => {
+    brief = Brief { ..reminder_brief(), carrier: "nobody" }
+    expect bad_request(ann.post("/runs", json.encode(brief))) == "unknown_carrier"
+  })
+}
+
+fn with_unused(headings: Str) -> Text {
+  "phone,time_zone,amount,{headings}\n+12025550101,UTC,$1,a,b"
+}
+
+test "unused columns may have no heading, but not the same one, or one about quiet" with scenarios {
+  with_example_carrier(ann => {
+    run = draft(ann, with_unused(","), reminder_brief())
+    expect ann.get(run).int_at("recipients") == 1
+
+    cases = [("Address,Address", "bad_request"), ("Quiet From,Quiet Until", "unknown_column")]
+    for (headings, code) in cases {
+      expect bad_request(ann.put("{run}/recipients", with_unused(headings), :text)) == code
+    }
   })
 }
 

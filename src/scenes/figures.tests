@@ -1,6 +1,6 @@
 // Which shorter wordings keep a notice's figures, and what an author is told of the others.
 import json
-import server/scenarios { TestClient }
+import server/scenarios { TestClient, checkpoint }
 import ../samples
 import ../templates { Part, Wording }
 import ./helpers/inputs { reminder_brief }
@@ -77,6 +77,14 @@ test "a range's dash or an abbreviation's point doesn't change a figure" with sc
   })
 }
 
+test "a figure doesn't take in a currency, or a minus beyond letters or brackets" with scenarios {
+  with_example_carrier(ann => {
+    expect is_accepted(ann, [shortened("Less -US$50", "US$50")])
+    expect is_accepted(ann, [shortened("Less -(50.00)", "(50.00)")])
+    expect is_accepted(ann, [shortened(`Pay £{amount}`, `${amount}`)])
+  })
+}
+
 test "a refusal shows a figure that differs, and names a part that changes it" with scenarios {
   (part, change): (Part, Str) = each(
     (shortened("pay -$50.00", "$50.00"), "put 50.00 in place of the figure -50.00"),
@@ -91,5 +99,21 @@ test "a refusal shows a figure that differs, and names a part that changes it" w
     refusal = ann.post("/runs", json.encode(brief))
     expect refusal.text_at("error") == "bad_request" and refusal.text_at("field") == "template[1]"
     expect refusal.text_at("message") == "template[1]: shortening would {change}"
+  })
+}
+
+test "a refusal's figures reach the author, and not the log" with scenarios {
+  with_example_carrier(ann => {
+    brief = reminder_brief(template: [shortened("5% to 9.875%", "5%-9.875%")])
+    since = checkpoint()
+    refusal = ann.post("/runs", json.encode(brief))
+    expect refusal.status() == 400
+    expect refusal.body
+      == `{"error":"bad_request",`
+        + `"message":"template[0]: shortening would put -9.875 in place of the figure 9.875",`
+        + `"field":"template[0]"}`
+
+    expect since.was_logged("POST /runs")
+    expect not since.was_logged("-9.875") and not since.was_logged("figure 9.875")
   })
 }

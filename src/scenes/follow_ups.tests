@@ -5,9 +5,9 @@ import server/scenarios { TestClient, power_loss, start }
 import ../runs { Brief }
 import ../samples { at }
 import ../templates { Part }
-import ./helpers/inputs { Progress, Tray, londoners, rows_from, rows_in }
+import ./helpers/inputs { Progress, Tray, londoners, reminder_file, rows_from, rows_in }
 import ./helpers/replies {
-  Timed, all_items, conflict, created, notice_id, outbox, rows_by_report, rows_listed,
+  Timed, all_items, bad_request, conflict, created, notice_id, outbox, rows_by_report, rows_listed,
   windows_or_reasons,
 }
 import ./helpers/setups { hire, with_author, with_each_duty }
@@ -45,6 +45,22 @@ test "a closed run's unsent rows are followed up, once, at today's prices" with 
     expect prepare(ann, third).int_at("recipients") == 2 and rows_listed(ann, third) == ([3], [5])
     expect conflict(follow_up(ann, first)) == "followed_up"
     expect rows_by_report(ann, first, false) == [3, 4] and rows_by_report(ann, second, true) == [4]
+  })
+}
+
+test "a bad report, and an upload to a follow-up, are each refused with their code" with scenarios {
+  with_each_duty((ann, rita, sam) => {
+    first = reminders(ann, "14:00", "20:00", rows_in("UTC", 2) + ["555,UTC,,,$1"])
+    expect release(rita, first).status() == 200
+    expect bad_request(close(sam, first, [2, 2])) == "repeated_notice"
+    expect bad_request(close(sam, first, [4])) == "unknown_notice"
+    expect close(sam, first, [2]).status() == 200
+
+    (second, file) = (created(follow_up(ann, first)), reminder_file(rows_in("UTC", 1)))
+    expect prepare(ann, second).status() == 200
+    expect conflict(ann.put("{second}/recipients", file, :text)) == "is_follow_up"
+    expect release(rita, second, 2).status() == 200
+    expect conflict(ann.put("{second}/recipients", file, :text)) == "released"
   })
 }
 

@@ -3,7 +3,10 @@ import json
 import server/scenarios { TestClient, anonymous, kill, start }
 import ../main { with_server }
 import ../state { Duty }
-import ./helpers/setups { hire, log_in, member_json, try_log_in }
+import ./helpers/inputs { rows_in }
+import ./helpers/replies { id_of }
+import ./helpers/setups { hire, log_in, member_json, try_log_in, with_each_duty }
+import ./helpers/steps { close, follow_up, release, reminders }
 
 test "only an admin adds members, and they outlast a crash" with scenarios {
   with_server(() => {
@@ -55,6 +58,27 @@ test "an admin finds a member in the list, and shuts them out" with scenarios {
     expect rita.get("/runs").status() == 401
     expect admin.get("/members").json_at("items.1.disabled") == "true"
     expect ann.get("/members").status() == 403 and anonymous().get("/members").status() == 401
+  })
+}
+
+test "names are listed by code point, whatever their case" with scenarios {
+  with_server(() => {
+    for name in ["Émile", "Zoë"] { _ = hire(name, "author") }
+    listed = log_in("admin").get("/members")
+    expect listed.text_at("items.0.name") == "Zoë" and listed.text_at("items.1.name") == "Émile"
+  })
+}
+
+test "a disabled author's run is released and closed, but nobody follows it up" with scenarios {
+  with_each_duty((ann, rita, sam) => {
+    run = reminders(ann, "14:00", "20:00", rows_in("UTC", 2))
+    id = ann.get(run).text_at("author")
+    expect log_in("admin").post("/members/{id}/disable", "").status() == 204
+    expect release(rita, run).status() == 200 and close(sam, run, []).status() == 200
+    expect rita.get("/runs?needs_follow_up=true").text_at("runs.0.id") == id_of(run)
+
+    members = [ann, rita, hire("Zoë", "author")]
+    expect members.map(member => follow_up(member, run).status()) == [401, 403, 404]
   })
 }
 

@@ -4,10 +4,10 @@ import tasks
 import server/scenarios { wait }
 import ../exceptions { Exception }
 import ../runs { Brief }
-import ../samples
+import ../samples { at }
 import ../templates { Part }
-import ./helpers/inputs { londoners, two_recipients }
-import ./helpers/replies { all_items, created, notice_id, notice_texts, windows_or_reasons }
+import ./helpers/inputs { londoners, reminder_brief, reminder_file, rows_in, two_recipients }
+import ./helpers/replies { all_items, created, notice_id, notice_texts, tally, windows_or_reasons }
 import ./helpers/setups { hire, with_author, with_example_carrier }
 import ./helpers/steps { draft, prepare }
 
@@ -37,6 +37,25 @@ test "a reviewer inspects a prepared run's cost, notices and exceptions" with sc
     expect rita.get("{run}/exceptions").text_at("items.1.reason") == "invalid_phone"
     expect rita.get("{run}/exceptions?missing_deadline=true").json_at("items")
       == `[{"row":4,"phone":"+12135550101","reason":"quiet_until_deadline"}]`
+  })
+}
+
+test "a run has just its whole minutes, and its late rows are listed apart" with scenarios {
+  with_example_carrier(ann => {
+    brief = Brief {
+      ..reminder_brief(),
+      starts_at: at("2035-03-01T14:00:30Z"),
+      deadline: at("2035-03-01T14:30:59Z"),
+    }
+
+    run = draft(ann, reminder_file(rows_in("UTC", 2_500) + ["555,UTC,,,$1"]), brief)
+    expect prepare(ann, run).json_at("summary.quote")
+      == `{"notices":2416,"segments":2416,"cost":18.120000}`
+    expect tally(ann, run)
+      == ["2416 14:01-14:30", "84 no_capacity_before_deadline", "1 invalid_phone"]
+    expect all_items<Exception>(ann, "{run}/exceptions", "&missing_deadline=true").size == 84
+    expect ann.get("{run}/exceptions?missing_deadline=false").json_at("items")
+      == `[{"row":2502,"phone":"555","reason":"invalid_phone"}]`
   })
 }
 

@@ -17,7 +17,11 @@ pub fn londoners(count: Size) -> Text {
       .join("")
 }
 
-// Returns rows for `reminders`, each with a phone of its own.
+pub fn reminder_file(rows: [Text]) -> Text {
+  "phone,time_zone,quiet_from,quiet_until,amount\n" + rows.join("\n")
+}
+
+// Returns rows for `reminder_file`, each with a phone of its own.
 pub fn rows_in(zone_name: Str, count: Size, first_phone: Int = 0) -> List<Text> {
   List.filled_by(count, at => "+1555{(first_phone + at).zero_pad(7)},{zone_name},,,$1")
 }

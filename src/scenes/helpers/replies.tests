@@ -11,6 +11,12 @@ pub fn created(reply: Reply) -> Text {
   "/runs/" + reply.text_at("id")
 }
 
+// Returns the code of a reply that has to be a 400.
+pub fn bad_request(reply: Reply) -> Text {
+  expect reply.status() == 400
+  reply.text_at("error")
+}
+
 // Returns the code of a reply that has to be a 409.
 pub fn conflict(reply: Reply) -> Text {
   expect reply.status() == 409

@@ -4,7 +4,7 @@ import server/scenarios { Reply, TestClient }
 import ../../carriers { Carrier }
 import ../../runs { Brief }
 import ../../samples
-import ./inputs { londoners, reminder_brief, two_recipients }
+import ./inputs { londoners, reminder_brief, reminder_file, two_recipients }
 import ./replies { conflict, created, notice_id }
 import ./setups { example_carrier, set_carrier }
 
@@ -55,10 +55,9 @@ pub fn prepared(author: TestClient, file: Str = two_recipients) -> Text {
   run
 }
 
-// Returns the path of a prepared run. Each row has a phone, a zone, two quiet times and an amount.
+// Returns the path of a prepared run of `reminder_brief` and `reminder_file`.
 pub fn reminders(author: TestClient, from: Str, until: Str, rows: [Text]) -> Text {
-  brief = reminder_brief(from, until)
-  run = draft(author, "phone,time_zone,quiet_from,quiet_until,amount\n" + rows.join("\n"), brief)
+  run = draft(author, reminder_file(rows), reminder_brief(from, until))
   expect prepare(author, run).status() == 200
   run
 }
