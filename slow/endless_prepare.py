@@ -1,21 +1,19 @@
 #!/usr/bin/env python3
 """Checks that preparing gives up after a minute. Run it from the project's top, after `stet build`."""
-import datetime, json, os, sys, tempfile, time, urllib.error
+import os, sys, tempfile, time
 
 sys.dont_write_bytecode = True
 sys.path.insert(0, "test")
-from largest_run import CARRIER, call, hire, largest_brief, start
+from helpers.client import call, draft, hire, refusal, serving
+from helpers.inputs import CARRIER, largest_brief
 
 
 # Each of the 256 versions is cut to its very end before a character turns out to be too wide.
 def draft_slow_run(ann):
     call(ann, "PUT", "/carriers/acme", {**CARRIER, "max_segments": 255})
     template = [{"text": "{a}" * 800 + "{b}"}] + [{"text": "c", "optional": True}] * 8
-    tomorrow = datetime.datetime.now(datetime.timezone.utc) + datetime.timedelta(days=1)
-    run = "/runs/" + call(ann, "POST", "/runs", {**largest_brief(tomorrow), "template": template})["id"]
     rows = "".join(f"+1555{i:07},UTC,{'x' * 20},e{chr(0x301) * 68}\n" for i in range(20_000))
-    call(ann, "PUT", f"{run}/recipients", "phone,time_zone,a,b\n" + rows)
-    return run
+    return draft(ann, {**largest_brief(), "template": template}, "phone,time_zone,a,b\n" + rows)
 
 
 def cpu_seconds(server):
@@ -26,12 +24,8 @@ def cpu_seconds(server):
 def check(server):
     ann = hire("ann", "author")
     run, began = draft_slow_run(ann), time.monotonic()
-    try:
-        reply = call(ann, "POST", f"{run}/prepare")
-    except urllib.error.HTTPError as refusal:
-        reply = json.load(refusal)
+    assert refusal(ann, "POST", f"{run}/prepare") == (409, "too_slow")
     assert time.monotonic() - began < 70, time.monotonic() - began
-    assert reply["error"] == "too_slow", reply
     assert call(ann, "GET", run)["status"] == "draft"
 
     # The work has stopped too.
@@ -43,9 +37,5 @@ def check(server):
 with tempfile.TemporaryDirectory() as folder:
     port = os.environ.setdefault("PORT", "18080")
     os.environ.update(PROGRAM="tmp/main", URL=f"http://127.0.0.1:{port}", DATA=f"{folder}/data")
-    server = start()
-    try:
+    with serving() as server:
         check(server)
-    finally:
-        server.kill()
-        server.wait()

@@ -8,7 +8,8 @@ is released too, and has a line break in its first row's address.
 import pathlib, shutil, sys
 
 sys.dont_write_bytecode = True
-from largest_run import TWO_DAYS, call, log_in, outbox, refusal, send, start
+from helpers.client import call, log_in, outbox, refusal, send, serving
+from helpers.inputs import TWO_DAYS
 
 HERE = pathlib.Path(__file__).parent
 
@@ -52,15 +53,12 @@ def check_two_lines(ann, sam, run):
 
 def main():
     shutil.copytree(HERE / "earlier_data", "data")
-    server = start()
-    try:
+    with serving():
         ann, rita, sam = log_in("ann"), log_in("rita"), log_in("sam")
         runs = {it["title"]: "/runs/" + it["id"] for it in call(ann, "GET", "/runs")["runs"]}
         check_released(ann, sam, runs["Released"])
         check_prepared(ann, rita, sam, runs["Prepared"])
         check_two_lines(ann, sam, runs["Two lines"])
-    finally:
-        server.kill()
 
 
 if __name__ == "__main__":
