@@ -80,7 +80,7 @@ pub spec fn Outcome.describes(
     and every hour: Moment {
       every minutes: Length {
         summaries.load(summary.by_hour, hour, minutes) - summaries.load(@given_back, hour, minutes)
-          == summaries.sent_in(sent, hour, minutes)
+          == summaries.scheduled_in(sent, hour, minutes)
       }
     }
 }
@@ -104,8 +104,9 @@ pub fn settle(summary: Summary, notices: [Notice], sent_rows: Set<Size>) -> Outc
   prove every hour: Moment {
     every minutes: Length {
       booked = summaries.load(summary.by_hour, hour, minutes)
-      if booked == summaries.sent_in(notices, hour, minutes) {
-        booked - summaries.load(given_back, hour, minutes) == summaries.sent_in(sent, hour, minutes)
+      if booked == summaries.scheduled_in(notices, hour, minutes) {
+        booked - summaries.load(given_back, hour, minutes)
+          == summaries.scheduled_in(sent, hour, minutes)
       }
     }
   }

@@ -69,7 +69,7 @@ spec fn Notice.is_well_timed(self, recipient: Recipient, roster: Roster, period:
   roster.phones.times_of(recipient.phone) is some(times) and times.is_window(@window, period)
 }
 
-// The segments that are sent in a UTC hour, in windows that last `minutes` or less.
+// The segments that are scheduled in a UTC hour, in windows that last `minutes` or less.
 pub spec fn load(notices: [Notice], hour: Int, minutes: Int) -> Int {
   notices.sum(notice => {
     Span { from, until } = notice.window
@@ -123,7 +123,7 @@ pub spec fn is_justified(
 
 // `room` has the segments that the carrier can still take in each hour of the period.
 pub fn make(roster: Roster, fitter: Fitter, period: Span, room: [Room]) -> Plan {
-  // There's one outcome for each row.
+  // There's one notice or one exception for each row.
   claim if succeeds {
     result.notices.size + result.exceptions.size == roster.recipients.size + roster.exceptions.size
   }
@@ -212,7 +212,7 @@ pub fn make(roster: Roster, fitter: Fitter, period: Span, room: [Room]) -> Plan 
 
     recipient = roster.recipients[each.position]
     match slots[at].placement {
-      :sent_in(window) => {
+      :scheduled_in(window) => {
         notice = notice_for(recipient, each.fitted, fitter, window)
         prove notice.is_well_timed(recipient, roster, period)
         prove notice.suits(fitter.carrier)

@@ -81,8 +81,8 @@ test "whoever the recipients are, each has one outcome, and a notice is their ow
   )
   period = span("2027-03-01T07:00:00Z", "2027-03-01T18:00:00Z")
   plan = plan_for(rows, period, room)
-  outcomes = plan.notices.map(it => it.row) + plan.exceptions.map(it => it.row)
-  expect outcomes.sorted() == List.filled_by(people.size, at => at + 2)
+  listed = plan.notices.map(it => it.row) + plan.exceptions.map(it => it.row)
+  expect listed.sorted() == List.filled_by(people.size, at => at + 2)
   expect plan.notices.map(it => it.window.from).is_sorted()
 
   for notice in plan.notices {

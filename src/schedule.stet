@@ -2,16 +2,16 @@
 import ./quiet { QuietTimes, Span }
 import ./shares { Room }
 
-// A notice to be sent. `quiet_times` is a position in the list that's passed with it.
+// A notice to be scheduled. `quiet_times` is a position in the list that's passed with it.
 pub data Demand { quiet_times: Size, segments: Size }
 
-pub type Placement = sent_in(Span) | always_quiet | no_room
+pub type Placement = scheduled_in(Span) | always_quiet | no_room
 pub data Slot { demand: Demand, placement: Placement }
 
-// The segments that are sent in a UTC hour, in windows that last `minutes` or less.
+// The segments that are scheduled in a UTC hour, in windows that last `minutes` or less.
 pub spec fn load(slots: [Slot], hour: Int, minutes: Int) -> Int {
   slots.sum(slot => {
-    if slot.placement is :sent_in(window)
+    if slot.placement is :scheduled_in(window)
         and window.from / 60 == hour
         and window.until - window.from <= minutes {
       slot.demand.segments
@@ -53,9 +53,9 @@ pub fn arrange(
 ) -> List<Slot> {
   claim result.size == demands.size and every at, slot in result { slot.demand == demands[at] }
 
-  // Nothing is sent in its recipient's quiet hours, before the start or after the deadline.
+  // Nothing is scheduled in its recipient's quiet hours, before the start or after the deadline.
   claim every slot in result {
-    if slot.placement is :sent_in(window) {
+    if slot.placement is :scheduled_in(window) {
       slot.demand.quiet_times < quiet_times.size
         and quiet_times[slot.demand.quiet_times].is_window(window, period)
     }
@@ -69,7 +69,7 @@ pub fn arrange(
   // A notice is only left out for the reason that's given.
   claim every slot in result {
     quiet_times.get(slot.demand.quiet_times) is some(times) and match slot.placement {
-      :sent_in(_) => true
+      :scheduled_in(_) => true
       :always_quiet => times.is_quiet_throughout(period)
       :no_room => is_crowded_out(
         times,
@@ -161,7 +161,7 @@ fn first_fit(
     if open.first_where(it => fits(demand.segments, it, left[it.hour() - first_hour]))
         is some(window) {
       use_up(demand.segments, window, edit left[window.hour() - first_hour])
-      placement = :sent_in(window)
+      placement = :scheduled_in(window)
     }
 
     slots.push(Slot { demand, placement })
@@ -186,7 +186,7 @@ fn use_up(segments: Size, window: Span, edit free: Room) {
 
 spec fn Slot.is_among(self, windows: [List<Span>]) -> Bool {
   @demand.quiet_times < windows.size and match @placement {
-    :sent_in(window) => windows[@demand.quiet_times].has(window)
+    :scheduled_in(window) => windows[@demand.quiet_times].has(window)
     :always_quiet => windows[@demand.quiet_times].is_empty()
     :no_room => not windows[@demand.quiet_times].is_empty()
   }

@@ -15,7 +15,7 @@ fn morning() -> Span { span("2027-03-01T06:00:00Z", "2027-03-01T10:00:00Z") }
 fn placements(demands: [(Size, Size)], localities: [QuietTimes], room: [Size]) -> List<Text> {
   wanted = demands.map(((locality, segments)) => Demand { quiet_times: locality, segments })
   arrange(wanted, localities, morning(), samples.room(room)).map(slot => match slot.placement {
-    :sent_in(window) => "{window.hour() % 24}"
+    :scheduled_in(window) => "{window.hour() % 24}"
     :always_quiet => "quiet"
     :no_room => "full"
   })
@@ -77,7 +77,7 @@ test "a notice is only late if none of its open hours has room left" (
     lengths[hour - 6].grow_by(segments, windows[locality][hour])
   }
 
-  for at, sent in lengths { expect can_be_sent(sent, room[at] * 3) }
+  for at, scheduled in lengths { expect can_be_sent(scheduled, room[at] * 3) }
   for at, (locality, segments) in wanted {
     expect (placed[at] == "quiet") == windows[locality].is_empty()
     if placed[at] != "full" { continue }

@@ -161,33 +161,33 @@ pub fn State.book(edit self, run: Run, hours: [HourTotal]) {
     @has_booked(old @booked, run.brief.carrier, hours)
   }
 
-  for at, sent in hours {
+  for at, scheduled in hours {
     invariant if summaries.are_bookable(hours) {
       @has_booked(old @booked, run.brief.carrier, hours[..at])
     }
 
-    free = @room_for(run, sent.hour)
-    if any minutes in 0..=60 { sent.within(minutes) > free[minutes] } {
+    free = @room_for(run, scheduled.hour)
+    if any minutes in 0..=60 { scheduled.within(minutes) > free[minutes] } {
       fail error.conflict(
-        "other runs have taken its room in the hour from {sent.hour}, so prepare this one again",
+        "other runs have taken its room in the hour from {scheduled.hour}, so prepare this one again",
         code: "capacity_taken",
       )
     }
 
     @booked.put(
-      (run.brief.carrier, sent.hour),
-      plus(@booked_in(run.brief.carrier, sent.hour), sent),
+      (run.brief.carrier, scheduled.hour),
+      plus(@booked_in(run.brief.carrier, scheduled.hour), scheduled),
     )
   }
 }
 
-fn plus(earlier: Booking, sent: HourTotal) -> Booking {
+fn plus(earlier: Booking, scheduled: HourTotal) -> Booking {
   claim every minutes: Length {
-    result.within[minutes] == earlier.within[minutes] + sent.within(minutes)
+    result.within[minutes] == earlier.within[minutes] + scheduled.within(minutes)
   }
 
   var total = unbooked
-  for minutes, taken in earlier.within { total.within[minutes] = taken + sent.within(minutes) }
+  for minutes, taken in earlier.within { total.within[minutes] = taken + scheduled.within(minutes) }
   total
 }
 
@@ -607,7 +607,11 @@ fn books_its_hours(before: State, after: State, run: Run) -> Bool {
   :released(prepared, _) = run.stage else return true
   name = run.brief.carrier
   prepared.summary.by_hour.all(
-    sent => grows_by(before.booked_in(name, sent.hour), after.booked_in(name, sent.hour), sent)
+    scheduled => grows_by(
+      before.booked_in(name, scheduled.hour),
+      after.booked_in(name, scheduled.hour),
+      scheduled,
+    )
   )
 }
 
@@ -628,9 +632,9 @@ fn never_grows(was: Booking, now: Booking) -> Bool {
   every minutes in 0..=60 { now.within[minutes] <= was.within[minutes] }
 }
 
-fn grows_by(was: Booking, now: Booking, sent: HourTotal) -> Bool {
+fn grows_by(was: Booking, now: Booking, scheduled: HourTotal) -> Bool {
   every minutes in 0..=60 {
-    was.within[minutes].checked_add(sent.within(minutes)) == now.within[minutes]
+    was.within[minutes].checked_add(scheduled.within(minutes)) == now.within[minutes]
   }
 }
 

@@ -82,7 +82,7 @@ test "a run's details only change with its revision" {
 
 const noon = Moment.from_seconds(1_803_902_400)
 
-// A plan that sends three segments at noon.
+// A plan that schedules three segments at noon.
 fn plan() -> Prepared {
   nothing = summaries.summarize(
     Plan { notices: [], exceptions: [] },

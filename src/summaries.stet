@@ -52,8 +52,8 @@ pub spec fn are_bookable(hours: [HourTotal]) -> Bool {
   }
 }
 
-// The quote is the price of each segment that's sent, added up, and the hours and the counts are
-// the plan's too.
+// The quote is the price of each scheduled segment, added up, and the hours and the counts are the
+// plan's too.
 pub spec fn Summary.describes(self, plan: Plan) -> Bool {
   @quote.cost.units
       == plan.notices.sum(notice => { notice.segments.sum(_ => notice.price_per_segment.units) })
@@ -68,12 +68,12 @@ pub spec fn Summary.describes(self, plan: Plan) -> Bool {
     }
     and every hour: Moment {
       every minutes: Length {
-        load(@by_hour, hour, minutes) == sent_in(plan.notices, hour, minutes)
+        load(@by_hour, hour, minutes) == scheduled_in(plan.notices, hour, minutes)
       }
     }
 }
 
-pub spec fn sent_in(notices: [Notice], hour: Moment, minutes: Length) -> Int {
+pub spec fn scheduled_in(notices: [Notice], hour: Moment, minutes: Length) -> Int {
   notices.sum(notice => {
     is_counted = Moment.from_seconds(notice.window.from / 60 * 3600) == hour
       and min(notice.window.until - notice.window.from, 60) <= minutes
@@ -157,7 +157,7 @@ fn totals_by_set(notices: [Notice]) -> List<SetTotal> {
 pub fn totals_by_hour(notices: [Notice]) -> List<HourTotal> {
   claim every hour: Moment {
     every minutes: Length {
-      load(result, hour, minutes) == sent_in(notices, hour, minutes)
+      load(result, hour, minutes) == scheduled_in(notices, hour, minutes)
     }
   }
 
@@ -168,7 +168,7 @@ pub fn totals_by_hour(notices: [Notice]) -> List<HourTotal> {
     invariant every hour, it in totals { it.hour == hour }
     invariant every hour: Moment {
       every minutes: Length {
-        sent_in(notices[..at], hour, minutes)
+        scheduled_in(notices[..at], hour, minutes)
           == if totals.get(hour) is some(it) { it.within(minutes) } else { 0 }
       }
     }
@@ -179,7 +179,7 @@ pub fn totals_by_hour(notices: [Notice]) -> List<HourTotal> {
 
     invariant every hour: Moment {
       every minutes: Length {
-        load(totals.values(), hour, minutes) == sent_in(notices[..at], hour, minutes)
+        load(totals.values(), hour, minutes) == scheduled_in(notices[..at], hour, minutes)
       }
     }
 

@@ -7,9 +7,11 @@ spec fn are_parts_of(sent: [Notice], unsent: [Notice], all: [Notice]) -> Bool {
     and cost_of(sent) + cost_of(unsent) == cost_of(all)
     and every hour: Moment {
       every minutes: Length {
-        (kept, freed) =
-          (summaries.sent_in(sent, hour, minutes), summaries.sent_in(unsent, hour, minutes))
-        kept >= 0 and freed >= 0 and kept + freed == summaries.sent_in(all, hour, minutes)
+        (kept, freed) = (
+          summaries.scheduled_in(sent, hour, minutes),
+          summaries.scheduled_in(unsent, hour, minutes),
+        )
+        kept >= 0 and freed >= 0 and kept + freed == summaries.scheduled_in(all, hour, minutes)
       }
     }
 }
