@@ -190,7 +190,7 @@ fn prepare(caller: SignedIn<Text>, request: Request, id: Str) -> Response {
     }
 
     room = state.room_by_hour(open.run, open.run.brief.period())
-    first = access.open_run(state, caller.id, open.run.first(id), :write_run)
+    first = access.open_run(state, caller.id, open.run.first_id(id), :write_run)
     (
       open.run,
       uploaded_file(state, first),
@@ -251,7 +251,8 @@ fn save_proposal(edit state: State, tx: Tx, id: Str, proposal: Proposal) -> Resp
   }
 
   reply = revise(edit state, tx, id, run => run.stage = :prepared(proposal.prepared))
-  if state.runs.get(id) is some(run) and state.sent_from_file_of(run.first(id)) != proposal.sent {
+  if state.runs.get(id) is some(run)
+      and state.sent_from_file_of(run.first_id(id)) != proposal.sent {
     panic("a file's other runs are all closed, so nothing is reported while this one is prepared")
   }
 
@@ -314,7 +315,7 @@ fn close_run(edit state: State, tx: Tx, id: Str, sent_ids: [Text]) -> Outcome {
     if succeeds and (old state).holds_plan(id, plan) {
       state.runs.row(id) is some(saved)
         and saved.outcome() == result
-        and state.reports.row((saved.first(id), id)) is some(report)
+        and state.reports.row((saved.first_id(id), id)) is some(report)
         and outcomes.are_rows_of(report.rows, id, plan.notices, sent_ids)
     }
   }
@@ -333,7 +334,7 @@ fn close_run(edit state: State, tx: Tx, id: Str, sent_ids: [Text]) -> Outcome {
   rows = outcomes.reported_rows(id, notices, sent_ids)
   outcome = outcomes.settle(prepared.summary, notices, rows)
   state.give_back(run, outcome.given_back)
-  state.reports.insert((run.first(id), id), Sent { rows })
+  state.reports.insert((run.first_id(id), id), Sent { rows })
   state.runs.put(id, Run { ..run, stage: :closed(prepared, released, run.withdrawal(), outcome) })
   outcome
 }

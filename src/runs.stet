@@ -92,7 +92,7 @@ pub data Run {
 }
 
 // Given this run's id, returns that of the run that its file was uploaded to.
-pub fn Run.first(self, id: Str) -> Text {
+pub fn Run.first_id(self, id: Str) -> Text {
   if @origin is some(origin) { origin.first } else { id }
 }
 
@@ -232,7 +232,7 @@ pub fn Run.follow_up(self, id: Str, starts_at: Moment, deadline: Moment) -> Run 
     author: @author,
     brief: Brief { ..@brief, starts_at, deadline },
     recipients,
-    origin: Origin { first: @first(id), follows: id },
+    origin: Origin { first: @first_id(id), follows: id },
     followed_by: none,
   }
 }

@@ -298,21 +298,21 @@ pub fn State.remove_plan(edit self, id: Str) {
 }
 
 pub fn State.sent_by(self, id: Str, run: Run) -> Set<Size> {
-  @reports.get((run.first(id), id))?.rows else panic("a closed run has a report")
+  @reports.get((run.first_id(id), id))?.rows else panic("a closed run has a report")
 }
 
-pub spec fn State.was_sent(self, first: Text, row: Size) -> Bool {
+pub spec fn State.was_sent(self, first_id: Text, row: Size) -> Bool {
   any id: Text {
-    @reports.row((first, id)) is some(report) and report.rows.has(row)
+    @reports.row((first_id, id)) is some(report) and report.rows.has(row)
   }
 }
 
-// Returns the rows that the `first` run and all of its follow-ups have sent.
-pub fn State.sent_from_file_of(self, first: Str) -> Set<Size> {
-  claim every row: Size { result.has(row) == @was_sent(first, row) }
+// Returns the rows that a file's first run and all of its follow-ups have sent.
+pub fn State.sent_from_file_of(self, first_id: Str) -> Set<Size> {
+  claim every row: Size { result.has(row) == @was_sent(first_id, row) }
 
   var rows = Set<Size>()
-  keys = @reports.keys_in(:under(first))
+  keys = @reports.keys_in(:under(first_id))
   for at, key in keys {
     invariant every row: Size {
       rows.has(row)
@@ -353,7 +353,7 @@ spec fn State.has_one_line_of_runs_per_file(self) -> Bool {
         and every other_id: Text {
           if other_id != id
               and @runs.row(other_id) is some(other)
-              and other.first(other_id) == run.first(id) {
+              and other.first_id(other_id) == run.first_id(id) {
             run.followed_by is not none or other.followed_by is not none
           }
         }
@@ -366,7 +366,7 @@ spec fn State.is_origin_of(self, id: Text, run: Run, origin: Origin) -> Bool {
     and @runs.row(origin.follows) is some(closed)
     and closed.followed_by == id
     and closed.author == run.author
-    and closed.first(origin.follows) == origin.first
+    and closed.first_id(origin.follows) == origin.first
 }
 
 // So no row is in two released files that aren't yet closed.
@@ -374,7 +374,7 @@ pub proof fn a_file_has_one_open_run(state: State, id: Text, other_id: Text) {
   require state.is_valid() and id != other_id
   claim if state.runs.row(id) is some(run)
       and state.runs.row(other_id) is some(other)
-      and run.first(id) == other.first(other_id) {
+      and run.first_id(id) == other.first_id(other_id) {
     run.stage is :closed(_, _, _, _) or other.stage is :closed(_, _, _, _)
   }
 }
@@ -391,10 +391,10 @@ pub spec fn State.stores_quoted_plan(self, id: Text) -> Bool {
 // A closed run's outcome follows from its report. Any other has no notice for a row that was sent.
 pub spec fn State.agrees_with_reports(self, id: Text, run: Run, plan: Plan) -> Bool {
   if run.stage is :closed(prepared, _, _, outcome) {
-    @reports.row((run.first(id), id)) is some(report)
+    @reports.row((run.first_id(id), id)) is some(report)
       and outcome.describes(prepared.summary, plan.notices, report.rows)
   } else {
-    every notice in plan.notices { not @was_sent(run.first(id), notice.row) }
+    every notice in plan.notices { not @was_sent(run.first_id(id), notice.row) }
   }
 }
 
@@ -519,7 +519,7 @@ pub State is saved_state.Stored {
       ((_, id), was, _) => was is none and closes(before.runs.get(id), runs.get(id)),
     )
       and runs.all_changes(before.runs, (id, was, now) => {
-        not closes(was, now) or (now is some(run) and reports.has((run.first(id), id)))
+        not closes(was, now) or (now is some(run) and reports.has((run.first_id(id), id)))
       })
 
     kept_with_a_closing =
@@ -593,7 +593,7 @@ fn may_follow(before: State, after: State, id: Str, run: Run) -> Bool {
     and closed.stage is :closed(_, _, _, _)
     and closed.followed_by is none
     and closed.author == run.author
-    and closed.first(origin.follows) == origin.first
+    and closed.first_id(origin.follows) == origin.first
     and after.runs.get(origin.follows)?.followed_by == id
 }
 
