@@ -205,7 +205,7 @@ is saved, it's checked that the run wasn't revised meanwhile.
   - A bad phone, zone or quiet hours fails the service's check of that row. Those checks are only tested.
 
 ### The store
-These are proved for every route, in src/state.stet, and are also checked on every change:
+These are proved for every route, in src/state/rules.stet, and are also checked on every change:
 - Only a reviewer who isn't its author releases a run, just as it was prepared, with the carrier's
   current tables and no notice overdue.
 - A run's recipients, notices and exceptions change only with its revision, and never after its release.

@@ -64,7 +64,7 @@ test "each route keeps authors' runs apart" with scenarios {
   ])
 }
 
-// This fails if a generated request breaks a rule in state.stet, causes a panic or gets a 500.
+// This fails if a generated request breaks one of `State.rules`, causes a panic or gets a 500.
 test "no sequence of requests breaks a rule" (seed: request_search.Seed) with scenarios {
   set_time_limit(5m)
   request_search.run(with_reviewer_and_senders, seed, set_up_author)

@@ -1,0 +1,13 @@
+// Stores a run's file of recipients in pieces, by the run's id and the piece's number.
+part of state
+
+const upload_bytes = 256 << 10
+
+pub fn State.save_upload(edit self, id: Str, file: [u8]) {
+  @remove_upload(id)
+  for number, bytes in file.chunks(upload_bytes).list() {
+    @uploads.insert((id, number), Private(id, Upload { bytes }))
+  }
+}
+
+pub fn State.remove_upload(edit self, id: Str) { _ = @uploads.remove_range(:under(id)) }
