@@ -5,17 +5,17 @@ import tasks
 import server/http { Created, Reply, Request, Response, SignedIn }
 import server/saved_state { Tx }
 import server/verbs { Verbs }
-import ./access { OpenRun }
+import ./access
 import ./carriers { Carrier }
 import ./listing { Filter, ListedRun }
 import ./outcomes { Outcome }
-import ./plans { Notice, Plan }
+import ./plans { Plan }
 import ./proposals { Proposal }
 import ./recipients
 import ./runs { Brief, Release, Run, Status, Withdrawal }
 import ./shares { Room }
 import ./summaries { Summary }
-import ./state { batch_size, database, Sent, State }
+import ./state { database, Sent, State }
 
 const large = http.Options { cpu: 60s, time_limit: 10m, memory: 1 << 30 }
 const max_planning_time = 1m
@@ -174,40 +174,44 @@ fn upload(caller: SignedIn<Text>, request: Request, id: Str, body: http.Body) ->
   })
 }
 
-fn uploaded_file(state: State, open: OpenRun) -> Text {
-  var bytes = List<u8>()
-  for row in state.uploads.all().under(open.id) { bytes.append(open.read(row.value()).bytes) }
-  bytes.into_text() else panic("the file was checked when it was uploaded")
+// All that a run's plan is worked out from, as it stood at one revision.
+data PlanInputs {
+  revision: Int,
+  brief: Brief,
+  file: Text,
+  sent: Set<Size>,
+  carrier: Carrier,
+  room: List<Room>,
+}
+
+fn plan_inputs(state: State, member: Str, id: Str) -> PlanInputs {
+  run = access.open_run(state, member, id, :write_run).run
+  run.check_unreleased()
+  if run.recipients == 0 {
+    fail error.conflict("the run has no recipients", code: "no_recipients")
+  }
+
+  first = access.open_run(state, member, run.first_id(id), :write_run)
+  PlanInputs {
+    revision: run.revision,
+    brief: run.brief,
+    file: state.uploaded_file(first),
+    sent: state.sent_from_file_of(first.id),
+    carrier: state.carrier_of(run),
+    room: state.room_by_hour(run, run.brief.period()),
+  }
 }
 
 // The plan is worked out before the change begins, so that other writers don't wait for it.
 fn prepare(caller: SignedIn<Text>, request: Request, id: Str) -> Response {
-  (run, file, sent, carrier, room) = database.read(request, state => {
-    open = access.open_run(state, caller.id, id, :write_run)
-    open.run.check_unreleased()
-    if open.run.recipients == 0 {
-      fail error.conflict("the run has no recipients", code: "no_recipients")
-    }
-
-    room = state.room_by_hour(open.run, open.run.brief.period())
-    first = access.open_run(state, caller.id, open.run.first_id(id), :write_run)
-    (
-      open.run,
-      uploaded_file(state, first),
-      state.sent_from_file_of(first.id),
-      state.carrier_of(open.run),
-      room,
-    )
-  })
-
-  brief = run.brief
-  if brief.starts_at < Clock.now() {
+  inputs = database.read(request, state => plan_inputs(state, caller.id, id))
+  if inputs.brief.starts_at < Clock.now() {
     fail error.conflict("the run's start has passed, so give it a later one", code: "start_passed")
   }
 
-  proposal = propose(request, brief, file, sent, carrier, room)
+  proposal = propose(request, inputs)
   database.write(request, caller, (state, tx) => {
-    if state.runs.get(id)?.revision != run.revision {
+    if state.runs.get(id)?.revision != inputs.revision {
       fail error.conflict("the run changed while it was being prepared", code: "run_changed")
     }
 
@@ -217,14 +221,8 @@ fn prepare(caller: SignedIn<Text>, request: Request, id: Str) -> Response {
 
 // A run can be made to need every version of every notice cut, and a route's `cpu` limit doesn't
 // stop `compute`.
-fn propose(
-  request: Request,
-  brief: Brief,
-  file: Str,
-  sent: Set<Size>,
-  carrier: Carrier,
-  room: [Room],
-) -> Frozen<Proposal> {
+fn propose(request: Request, inputs: PlanInputs) -> Frozen<Proposal> {
+  PlanInputs { brief, file, sent, carrier, room, .. } = inputs
   tasks.limit_waits(max_planning_time, () => {
     request.compute(() => Frozen.of(Proposal(brief, file, sent, carrier, room))) catch e {
       if tasks.cancel_reason() is not some(:timed_out) { fail e }
@@ -330,33 +328,13 @@ fn close_run(edit state: State, tx: Tx, id: Str, sent_ids: [Text]) -> Outcome {
   open = access.open_run(state, tx.user_id, id, :close_run)
   run = open.run
   (prepared, released) = run.check_closable()
-  notices = stored_notices(state, open)
+  notices = state.stored_notices(open)
   rows = outcomes.reported_rows(id, notices, sent_ids)
   outcome = outcomes.settle(prepared.summary, notices, rows)
   state.give_back(run, outcome.given_back)
   state.reports.insert((run.first_id(id), id), Sent { rows })
   state.runs.put(id, Run { ..run, stage: :closed(prepared, released, run.withdrawal(), outcome) })
   outcome
-}
-
-fn stored_notices(state: State, open: OpenRun) -> List<Notice> {
-  claim every plan: Plan {
-    if state.holds_plan(open.id, plan) { identical(result, plan.notices) }
-  }
-
-  var notices = List<Notice>(), number = 0
-  while state.notices.get((open.id, number)) is some(batch) {
-    invariant every plan: Plan {
-      if state.holds_plan(open.id, plan) {
-        identical(notices, plan.notices[..min(number * batch_size, plan.notices.size)])
-      }
-    }
-
-    notices.append(open.read(batch).items)
-    number += 1
-  }
-
-  notices
 }
 
 data Times is Json { starts_at: Moment, deadline: Moment }

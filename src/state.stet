@@ -3,6 +3,7 @@ import error
 import server/private_rows { Private, Reader }
 import server/saved_state { Tx }
 import server/store
+import ./access { OpenRun }
 import ./carriers { Carrier }
 import ./exceptions { Exception }
 import ./plans { Notice, Plan }

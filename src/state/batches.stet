@@ -95,6 +95,26 @@ fn save_batches<T: Copy + Owned + store.Row>(edit batches: Batches<T>, id: Str, 
   }
 }
 
+pub fn State.stored_notices(self, open: OpenRun) -> List<Notice> {
+  claim every plan: Plan {
+    if @holds_plan(open.id, plan) { identical(result, plan.notices) }
+  }
+
+  var notices = List<Notice>(), number = 0
+  while @notices.get((open.id, number)) is some(batch) {
+    invariant every plan: Plan {
+      if @holds_plan(open.id, plan) {
+        identical(notices, plan.notices[..min(number * batch_size, plan.notices.size)])
+      }
+    }
+
+    notices.append(open.read(batch).items)
+    number += 1
+  }
+
+  notices
+}
+
 pub fn State.remove_plan(edit self, id: Str) {
   claim every other: Text {
     every kept: Plan {

@@ -10,4 +10,10 @@ pub fn State.save_upload(edit self, id: Str, file: [u8]) {
   }
 }
 
+pub fn State.uploaded_file(self, open: OpenRun) -> Text {
+  var bytes = List<u8>()
+  for row in @uploads.all().under(open.id) { bytes.append(open.read(row.value()).bytes) }
+  bytes.into_text() else panic("the file was checked when it was uploaded")
+}
+
 pub fn State.remove_upload(edit self, id: Str) { _ = @uploads.remove_range(:under(id)) }
