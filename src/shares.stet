@@ -2,6 +2,7 @@
 // once for each length of window, and a count includes those whose windows are shorter.
 import server/store
 import ./carriers { Capacity }
+import ./summaries { HourTotal }
 
 // Of a window, in minutes.
 pub type Length = Int where 0 <= it <= 60
@@ -27,6 +28,30 @@ pub Booking is store.Row {
 }
 
 pub const unbooked = Booking { within: [0; 61] }
+
+// A release books segments, and a closing gives some of them back.
+pub type Adjustment = book | give_back
+
+fn Adjustment.signed(self, segments: Int) -> Int {
+  match self {
+    :book => segments
+    :give_back => -segments
+  }
+}
+
+pub fn Booking.adjusted(self, adjustment: Adjustment, hour: HourTotal) -> Booking {
+  claim every minutes: Length {
+    (was, segments) = (@within[minutes], hour.within(minutes))
+    result.within[minutes] == if adjustment is :book { was + segments } else { was - segments }
+  }
+
+  var total = unbooked
+  for minutes, taken in @within {
+    total.within[minutes] = taken + adjustment.signed(hour.within(minutes))
+  }
+
+  total
+}
 
 // `room[m]` is the segments that an hour can still take in windows of m minutes or less.
 pub type Room = [Size; 61]

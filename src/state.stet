@@ -9,7 +9,7 @@ import ./exceptions { Exception }
 import ./plans { Notice, Plan }
 import ./quiet { Span }
 import ./runs { Origin, Run }
-import ./shares { Booking, Length, Room, share, unbooked }
+import ./shares { Adjustment, Booking, Length, Room, share, unbooked }
 import ./summaries { HourTotal }
 
 part state/batches, state/bookings, state/files, state/invariants, state/reports, state/rules

@@ -34,11 +34,11 @@ pub fn State.room_by_hour(self, run: Run, period: Span) -> List<Room> {
   period.hours().map(hour => @room_for(run, hour))
 }
 
-// Just these hours have been added to the `earlier` bookings, and no count has grown past its
-// share.
-spec fn State.has_booked(
+// Just these hours have been added to the `earlier` bookings, or taken from them.
+spec fn State.has_adjusted(
   self,
   earlier: store.Table<(Text, Moment), Booking>,
+  adjustment: Adjustment,
   carrier: Text,
   hours: [HourTotal],
 ) -> Bool {
@@ -46,13 +46,13 @@ spec fn State.has_booked(
     every hour: Moment {
       if name == carrier and any it in hours { it.hour == hour } {
         @booked.row((name, hour)) is some(now)
-          and @carriers.row(name) is some(tables)
-          and now.within[60] > booking(earlier, name, hour, 60)
+          and summaries.load(hours, hour, 60) > 0
           and every minutes: Length {
-            added = summaries.load(hours, hour, minutes)
-            now.within[minutes] == booking(earlier, name, hour, minutes) + added
-              and (added == 0
-                or (added > 0 and now.within[minutes] <= share(tables.segments_per_hour, minutes)))
+            (was, segments) =
+              (booking(earlier, name, hour, minutes), summaries.load(hours, hour, minutes))
+            segments >= 0
+              and now.within[minutes]
+                == if adjustment is :book { was + segments } else { was - segments }
           }
       } else {
         identical(@booked.row((name, hour)), earlier.row((name, hour)))
@@ -61,17 +61,36 @@ spec fn State.has_booked(
   }
 }
 
+fn State.adjust(edit self, adjustment: Adjustment, carrier: Str, hours: [HourTotal]) {
+  claim if summaries.are_bookable(hours) { @has_adjusted(old @booked, adjustment, carrier, hours) }
+
+  for at, total in hours {
+    invariant if summaries.are_bookable(hours) {
+      @has_adjusted(old @booked, adjustment, carrier, hours[..at])
+    }
+
+    @booked.put((carrier, total.hour), @booked_in(carrier, total.hour).adjusted(adjustment, total))
+  }
+}
+
+// No count that these hours add to is past its share.
+spec fn State.is_within_shares(self, carrier: Text, hours: [HourTotal]) -> Bool {
+  every it in hours {
+    @carriers.row(carrier) is some(tables) and every minutes: Length {
+      it.within(minutes) == 0
+        or booking(@booked, carrier, it.hour, minutes) <= share(tables.segments_per_hour, minutes)
+    }
+  }
+}
+
 // Takes a run's part of each hour, or fails with 409 if other runs have taken it first.
 pub fn State.book(edit self, run: Run, hours: [HourTotal]) {
   claim if succeeds and summaries.are_bookable(hours) {
-    @has_booked(old @booked, run.brief.carrier, hours)
+    @has_adjusted(old @booked, :book, run.brief.carrier, hours)
+      and @is_within_shares(run.brief.carrier, hours)
   }
 
-  for at, scheduled in hours {
-    invariant if summaries.are_bookable(hours) {
-      @has_booked(old @booked, run.brief.carrier, hours[..at])
-    }
-
+  for scheduled in hours {
     free = @room_for(run, scheduled.hour)
     if any minutes in 0..=60 { scheduled.within(minutes) > free[minutes] } {
       fail error.conflict(
@@ -79,67 +98,16 @@ pub fn State.book(edit self, run: Run, hours: [HourTotal]) {
         code: "capacity_taken",
       )
     }
-
-    @booked.put(
-      (run.brief.carrier, scheduled.hour),
-      plus(@booked_in(run.brief.carrier, scheduled.hour), scheduled),
-    )
-  }
-}
-
-fn plus(earlier: Booking, scheduled: HourTotal) -> Booking {
-  claim every minutes: Length {
-    result.within[minutes] == earlier.within[minutes] + scheduled.within(minutes)
   }
 
-  var total = unbooked
-  for minutes, taken in earlier.within { total.within[minutes] = taken + scheduled.within(minutes) }
-  total
-}
-
-// Just these hours have been taken from the `earlier` bookings.
-spec fn State.has_given_back(
-  self,
-  earlier: store.Table<(Text, Moment), Booking>,
-  carrier: Text,
-  hours: [HourTotal],
-) -> Bool {
-  every name: Text {
-    every hour: Moment {
-      if name == carrier and any it in hours { it.hour == hour } {
-        @booked.row((name, hour)) is some(now) and every minutes: Length {
-          freed = summaries.load(hours, hour, minutes)
-          freed >= 0 and now.within[minutes] == booking(earlier, name, hour, minutes) - freed
-        }
-      } else {
-        identical(@booked.row((name, hour)), earlier.row((name, hour)))
-      }
-    }
-  }
+  @adjust(:book, run.brief.carrier, hours)
 }
 
 // Frees a part of what the run has booked.
 pub fn State.give_back(edit self, run: Run, hours: [HourTotal]) {
-  claim if summaries.are_bookable(hours) { @has_given_back(old @booked, run.brief.carrier, hours) }
-
-  for at, unsent in hours {
-    invariant if summaries.are_bookable(hours) {
-      @has_given_back(old @booked, run.brief.carrier, hours[..at])
-    }
-
-    @booked.put(
-      (run.brief.carrier, unsent.hour),
-      minus(@booked_in(run.brief.carrier, unsent.hour), unsent),
-    )
-  }
-}
-
-fn minus(earlier: Booking, unsent: HourTotal) -> Booking {
-  claim every minutes: Length {
-    result.within[minutes] == earlier.within[minutes] - unsent.within(minutes)
+  claim if summaries.are_bookable(hours) {
+    @has_adjusted(old @booked, :give_back, run.brief.carrier, hours)
   }
 
-  var total = unbooked
-  for minutes, taken in earlier.within { total.within[minutes] = taken - unsent.within(minutes) }
-  total
+  @adjust(:give_back, run.brief.carrier, hours)
 }
