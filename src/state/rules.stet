@@ -5,106 +5,75 @@ pub State is saved_state.Stored {
   keeps_members = true
 
   fn rules(before: State, after: State, edit tx: Tx) {
-    // A new table won't compile until it's listed here.
-    State { duties, carriers, booked, runs, uploads, notices, exceptions, reports } = after
-    duty = before.duties.get(tx.user_id)
+    // A new table won't compile until it's listed here, so that its rules aren't forgotten.
+    State {
+      duties: _,
+      carriers: _,
+      booked: _,
+      runs: _,
+      uploads: _,
+      notices: _,
+      exceptions: _,
+      reports: _,
+    } = after
 
-    given_once =
-      duties.all_changes(before.duties, (_, was, _) => was is none and tx.role >= admin_role)
-    kept_given_once = tx.keeps_rule("an admin gives a duty, and it never changes", given_once)
-    proved require kept_given_once
+    guard_duties(before, after, edit tx)
+    guard_carriers(before, after, edit tx)
+    guard_runs(before, after, edit tx)
+    guard_bookings(before, after, edit tx)
+    guard_details(before, after, edit tx)
+    guard_reports(before, after, edit tx)
 
-    by_author =
-      carriers.all_changes(before.carriers, (_, _, now) => duty == :author and now is not none)
-    kept_by_author = tx.keeps_rule("only an author sets a carrier, and none is removed", by_author)
-    proved require kept_by_author
-
-    is_final = runs.all_changes(before.runs, (_, was, now) => keeps_its_release(was, now))
-    kept_is_final = tx.keeps_rule("what was released never changes", is_final)
-    proved require kept_is_final
-
-    by_the_right_member =
-      runs.all_changes(before.runs, (_, was, now) => may_change(tx.user_id, duty, was, now))
-    tx.guard_rule(
-      "a run takes one step at a time, each by the member whose duty it is",
-      by_the_right_member,
-    )
-
-    is_linked =
-      runs.all_changes(before.runs, (id, was, now) => keeps_links(before, after, id, was, now))
-    tx.guard_rule("only a closed run has a follow-up, and it has just one", is_linked)
-
-    is_current = runs.all_changes(
-      before.runs,
-      (_, _, now) => now is not some(run) or not is_stale_release(after, run, tx.now),
-    )
-    kept_is_current =
-      tx.keeps_rule("a release has the carrier's current tables, and no overdue notice", is_current)
-    proved require kept_is_current
-
-    is_booked = runs.all_changes(
-      before.runs,
-      (_, _, now) => now is not some(run) or books_its_hours(before, after, run),
-    )
-    tx.guard_rule("a release books the segments that it sends", is_booked)
-
-    is_settled = runs.all_changes(
-      before.runs,
-      (_, was, now) => not closes(was, now) or (now is some(run) and settles(before, after, run)),
-    )
-    tx.guard_rule("a closing adds up to the quote, and gives back what wasn't sent", is_settled)
-
-    closes_a_run = not runs.all_changes(before.runs, (_, was, now) => not closes(was, now))
-    within_capacity = booked.all_changes(before.booked, ((name, hour), _, now) => {
-      earlier = before.booked_in(name, hour)
-      now is some(changed)
-        and carriers.get(name) is some(carrier)
-        and (grows_within_shares(earlier, changed, carrier)
-          or (closes_a_run and never_grows(earlier, changed)))
-    })
-
-    tx.guard_rule(
-      "bookings never grow past a share of the capacity, and only shrink when a run is closed",
-      within_capacity,
-    )
-
-    in_a_revision = uploads.all_changes(
-      before.uploads,
-      ((id, _), _, now) => is_revised(before, after, id, now?.owner),
-    )
-      and notices.all_changes(
-        before.notices,
-        ((id, _), _, now) => is_revised(before, after, id, now?.owner),
-      )
-      and exceptions.all_changes(
-        before.exceptions,
-        ((id, _), _, now) => is_revised(before, after, id, now?.owner),
-      )
-    kept_in_a_revision =
-      tx.keeps_rule("a run's details only change with its revision", in_a_revision)
-    proved require kept_in_a_revision
-
-    with_a_closing = reports.all_changes(
-      before.reports,
-      ((_, id), was, _) => was is none and closes(before.runs.get(id), runs.get(id)),
-    )
-      and runs.all_changes(before.runs, (id, was, now) => {
-        not closes(was, now) or (now is some(run) and reports.has((run.first_id(id), id)))
-      })
-
-    kept_with_a_closing =
-      tx.keeps_rule("a report is saved as its run is closed, and never changes", with_a_closing)
-    proved require kept_with_a_closing
-
-    // These proofs also need what earlier changes have kept true of the rows.
+    // Some rules' proofs also need what earlier changes have kept true of the rows.
     if not tx.skips_proof {
       proved require if before.is_valid() { after.is_valid() }
-      proved require if before.is_valid() { by_the_right_member }
-      proved require if before.is_valid() { is_linked }
-      proved require if before.is_valid() { is_booked }
-      proved require if before.is_valid() { is_settled }
-      proved require if before.is_valid() { within_capacity }
     }
+  }
+}
+
+inline fn guard_duties(before: State, after: State, edit tx: Tx) {
+  given_once =
+    after.duties.all_changes(before.duties, (_, was, _) => was is none and tx.role >= admin_role)
+  kept_given_once = tx.keeps_rule("an admin gives a duty, and it never changes", given_once)
+  proved require kept_given_once
+}
+
+inline fn guard_carriers(before: State, after: State, edit tx: Tx) {
+  duty = before.duties.get(tx.user_id)
+  by_author =
+    after.carriers.all_changes(before.carriers, (_, _, now) => duty == :author and now is not none)
+  kept_by_author = tx.keeps_rule("only an author sets a carrier, and none is removed", by_author)
+  proved require kept_by_author
+}
+
+inline fn guard_runs(before: State, after: State, edit tx: Tx) {
+  is_final = after.runs.all_changes(before.runs, (_, was, now) => keeps_its_release(was, now))
+  kept_is_final = tx.keeps_rule("what was released never changes", is_final)
+  proved require kept_is_final
+
+  duty = before.duties.get(tx.user_id)
+  by_the_right_member =
+    after.runs.all_changes(before.runs, (_, was, now) => may_change(tx.user_id, duty, was, now))
+  tx.guard_rule(
+    "a run takes one step at a time, each by the member whose duty it is",
+    by_the_right_member,
+  )
+
+  is_linked =
+    after.runs.all_changes(before.runs, (id, was, now) => keeps_links(before, after, id, was, now))
+  tx.guard_rule("only a closed run has a follow-up, and it has just one", is_linked)
+
+  is_current = after.runs.all_changes(
+    before.runs,
+    (_, _, now) => now is not some(run) or not is_stale_release(after, run, tx.now),
+  )
+  kept_is_current =
+    tx.keeps_rule("a release has the carrier's current tables, and no overdue notice", is_current)
+  proved require kept_is_current
+
+  if not tx.skips_proof {
+    proved require if before.is_valid() { by_the_right_member }
+    proved require if before.is_valid() { is_linked }
   }
 }
 
@@ -173,6 +142,40 @@ fn is_stale_release(state: State, run: Run, now: Moment) -> Bool {
     or (prepared.summary.first_send_at is some(first) and first < now)
 }
 
+inline fn guard_bookings(before: State, after: State, edit tx: Tx) {
+  is_booked = after.runs.all_changes(
+    before.runs,
+    (_, _, now) => now is not some(run) or books_its_hours(before, after, run),
+  )
+  tx.guard_rule("a release books the segments that it sends", is_booked)
+
+  is_settled = after.runs.all_changes(
+    before.runs,
+    (_, was, now) => not closes(was, now) or (now is some(run) and settles(before, after, run)),
+  )
+  tx.guard_rule("a closing adds up to the quote, and gives back what wasn't sent", is_settled)
+
+  closes_a_run = not after.runs.all_changes(before.runs, (_, was, now) => not closes(was, now))
+  within_capacity = after.booked.all_changes(before.booked, ((name, hour), _, now) => {
+    earlier = before.booked_in(name, hour)
+    now is some(changed)
+      and after.carriers.get(name) is some(carrier)
+      and (grows_within_shares(earlier, changed, carrier)
+        or (closes_a_run and never_grows(earlier, changed)))
+  })
+
+  tx.guard_rule(
+    "bookings never grow past a share of the capacity, and only shrink when a run is closed",
+    within_capacity,
+  )
+
+  if not tx.skips_proof {
+    proved require if before.is_valid() { is_booked }
+    proved require if before.is_valid() { is_settled }
+    proved require if before.is_valid() { within_capacity }
+  }
+}
+
 fn books_its_hours(before: State, after: State, run: Run) -> Bool {
   :released(prepared, _) = run.stage else return true
   name = run.brief.carrier
@@ -215,10 +218,41 @@ fn grows_within_shares(was: Booking, now: Booking, carrier: Carrier) -> Bool {
   }
 }
 
+inline fn guard_details(before: State, after: State, edit tx: Tx) {
+  in_a_revision = after.uploads.all_changes(
+    before.uploads,
+    ((id, _), _, now) => is_revised(before, after, id, now?.owner),
+  )
+    and after.notices.all_changes(
+      before.notices,
+      ((id, _), _, now) => is_revised(before, after, id, now?.owner),
+    )
+    and after.exceptions.all_changes(
+      before.exceptions,
+      ((id, _), _, now) => is_revised(before, after, id, now?.owner),
+    )
+  kept_in_a_revision = tx.keeps_rule("a run's details only change with its revision", in_a_revision)
+  proved require kept_in_a_revision
+}
+
 // Returns whether this change may save a row of the run's with that owner, or remove one if the
 // owner is none.
 fn is_revised(before: State, after: State, id: Str, owner: Str?) -> Bool {
   earlier = before.runs.get(id) else return false
   run = after.runs.get(id) else return owner is none
   run.revision > earlier.revision and (owner is none or owner == id)
+}
+
+inline fn guard_reports(before: State, after: State, edit tx: Tx) {
+  with_a_closing = after.reports.all_changes(
+    before.reports,
+    ((_, id), was, _) => was is none and closes(before.runs.get(id), after.runs.get(id)),
+  )
+    and after.runs.all_changes(before.runs, (id, was, now) => {
+      not closes(was, now) or (now is some(run) and after.reports.has((run.first_id(id), id)))
+    })
+
+  kept_with_a_closing =
+    tx.keeps_rule("a report is saved as its run is closed, and never changes", with_a_closing)
+  proved require kept_with_a_closing
 }
