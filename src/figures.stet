@@ -1,6 +1,7 @@
 // Finds the figures in a notice: its amounts, dates and fields, with their signs. README.md has the
 // rule in full.
 import unicode
+import ./tokens
 
 // It lies between the bytes `from` and `until`. Its spelling leaves out the currency signs that
 // were passed over.
@@ -100,22 +101,19 @@ type Characters { notice: Str, kinds: List<Kind> = [], bounds: List<Size> = [0] 
 // The positions of its first and last characters.
 data Stretch { first: Int, last: Int }
 
-const braces = ascii_set(`{}`)
-
 fn Characters.new(notice: Str) -> Characters {
   var characters = Characters { notice }, rest = notice
   while not rest.is_empty() {
-    if rest.starts_with(`{{`) or rest.starts_with(`}}`) {
-      characters.push(:other, 2)
-    } else if braces.has(rest[0]) {
-      characters.push(:field, 1 + (rest.find('}') else panic("the braces have been checked")))
-    } else {
-      for character in unicode.graphemes(rest[..rest.find_in(braces) else rest.size]) {
+    token = tokens.first(rest)
+    match token {
+      :words(text) => for character in unicode.graphemes(text) {
         characters.push(kind_of(character), character.size)
       }
+      :field(_) => characters.push(:field, token.size())
+      :doubled_brace | :stray_brace => characters.push(:other, token.size())
     }
 
-    rest = notice[characters.bounds[characters.kinds.size]..]
+    rest = rest[token.size()..]
   }
 
   characters
@@ -137,7 +135,7 @@ fn Characters.after(self, stretch: Stretch) -> Int {
   stretch.last + if @has(stretch.last + 1, :currency) { 2 } else { 1 }
 }
 
-// Returns the stretches of digits and fields, with the single characters that join them.
+// A number is a figure's core: its digits and fields, with the single characters that join them.
 fn Characters.numbers(self) -> List<Stretch> {
   var numbers = List<Stretch>()
   for at, kind in @kinds {

@@ -13,6 +13,10 @@ test "a field is one digit whatever its name, and a doubled brace is one charact
   expect spelled(`{{a}} {{{a}}} 1{{2 3}}{{4`) == `{a} 1{{2 3 4`
 }
 
+test "a stray brace is one character too, though a template can't have one" {
+  expect spelled(`1}2 3{4`) == `1}2 3{4`
+}
+
 test "a point or comma at the start is taken in, unless it directly follows a letter" {
   expect spelled(".5 ,5 $.50 US$.50 .$50 5.") == ".5 ,5 .50 .50 .50 5"
   expect spelled("Rs.500 no,5 due.$50") == "500 5 50"

@@ -3,6 +3,7 @@ import error
 import json { Json }
 import ./blanks { shows_nothing }
 import ./figures { Figure }
+import ./tokens
 
 part proofs/templates
 
@@ -288,7 +289,7 @@ fn Version.loss(self) -> (Int, Int) {
   (@choices.count(choice => choice is :dropped), rewording)
 }
 
-// Adds any new names to `fields`. A brace is written twice to stand for itself.
+// Adds any new names to `fields`.
 fn parse(text: Str, is_required: Bool, edit fields: List<Text>) -> List<Piece> {
   claim if succeeds { uses_fields(result, old fields.size, fields.size) }
   claim if succeeds {
@@ -304,34 +305,30 @@ fn parse(text: Str, is_required: Bool, edit fields: List<Text>) -> List<Piece> {
       if piece is :field(at) { at < fields.size }
     }
 
-    words_size = rest.find_in(braces) else rest.size
-    if words_size > 0 {
-      proof nothing_to_escape(rest.bytes[..words_size])
-      pieces.push(words(rest[..words_size], is_required))
-      rest = rest[words_size..]
-    } else if rest.starts_with(`{{`) or rest.starts_with(`}}`) {
-      pieces.push(words(rest[..1], is_required))
-      rest = rest[2..]
-    } else {
-      (name, after) = rest[1..].cut('}')
-      error.check(
-        rest[0] == '{' and after is not none and not name.is_blank() and not name.has('{'),
-        "a brace has to be doubled, or be one of a pair around a column's name",
+    token = tokens.first(rest)
+    match token {
+      :words(typed) => {
+        proof nothing_to_escape(typed.bytes)
+        pieces.push(words(typed, is_required))
+      }
+      :field(name) => {
+        prove rest.bytes == `{`.bytes + name.bytes + `}`.bytes + rest.bytes[name.size + 2..]
+        spec earlier = fields
+        fields.push_unique(name)
+        proof more_fields(pieces, earlier, fields)
+        pieces.push(:field(fields.find(name) else panic("the name was just added")))
+      }
+      :doubled_brace => pieces.push(words(rest[..1], is_required))
+      :stray_brace => fail error.bad_request(
+        "a brace has to be doubled, or be one of a pair around a column's name"
       )
-
-      prove rest.bytes == `{`.bytes + name.bytes + `}`.bytes + rest.bytes[name.size + 2..]
-      spec earlier = fields
-      fields.push_unique(name)
-      proof more_fields(pieces, earlier, fields)
-      pieces.push(:field(fields.find(name) else panic("the name was just added")))
-      rest = rest[name.size + 2..]
     }
+
+    rest = rest[token.size()..]
   }
 
   pieces
 }
-
-const braces = ascii_set(`{}`)
 
 fn words(text: Str, is_required: Bool) -> Piece {
   if is_required { :required(text) } else { :loose(text) }

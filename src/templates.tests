@@ -53,14 +53,14 @@ fn may_become(text: Wording, shorter: Wording) -> Bool {
 }
 
 // No two of these tell a customer the same thing.
-const typed_numbers: List<Text> = [
+const typed_figures: List<Text> = [
   "", "25", "250", "2.5", "2,5", "2 5", "-25", "−25", ".25", "52", "05/03", "03/05", "٢٥", "٥٢",
   "–25", "25-", "(25)", "(-25)", "(25-)", "-.25", ",25", "(.25)", "25½", "25¼", "½", "2€5", "2$5",
   "2:5", "2'5", "٢٫٥", "٢٬٥", "٫٢٥", "２５", "－２５", "（２５）", "2⁵",
 ]
 
-test "a shorter wording is accepted just if it has the full one's numbers" {
-  (said, shortened) = (each(typed_numbers), each(typed_numbers))
+test "a shorter wording is accepted just if it has the full one's figures" {
+  (said, shortened) = (each(typed_figures), each(typed_figures))
   for (before, after) in [(`{name}: `, "."), (`{name}, ref:`, ", ok"), (`{name} `, "")] {
     part = Part {
       text: `Dear {name}, it's ` + said + " now.",
@@ -75,10 +75,10 @@ test "a shorter wording is accepted just if it has the full one's numbers" {
   }
 }
 
-test "a shorter wording can't put a number up against a field" {
-  number = each(typed_numbers)
-  stays_apart = number is "" | "(-25)" | "(.25)"  // It takes two characters to part them.
-  expect may_become(`Dear {name}, it's ` + number + " now.", `{name}` + number) == stays_apart
+test "a shorter wording can't put a figure up against a field" {
+  figure = each(typed_figures)
+  stays_apart = figure is "" | "(-25)" | "(.25)"  // It takes two characters to part them.
+  expect may_become(`Dear {name}, it's ` + figure + " now.", `{name}` + figure) == stays_apart
 }
 
 table Value  | typed: Str     | has_field: Bool {
