@@ -2,8 +2,6 @@
 // hold, and README.md says what checks each of them.
 
 import cores
-import error
-import json { Json }
 import settings
 import system
 import server/auth
@@ -17,6 +15,7 @@ import ./access
 import ./accounts
 import ./carrier_routes
 import ./plan_routes
+import ./refusals
 import ./run_routes
 import ./state { admin_role, database }
 import ./templates
@@ -39,17 +38,6 @@ fn sign_in(request: http.SignInRequest) -> auth.SignIn<Text> {
   members.identify_caller(request, database.members())
 }
 
-data Refusal is Json { error: Text, message: Text, field: Text }
-
-// An error's reason may be logged, so one that quotes a template has that in its sentence.
-fn errors(request: http.Request, failure: error.Error) -> http.Response {
-  (sentence, [("change", change)]) =
-    failure.sentence() else return http.coded_errors(request, failure)
-  field = error.field_of(failure)
-  message = "{field}: " + sentence.replace(`{change}`, change)
-  http.json(400, json.encode(Refusal { error: "bad_request", message, field }))
-}
-
 fn main() {
   system.private_file_modes()  // so that this machine's other users can't read what it saves
   host = settings.host("HOST") else "127.0.0.1"
@@ -61,7 +49,8 @@ fn main() {
   with saved_state.Store = saved_state_disk.open(database) {
     members.add_admin_from_env("ADMIN_NAME", "ADMIN_PASSWORD", database, role: admin_role)
     cores.each(config.core_count(port), _ => {
-      http.serve(host, port, http_config, sign_in, errors, add_routes, store: database.upkeep())
+      upkeep = database.upkeep()
+      http.serve(host, port, http_config, sign_in, refusals.reply, add_routes, store: upkeep)
     })
   }
 }

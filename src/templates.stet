@@ -3,6 +3,7 @@ import error
 import json { Json }
 import ./blanks { shows_nothing }
 import ./figures { Figure }
+import ./refusals
 import ./tokens
 
 part proofs/templates
@@ -163,9 +164,13 @@ fn check_figures(parts: [Part], versions: [Version]) {
     // The versions that change less have passed, so each part that this one changes is at fault.
     at = version.choices.find_where(it => it is not :full)
       else panic("a version agrees with itself")
-    refusal =
-      error.with_field(error.bad_request("shortening would change a figure"), "template[{at}]")
-    fail error.with_sentence(refusal, `shortening would {change}`, [("change", change.described())])
+
+    // The author is shown the figure, but their text is kept out of the log.
+    fail refusals.quoting_input(
+      "template[{at}]",
+      message: "shortening would {change.described()}",
+      reason: "shortening would change a figure",
+    )
   }
 }
 
