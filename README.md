@@ -157,7 +157,7 @@ races, crashes and disk faults. Unless a rule is proved "for every route", it's 
 route hands the right member and values to the proved code.
 
 ### Uploads
-It's proved, in src/recipients.stet, that a file is accepted only if no cell that the CSV library finds below
+It's proved, in src/uploads.stet, that a file is accepted only if no cell that the CSV library finds below
 its headings has a CR or LF. That each line which isn't blank is then one row, with its own values, is only
 tested. So are the check on the headings, and the row that a refusal names.
 

@@ -1,14 +1,11 @@
-// Reads a run's recipients from CSV.
+// Reads a run's recipients from its stored file. An earlier build may have accepted that file, so a
+// new rule for files belongs in uploads.stet, and not here.
 import csv
-import error
 import ./blanks { shows_nothing }
 import ./exceptions { Exception, Reason }
+import ./headings
 import ./places { Phones, Place, Places }
 import ./quiet { QuietHours }
-
-pub const max_file_bytes = 16 << 20
-const max_recipients = 100_000
-const max_columns = 100
 
 // `values` go with the template's fields.
 pub data Recipient { row: Size, phone: Text, values: List<Text> }
@@ -30,7 +27,7 @@ pub spec fn Roster.count_row(self, row: Int) -> Int {
 
 // These are all the rows that the csv library finds below the headings, with rising numbers.
 pub spec fn are_rows_of(rows: [Row], file: Str) -> Bool {
-  open(file) returns reader
+  headings.open(file) returns reader
     and rows.map(row => row.cells.map(cell => cell.bytes)) == csv.table_of(reader.remaining(), ',')
     and every at, row in rows {
       row.headings == reader.names and every earlier in 0..at { rows[earlier].number < row.number }
@@ -38,7 +35,11 @@ pub spec fn are_rows_of(rows: [Row], file: Str) -> Bool {
 }
 
 pub spec fn Row.cell(self, heading: Str) -> Text {
-  if @headings.find(column_key(heading)) is some(at) and at < @cells.size { @cells[at] } else { "" }
+  if @headings.find(headings.column_key(heading)) is some(at) and at < @cells.size {
+    @cells[at]
+  } else {
+    ""
+  }
 }
 
 pub spec fn Row.place(self) -> Place {
@@ -113,39 +114,6 @@ pub spec fn Roster.joins_each_phones_rows(self, run_hours: QuietHours) -> Bool {
   }
 }
 
-spec fn are_on_one_line(cells: [List<u8>]) -> Bool {
-  every cell in cells { not cell.has('\n') and not cell.has('\r') }
-}
-
-// Returns the number of rows in a new upload. Fails with 400 if the file as a whole can't be used.
-pub fn count(file: Str) -> Size {
-  // No cell has taken in any of another line.
-  claim if succeeds and open(file) returns opened {
-    every cells in csv.table_of(opened.remaining(), ',') { are_on_one_line(cells) }
-  }
-
-  // The headings are checked as they're typed, since `open` trims them.
-  var headings = csv.reader(file, ',')
-  headings.max_cells = max_columns
-  _ = next_line(edit headings)
-
-  var reader = open(file), rows = 0
-  _ = find_columns(reader.names, [])
-  spec all = csv.table_of(reader.remaining(), ',')
-  while next_line(edit reader) {
-    invariant reader.separator_byte() == ',' and not reader.is_exact()
-    invariant if every cells in csv.table_of(reader.remaining(), ',') { are_on_one_line(cells) } {
-      every cells in all { are_on_one_line(cells) }
-    }
-
-    rows += 1
-    error.check(rows <= max_recipients, "a run has at most {max_recipients} recipients")
-  }
-
-  error.check(rows > 0, "the file has no recipients")
-  rows
-}
-
 // The run's quiet hours apply to every row, and a row's own are added to them. A phone is quiet
 // when any of its rows is, even one that's an exception. The rows in `sent` are left out, but still
 // count for quiet hours and for duplicates.
@@ -154,11 +122,11 @@ pub fn read(file: Str, fields: [Text], quiet_hours: QuietHours, sent: Set<Size> 
   claim if succeeds { result.accounts_for_its_rows(fields, sent) }
   claim if succeeds { result.joins_each_phones_rows(quiet_hours) }
 
-  var reader = open(file), roster = Roster {}, seen = Set<Text>()
+  var reader = headings.open(file), roster = Roster {}, seen = Set<Text>()
   var given = Places(quiet_hours)
-  columns = find_columns(reader.names, fields)
+  columns = headings.find_columns(reader.names, fields)
   spec opened = reader
-  while next_row(edit reader) {
+  while next_stored_row(edit reader) {
     invariant reader.names == opened.names
       and reader.separator_byte() == ','
       and not reader.is_exact()
@@ -230,117 +198,14 @@ pub fn read(file: Str, fields: [Text], quiet_hours: QuietHours, sent: Set<Size> 
   roster
 }
 
-// A heading's case and spaces are ignored, so that "Quiet_From" isn't taken for some other column.
-fn column_key(name: Str) -> Text { name.trim().lower_ascii() }
-
-fn open(file: Str) -> csv.Reader {
-  claim if succeeds { result.separator_byte() == ',' and not result.is_exact() }
-
-  // It reads the headings, and no further.
-  claim if succeeds and csv.named_reader(file, ',', max_cells: max_columns) returns plain {
-    result.remaining() == plain.remaining()
-      and result.names.size == plain.names.size
-      and every at, name in plain.names { result.names[at] == column_key(name) }
-  }
-
-  {
-    var reader = csv.named_reader(file, ',', max_cells: max_columns)
-    reader.rename_columns(column_key)
-    reader
-  } catch e {
-    fail e.error()
-  }
-}
-
-// Reads a row, which has to be one line. Two stray quotes make a cell of all the lines between
-// them, and nobody can tell those from intended ones.
-fn next_line(edit reader: csv.Reader) -> Bool {
-  has_row = reader.next() catch e {
-    // After a stray quote, the fault that the library finds may be many lines further on.
-    is_broken = e.kind is :bare_cr or has_line_break(reader.row)
-    fail if is_broken { broken_row(reader.row_number) } else { e.error() }
-  }
-
-  if has_row and has_line_break(reader.row) { fail broken_row(reader.row_number) }
-  has_row
-}
-
-fn has_line_break(cells: [Text]) -> Bool { cells.any(cell => cell.has('\n') or cell.has('\r')) }
-
-fn broken_row(number: Size) -> error.Error {
-  error.bad_request("row {number} has a line break in a cell, perhaps because of a stray quote")
-}
-
 // A stored file's row may have several lines, since earlier builds accepted those.
-fn next_row(edit reader: csv.Reader) -> Bool {
+fn next_stored_row(edit reader: csv.Reader) -> Bool {
   previous = reader.row_number
   has_row = reader.next() catch e { fail e.error() }
 
   // A notice's id depends on this, and the library doesn't claim it.
   if has_row and reader.row_number <= previous { panic("each row has a higher number") }
   has_row
-}
-
-data Columns { phone: Size, time_zone: Size, quiet_hours: (Size, Size)?, fields: List<Size> }
-
-spec fn Columns.are_in(self, names: [Text], fields: [Text]) -> Bool {
-  names.find(column_key("phone")) == @phone
-    and names.find(column_key("time_zone")) == @time_zone
-    and names.find(column_key("quiet_from")) == @quiet_hours?.0
-    and names.find(column_key("quiet_until")) == @quiet_hours?.1
-    and @fields.size == fields.size
-    and every at, field in fields { names.find(column_key(field)) == @fields[at] }
-}
-
-fn find_columns(names: [Text], fields: [Text]) -> Columns {
-  claim if succeeds { result.are_in(names, fields) }
-
-  // No cell is kept twice, so the recipients' values are never larger than their file.
-  claim if succeeds {
-    every at, position in result.fields {
-      every earlier in 0..at { result.fields[earlier] != position }
-    }
-  }
-
-  // Other columns are ignored, but ignoring one such as "Quiet From" would wake people.
-  for at, name in names {
-    error.check(
-      not name.contains("quiet") or name is "quiet_from" | "quiet_until",
-      "column {at + 1} seems to have quiet hours, which go in quiet_from and quiet_until",
-      code: "unknown_column",
-    )
-  }
-
-  has_quiet_hours = names.has(column_key("quiet_from")) or names.has(column_key("quiet_until"))
-  columns = Columns {
-    phone: column(names, "phone"),
-    time_zone: column(names, "time_zone"),
-    quiet_hours: if has_quiet_hours {
-      (column(names, "quiet_from"), column(names, "quiet_until"))
-    } else {
-      none
-    },
-    fields: fields.map(field => column(names, field)),
-  }
-
-  error.check(
-    Set.of(columns.fields).size == fields.size,
-    "the template has to spell each column's name the same way throughout",
-  )
-
-  columns
-}
-
-fn column(names: [Text], name: Str) -> Size {
-  names.find(column_key(name)) else fail error.with_field(
-    error.bad_request("the recipients lack this column", code: "missing_column"),
-    name,
-  )
-}
-
-fn Columns.place(self, cells: [Text]) -> Place {
-  (from, until) = @quiet_hours else return (cells[@time_zone], "", "")
-  (cells[@time_zone], cells[from], cells[until])
 }
 
 // E.164: a plus sign, and up to 15 digits that begin with the country's code.

@@ -11,11 +11,11 @@ import ./listing { Filter, ListedRun }
 import ./outcomes { Outcome }
 import ./plans { Plan }
 import ./proposals { Proposal }
-import ./recipients
 import ./runs { Brief, Release, Run, Status, Withdrawal }
 import ./shares { Room }
 import ./summaries { Summary }
 import ./state { database, Sent, State }
+import ./uploads
 
 const large = http.Options { cpu: 60s, time_limit: 10m, memory: 1 << 30 }
 const max_planning_time = 1m
@@ -39,7 +39,7 @@ pub fn add_routes(edit router: http.Router<Text>) {
     group.write("POST /runs/:id/prepare", prepare)
   })
 
-  router.with(http.Options { ..large, max_body: recipients.max_file_bytes }, group => {
+  router.with(http.Options { ..large, max_body: uploads.max_file_bytes }, group => {
     group.write("PUT /runs/:id/recipients", upload)
   })
 
@@ -162,7 +162,7 @@ fn rewrite(caller: SignedIn<Text>, request: Request, id: Str, brief: Brief) -> R
 fn upload(caller: SignedIn<Text>, request: Request, id: Str, body: http.Body) -> Response {
   access.permit(database.state(), caller.id, :write_run)
   file = body.bytes.utf8() else fail error.bad_request("the file has to be in UTF-8")
-  count = request.compute(() => recipients.count(file))
+  count = request.compute(() => uploads.check_and_count(file))
   database.write(request, caller, (state, tx) => {
     reply = revise(edit state, tx, id, run => {
       run.check_has_own_file()
