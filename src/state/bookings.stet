@@ -73,22 +73,18 @@ fn State.adjust(edit self, adjustment: Adjustment, carrier: Str, hours: [HourTot
   }
 }
 
-// No count that these hours add to is past its share.
-spec fn State.is_within_shares(self, carrier: Text, hours: [HourTotal]) -> Bool {
+// No count that these hours would add to would then be past its share.
+spec fn State.has_room_for(self, carrier: Text, hours: [HourTotal]) -> Bool {
   every it in hours {
     @carriers.row(carrier) is some(tables) and every minutes: Length {
-      it.within(minutes) == 0
-        or booking(@booked, carrier, it.hour, minutes) <= share(tables.segments_per_hour, minutes)
+      total = booking(@booked, carrier, it.hour, minutes) + it.within(minutes)
+      it.within(minutes) <= 0 or total <= share(tables.segments_per_hour, minutes)
     }
   }
 }
 
-// Takes a run's part of each hour, or fails with 409 if other runs have taken it first.
-pub fn State.book(edit self, run: Run, hours: [HourTotal]) {
-  claim if succeeds and summaries.are_bookable(hours) {
-    @has_adjusted(old @booked, :book, run.brief.carrier, hours)
-      and @is_within_shares(run.brief.carrier, hours)
-  }
+fn State.check_room(self, run: Run, hours: [HourTotal]) {
+  claim if succeeds { @has_room_for(run.brief.carrier, hours) }
 
   for scheduled in hours {
     free = @room_for(run, scheduled.hour)
@@ -99,7 +95,16 @@ pub fn State.book(edit self, run: Run, hours: [HourTotal]) {
       )
     }
   }
+}
 
+// Takes a run's part of each hour, or fails with 409 if other runs have taken it first.
+pub fn State.book(edit self, run: Run, hours: [HourTotal]) {
+  claim if succeeds and summaries.are_bookable(hours) {
+    @has_adjusted(old @booked, :book, run.brief.carrier, hours)
+      and (old self).has_room_for(run.brief.carrier, hours)
+  }
+
+  @check_room(run, hours)
   @adjust(:book, run.brief.carrier, hours)
 }
 
