@@ -3,7 +3,7 @@
 import csv
 import ./blanks { shows_nothing }
 import ./exceptions { Exception, Reason }
-import ./headings
+import ./headings { column_key, find_columns }
 import ./places { Phones, Place, Places }
 import ./quiet { QuietHours }
 
@@ -35,11 +35,7 @@ pub spec fn are_rows_of(rows: [Row], file: Str) -> Bool {
 }
 
 pub spec fn Row.cell(self, heading: Str) -> Text {
-  if @headings.find(headings.column_key(heading)) is some(at) and at < @cells.size {
-    @cells[at]
-  } else {
-    ""
-  }
+  if @headings.find(column_key(heading)) is some(at) and at < @cells.size { @cells[at] } else { "" }
 }
 
 pub spec fn Row.place(self) -> Place {
@@ -124,7 +120,7 @@ pub fn read(file: Str, fields: [Text], quiet_hours: QuietHours, sent: Set<Size> 
 
   var reader = headings.open(file), roster = Roster {}, seen = Set<Text>()
   var given = Places(quiet_hours)
-  columns = headings.find_columns(reader.names, fields)
+  columns = find_columns(reader.names, fields)
   spec opened = reader
   while next_stored_row(edit reader) {
     invariant reader.names == opened.names
