@@ -209,9 +209,10 @@ fn prepare(caller: SignedIn<Text>, request: Request, id: Str) -> Response {
     fail error.conflict("the run's start has passed, so give it a later one", code: "start_passed")
   }
 
-  proposal = propose(request, inputs)
+  // This is the last use of the inputs, so their file is freed before the plan is saved.
+  (revision, proposal) = (inputs.revision, propose(request, inputs))
   database.write(request, caller, (state, tx) => {
-    if state.runs.get(id)?.revision != inputs.revision {
+    if state.runs.get(id)?.revision != revision {
       fail error.conflict("the run changed while it was being prepared", code: "run_changed")
     }
 
