@@ -113,7 +113,7 @@ fn Characters.new(notice: Str) -> Characters {
       :doubled_brace | :stray_brace => characters.push(:other, token.size())
     }
 
-    rest = rest[token.size()..]
+    rest = notice[characters.bounds[characters.kinds.size]..]
   }
 
   characters

@@ -316,7 +316,7 @@ fn parse(text: Str, is_required: Bool, edit fields: List<Text>) -> List<Piece> {
         proof nothing_to_escape(typed.bytes)
         pieces.push(words(typed, is_required))
       }
-      :field(name) => {
+      :field(name) if not name.is_blank() => {
         prove rest.bytes == `{`.bytes + name.bytes + `}`.bytes + rest.bytes[name.size + 2..]
         spec earlier = fields
         fields.push_unique(name)
@@ -324,7 +324,7 @@ fn parse(text: Str, is_required: Bool, edit fields: List<Text>) -> List<Piece> {
         pieces.push(:field(fields.find(name) else panic("the name was just added")))
       }
       :doubled_brace => pieces.push(words(rest[..1], is_required))
-      :stray_brace => fail error.bad_request(
+      :field(_) | :stray_brace => fail error.bad_request(
         "a brace has to be doubled, or be one of a pair around a column's name"
       )
     }

@@ -5,16 +5,15 @@ pub type Token = words(Str) | field(Str) | doubled_brace | stray_brace
 
 const braces = ascii_set(`{}`)
 
-pub fn first(text: Str) -> Token {
+// This is inlined because it runs on each token of each of a template's versions.
+pub inline fn first(text: Str) -> Token {
   require not text.is_empty()
 
-  words_size = text.find_in(braces) else text.size
-  if words_size > 0 { return :words(text[..words_size]) }
   if text.starts_with(`{{`) or text.starts_with(`}}`) { return :doubled_brace }
+  if not braces.has(text[0]) { return :words(text[..text.find_in(braces) else text.size]) }
 
-  (name, after) = text[1..].cut('}')
-  is_field = text[0] == '{' and after is not none and not name.is_blank() and not name.has('{')
-  if is_field { :field(name) } else { :stray_brace }
+  end = 1 + (text[1..].find_in(braces) else return :stray_brace)
+  if text[0] == '{' and text[end] == '}' { :field(text[1..end]) } else { :stray_brace }
 }
 
 // In bytes, as it's written.
